@@ -1,0 +1,13 @@
+# Notes
+
+## Open questions about the spec
+- **What is a win on a map where both players can join their shores?** The spec allows any map, and on some, chains can cross. Here the first to join wins, so on such a map a proven connection alone isn't reported as a win.
+- **How small is a "small" link?** The spec gives no number, so the caller sets the limits, and they have defaults.
+
+## Rules that must always hold
+1. If I follow the supplied replies, nobody can cut my proven connection, and it ends as a real chain of my stones.
+2. I'm never told to play on a cell that's taken or off the map.
+3. Two links are joined in series only when the empty cells that they rely on don't overlap.
+4. Trimming the lists may lose a proof, but never creates a false one.
+5. If I'm told that a player wins, that player wins against every defense.
+6. A move that could save my game is never left out of the necessary defenses.
