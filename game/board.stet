@@ -1,0 +1,104 @@
+// The map that a game is played on: its cells, which of them touch, and each player's two shores.
+
+pub type Player = black | white
+
+pub table Player.opponent(self) -> Player {
+  :black => :white
+  :white => :black
+}
+
+// Cells are numbered from 0.
+pub type Cell = Size
+
+// A cell or a shore. The four shores are numbered after the cells, and each acts as a stone that
+// its player has from the start.
+pub type Spot = Size
+
+pub const shore_count = 4
+
+// The cells that lie along each of a player's shores.
+pub data Shores { first: List<Int>, second: List<Int> }
+
+pub data NoSuchCell { cell: Int }
+
+NoSuchCell is Shown {
+  fn text(self) -> Text { "the map has no cell {@cell}" }
+}
+
+pub type Board { pub readonly cell_count: Size, neighbors_of: List<List<Spot>> }
+
+// Makes a map from the pairs of cells that touch. A pair may be given twice, or in either order.
+pub fn Board.new(cell_count: Size, borders: [(Int, Int)], black: Shores, white: Shores) -> Board
+    fails NoSuchCell {
+  var neighbors_of = List.filled(cell_count + shore_count, List<Spot>())
+  for (a, b) in borders {
+    add_border(edit neighbors_of, checked_cell(a, cell_count), checked_cell(b, cell_count))
+  }
+
+  for shore, cells in [black.first, white.first, black.second, white.second] {
+    for cell in cells {
+      add_border(edit neighbors_of, cell_count + shore, checked_cell(cell, cell_count))
+    }
+  }
+
+  for edit neighbors in neighbors_of {
+    neighbors.sort()
+    neighbors.dedup()
+  }
+
+  Board { cell_count, neighbors_of }
+}
+
+// The board of Hex. A cell's number is row * columns + column, and each row lies half a cell to the
+// right of the one above. Black joins the top to the bottom, and White the left to the right.
+pub fn Board.hex(rows: Size, columns: Size) -> Board {
+  require rows > 0, columns > 0
+
+  var borders = List<(Int, Int)>()
+  for row in 0..rows {
+    for column in 0..columns {
+      cell = row * columns + column
+      if column + 1 < columns { borders.push((cell, cell + 1)) }
+      if row + 1 < rows { borders.push((cell, cell + columns)) }
+      if row + 1 < rows and column > 0 { borders.push((cell, cell + columns - 1)) }
+    }
+  }
+
+  black = Shores {
+    first: List.filled_by(columns, column => column),
+    second: List.filled_by(columns, column => (rows - 1) * columns + column),
+  }
+
+  white = Shores {
+    first: List.filled_by(rows, row => row * columns),
+    second: List.filled_by(rows, row => row * columns + columns - 1),
+  }
+
+  Board.new(rows * columns, borders, black, white) catch _ { panic("every cell is on the board") }
+}
+
+pub fn Board.spot_count(self) -> Size { @neighbors_of.size }
+
+pub fn Board.neighbors(self, spot: Spot) -> [Spot] { @neighbors_of[spot] }
+
+pub fn Board.touches(self, a: Spot, b: Spot) -> Bool {
+  a < @neighbors_of.size and @neighbors_of[a].has(b)
+}
+
+pub fn Board.shores(self, player: Player) -> (Spot, Spot) {
+  match player {
+    :black => (@cell_count, @cell_count + 2)
+    :white => (@cell_count + 1, @cell_count + 3)
+  }
+}
+
+fn checked_cell(cell: Int, cell_count: Size) -> Cell {
+  if not 0 <= cell < cell_count { fail NoSuchCell { cell } }
+  cell
+}
+
+fn add_border(edit neighbors_of: List<List<Spot>>, a: Spot, b: Spot) {
+  if a == b { return }
+  neighbors_of[a].push(b)
+  neighbors_of[b].push(a)
+}
