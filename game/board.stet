@@ -1,4 +1,5 @@
 // The map that a game is played on: its cells, which of them touch, and each player's two shores.
+import ./planar
 
 pub type Player = black | white
 
@@ -25,7 +26,14 @@ NoSuchCell is Shown {
   fn text(self) -> Text { "the map has no cell {@cell}" }
 }
 
-pub type Board { pub readonly cell_count: Size, neighbors_of: List<List<Spot>> }
+pub type Board {
+  pub readonly cell_count: Size,
+
+  // Whether the map can be drawn with no borders crossing, and the players' shores alternating
+  // around it. If so, one player's finished chain always blocks the other's.
+  pub readonly is_flat: Bool,
+  neighbors_of: List<List<Spot>>,
+}
 
 // Makes a map from the pairs of cells that touch. A pair may be given twice, or in either order.
 pub fn Board.new(cell_count: Size, borders: [(Int, Int)], black: Shores, white: Shores) -> Board
@@ -46,7 +54,8 @@ pub fn Board.new(cell_count: Size, borders: [(Int, Int)], black: Shores, white: 
     neighbors.dedup()
   }
 
-  Board { cell_count, neighbors_of }
+  shores = List<Spot>.filled_by(shore_count, shore => cell_count + shore)
+  Board { cell_count, is_flat: planar.fits_inside_ring(neighbors_of, shores), neighbors_of }
 }
 
 // The board of Hex. A cell's number is row * columns + column, and each row lies half a cell to the

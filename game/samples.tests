@@ -1,0 +1,52 @@
+// Maps and positions for the tests of every module.
+import random { Rng }
+import ./board { Board, Player, Shores }
+import ./position { Position }
+
+// A square grid. With diagonals both players can get across, and without them neither may.
+pub fn grid(side: Size, has_diagonals: Bool) -> Board {
+  var borders = List<(Int, Int)>()
+  for a in 0..side * side {
+    for b in 0..a {
+      (down, across) = (a / side - b / side, (a % side - b % side).abs())
+      if down + across == 1 or (has_diagonals and down == 1 and across == 1) {
+        borders.push((a, b))
+      }
+    }
+  }
+
+  black = Shores {
+    first: List.filled_by(side, i => i),
+    second: List.filled_by(side, i => side * (side - 1) + i),
+  }
+
+  white = Shores {
+    first: List.filled_by(side, i => side * i),
+    second: List.filled_by(side, i => side * i + side - 1),
+  }
+
+  Board.new(side * side, borders, black, white)
+}
+
+// Any cell may touch any other, and lie on any of the shores.
+pub fn random_board(edit rng: Rng, cell_count: Size) -> Board {
+  borders = List.filled_by(
+    rng.below(3 * cell_count + 1),
+    _ => (rng.below(cell_count), rng.below(cell_count)),
+  )
+
+  black = random_shores(edit rng, cell_count)
+  Board.new(cell_count, borders, black, random_shores(edit rng, cell_count))
+}
+
+fn random_shores(edit rng: Rng, cell_count: Size) -> Shores {
+  first = List.filled_by(rng.between(1, 3), _ => rng.below(cell_count))
+  Shores { first, second: List.filled_by(rng.between(1, 3), _ => rng.below(cell_count)) }
+}
+
+pub fn with_stones(board: Board, black: [Int], white: [Int]) -> Position {
+  var position = Position.new(board)
+  for cell in black { position.place(:black, cell) }
+  for cell in white { position.place(:white, cell) }
+  position
+}
