@@ -1,0 +1,178 @@
+// Links, and the only four ways to make one. The fields can't be set from outside, so every Link is
+// a proof, whatever the code that asked for it has got wrong.
+import bitset { BitSet }
+import ../game/board { Board, Cell, Spot }
+
+type Rule =
+  | touch
+  | series(Frozen<Link>, Frozen<Link>)  // They meet at a stone.
+  | threat(Frozen<Link>, Frozen<Link>)  // They meet at an empty cell, the key.
+  | parallel(Frozen<Link>, Frozen<Link>)
+
+// A way for the owner of `stones` to join `start` to `end` by playing only in `carrier`. It has a
+// reply to an intrusion on any cell that isn't in `weak`. A link with no weak cells is firm.
+pub type Link {
+  pub readonly start: Spot,
+  pub readonly end: Spot,
+  pub readonly carrier: BitSet,
+  pub readonly weak: BitSet,
+  pub readonly stones: BitSet,
+  rule: Rule,
+}
+  claim is_subset(@weak, @carrier)
+  claim if @rule is :series(a, b) | :threat(a, b) | :parallel(a, b) {
+    is_subset(a.carrier, @carrier)
+      and is_subset(b.carrier, @carrier)
+      and is_subset(a.stones, @stones)
+      and is_subset(b.stones, @stones)
+  }
+  claim if @rule is :series(a, b) | :threat(a, b) {
+    @start == a.start and @end == b.end and fit_in_series(a, b)
+  }
+  claim match @rule {
+    :touch => is_nothing(@weak) and is_nothing(@carrier)
+    :series(a, _) => is_nothing(@weak) and @stones.has(a.end)
+    :threat(a, _) => is_subset(@carrier, @weak) and @carrier.has(a.end)
+    :parallel(a, b) => {
+      @start == a.start == b.start
+        and @end == a.end == b.end
+        and every cell: Int { @weak.has(cell) == (a.weak.has(cell) and b.weak.has(cell)) }
+    }
+  }
+
+pub spec fn is_subset(part: BitSet, whole: BitSet) -> Bool {
+  every cell: Int {
+    if part.has(cell) { whole.has(cell) }
+  }
+}
+
+pub spec fn is_nothing(cells: BitSet) -> Bool {
+  every cell: Int { not cells.has(cell) }
+}
+
+// If the carriers shared a cell, one intrusion there would need two replies.
+spec fn fit_in_series(a: Link, b: Link) -> Bool {
+  a.end == b.start
+    and is_nothing(a.weak)
+    and is_nothing(b.weak)
+    and every cell: Int { not (a.carrier.has(cell) and b.carrier.has(cell)) }
+}
+
+// Everything that the link takes to be touching does touch on this board.
+pub spec fn is_on(link: Link, board: Board) -> Bool {
+  match link.rule {
+    :touch => board.touches(link.start, link.end)
+    :series(a, b) | :threat(a, b) | :parallel(a, b) => is_on(a, board) and is_on(b, board)
+  }
+}
+
+pub fn touch(start: Spot, end: Spot) -> Link {
+  Link { start, end, carrier: BitSet(), weak: BitSet(), stones: BitSet(), rule: :touch }
+}
+
+pub fn can_join_in_series(a: Link, b: Link) -> Bool {
+  claim result == fit_in_series(a, b)
+
+  a.end == b.start and a.weak.is_empty() and b.weak.is_empty() and not a.carrier.has_any(b.carrier)
+}
+
+// Joins two links that meet at a stone.
+pub fn series(take a: Frozen<Link>, take b: Frozen<Link>) -> Link {
+  proved require fit_in_series(a, b)
+
+  var stones = union(a.stones, b.stones)
+  stones.add(a.end)
+  carrier = union(a.carrier, b.carrier)
+  Link { start: a.start, end: b.end, carrier, weak: BitSet(), stones, rule: :series(a, b) }
+}
+
+// Joins two links that meet at an empty cell. It takes a move there to make the result firm.
+pub fn threat(take a: Frozen<Link>, take b: Frozen<Link>) -> Link {
+  proved require fit_in_series(a, b)
+
+  var carrier = union(a.carrier, b.carrier)
+  carrier.add(a.end)
+  stones = union(a.stones, b.stones)
+  Link { start: a.start, end: b.end, carrier, weak: carrier, stones, rule: :threat(a, b) }
+}
+
+// Joins two links that have the same ends. An intrusion has to break both to break the result.
+pub fn parallel(take a: Frozen<Link>, take b: Frozen<Link>) -> Link {
+  proved require a.start == b.start and a.end == b.end
+
+  var weak = copy a.weak
+  weak.retain_all(b.weak)
+  (carrier, stones) = (union(a.carrier, b.carrier), union(a.stones, b.stones))
+  Link { start: a.start, end: a.end, carrier, weak, stones, rule: :parallel(a, b) }
+}
+
+fn union(take a: BitSet, b: BitSet) -> BitSet {
+  claim every cell: Int { result.has(cell) == ((old a).has(cell) or b.has(cell)) }
+
+  a.add_all(b)
+  a
+}
+
+// What's left of a link once the reply, if it needs one, has been played.
+pub data Answer { reply: Cell?, link: Frozen<Link> }
+
+pub fn answer(link: Frozen<Link>, intrusion: Int) -> Answer {
+  proved require not link.weak.has(intrusion)
+
+  claim result.link.start == link.start and result.link.end == link.end
+  claim is_nothing(result.link.weak)
+  claim is_subset(result.link.carrier, link.carrier) and not result.link.carrier.has(intrusion)
+  claim if result.reply is some(reply) { link.carrier.has(reply) and reply != intrusion }
+  claim every spot: Int {
+    if result.link.stones.has(spot) {
+      link.stones.has(spot) or (result.reply is some(reply) and reply == spot)
+    }
+  }
+
+  claim every board: Board {
+    if is_on(link, board) { is_on(result.link, board) }
+  }
+
+  if link.weak.is_empty() and not link.carrier.has(intrusion) {
+    return Answer { reply: none, link }
+  }
+
+  match link.rule {
+    :touch => panic("a touch has no carrier")
+    :threat(a, b) => Answer { reply: a.end, link: Frozen.of(series(a, b)) }
+    :parallel(a, b) => if a.weak.has(intrusion) {
+      answer(b, intrusion)
+    } else {
+      answer(a, intrusion)
+    }
+    :series(a, b) => if a.carrier.has(intrusion) {
+      part = answer(a, intrusion)
+      Answer { reply: part.reply, link: Frozen.of(series(part.link, b)) }
+    } else {
+      part = answer(b, intrusion)
+      Answer { reply: part.reply, link: Frozen.of(series(a, part.link)) }
+    }
+  }
+}
+
+// A row of spots from start to end, in which each touches the next.
+pub spec fn is_path(spots: [Spot], start: Spot, end: Spot, board: Board) -> Bool {
+  spots.size >= 2
+    and spots[0] == start
+    and spots[spots.size - 1] == end
+    and every i in 1..spots.size { board.touches(spots[i - 1], spots[i]) }
+}
+
+// Returns one of the chains that the link could become, with both of its ends.
+pub fn route(link: Link, board: ProofOnly<Board>) -> List<Spot> {
+  proved require is_on(link, board)
+
+  claim is_path(result, link.start, link.end, board)
+  claim every i in 1..result.size - 1 { link.carrier.has(result[i]) or link.stones.has(result[i]) }
+
+  match link.rule {
+    :touch => [link.start, link.end]
+    :series(a, b) | :threat(a, b) => route(a, board) + route(b, board)[1..]
+    :parallel(a, _) => route(a, board)
+  }
+}
