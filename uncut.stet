@@ -4,6 +4,7 @@ pub module
 
 import ./game/board
 import ./game/position
+import ./links/connection
 
 pub type Player = board.Player
 pub type Cell = board.Cell
@@ -13,3 +14,5 @@ pub type Board = board.Board
 pub type NoSuchCell = board.NoSuchCell
 pub type Position = position.Position
 pub type IllegalMove = position.IllegalMove
+pub type Connection = connection.Connection
+pub type NoReply = connection.NoReply

@@ -47,6 +47,10 @@ pub fn Position.free_cells(self) -> List<Cell> {
 
 // The players needn't take turns, so any position can be set up.
 pub fn Position.place(edit self, player: Player, cell: Int) fails IllegalMove {
+  claim fails == not (old self).is_free(cell)
+  claim if fails { identical(self, old self) } else { @owner(cell) == player }
+  claim every spot: Int { spot == cell or @owner(spot) == (old self).owner(spot) }
+
   if not 0 <= cell < @board.cell_count { fail IllegalMove.off_the_map(cell) }
   if @owners[cell] is not none { fail IllegalMove.taken(cell) }
   @owners[cell] = player

@@ -155,6 +155,9 @@ pub fn answer(link: Frozen<Link>, intrusion: Int) -> Answer {
   }
 }
 
+// Makes a link firm by moving first, which is the same as answering an intrusion on no cell.
+pub fn secure(link: Frozen<Link>) -> Answer { answer(link, -1) }
+
 // A row of spots from start to end, in which each touches the next.
 pub spec fn is_path(spots: [Spot], start: Spot, end: Spot, board: Board) -> Bool {
   spots.size >= 2

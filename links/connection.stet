@@ -1,0 +1,159 @@
+// A link that's tied to a position, and follows the game from there.
+import ../game/board { Cell, Player, Spot }
+import ../game/position { IllegalMove, Position }
+import ./link as links { Link, is_nothing, is_on, is_path }
+
+// The opponent played on a weak cell.
+pub data NoReply { cell: Int }
+
+NoReply is Shown {
+  fn text(self) -> Text { "the connection has no reply to cell {@cell}" }
+}
+
+// A proven way for a player to join two of their stones or shores. It has its own copy of the
+// position, so tell it of every move, by `answer`, `advance` or `play`.
+pub type Connection {
+  pub readonly position: Position,
+  pub readonly player: Player,
+  link: Frozen<Link>,
+}
+  claim stands(@link, @position, @player)
+  claim @position.owner(@link.start) == @player and @position.owner(@link.end) == @player
+
+// The player has the stones that the link relies on, and the opponent has none in its carrier.
+pub spec fn stands(link: Link, position: Position, player: Player) -> Bool {
+  is_on(link, position.board)
+    and (every spot: Int {
+      if link.stones.has(spot) { position.owner(spot) == player }
+    })
+    and every cell: Int {
+      if link.carrier.has(cell) { position.is_free(cell) or position.owner(cell) == player }
+    }
+}
+
+pub fn of_link(take link: Frozen<Link>, take position: Position, player: Player) -> Connection {
+  proved require stands(link, position, player)
+  proved require position.owner(link.start) == player and position.owner(link.end) == player
+
+  Connection { position, player, link }
+}
+
+pub fn Connection.ends(self) -> (Spot, Spot) { (@link.start, @link.end) }
+
+// The empty cells that it relies on.
+pub fn Connection.carrier(self) -> List<Cell> {
+  @link.carrier.list().filter(cell => @position.is_free(cell))
+}
+
+// The cells where it has no reply to an intrusion.
+pub fn Connection.weak_cells(self) -> List<Cell> {
+  claim every cell: Cell {
+    result.has(cell) == (@is_weak_at(cell) and @position.is_free(cell))
+  }
+
+  @link.weak.list().filter(cell => @position.is_free(cell))
+}
+
+pub spec fn Connection.is_weak_at(self, cell: Int) -> Bool { @link.weak.has(cell) }
+
+// A firm connection survives even if the opponent moves first.
+pub fn Connection.is_firm(self) -> Bool {
+  claim result == is_nothing(@link.weak)
+
+  @link.weak.is_empty()
+}
+
+// Places the opponent's stone and then the reply, which it returns. If it returns none, no reply is
+// needed, and the player may move anywhere.
+pub fn Connection.answer(edit self, intrusion: Int) -> Cell? fails IllegalMove | NoReply {
+  claim fails == (not (old @position).is_free(intrusion) or (old self).is_weak_at(intrusion))
+  claim if fails { identical(self, old self) } else { @is_firm() }
+  claim @continues(old self)
+  claim if succeeds and result is some(reply) {
+    (old @position).is_free(reply) and reply != intrusion
+  }
+
+  claim if succeeds {
+    every spot: Int {
+      if spot == intrusion {
+        @position.owner(spot) == @player.opponent()
+      } else {
+        @has_only_played(result, old self, spot)
+      }
+    }
+  }
+
+  if @position.is_free(intrusion) and @link.weak.has(intrusion) { fail NoReply { cell: intrusion } }
+  @position.place(@player.opponent(), intrusion)
+  after = links.answer(@link, intrusion)
+  @link = after.link
+  play_if_free(edit @position, @player, try after.reply)
+}
+
+// Plays a move that makes the connection firm, or if it already is, one that builds its chain.
+// Returns that move, or none once the chain is complete.
+pub fn Connection.advance(edit self) -> Cell? {
+  claim @is_firm() and @continues(old self)
+  claim if result is some(move) { (old @position).is_free(move) } else { @is_complete() }
+  claim every spot: Int { @has_only_played(result, old self, spot) }
+
+  secured = links.secure(@link)
+  @link = secured.link
+  if secured.reply is some(key) and @position.is_free(key) {
+    return play_if_free(edit @position, @player, key)
+  }
+
+  route = @route()
+  gap = try route.find_where(spot => @position.is_free(spot))
+  play_if_free(edit @position, @player, route[gap])
+}
+
+// Places a stone of the player's own choosing, which never harms the connection.
+pub fn Connection.play(edit self, cell: Int) fails IllegalMove {
+  claim fails == not (old @position).is_free(cell)
+  claim @continues(old self)
+  claim if (old self).is_firm() { @is_firm() }
+
+  @position.place(@player, cell)
+  secured = links.secure(@link)
+  if secured.reply is some(key) and key == cell { @link = secured.link }
+}
+
+// One of the chains that it could become, from end to end.
+pub fn Connection.route(self) -> List<Spot> {
+  claim is_path(result, @link.start, @link.end, @position.board)
+  claim every spot in result { @position.is_free(spot) or @position.owner(spot) == @player }
+
+  links.route(@link, proof_only(@position.board.value))
+}
+
+// A chain of the player's own stones joins the two ends.
+pub spec fn Connection.is_complete(self) -> Bool {
+  any chain: List<Spot> {
+    is_path(chain, @link.start, @link.end, @position.board)
+      and every spot in chain { @position.owner(spot) == @player }
+  }
+}
+
+// It's still the same player's connection, between the same ends on the same board.
+pub spec fn Connection.continues(self, earlier: Connection) -> Bool {
+  @player == earlier.player
+    and @ends() == earlier.ends()
+    and identical(@position.board, earlier.position.board)
+}
+
+// The spot is the player's if the move was made there, and is otherwise unchanged.
+pub spec fn Connection.has_only_played(self, move: Cell?, earlier: Connection, spot: Int) -> Bool {
+  if move is some(cell) and cell == spot {
+    @position.owner(spot) == @player
+  } else {
+    @position.owner(spot) == earlier.position.owner(spot)
+  }
+}
+
+// A reply isn't free if the player has already played there by choice.
+fn play_if_free(edit position: Position, player: Player, cell: Cell) -> Cell? {
+  if not position.is_free(cell) { return none }
+  position.place(player, cell) catch _ { panic("the cell is free") }
+  cell
+}
