@@ -1,0 +1,89 @@
+// A position as one player's search sees it. Each group of their touching stones is one node, and
+// so is each empty cell. The opponent's stones are left out.
+import ../game/board { Player, Spot }
+import ../game/position { Position }
+
+// The groups are numbered first.
+pub type Node = u32
+
+pub type Graph {
+  pub readonly position: Position,
+  pub readonly player: Player,
+  pub readonly group_count: Size = 0,
+  anchors: List<Spot> = [],  // The spot that stands for each node.
+  node_of: List<Node?>,
+  toward_anchor: List<Spot?>,  // For each stone but an anchor, the next stone on the way there.
+}
+
+pub fn Graph.new(position: Position, player: Player) -> Graph {
+  spot_count = position.board.spot_count()
+  var graph = Graph {
+    position,
+    player,
+    node_of: List<Node?>.filled(spot_count, none),
+    toward_anchor: List<Spot?>.filled(spot_count, none),
+  }
+
+  // Going backward makes each shore the anchor of its group.
+  for spot in reverse 0..spot_count {
+    if position.owner(spot) == player and graph.node_of[spot] is none { graph.add_group(spot) }
+  }
+
+  for cell in position.free_cells() { graph.add_node(cell) }
+  graph
+}
+
+fn Graph.add_node(edit self, anchor: Spot) {
+  @node_of[anchor] = Node(@anchors.size)
+  @anchors.push(anchor)
+}
+
+fn Graph.add_group(edit self, anchor: Spot) {
+  @add_node(anchor)
+  @group_count += 1
+  var waiting = Deque<Spot>()
+  waiting.push_back(anchor)
+  while waiting.pop_front() is some(stone) {
+    for next in @position.board.neighbors(stone) {
+      if @position.owner(next) != @player or @node_of[next] is not none { continue }
+      @node_of[next] = @node_of[anchor]
+      @toward_anchor[next] = stone
+      waiting.push_back(next)
+    }
+  }
+}
+
+pub fn Graph.node_count(self) -> Size { @anchors.size }
+
+pub fn Graph.node_at(self, spot: Spot) -> Node? { @node_of[spot] }
+
+// Returns each pair of nodes that touch, with the lower one first.
+pub fn Graph.borders(self) -> List<(Node, Node)> {
+  var found = Set<(Node, Node)>()
+  for spot, node in @node_of {
+    low = node else continue
+    for next in @position.board.neighbors(spot) {
+      if @node_of[next] is some(high) and low < high { found.add((low, high)) }
+    }
+  }
+
+  found.keys()
+}
+
+// Returns the way from a spot to its node's anchor, with both ends.
+pub fn Graph.path_to_anchor(self, spot: Spot) -> List<Spot> {
+  var path: List<Spot> = [spot]
+  while @toward_anchor[path[path.size - 1]] is some(next) { path.push(next) }
+  path
+}
+
+// Returns the way between the anchors of two nodes that touch, with both ends.
+pub fn Graph.path_across(self, start: Node, end: Node) -> List<Spot> {
+  // Two groups never touch, so the higher node is an empty cell.
+  cell = @anchors[max(start, end)]
+  beside = @position.board.neighbors(cell).first_where(next => @node_of[next] == min(start, end))
+  var path = @path_to_anchor(beside else panic("the nodes touch"))
+  path.insert(0, cell)
+  if start < end { path.reverse() }
+  path
+}
