@@ -5,6 +5,7 @@ pub module
 import ./game/board
 import ./game/position
 import ./links/connection
+import ./search/links
 
 pub type Player = board.Player
 pub type Cell = board.Cell
@@ -16,3 +17,4 @@ pub type Position = position.Position
 pub type IllegalMove = position.IllegalMove
 pub type Connection = connection.Connection
 pub type NoReply = connection.NoReply
+pub type Links = links.Links

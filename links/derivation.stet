@@ -31,7 +31,7 @@ fn check_step(step: Step, made: [Frozen<Link>], position: Position, player: Play
   claim if result is some(link) { stands(link, position, player) }
 
   match step {
-    :touch(start, end) => if position.board.touches(start, end) {
+    :touch(start, end) => if start == end or position.board.touches(start, end) {
       links.touch(start, end)
     } else {
       none

@@ -61,7 +61,7 @@ spec fn fit_in_series(a: Link, b: Link) -> Bool {
 // Everything that the link takes to be touching does touch on this board.
 pub spec fn is_on(link: Link, board: Board) -> Bool {
   match link.rule {
-    :touch => board.touches(link.start, link.end)
+    :touch => link.start == link.end or board.touches(link.start, link.end)
     :series(a, b) | :threat(a, b) | :parallel(a, b) => is_on(a, board) and is_on(b, board)
   }
 }
@@ -160,7 +160,7 @@ pub fn secure(link: Frozen<Link>) -> Answer { answer(link, -1) }
 
 // A row of spots from start to end, in which each touches the next.
 pub spec fn is_path(spots: [Spot], start: Spot, end: Spot, board: Board) -> Bool {
-  spots.size >= 2
+  spots.size >= 1
     and spots[0] == start
     and spots[spots.size - 1] == end
     and every i in 1..spots.size { board.touches(spots[i - 1], spots[i]) }
@@ -171,11 +171,21 @@ pub fn route(link: Link, board: ProofOnly<Board>) -> List<Spot> {
   proved require is_on(link, board)
 
   claim is_path(result, link.start, link.end, board)
-  claim every i in 1..result.size - 1 { link.carrier.has(result[i]) or link.stones.has(result[i]) }
+  claim every spot in result {
+    spot == link.start or spot == link.end or link.carrier.has(spot) or link.stones.has(spot)
+  }
 
   match link.rule {
-    :touch => [link.start, link.end]
-    :series(a, b) | :threat(a, b) => route(a, board) + route(b, board)[1..]
+    :touch => if link.start == link.end { [link.start] } else { [link.start, link.end] }
+    :series(a, b) | :threat(a, b) => splice(route(a, board), route(b, board))
     :parallel(a, _) => route(a, board)
   }
+}
+
+// Follows one path until it first meets the other, and then that one, so no spot is visited twice.
+fn splice(first: [Spot], second: [Spot]) -> List<Spot> {
+  later = BitSet.of(second)
+  leave = first.find_where(spot => later.has(spot)) else panic("the paths meet")
+  enter = second.find(first[leave]) else panic("the paths meet")
+  first[..leave] + second[enter..]
 }

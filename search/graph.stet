@@ -77,6 +77,14 @@ pub fn Graph.path_to_anchor(self, spot: Spot) -> List<Spot> {
   path
 }
 
+// Makes another of a group's stones its anchor, so that links to the group end there.
+pub fn Graph.move_anchor(edit self, group: Node, stone: Spot) {
+  path = @path_to_anchor(stone)
+  for at in 1..path.size { @toward_anchor[path[at]] = path[at - 1] }
+  @toward_anchor[stone] = none
+  @anchors[group] = stone
+}
+
 // Returns the way between the anchors of two nodes that touch, with both ends.
 pub fn Graph.path_across(self, start: Node, end: Node) -> List<Spot> {
   // Two groups never touch, so the higher node is an empty cell.

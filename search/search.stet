@@ -1,0 +1,172 @@
+// Builds one player's links, smallest first.
+//
+// Combining links never gives a smaller one. So if all those of one size are made before any of the
+// next, a link that's kept is never outdone by a later one, and no list needs sorting or removal.
+import ./findings { Findings, LinkId, Origin }
+import ./graph { Graph, Node }
+import ./mask { Mask }
+import ./pair { Entry, Pair, has_part_of }
+
+// Runs the search with the narrowest masks that have a bit for each empty cell.
+pub fn run(graph: Graph) -> Findings {
+  match (graph.node_count() - graph.group_count).ceil_div(64) {
+    0 | 1 => Search<1>.run(graph).findings()
+    2 => Search<2>.run(graph).findings()
+    3 => Search<3>.run(graph).findings()
+    4 => Search<4>.run(graph).findings()
+    5 | 6 => Search<6>.run(graph).findings()
+    else => Search<16>.run(graph).findings()
+  }
+}
+
+// A firm link, as seen from one of its ends.
+data Spoke<width> { mask: Mask<width>, id: LinkId, far: Node }
+
+// The firm links that end at one node. Those of size s begin at starts[s].
+type Hub<width> {
+  bit: Mask<width>,  // A group has none.
+  spokes: List<Spoke<width>> = [],
+  starts: List<Size> = [],
+}
+
+inline fn Hub.start_of<width>(self, size: Size) -> Size { @starts.get(size) else @spokes.size }
+
+fn Hub.add<width>(edit self, spoke: Spoke<width>, size: Size) {
+  @starts.grow_to(size + 1, @spokes.size)
+  @spokes.push(spoke)
+}
+
+type Search<width> {
+  group_count: Size,
+  hubs: List<Hub<width>>,
+  pairs: List<Pair<width>> = [],
+  pair_index: Map<(Node, Node), Size> = Map(),
+  origins: List<Origin> = [],
+  size: Size = 0,  // The size of the links that are being made.
+  largest_firm: Size = 0,
+}
+
+fn Search.run<width>(graph: Graph) -> Search<width> {
+  hubs = List.filled_by(graph.node_count(), node => {
+    is_group = node < graph.group_count
+    Hub {
+      bit: if is_group { Mask<width>.empty() } else { Mask<width>.of(node - graph.group_count) },
+    }
+  })
+
+  var search = Search { group_count: graph.group_count, hubs }
+  for (low, high) in graph.borders() { search.add_touch(low, high) }
+  while search.size <= 2 * search.largest_firm + 1 {
+    search.join_at_groups()
+    search.join_at_empty_cells()
+    search.size += 1
+  }
+
+  search
+}
+
+fn Search.add_touch<width>(edit self, low: Node, high: Node) {
+  // If two cells that share a bit were linked, one could be taken for the other, and be lost from a
+  // carrier. Any other way for them to meet is stopped by the test for overlap.
+  if @hubs[low].bit.overlaps(@hubs[high].bit) { return }
+  pair = @pair_of(low, high)
+  id = @record(:touch)
+  @add_firm(pair, Entry { mask: @pairs[pair].ends, id })
+}
+
+// Two firm links that meet at a group make another.
+fn Search.join_at_groups<width>(edit self) {
+  for group in 0..@group_count {
+    for smaller in 1..=@size / 2 { @join_sizes(Node(group), smaller, @size - smaller) }
+  }
+
+  // A link that's joined to a touch stays the same size, and may then be extended at its other end.
+  var done = List.filled_by(@group_count, group => @hubs[group].start_of(@size))
+  loop {
+    var has_grown = false
+    for group in 0..@group_count {
+      while done[group] < @hubs[group].spokes.size {
+        @join_spoke(Node(group), done[group], 0, min(done[group], @hubs[group].start_of(1)))
+        done[group] += 1
+        has_grown = true
+      }
+    }
+
+    if not has_grown { return }
+  }
+}
+
+// Two firm links that meet at an empty cell make a threat, whose carrier has that cell too.
+fn Search.join_at_empty_cells<width>(edit self) {
+  for cell in @group_count..@hubs.size {
+    for smaller in 0..(@size + 1) / 2 { @join_sizes(Node(cell), smaller, @size - 1 - smaller) }
+  }
+}
+
+fn Search.join_sizes<width>(edit self, middle: Node, smaller: Size, larger: Size) {
+  (start, end) = (@hubs[middle].start_of(larger), @hubs[middle].start_of(larger + 1))
+  if start == end { return }
+  for spoke in @hubs[middle].start_of(smaller)..@hubs[middle].start_of(smaller + 1) {
+    @join_spoke(middle, spoke, max(start, spoke + 1), end)
+  }
+}
+
+// Joins one of a node's spokes in series with each that's in a range of them and doesn't overlap
+// it.
+fn Search.join_spoke<width>(edit self, middle: Node, spoke: Size, start: Size, end: Size) {
+  first = @hubs[middle].spokes[spoke]
+  probe = first.mask.without(@hubs[middle].bit)
+  for at in start..end {
+    second = @hubs[middle].spokes[at]
+    if not second.mask.overlaps(probe) { @offer_series(middle, first, second) }
+  }
+}
+
+inline fn Search.offer_series<width>(edit self, middle: Node, a: Spoke<width>, b: Spoke<width>) {
+  if a.far == b.far { return }
+  pair = @pair_of(min(a.far, b.far), max(a.far, b.far))
+  mask = a.mask.union(b.mask)
+  is_firm = middle < @group_count
+  if has_part_of(@pairs[pair].firm, mask) { return }
+  if not is_firm and has_part_of(@pairs[pair].threats, mask) { return }
+
+  id = @record(
+    if a.far < b.far { :series(middle, a.id, b.id) } else { :series(middle, b.id, a.id) }
+  )
+  if is_firm { @add_firm(pair, Entry { mask, id }) } else { @add_threat(pair, Entry { mask, id }) }
+}
+
+fn Search.add_firm<width>(edit self, pair: Size, entry: Entry<width>) {
+  (low, high) = (@pairs[pair].low, @pairs[pair].high)
+  @pairs[pair].firm.push(entry)
+  @hubs[low].add(Spoke { mask: entry.mask, id: entry.id, far: high }, @size)
+  @hubs[high].add(Spoke { mask: entry.mask, id: entry.id, far: low }, @size)
+  @largest_firm = @size
+}
+
+fn Search.add_threat<width>(edit self, pair: Size, entry: Entry<width>) {
+  @pairs[pair].threats.push(entry)
+}
+
+inline fn Search.pair_of<width>(edit self, low: Node, high: Node) -> Size {
+  if @pair_index.get((low, high)) is some(pair) { return pair }
+  @pair_index[(low, high)] = @pairs.size
+  @pairs.push(Pair { low, high, ends: @hubs[low].bit.union(@hubs[high].bit) })
+  @pairs.size - 1
+}
+
+fn Search.record<width>(edit self, origin: Origin) -> LinkId {
+  @origins.push(origin)
+  LinkId(@origins.size - 1)
+}
+
+fn Search.findings<width>(take self) -> Findings {
+  var best = Map<(Node, Node), LinkId>()
+  for pair in @pairs {
+    if (pair.firm.first() else pair.threats.first()) is some(entry) {
+      best[(pair.low, pair.high)] = entry.id
+    }
+  }
+
+  Findings { origins: @origins, best }
+}
