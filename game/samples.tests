@@ -50,3 +50,22 @@ pub fn with_stones(board: Board, black: [Int], white: [Int]) -> Position {
   for cell in white { position.place(:white, cell) }
   position
 }
+
+// Fills the board at random, with the players taking turns, until only so many cells are empty.
+pub fn scattered(edit rng: Rng, board: Board, free_count: Size) -> Position {
+  var position = Position.new(board), cells = position.free_cells()
+  rng.shuffle(edit cells)
+  for turn in free_count..cells.size { position.place(Player.all[turn % 2], cells[turn]) }
+  position
+}
+
+// A position with few empty cells, on one of several kinds of map.
+pub fn small_position(edit rng: Rng, free_count: Size) -> Position {
+  board = match rng.below(6) {
+    0 => grid(4, has_diagonals: rng.chance(0.5))
+    1 | 2 => random_board(edit rng, free_count + 4)
+    else => Board.hex(rng.between(2, 4), rng.between(3, 5))
+  }
+
+  scattered(edit rng, board, free_count)
+}

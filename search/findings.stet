@@ -8,6 +8,11 @@ pub type LinkId = u32
 // A series names its middle node, then the half at its lower end, then the half at its higher end.
 pub type Origin = touch | series(Node, LinkId, LinkId) | parallel(LinkId, LinkId)
 
+pub fn record(edit origins: List<Origin>, origin: Origin) -> LinkId {
+  origins.push(origin)
+  LinkId(origins.size - 1)
+}
+
 pub data Findings {
   origins: List<Origin>,
 

@@ -2,7 +2,7 @@
 //
 // Combining links never gives a smaller one. So if all those of one size are made before any of the
 // next, a link that's kept is never outdone by a later one, and no list needs sorting or removal.
-import ./findings { Findings, LinkId, Origin }
+import ./findings { Findings, LinkId, Origin, record }
 import ./graph { Graph, Node }
 import ./mask { Mask }
 import ./pair { Entry, Pair, has_part_of }
@@ -42,7 +42,8 @@ type Search<width> {
   pairs: List<Pair<width>> = [],
   pair_index: Map<(Node, Node), Size> = Map(),
   origins: List<Origin> = [],
-  size: Size = 0,  // The size of the links that are being made.
+  due: List<List<Size>> = [],  // For each size, the pairs that have queued a link of that size.
+  size: Size = 0,              // The size of the links that are being made.
   largest_firm: Size = 0,
 }
 
@@ -56,7 +57,8 @@ fn Search.run<width>(graph: Graph) -> Search<width> {
 
   var search = Search { group_count: graph.group_count, hubs }
   for (low, high) in graph.borders() { search.add_touch(low, high) }
-  while search.size <= 2 * search.largest_firm + 1 {
+  while search.size <= 2 * search.largest_firm + 1 or search.size < search.due.size {
+    search.admit_queued()
     search.join_at_groups()
     search.join_at_empty_cells()
     search.size += 1
@@ -70,8 +72,17 @@ fn Search.add_touch<width>(edit self, low: Node, high: Node) {
   // carrier. Any other way for them to meet is stopped by the test for overlap.
   if @hubs[low].bit.overlaps(@hubs[high].bit) { return }
   pair = @pair_of(low, high)
-  id = @record(:touch)
+  id = record(edit @origins, :touch)
   @add_firm(pair, Entry { mask: @pairs[pair].ends, id })
+}
+
+fn Search.admit_queued<width>(edit self) {
+  if @size >= @due.size { return }
+  for pair in replace(edit @due[@size], []) {
+    at = @pairs[pair].queued.find_where(link => link.size == @size) else panic("a link is due")
+    link = @pairs[pair].queued.swap_remove(at)
+    if not has_part_of(@pairs[pair].firm, link.entry.mask) { @add_firm(pair, link.entry) }
+  }
 }
 
 // Two firm links that meet at a group make another.
@@ -130,8 +141,9 @@ inline fn Search.offer_series<width>(edit self, middle: Node, a: Spoke<width>, b
   if has_part_of(@pairs[pair].firm, mask) { return }
   if not is_firm and has_part_of(@pairs[pair].threats, mask) { return }
 
-  id = @record(
-    if a.far < b.far { :series(middle, a.id, b.id) } else { :series(middle, b.id, a.id) }
+  id = record(
+    edit @origins,
+    if a.far < b.far { :series(middle, a.id, b.id) } else { :series(middle, b.id, a.id) },
   )
   if is_firm { @add_firm(pair, Entry { mask, id }) } else { @add_threat(pair, Entry { mask, id }) }
 }
@@ -145,7 +157,13 @@ fn Search.add_firm<width>(edit self, pair: Size, entry: Entry<width>) {
 }
 
 fn Search.add_threat<width>(edit self, pair: Size, entry: Entry<width>) {
+  queued_before = @pairs[pair].queued.size
+  @pairs[pair].join_in_parallel(entry, edit @origins)
   @pairs[pair].threats.push(entry)
+  for link in @pairs[pair].queued[queued_before..] {
+    @due.grow_to(link.size + 1, [])
+    @due[link.size].push(pair)
+  }
 }
 
 inline fn Search.pair_of<width>(edit self, low: Node, high: Node) -> Size {
@@ -153,11 +171,6 @@ inline fn Search.pair_of<width>(edit self, low: Node, high: Node) -> Size {
   @pair_index[(low, high)] = @pairs.size
   @pairs.push(Pair { low, high, ends: @hubs[low].bit.union(@hubs[high].bit) })
   @pairs.size - 1
-}
-
-fn Search.record<width>(edit self, origin: Origin) -> LinkId {
-  @origins.push(origin)
-  LinkId(@origins.size - 1)
 }
 
 fn Search.findings<width>(take self) -> Findings {

@@ -1,0 +1,96 @@
+import random
+import ../game/samples
+
+// The plain version. It applies the two rules to everything until nothing new comes of it. Node n
+// is bit n of a carrier, and each link is listed from both ends.
+data PlainLink { start: Int, end: Int, carrier: Int, is_firm: Bool }
+
+PlainLink is Ordered
+
+fn outdoes(a: PlainLink, b: PlainLink) -> Bool {
+  a.start == b.start
+    and a.end == b.end
+    and a.carrier & ~b.carrier == 0
+    and (a.is_firm or not b.is_firm)
+}
+
+fn plain_series(links: [PlainLink], group_count: Size) -> List<PlainLink> {
+  var made = List<PlainLink>()
+  firm = links.filter(link => link.is_firm)
+  for a in firm {
+    for b in firm {
+      if a.end != b.start or a.start == b.end or a.carrier & b.carrier != 0 { continue }
+      if a.carrier & (1 << b.end) != 0 or b.carrier & (1 << a.start) != 0 { continue }
+      is_firm = a.end < group_count
+      key = if is_firm { 0 } else { 1 << a.end }
+      made.push(PlainLink {
+        start: a.start,
+        end: b.end,
+        carrier: a.carrier | b.carrier | key,
+        is_firm,
+      })
+    }
+  }
+
+  made
+}
+
+fn plain_parallel(links: [PlainLink]) -> List<PlainLink> {
+  var made = List<PlainLink>()
+  for (start, end), threats in links
+      .filter(link => not link.is_firm)
+      .group_by(link => (link.start, link.end)) {
+    var unions_and_intersections = Set.of([(0, -1)])
+    for threat in threats {
+      for (all, common) in unions_and_intersections.keys() {
+        unions_and_intersections.add((all | threat.carrier, common & threat.carrier))
+      }
+    }
+
+    for (carrier, common) in unions_and_intersections {
+      if common == 0 { made.push(PlainLink { start, end, carrier, is_firm: true }) }
+    }
+  }
+
+  made
+}
+
+fn plain_links(graph: Graph) -> List<PlainLink> {
+  var links = List<PlainLink>(), has_grown = true
+  for (low, high) in graph.borders() {
+    links.push(PlainLink { start: low, end: high, carrier: 0, is_firm: true })
+    links.push(PlainLink { start: high, end: low, carrier: 0, is_firm: true })
+  }
+
+  while has_grown {
+    has_grown = false
+    for made in plain_series(links, graph.group_count) + plain_parallel(links) {
+      if links.any(link => outdoes(link, made)) { continue }
+      links.retain(link => not outdoes(made, link))
+      links.push(made)
+      has_grown = true
+    }
+  }
+
+  links.filter(link => link.start < link.end).sorted()
+}
+
+fn fast_links(graph: Graph) -> List<PlainLink> {
+  var links = List<PlainLink>()
+  for pair in Search<1>.run(graph).pairs {
+    for (entries, is_firm) in [(pair.firm, true), (pair.threats, false)] {
+      for entry in entries {
+        carrier = Int(entry.mask.without(pair.ends).words[0]) << graph.group_count
+        links.push(PlainLink { start: pair.low, end: pair.high, carrier, is_firm })
+      }
+    }
+  }
+
+  links.sorted()
+}
+
+test "it finds exactly the links that the plain version does" (seed: u64) {
+  var rng = random.new(seed)
+  graph = Graph.new(samples.small_position(edit rng, 10), :black)
+  expect fast_links(graph) == plain_links(graph)
+}
