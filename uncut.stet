@@ -5,7 +5,12 @@ pub module
 import ./game/board
 import ./game/position
 import ./links/connection
+import ./search/limits
 import ./search/links
+
+pub type Branches = limits.Branches
+
+pub type ListSize = limits.ListSize
 
 pub type Player = board.Player
 pub type Cell = board.Cell
@@ -18,3 +23,4 @@ pub type IllegalMove = position.IllegalMove
 pub type Connection = connection.Connection
 pub type NoReply = connection.NoReply
 pub type Links = links.Links
+pub type Limits = limits.Limits

@@ -5,16 +5,17 @@ import ../links/connection { Connection }
 import ../links/derivation
 import ./findings { Findings }
 import ./graph { Graph }
+import ./limits { Limits }
 import ./search
 
 // All the links that were found for one player in one position.
 pub type Links { graph: Graph, findings: Findings }
 
-pub fn Links.find(position: Position, player: Player) -> Links {
+pub fn Links.find(position: Position, player: Player, limits: Limits = Limits {}) -> Links {
   claim result.is_for(position, player)
 
   graph = Graph.new(position, player)
-  Links { findings: search.run(graph), graph }
+  Links { findings: search.run(graph, limits), graph }
 }
 
 pub spec fn Links.is_for(self, position: Position, player: Player) -> Bool {

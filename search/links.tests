@@ -1,3 +1,4 @@
+import random { Rng }
 import ../game/board { Board, Shores }
 import ../game/samples
 
@@ -45,4 +46,68 @@ test "two bridges that share a cell don't make a firm link" {
   links = black_links(board, [0, 2, 4], [])
   expect links.between(0, 4)?.carrier() == [1, 3] and links.between(4, 2)?.carrier() == [1, 5]
   expect links.across()?.weak_cells() == [1]
+}
+
+// The sizes are those of the edge templates that Hex players know as II, IIIa and IVa.
+test "it finds the known edge templates" {
+  (row, size) = each((1, 2), (2, 8), (3, 19))
+  board = Board.hex(6, 9)
+  (top, _) = board.shores(:black)
+  stone = 9 * row + 3
+  link = black_links(board, [stone], []).between(stone, top)
+  expect link?.is_firm() == true and link?.carrier().size == size
+}
+
+test "a tight limit loses a proof" {
+  position = samples.with_stones(Board.hex(5, 5), [12], [])
+  expect Links.find(position, :black).across()?.is_firm() == true
+  expect Links.find(position, :black, Limits { carrier: 3 }).across() is none
+}
+
+fn random_limits(edit rng: Rng) -> Limits {
+  Limits {
+    firm_links: rng.between(1, 4),
+    threats: rng.between(1, 4),
+    branches: rng.between(2, 5),
+    carrier: rng.below(12),
+  }
+}
+
+// Tries every series of intrusions, and says whether the replies always complete the chain.
+fn survives_every_attack(connection: Connection) -> Bool {
+  targets = connection.carrier()
+  if targets.is_empty() { return connection.position.has_joined(connection.player) }
+  for cell in targets {
+    if connection.weak_cells().has(cell) { continue }
+    var next = copy connection
+    _ = next.answer(cell)
+    if not survives_every_attack(next) { return false }
+  }
+
+  true
+}
+
+test "however the lists are trimmed, the replies beat every attack" (seed: u64) {
+  var rng = random.new(seed)
+  position = samples.small_position(edit rng, 10)
+  for player in Player.all {
+    found = Links.find(position, player, random_limits(edit rng)).across() else continue
+    expect survives_every_attack(found)
+  }
+}
+
+test "a link between any two stones ends as a chain between them" (seed: u64) {
+  var rng = random.new(seed)
+  position = samples.small_position(edit rng, 8)
+  links = Links.find(position, :white, random_limits(edit rng))
+  for start in 0..position.board.spot_count() {
+    for end in 0..position.board.spot_count() {
+      var link = links.between(start, end) else continue
+      if not link.is_firm() { _ = link.advance() }
+      while rng.choice(link.carrier()) is some(cell) { _ = link.answer(cell) }
+      route = link.route()
+      expect route.first() == start and route.last() == end and Set.of(route).size == route.size
+      expect route.all(spot => link.position.owner(spot) == :white)
+    }
+  }
 }

@@ -4,6 +4,8 @@ pub data Mask<width> { words: [u64; width] }
 
 pub inline fn Mask.empty<width>() -> Mask<width> { Mask { words: [0; width] } }
 
+pub inline fn Mask.full<width>() -> Mask<width> { Mask { words: [u64.max_value(); width] } }
+
 // A number past the last bit wraps around, so on a very large map several cells share a bit. Masks
 // may then seem to overlap when their cells don't, but never the reverse.
 pub fn Mask.of<width>(number: Size) -> Mask<width> {

@@ -4,18 +4,19 @@
 // next, a link that's kept is never outdone by a later one, and no list needs sorting or removal.
 import ./findings { Findings, LinkId, Origin, record }
 import ./graph { Graph, Node }
+import ./limits { Limits }
 import ./mask { Mask }
-import ./pair { Entry, Pair, has_part_of }
+import ./pair { Entry, Pair }
 
 // Runs the search with the narrowest masks that have a bit for each empty cell.
-pub fn run(graph: Graph) -> Findings {
+pub fn run(graph: Graph, limits: Limits) -> Findings {
   match (graph.node_count() - graph.group_count).ceil_div(64) {
-    0 | 1 => Search<1>.run(graph).findings()
-    2 => Search<2>.run(graph).findings()
-    3 => Search<3>.run(graph).findings()
-    4 => Search<4>.run(graph).findings()
-    5 | 6 => Search<6>.run(graph).findings()
-    else => Search<16>.run(graph).findings()
+    0 | 1 => Search<1>.run(graph, limits).findings()
+    2 => Search<2>.run(graph, limits).findings()
+    3 => Search<3>.run(graph, limits).findings()
+    4 => Search<4>.run(graph, limits).findings()
+    5 | 6 => Search<6>.run(graph, limits).findings()
+    else => Search<16>.run(graph, limits).findings()
   }
 }
 
@@ -37,6 +38,7 @@ fn Hub.add<width>(edit self, spoke: Spoke<width>, size: Size) {
 }
 
 type Search<width> {
+  limits: Limits,
   group_count: Size,
   hubs: List<Hub<width>>,
   pairs: List<Pair<width>> = [],
@@ -47,7 +49,7 @@ type Search<width> {
   largest_firm: Size = 0,
 }
 
-fn Search.run<width>(graph: Graph) -> Search<width> {
+fn Search.run<width>(graph: Graph, limits: Limits) -> Search<width> {
   hubs = List.filled_by(graph.node_count(), node => {
     is_group = node < graph.group_count
     Hub {
@@ -55,9 +57,9 @@ fn Search.run<width>(graph: Graph) -> Search<width> {
     }
   })
 
-  var search = Search { group_count: graph.group_count, hubs }
+  var search = Search { limits, group_count: graph.group_count, hubs }
   for (low, high) in graph.borders() { search.add_touch(low, high) }
-  while search.size <= 2 * search.largest_firm + 1 or search.size < search.due.size {
+  while search.size <= limits.carrier and search.can_grow() {
     search.admit_queued()
     search.join_at_groups()
     search.join_at_empty_cells()
@@ -66,6 +68,8 @@ fn Search.run<width>(graph: Graph) -> Search<width> {
 
   search
 }
+
+fn Search.can_grow<width>(self) -> Bool { @size <= 2 * @largest_firm + 1 or @size < @due.size }
 
 fn Search.add_touch<width>(edit self, low: Node, high: Node) {
   // If two cells that share a bit were linked, one could be taken for the other, and be lost from a
@@ -81,7 +85,7 @@ fn Search.admit_queued<width>(edit self) {
   for pair in replace(edit @due[@size], []) {
     at = @pairs[pair].queued.find_where(link => link.size == @size) else panic("a link is due")
     link = @pairs[pair].queued.swap_remove(at)
-    if not has_part_of(@pairs[pair].firm, link.entry.mask) { @add_firm(pair, link.entry) }
+    if @pairs[pair].firm.wants(link.entry.mask, @limits.firm_links) { @add_firm(pair, link.entry) }
   }
 }
 
@@ -138,8 +142,12 @@ inline fn Search.offer_series<width>(edit self, middle: Node, a: Spoke<width>, b
   pair = @pair_of(min(a.far, b.far), max(a.far, b.far))
   mask = a.mask.union(b.mask)
   is_firm = middle < @group_count
-  if has_part_of(@pairs[pair].firm, mask) { return }
-  if not is_firm and has_part_of(@pairs[pair].threats, mask) { return }
+  if is_firm {
+    if not @pairs[pair].firm.wants(mask, @limits.firm_links) { return }
+  } else {
+    if not @pairs[pair].threats.wants(mask, @limits.threats) { return }
+    if @pairs[pair].firm.has_part_of(mask) { return }
+  }
 
   id = record(
     edit @origins,
@@ -150,7 +158,7 @@ inline fn Search.offer_series<width>(edit self, middle: Node, a: Spoke<width>, b
 
 fn Search.add_firm<width>(edit self, pair: Size, entry: Entry<width>) {
   (low, high) = (@pairs[pair].low, @pairs[pair].high)
-  @pairs[pair].firm.push(entry)
+  @pairs[pair].firm.add(entry)
   @hubs[low].add(Spoke { mask: entry.mask, id: entry.id, far: high }, @size)
   @hubs[high].add(Spoke { mask: entry.mask, id: entry.id, far: low }, @size)
   @largest_firm = @size
@@ -158,8 +166,8 @@ fn Search.add_firm<width>(edit self, pair: Size, entry: Entry<width>) {
 
 fn Search.add_threat<width>(edit self, pair: Size, entry: Entry<width>) {
   queued_before = @pairs[pair].queued.size
-  @pairs[pair].join_in_parallel(entry, edit @origins)
-  @pairs[pair].threats.push(entry)
+  @pairs[pair].threats.add(entry)
+  @pairs[pair].join_in_parallel(@limits, edit @origins)
   for link in @pairs[pair].queued[queued_before..] {
     @due.grow_to(link.size + 1, [])
     @due[link.size].push(pair)
@@ -169,16 +177,14 @@ fn Search.add_threat<width>(edit self, pair: Size, entry: Entry<width>) {
 inline fn Search.pair_of<width>(edit self, low: Node, high: Node) -> Size {
   if @pair_index.get((low, high)) is some(pair) { return pair }
   @pair_index[(low, high)] = @pairs.size
-  @pairs.push(Pair { low, high, ends: @hubs[low].bit.union(@hubs[high].bit) })
+  @pairs.push(Pair.new(low, high, @hubs[low].bit.union(@hubs[high].bit)))
   @pairs.size - 1
 }
 
 fn Search.findings<width>(take self) -> Findings {
   var best = Map<(Node, Node), LinkId>()
   for pair in @pairs {
-    if (pair.firm.first() else pair.threats.first()) is some(entry) {
-      best[(pair.low, pair.high)] = entry.id
-    }
+    if pair.best(edit @origins) is some(id) { best[(pair.low, pair.high)] = id }
   }
 
   Findings { origins: @origins, best }

@@ -75,10 +75,12 @@ fn plain_links(graph: Graph) -> List<PlainLink> {
   links.filter(link => link.start < link.end).sorted()
 }
 
+const untrimmed = Limits { firm_links: 10_000, threats: 10_000, branches: 64 }
+
 fn fast_links(graph: Graph) -> List<PlainLink> {
   var links = List<PlainLink>()
-  for pair in Search<1>.run(graph).pairs {
-    for (entries, is_firm) in [(pair.firm, true), (pair.threats, false)] {
+  for pair in Search<1>.run(graph, untrimmed).pairs {
+    for (entries, is_firm) in [(pair.firm.entries, true), (pair.threats.entries, false)] {
       for entry in entries {
         carrier = Int(entry.mask.without(pair.ends).words[0]) << graph.group_count
         links.push(PlainLink { start: pair.low, end: pair.high, carrier, is_firm })

@@ -1,0 +1,17 @@
+// How far the search trims its lists. Lower limits make it faster, and may lose proofs.
+
+pub type ListSize = Int where it >= 1
+pub type Branches = Int where it >= 2
+
+pub data Limits {
+  // How many of the smallest links of each kind are kept for a pair of ends. Past that, a link is
+  // kept only if it avoids a cell that all of those kept so far rely on.
+  firm_links: ListSize = 4,
+  threats: ListSize = 8,
+
+  // The most threats that are joined in parallel to make one firm link.
+  branches: Branches = 4,
+
+  // The most empty cells that one link may rely on.
+  carrier: Size = 96,
+}
