@@ -2,15 +2,12 @@
 
 pub module
 
+import ./analysis
 import ./game/board
 import ./game/position
 import ./links/connection
 import ./search/limits
 import ./search/links
-
-pub type Branches = limits.Branches
-
-pub type ListSize = limits.ListSize
 
 pub type Player = board.Player
 pub type Cell = board.Cell
@@ -24,3 +21,6 @@ pub type Connection = connection.Connection
 pub type NoReply = connection.NoReply
 pub type Links = links.Links
 pub type Limits = limits.Limits
+pub type ListSize = limits.ListSize
+pub type Branches = limits.Branches
+pub type Analysis = analysis.Analysis

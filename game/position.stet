@@ -57,26 +57,23 @@ pub fn Position.place(edit self, player: Player, cell: Int) fails IllegalMove {
 }
 
 // Says whether a chain of the player's stones already joins their shores.
-pub fn Position.has_joined(self, player: Player) -> Bool {
-  @reaches_across(player, spot => @owner(spot) == player)
-}
+pub fn Position.has_joined(self, player: Player) -> Bool { @stones_needed(player) == 0 }
 
-// Says whether the player would join their shores if they were given every empty cell.
-pub fn Position.could_join(self, player: Player) -> Bool {
-  @reaches_across(player, spot => @owner(spot) != player.opponent())
-}
-
-fn Position.reaches_across(self, player: Player, is_passable: fn(Spot) -> Bool) -> Bool {
+// Returns the fewest stones that would join the player's shores, or none if they're cut off.
+pub fn Position.stones_needed(self, player: Player) -> Size? {
   (first, second) = @board.shores(player)
-  var is_reached = List.filled(@board.spot_count(), false), waiting: List<Spot> = [first]
+  var is_reached = List.filled(@board.spot_count(), false), waiting = Deque<(Spot, Size)>()
   is_reached[first] = true
-  while waiting.pop() is some(spot) {
+  waiting.push_back((first, 0))
+  while waiting.pop_front() is some((spot, needed)) {
+    if spot == second { return needed }
     for next in @board.neighbors(spot) {
-      if is_reached[next] or not is_passable(next) { continue }
+      if is_reached[next] { continue }
       is_reached[next] = true
-      waiting.push(next)
+      if @owner(next) == player { waiting.push_front((next, needed)) }
+      if @is_free(next) { waiting.push_back((next, needed + 1)) }
     }
   }
 
-  is_reached[second]
+  none
 }

@@ -10,9 +10,10 @@ test "a stone can only go on a free cell" {
 test "a chain joins its player's shores, and shuts the other out" {
   var position = Position.new(Board.hex(2, 2))
   position.place(:black, 1)
-  expect not position.has_joined(:black) and position.could_join(:white)
+  expect not position.has_joined(:black) and position.stones_needed(:black) == 1
+  expect position.stones_needed(:white) == 2
   position.place(:black, 2)
-  expect position.has_joined(:black) and not position.could_join(:white)
+  expect position.has_joined(:black) and position.stones_needed(:white) is none
 }
 
 test "exactly one player has joined on every full 3 by 3 Hex board" {

@@ -54,6 +54,8 @@ fn Writer.add_path(edit self, path: [Spot]) -> Size {
   claim terminates
 
   if path.size <= 2 { return @add(:touch(path[0], path[path.size - 1])) }
+
+  // allow(deep-input): each call has half of the path.
   first = @add_path(path[..path.size / 2 + 1])
   second = @add_path(path[path.size / 2..])
   @add(:series(first, second))

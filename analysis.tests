@@ -1,0 +1,86 @@
+import random
+import ./game/board { Board, Shores }
+import ./game/samples
+
+test "the center of a 5 by 5 Hex board wins" {
+  analysis = Analysis.of(samples.with_stones(Board.hex(5, 5), [12], []), :white)
+  expect analysis.winner == :black and analysis.defenses == []
+}
+
+test "the first player wins on an empty board, and is given the move" {
+  analysis = Analysis.of(Position.new(Board.hex(3, 3)), :white)
+  expect analysis.winner == :white
+  var attack = analysis.attack else panic("a win has a connection")
+  expect attack.advance() == 4
+}
+
+test "on an uneven board, the player with the shorter way wins even as the second to move" {
+  expect Analysis.of(Position.new(Board.hex(3, 4)), :white).winner == :black
+}
+
+test "a threat has to be met at its one weak cell" {
+  expect Analysis.of(samples.with_stones(Board.hex(3, 3), [1, 7], [3, 5]), :white).defenses == [4]
+}
+
+test "a connection that can't be cut isn't a win if the opponent gets across sooner" {
+  // Black can use cell 0 or 1, and White only needs cell 2.
+  board =
+    Board.new(3, [], Shores { first: [0, 1], second: [0, 1] }, Shores { first: [2], second: [2] })
+  analysis = Analysis.of(Position.new(board), :white)
+  expect analysis.threat?.is_firm() == true
+  expect analysis.winner == :white and analysis.defenses.has(2)
+  expect Analysis.of(samples.with_stones(board, [0], [2]), each(Player.all)).winner is none
+}
+
+test "nobody wins on a map with no cells" {
+  nowhere = Shores { first: [], second: [] }
+  analysis = Analysis.of(Position.new(Board.new(0, [], nowhere, nowhere)), :black)
+  expect analysis.winner is none and analysis.defenses == []
+}
+
+// Finds the winner by trying every move. None is a draw.
+fn solve(position: Position, to_move: Player, edit known: Map<List<Player?>, Player?>) -> Player? {
+  key = List.filled_by(position.board.cell_count, cell => position.owner(cell))
+  if known.get(key) is some(winner) { return winner }
+  for player in Player.all {
+    if position.has_joined(player) { return player }
+  }
+
+  moves = position.free_cells()
+  var best: Player? = if moves.is_empty() { none } else { to_move.opponent() }
+  for cell in moves {
+    winner = solve_after(position, to_move, cell, edit known)
+    if winner != to_move.opponent() { best = winner }
+    if winner == to_move { break }
+  }
+
+  known[key] = best
+  best
+}
+
+fn solve_after(
+  take position: Position,
+  player: Player,
+  cell: Cell,
+  edit known: Map<List<Player?>, Player?>,
+) -> Player? {
+  if position.has_joined(player.opponent()) { return player.opponent() }  // It's too late to move.
+  position.place(player, cell)
+  solve(position, player.opponent(), edit known)
+}
+
+test "wins and defenses agree with trying every move" (seed: u64) {
+  var rng = random.new(seed)
+  free_count = rng.between(3, 8)
+  position = samples.small_position(edit rng, free_count)
+  if Player.all.all(player => position.has_joined(player)) { return }
+  for to_move in Player.all {
+    analysis = Analysis.of(position, to_move)
+    var known = Map<List<Player?>, Player?>()
+    if analysis.winner is some(winner) { expect solve(position, to_move, edit known) == winner }
+    for cell in position.free_cells() {
+      if analysis.defenses.has(cell) { continue }
+      expect solve_after(position, to_move, cell, edit known) == to_move.opponent()
+    }
+  }
+}
