@@ -10,7 +10,7 @@ pub data Limits {
   threats: ListSize = 8,
 
   // The most threats that are joined in parallel to make one firm link.
-  branches: Branches = 4,
+  branches: Branches = 8,
 
   // The most empty cells that one link may rely on.
   carrier: Size = 96,
