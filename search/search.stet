@@ -4,6 +4,7 @@
 // next, a link that's kept is never outdone by a later one, and no list needs sorting or removal.
 import ./findings { Findings, LinkId, Origin, record }
 import ./graph { Graph, Node }
+import ./hub { Hub, Matches, Span, Spoke }
 import ./limits { Limits }
 import ./mask { Mask }
 import ./pair { Entry, Pair }
@@ -18,23 +19,6 @@ pub fn run(graph: Graph, limits: Limits) -> Findings {
     5 | 6 => Search<6>.run(graph, limits).findings()
     else => Search<16>.run(graph, limits).findings()
   }
-}
-
-// A firm link, as seen from one of its ends.
-data Spoke<width> { mask: Mask<width>, id: LinkId, far: Node }
-
-// The firm links that end at one node. Those of size s begin at starts[s].
-type Hub<width> {
-  bit: Mask<width>,  // A group has none.
-  spokes: List<Spoke<width>> = [],
-  starts: List<Size> = [],
-}
-
-inline fn Hub.start_of<width>(self, size: Size) -> Size { @starts.get(size) else @spokes.size }
-
-fn Hub.add<width>(edit self, spoke: Spoke<width>, size: Size) {
-  @starts.grow_to(size + 1, @spokes.size)
-  @spokes.push(spoke)
 }
 
 type Search<width> {
@@ -52,17 +36,16 @@ type Search<width> {
 fn Search.run<width>(graph: Graph, limits: Limits) -> Search<width> {
   hubs = List.filled_by(graph.node_count(), node => {
     is_group = node < graph.group_count
-    Hub {
-      bit: if is_group { Mask<width>.empty() } else { Mask<width>.of(node - graph.group_count) },
-    }
+    Hub.new(if is_group { Mask<width>.empty() } else { Mask<width>.of(node - graph.group_count) })
   })
 
   var search = Search { limits, group_count: graph.group_count, hubs }
   for (low, high) in graph.borders() { search.add_touch(low, high) }
+  var matches = Matches.new()
   while search.size <= limits.carrier and search.can_grow() {
     search.admit_queued()
-    search.join_at_groups()
-    search.join_at_empty_cells()
+    search.join_at_groups(edit matches)
+    search.join_at_empty_cells(edit matches)
     search.size += 1
   }
 
@@ -90,57 +73,45 @@ fn Search.admit_queued<width>(edit self) {
 }
 
 // Two firm links that meet at a group make another.
-fn Search.join_at_groups<width>(edit self) {
+fn Search.join_at_groups<width>(edit self, edit matches: Matches) {
   for group in 0..@group_count {
-    for smaller in 1..=@size / 2 { @join_sizes(Node(group), smaller, @size - smaller) }
+    @hubs[group].match_sizes(total: @size, least: 1, matches: edit matches)
+    @offer_matches(Node(group), edit matches)
   }
 
   // A link that's joined to a touch stays the same size, and may then be extended at its other end.
-  var done = List.filled_by(@group_count, group => @hubs[group].start_of(@size))
-  loop {
-    var has_grown = false
+  var done = List.filled_by(@group_count, group => @hubs[group].of_size(@size).start)
+  var has_grown = true
+  while has_grown {
+    has_grown = false
     for group in 0..@group_count {
-      while done[group] < @hubs[group].spokes.size {
-        @join_spoke(Node(group), done[group], 0, min(done[group], @hubs[group].start_of(1)))
-        done[group] += 1
-        has_grown = true
-      }
+      fresh = Span { start: done[group], end: @hubs[group].spokes.size }
+      if fresh.size() == 0 { continue }
+      @hubs[group].match_touches(fresh, edit matches)
+      @offer_matches(Node(group), edit matches)
+      done[group] = fresh.end
+      has_grown = true
     }
-
-    if not has_grown { return }
   }
 }
 
 // Two firm links that meet at an empty cell make a threat, whose carrier has that cell too.
-fn Search.join_at_empty_cells<width>(edit self) {
+fn Search.join_at_empty_cells<width>(edit self, edit matches: Matches) {
+  if @size == 0 { return }
   for cell in @group_count..@hubs.size {
-    for smaller in 0..(@size + 1) / 2 { @join_sizes(Node(cell), smaller, @size - 1 - smaller) }
+    @hubs[cell].match_sizes(total: @size - 1, least: 0, matches: edit matches)
+    @offer_matches(Node(cell), edit matches)
   }
 }
 
-fn Search.join_sizes<width>(edit self, middle: Node, smaller: Size, larger: Size) {
-  (start, end) = (@hubs[middle].start_of(larger), @hubs[middle].start_of(larger + 1))
-  if start == end { return }
-  for spoke in @hubs[middle].start_of(smaller)..@hubs[middle].start_of(smaller + 1) {
-    @join_spoke(middle, spoke, max(start, spoke + 1), end)
-  }
-}
-
-// Joins one of a node's spokes in series with each that's in a range of them and doesn't overlap
-// it.
-fn Search.join_spoke<width>(edit self, middle: Node, spoke: Size, start: Size, end: Size) {
-  first = @hubs[middle].spokes[spoke]
-  probe = first.mask.without(@hubs[middle].bit)
-  for at in start..end {
-    second = @hubs[middle].spokes[at]
-    if not second.mask.overlaps(probe) { @offer_series(middle, first, second) }
-  }
+fn Search.offer_matches<width>(edit self, middle: Node, edit matches: Matches) {
+  matches.drain((a, b) => @offer_series(middle, @hubs[middle].spokes[a], @hubs[middle].spokes[b]))
 }
 
 inline fn Search.offer_series<width>(edit self, middle: Node, a: Spoke<width>, b: Spoke<width>) {
   if a.far == b.far { return }
   pair = @pair_of(min(a.far, b.far), max(a.far, b.far))
-  mask = a.mask.union(b.mask)
+  mask = a.mask.union(b.mask).union(@hubs[middle].bit)
   is_firm = middle < @group_count
   if is_firm {
     if not @pairs[pair].firm.wants(mask, @limits.firm_links) { return }
@@ -159,8 +130,8 @@ inline fn Search.offer_series<width>(edit self, middle: Node, a: Spoke<width>, b
 fn Search.add_firm<width>(edit self, pair: Size, entry: Entry<width>) {
   (low, high) = (@pairs[pair].low, @pairs[pair].high)
   @pairs[pair].firm.add(entry)
-  @hubs[low].add(Spoke { mask: entry.mask, id: entry.id, far: high }, @size)
-  @hubs[high].add(Spoke { mask: entry.mask, id: entry.id, far: low }, @size)
+  @hubs[low].add(entry.mask, entry.id, high, @size)
+  @hubs[high].add(entry.mask, entry.id, low, @size)
   @largest_firm = @size
 }
 
