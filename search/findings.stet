@@ -2,6 +2,7 @@
 import ../game/board { Spot }
 import ../links/derivation { Step }
 import ./graph { Graph, Node }
+import ./pair_index { PairIndex }
 
 pub type LinkId = u32
 
@@ -15,9 +16,10 @@ pub fn record(edit origins: List<Origin>, origin: Origin) -> LinkId {
 
 pub data Findings {
   origins: List<Origin>,
+  pair_index: PairIndex,
 
-  // For each pair, lower node first: its smallest firm link, or else its threats in parallel.
-  best: Map<(Node, Node), LinkId>,
+  // For each pair, its smallest firm link, or else its threats in parallel.
+  best: List<LinkId?>,
 }
 
 // Spells out the best link between two spots, a border at a time, for the check to follow.
@@ -29,7 +31,7 @@ pub fn Findings.steps(self, take graph: Graph, start: Spot, end: Spot) -> List<S
   if start_node == end_node {
     _ = writer.add_path(graph.path_to_anchor(start))
   } else {
-    link = try @best.get((min(start_node, end_node), max(start_node, end_node)))
+    link = try @best[try @pair_index.get(start_node, end_node)]
     _ = writer.add_link(link, start_node, end_node)
   }
 

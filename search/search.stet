@@ -8,6 +8,7 @@ import ./hub { Hub, Matches, Span, Spoke }
 import ./limits { Limits }
 import ./mask { Mask }
 import ./pair { Entry, Pair }
+import ./pair_index { PairIndex }
 
 // Runs the search with the narrowest masks that have a bit for each empty cell.
 pub fn run(graph: Graph, limits: Limits) -> Findings {
@@ -26,7 +27,7 @@ type Search<width> {
   group_count: Size,
   hubs: List<Hub<width>>,
   pairs: List<Pair<width>> = [],
-  pair_index: Map<(Node, Node), Size> = Map(),
+  pair_index: PairIndex,
   origins: List<Origin> = [],
   due: List<List<Size>> = [],  // For each size, the pairs that have queued a link of that size.
   size: Size = 0,              // The size of the links that are being made.
@@ -39,7 +40,8 @@ fn Search.run<width>(graph: Graph, limits: Limits) -> Search<width> {
     Hub.new(if is_group { Mask<width>.empty() } else { Mask<width>.of(node - graph.group_count) })
   })
 
-  var search = Search { limits, group_count: graph.group_count, hubs }
+  pair_index = PairIndex.new(hubs.size)
+  var search = Search { limits, group_count: graph.group_count, hubs, pair_index }
   for (low, high) in graph.borders() { search.add_touch(low, high) }
   var matches = Matches.new()
   while search.size <= limits.carrier and search.can_grow() {
@@ -110,7 +112,7 @@ fn Search.offer_matches<width>(edit self, middle: Node, edit matches: Matches) {
 
 inline fn Search.offer_series<width>(edit self, middle: Node, a: Spoke<width>, b: Spoke<width>) {
   if a.far == b.far { return }
-  pair = @pair_of(min(a.far, b.far), max(a.far, b.far))
+  pair = @pair_of(a.far, b.far)
   mask = a.mask.union(b.mask).union(@hubs[middle].bit)
   is_firm = middle < @group_count
   if is_firm {
@@ -145,18 +147,18 @@ fn Search.add_threat<width>(edit self, pair: Size, entry: Entry<width>) {
   }
 }
 
-inline fn Search.pair_of<width>(edit self, low: Node, high: Node) -> Size {
-  if @pair_index.get((low, high)) is some(pair) { return pair }
-  @pair_index[(low, high)] = @pairs.size
-  @pairs.push(Pair.new(low, high, @hubs[low].bit.union(@hubs[high].bit)))
-  @pairs.size - 1
+inline fn Search.pair_of<width>(edit self, a: Node, b: Node) -> u32 {
+  @pair_index.get(a, b) else @add_pair(a, b)
+}
+
+fn Search.add_pair<width>(edit self, a: Node, b: Node) -> u32 {
+  pair = u32(@pairs.size)
+  @pair_index.put(a, b, pair)
+  @pairs.push(Pair.new(min(a, b), max(a, b), @hubs[a].bit.union(@hubs[b].bit)))
+  pair
 }
 
 fn Search.findings<width>(take self) -> Findings {
-  var best = Map<(Node, Node), LinkId>()
-  for pair in @pairs {
-    if pair.best(edit @origins) is some(id) { best[(pair.low, pair.high)] = id }
-  }
-
-  Findings { origins: @origins, best }
+  best = @pairs.map(pair => pair.best(edit @origins))
+  Findings { origins: @origins, pair_index: @pair_index, best }
 }
