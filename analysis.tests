@@ -15,7 +15,8 @@ test "the first player wins on an empty board, and is given the move" {
 }
 
 test "on an uneven board, the player with the shorter way wins even as the second to move" {
-  expect Analysis.of(Position.new(Board.hex(3, 4)), :white).winner == :black
+  limits = Limits { joins_at_shores: true }
+  expect Analysis.of(Position.new(Board.hex(3, 4)), :white, limits).winner == :black
 }
 
 test "a threat has to be met at its one weak cell" {
@@ -75,7 +76,7 @@ test "wins and defenses agree with trying every move" (seed: u64) {
   position = samples.small_position(edit rng, free_count)
   if Player.all.all(player => position.has_joined(player)) { return }
   for to_move in Player.all {
-    analysis = Analysis.of(position, to_move)
+    analysis = Analysis.of(position, to_move, Limits { joins_at_shores: rng.chance(0.5) })
     var known = Map<List<Player?>, Player?>()
     if analysis.winner is some(winner) { expect solve(position, to_move, edit known) == winner }
     for cell in position.free_cells() {

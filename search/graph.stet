@@ -55,6 +55,12 @@ fn Graph.add_group(edit self, anchor: Spot) {
 
 pub fn Graph.node_count(self) -> Size { @anchors.size }
 
+// The shores' groups come before the others. There are two of them, or one once they're joined.
+pub fn Graph.shore_count(self) -> Size {
+  (first, second) = @position.board.shores(@player)
+  if @node_of[first] == @node_of[second] { 1 } else { 2 }
+}
+
 pub fn Graph.node_at(self, spot: Spot) -> Node? { @node_of[spot] }
 
 // Returns each pair of nodes that touch, with the lower one first.

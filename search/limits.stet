@@ -6,12 +6,16 @@ pub type Branches = Int where it >= 2
 pub data Limits {
   // How many of the smallest links of each kind are kept for a pair of ends. Past that, a link is
   // kept only if it avoids a cell that all of those kept so far rely on.
-  firm_links: ListSize = 4,
-  threats: ListSize = 8,
+  firm_links: ListSize = 8,
+  threats: ListSize = 16,
 
   // The most threats that are joined in parallel to make one firm link.
   branches: Branches = 8,
 
   // The most empty cells that one link may rely on.
   carrier: Size = 96,
+
+  // Whether a shore may be the middle of a series, as a stone may. That links all the cells near it
+  // to each other, which proves a little more and takes about ten times as long.
+  joins_at_shores: Bool = false,
 }

@@ -70,6 +70,7 @@ fn random_limits(edit rng: Rng) -> Limits {
     threats: rng.between(1, 4),
     branches: rng.between(2, 5),
     carrier: rng.below(12),
+    joins_at_shores: rng.chance(0.5),
   }
 }
 

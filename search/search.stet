@@ -24,6 +24,7 @@ pub fn run(graph: Graph, limits: Limits) -> Findings {
 
 type Search<width> {
   limits: Limits,
+  first_middle: Size,  // Links aren't joined at the nodes before this one.
   group_count: Size,
   hubs: List<Hub<width>>,
   pairs: List<Pair<width>> = [],
@@ -41,7 +42,8 @@ fn Search.run<width>(graph: Graph, limits: Limits) -> Search<width> {
   })
 
   pair_index = PairIndex.new(hubs.size)
-  var search = Search { limits, group_count: graph.group_count, hubs, pair_index }
+  first_middle = if limits.joins_at_shores { 0 } else { graph.shore_count() }
+  var search = Search { limits, first_middle, group_count: graph.group_count, hubs, pair_index }
   for (low, high) in graph.borders() { search.add_touch(low, high) }
   var matches = Matches.new()
   while search.size <= limits.carrier and search.can_grow() {
@@ -76,7 +78,7 @@ fn Search.admit_queued<width>(edit self) {
 
 // Two firm links that meet at a group make another.
 fn Search.join_at_groups<width>(edit self, edit matches: Matches) {
-  for group in 0..@group_count {
+  for group in @first_middle..@group_count {
     @hubs[group].match_sizes(total: @size, least: 1, matches: edit matches)
     @offer_matches(Node(group), edit matches)
   }
@@ -86,7 +88,7 @@ fn Search.join_at_groups<width>(edit self, edit matches: Matches) {
   var has_grown = true
   while has_grown {
     has_grown = false
-    for group in 0..@group_count {
+    for group in @first_middle..@group_count {
       fresh = Span { start: done[group], end: @hubs[group].spokes.size }
       if fresh.size() == 0 { continue }
       @hubs[group].match_touches(fresh, edit matches)

@@ -14,14 +14,17 @@ fn outdoes(a: PlainLink, b: PlainLink) -> Bool {
     and (a.is_firm or not b.is_firm)
 }
 
-fn plain_series(links: [PlainLink], group_count: Size) -> List<PlainLink> {
+fn plain_series(links: [PlainLink], graph: Graph, joins_at_shores: Bool) -> List<PlainLink> {
+  (first, second) = graph.position.board.shores(graph.player)
+  shores = [first, second].filter_map(shore => graph.node_at(shore))
   var made = List<PlainLink>()
   firm = links.filter(link => link.is_firm)
   for a in firm {
+    if shores.has(Node(a.end)) and not joins_at_shores { continue }
     for b in firm {
       if a.end != b.start or a.start == b.end or a.carrier & b.carrier != 0 { continue }
       if a.carrier & (1 << b.end) != 0 or b.carrier & (1 << a.start) != 0 { continue }
-      is_firm = a.end < group_count
+      is_firm = a.end < graph.group_count
       key = if is_firm { 0 } else { 1 << a.end }
       made.push(PlainLink {
         start: a.start,
@@ -55,7 +58,7 @@ fn plain_parallel(links: [PlainLink]) -> List<PlainLink> {
   made
 }
 
-fn plain_links(graph: Graph) -> List<PlainLink> {
+fn plain_links(graph: Graph, joins_at_shores: Bool) -> List<PlainLink> {
   var links = List<PlainLink>(), has_grown = true
   for (low, high) in graph.borders() {
     links.push(PlainLink { start: low, end: high, carrier: 0, is_firm: true })
@@ -64,7 +67,7 @@ fn plain_links(graph: Graph) -> List<PlainLink> {
 
   while has_grown {
     has_grown = false
-    for made in plain_series(links, graph.group_count) + plain_parallel(links) {
+    for made in plain_series(links, graph, joins_at_shores) + plain_parallel(links) {
       if links.any(link => outdoes(link, made)) { continue }
       links.retain(link => not outdoes(made, link))
       links.push(made)
@@ -77,9 +80,9 @@ fn plain_links(graph: Graph) -> List<PlainLink> {
 
 const untrimmed = Limits { firm_links: 10_000, threats: 10_000, branches: 64 }
 
-fn fast_links(graph: Graph) -> List<PlainLink> {
+fn fast_links(graph: Graph, joins_at_shores: Bool) -> List<PlainLink> {
   var links = List<PlainLink>()
-  for pair in Search<1>.run(graph, untrimmed).pairs {
+  for pair in Search<1>.run(graph, Limits { ..untrimmed, joins_at_shores }).pairs {
     for (entries, is_firm) in [(pair.firm.entries, true), (pair.threats.entries, false)] {
       for entry in entries {
         carrier = Int(entry.mask.without(pair.ends).words[0]) << graph.group_count
@@ -94,5 +97,6 @@ fn fast_links(graph: Graph) -> List<PlainLink> {
 test "it finds exactly the links that the plain version does" (seed: u64) {
   var rng = random.new(seed)
   graph = Graph.new(samples.small_position(edit rng, 10), :black)
-  expect fast_links(graph) == plain_links(graph)
+  joins_at_shores = each(true, false)
+  expect fast_links(graph, joins_at_shores) == plain_links(graph, joins_at_shores)
 }
