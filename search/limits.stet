@@ -12,8 +12,12 @@ pub data Limits {
   // The most threats that are joined in parallel to make one firm link.
   branches: Branches = 8,
 
-  // The most empty cells that one link may rely on.
+  // The most empty cells that a link in the lists may rely on.
   carrier: Size = 96,
+
+  // The search stops once it has made about this many links, which bounds its memory on a very
+  // large map. A 19 by 19 Hex board needs far fewer.
+  total_links: Size = 1_000_000,
 
   // Whether a shore may be the middle of a series, as a stone may. That links all the cells near it
   // to each other, which proves a little more and takes about ten times as long.

@@ -62,6 +62,7 @@ test "a tight limit loses a proof" {
   position = samples.with_stones(Board.hex(5, 5), [12], [])
   expect Links.find(position, :black).across()?.is_firm() == true
   expect Links.find(position, :black, Limits { carrier: 3 }).across() is none
+  expect Links.find(position, :black, Limits { total_links: 100 }).across() is none
 }
 
 fn random_limits(edit rng: Rng) -> Limits {
@@ -70,6 +71,7 @@ fn random_limits(edit rng: Rng) -> Limits {
     threats: rng.between(1, 4),
     branches: rng.between(2, 5),
     carrier: rng.below(12),
+    total_links: rng.below(400),
     joins_at_shores: rng.chance(0.5),
   }
 }

@@ -46,7 +46,7 @@ fn Search.run<width>(graph: Graph, limits: Limits) -> Search<width> {
   var search = Search { limits, first_middle, group_count: graph.group_count, hubs, pair_index }
   for (low, high) in graph.borders() { search.add_touch(low, high) }
   var matches = Matches.new()
-  while search.size <= limits.carrier and search.can_grow() {
+  while search.can_grow() {
     search.admit_queued()
     search.join_at_groups(edit matches)
     search.join_at_empty_cells(edit matches)
@@ -56,7 +56,12 @@ fn Search.run<width>(graph: Graph, limits: Limits) -> Search<width> {
   search
 }
 
-fn Search.can_grow<width>(self) -> Bool { @size <= 2 * @largest_firm + 1 or @size < @due.size }
+fn Search.can_grow<width>(self) -> Bool {
+  if @size > @limits.carrier or @is_full() { return false }
+  @size <= 2 * @largest_firm + 1 or @size < @due.size
+}
+
+inline fn Search.is_full<width>(self) -> Bool { @origins.size >= @limits.total_links }
 
 fn Search.add_touch<width>(edit self, low: Node, high: Node) {
   // If two cells that share a bit were linked, one could be taken for the other, and be lost from a
@@ -113,7 +118,7 @@ fn Search.offer_matches<width>(edit self, middle: Node, edit matches: Matches) {
 }
 
 inline fn Search.offer_series<width>(edit self, middle: Node, a: Spoke<width>, b: Spoke<width>) {
-  if a.far == b.far { return }
+  if a.far == b.far or @is_full() { return }
   pair = @pair_of(a.far, b.far)
   mask = a.mask.union(b.mask).union(@hubs[middle].bit)
   is_firm = middle < @group_count
