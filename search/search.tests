@@ -1,5 +1,8 @@
 import random
+import ../game/board { Board }
+import ../game/position { Position }
 import ../game/samples
+import ../links/derivation
 
 // The plain version. It applies the two rules to everything until nothing new comes of it. Node n
 // is bit n of a carrier, and each link is listed from both ends.
@@ -99,4 +102,46 @@ test "it finds exactly the links that the plain version does" (seed: u64) {
   graph = Graph.new(samples.small_position(edit rng, 10), :black)
   joins_at_shores = each(true, false)
   expect fast_links(graph, joins_at_shores) == plain_links(graph, joins_at_shores)
+}
+
+const tight = Limits { firm_links: 1, threats: 2, carrier: 12 }
+
+test "wider masks find the same links" (seed: u64) {
+  var rng = random.new(seed)
+  graph = Graph.new(samples.scattered(edit rng, Board.hex(9, 10), 70), :black)
+  expected = Search<2>.run(graph, tight).origins
+  expect Search<3>.run(graph, tight).origins == expected
+  expect Search<4>.run(graph, tight).origins == expected
+  expect Search<6>.run(graph, tight).origins == expected
+  expect Search<16>.run(graph, tight).origins == expected
+}
+
+// Searches with 64 bits for more than 64 cells. Each firm link has to be firm by the check too,
+// once there are stones on its ends. Returns how many were tried.
+fn check_folded_links(position: Position) -> Size {
+  graph = Graph.new(position, :black)
+  search = Search<1>.run(graph, tight)
+  firm = search.pairs.filter(pair => not pair.firm.entries.is_empty())
+  findings = search.findings()
+  spots = List<Size>.filled_by(position.board.spot_count(), spot => spot)
+  for pair in firm {
+    ends = [pair.low, pair.high].filter_map(
+      node => spots.find_where(spot => graph.node_at(spot) == node)
+    )
+    var filled = copy position
+    for end in ends {
+      if filled.is_free(end) { filled.place(:black, end) }
+    }
+
+    steps = findings.steps(graph, ends[0], ends[1]) else panic("the pair has a link")
+    expect derivation.check(steps, filled, :black, (ends[0], ends[1]))?.is_firm() == true
+  }
+
+  firm.size
+}
+
+test "cells that share a bit never make a false link" {
+  var rng = random.new(each(1, 2, 3))
+  position = samples.scattered(edit rng, Board.hex(4, each(64, 70)), 240)
+  expect check_folded_links(position) > 1000
 }

@@ -1,0 +1,61 @@
+import random
+import ./game/samples
+
+test "once a game is proved won, its winner beats random intrusions" {
+  var rng = random.new(each(1, 2, 3))
+  side = each(7, 11, 14)
+  var game = Position.new(Board.hex(side, side)), found = Analysis.of(game, :black)
+  while found.winner is none {
+    for turn, cell in rng.sample(game.free_cells(), 2 * side) {
+      game.place(Player.all[turn % 2], cell)
+    }
+
+    found = Analysis.of(game, :black)
+  }
+
+  won = (if found.winner == :black { found.attack } else { found.threat }) else panic("it's won")
+  for _ in 0..20 {
+    var play = copy won
+    if play.player == :black { _ = play.advance() }
+    while rng.choice(play.carrier()) is some(cell) {
+      if play.answer(cell) is none { _ = play.advance() }
+    }
+
+    expect play.position.has_joined(play.player)
+  }
+}
+
+// A row of black stones from shore to shore, each a bridge from the next.
+fn row_of_bridges(count: Size) -> Position {
+  var borders = List<(Int, Int)>()
+  for stone in 0..3 * count by 3 {
+    for gap in [stone + 1, stone + 2] { borders.extend([(stone, gap), (gap, stone + 3)]) }
+  }
+
+  black = Shores { first: [0], second: [3 * count] }
+  map = Board.new(3 * count + 1, borders, black, Shores { first: [], second: [] })
+  samples.with_stones(map, List.filled_by(count + 1, stone => 3 * stone), [])
+}
+
+// Nearly every two cells of the row have many threats between them, so a long one needs more links
+// than the default allows.
+fn across_within(row: Position, carrier: Size) -> Connection? {
+  Links.find(row, :black, Limits { carrier, total_links: 100_000_000 }).across()
+}
+
+test "a connection may use every bit of a mask, up to the carrier limit" {
+  count = each(32, 33, 64, 96)
+  row = row_of_bridges(count)
+  expect across_within(row, 2 * count)?.is_firm() == true
+
+  // The threats are one cell smaller, and are still joined in parallel when they're asked for.
+  expect across_within(row, 2 * count - 1)?.is_firm() == true
+  expect across_within(row, 2 * count - 2) is none
+}
+
+test "a map with more empty cells than a mask has bits" {
+  // Black's stone is a bridge from each shore, on a board that's 3 rows by 500 columns.
+  found =
+    Analysis.of(samples.with_stones(Board.hex(3, 500), [900], []), :white, Limits { carrier: 4 })
+  expect found.winner == :black and found.threat?.carrier() == [400, 401, 1399, 1400]
+}
