@@ -25,6 +25,12 @@ test "once a game is proved won, its winner beats random intrusions" {
   }
 }
 
+test "a line of bridges across a 19 by 19 board is a win" {
+  stones = List.filled_by(9, step => 19 * (1 + 2 * step) + 13 - step)
+  found = Analysis.of(samples.with_stones(Board.hex(19, 19), stones, []), :white)
+  expect found.winner == :black and found.threat?.carrier().size == 20
+}
+
 // A row of black stones from shore to shore, each a bridge from the next.
 fn row_of_bridges(count: Size) -> Position {
   var borders = List<(Int, Int)>()

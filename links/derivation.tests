@@ -38,6 +38,21 @@ test "steps that break a rule are refused" {
   expect checked(bridge_steps + [:parallel(2, 0)], [0, 4], []) is none
 }
 
+test "a series that uses the same cells twice is refused" {
+  // Each of the two bridges from 0 to 4 to 2 needs cell 1.
+  other: List<Step> = [
+    :touch(4, 1),
+    :touch(1, 2),
+    :series(7, 8),
+    :touch(4, 5),
+    :touch(5, 2),
+    :series(10, 11),
+    :parallel(9, 12),
+  ]
+  expect checked(bridge_steps + other, [0, 2, 4], [], (4, 2)) is not none
+  expect checked(bridge_steps + other + [:series(6, 13)], [0, 2, 4], [], (0, 2)) is none
+}
+
 test "a bridge ignores a move elsewhere, and answers an intrusion" {
   var link = bridge()
   expect link.is_firm() and link.carrier() == [1, 3]

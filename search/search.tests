@@ -145,3 +145,8 @@ test "cells that share a bit never make a false link" {
   position = samples.scattered(edit rng, Board.hex(4, each(64, 70)), 240)
   expect check_folded_links(position) > 1000
 }
+
+test "nor do cells that share a bit and touch" {
+  // With no stones, each cell has the same bit as the one below it.
+  expect check_folded_links(Position.new(Board.hex(4, 64))) > 500
+}
