@@ -11,3 +11,12 @@
 4. Trimming the lists may lose a proof, but never creates a false one.
 5. If I'm told that a player wins, that player wins against every defense.
 6. A move that could save my game is never left out of the necessary defenses.
+
+## Other rules
+- A border may be given twice or in either order, and one from a cell to itself is ignored. A border or a shore that names a cell off the map is refused.
+- A cell may lie on any number of shores, and a shore may have no cells.
+- A shore counts as one of its player's stones, so two stones that touch the same shore are linked.
+- A refused move changes nothing. That includes an intrusion on a weak cell, which fails with `NoReply`.
+- `between` returns none if an end isn't the player's stone or shore.
+- If both players have already joined their shores, there's no winner, since a position doesn't say who was first.
+- The same position and limits always give the same answer.
