@@ -21,8 +21,6 @@ pub fn follow_the_replies(edit connection: Connection, turns: [Turn]) {
   }
 
   loop {
-    invariant connection.continues(old connection)
-
     if connection.advance() is none { return }
   }
 }

@@ -15,6 +15,7 @@ pub fn check(steps: [Step], position: Position, player: Player, ends: (Spot, Spo
 
   var made = List<Frozen<Link>>()
   for step in steps {
+    // Each step builds only on links that are already known to stand.
     invariant every link in made { stands(link, position, player) }
 
     made.push(Frozen.of(try check_step(step, made, position, player)))
