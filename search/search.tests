@@ -1,5 +1,5 @@
 import random
-import ../game/board { Board }
+import ../game/board { Board, Shores }
 import ../game/position { Position }
 import ../game/samples
 import ../links/derivation
@@ -118,9 +118,9 @@ test "wider masks find the same links" (seed: u64) {
 
 // Searches with 64 bits for more than 64 cells. Each firm link has to be firm by the check too,
 // once there are stones on its ends. Returns how many were tried.
-fn check_folded_links(position: Position) -> Size {
+fn check_folded_links(position: Position, limits: Limits = tight) -> Size {
   graph = Graph.new(position, :black)
-  search = Search<1>.run(graph, tight)
+  search = Search<1>.run(graph, limits)
   firm = search.pairs.filter(pair => not pair.firm.entries.is_empty())
   findings = search.findings()
   spots = List<Size>.filled_by(position.board.spot_count(), spot => spot)
@@ -149,4 +149,19 @@ test "cells that share a bit never make a false link" {
 test "nor do cells that share a bit and touch" {
   // With no stones, each cell has the same bit as the one below it.
   expect check_folded_links(Position.new(Board.hex(4, 64))) > 500
+
+  // Cell 0 only touches cell 64, which has four ways to cell 5. One stone on 64 cuts them all.
+  borders: List<(Int, Int)> = [
+    (0, 64),
+    (64, 1),
+    (64, 2),
+    (64, 3),
+    (64, 4),
+    (1, 5),
+    (2, 5),
+    (3, 5),
+    (4, 5),
+  ]
+  nowhere = Shores { first: [], second: [] }
+  expect check_folded_links(Position.new(Board.new(65, borders, nowhere, nowhere)), untrimmed) > 8
 }
