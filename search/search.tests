@@ -1,8 +1,10 @@
 import random
-import ../game/board { Board, Shores }
+import ../bench/games
+import ../game/board { Board, Player, Shores }
 import ../game/position { Position }
 import ../game/samples
 import ../links/derivation
+import ./plain { PlainSearch, Recipe, Recipes }
 
 // The plain version. It applies the two rules to everything until nothing new comes of it. Node n
 // is bit n of a carrier, and each link is listed from both ends.
@@ -164,4 +166,74 @@ test "nor do cells that share a bit and touch" {
   ]
   nowhere = Shores { first: [], second: [] }
   expect check_folded_links(Position.new(Board.new(65, borders, nowhere, nowhere)), untrimmed) > 8
+}
+
+fn Search.recipe<width>(self, id: LinkId, low: Node, high: Node) -> Recipe {
+  match @origins[id] {
+    :touch => plain.touch(low, high)
+    :series(middle, a, b) => {
+      first = @recipe(a, min(low, middle), max(low, middle))
+      plain.series(first, @recipe(b, min(middle, high), max(middle, high)))
+    }
+    :parallel(a, b) => plain.parallel(@recipe(a, low, high), @recipe(b, low, high))
+  }
+}
+
+fn Search.recipes<width>(self) -> Map<(Node, Node), Recipes> {
+  Map.of(@pairs, pair => {
+    firm = pair.firm.entries.map(entry => @recipe(entry.id, pair.low, pair.high))
+    threats = pair.threats.entries.map(entry => @recipe(entry.id, pair.low, pair.high))
+    ((pair.low, pair.high), Recipes { firm, threats })
+  })
+}
+
+fn keeps_the_plain_links<width>(position: Position, player: Player, limits: Limits) -> Bool {
+  graph = Graph.new(position, player)
+  Search<width>.run(graph, limits).recipes() == PlainSearch<width>.run(graph, limits).recipes()
+}
+
+test "under any limits, it keeps the links that the plain trimmed search does" (seed: u64) {
+  var rng = random.new(seed)
+  position = match rng.below(4) {
+    0 => samples.small_position(edit rng, 10)
+    1 => samples.scattered(edit rng, samples.grid(5, has_diagonals: true), 12)
+    2 => samples.scattered(edit rng, samples.random_board(edit rng, 20), 14)
+    else => samples.scattered(edit rng, Board.hex(6, 6), 24)
+  }
+
+  limits = Limits {
+    firm_links: rng.between(1, 12),
+    threats: rng.between(1, 40),
+    branches: rng.between(2, 8),
+    carrier: rng.below(30),
+    total_links: rng.below(3000),
+    joins_at_shores: rng.chance(0.5),
+  }
+
+  expect keeps_the_plain_links<1>(position, :black, limits)
+}
+
+test "and does so in real games, with the default limits" {
+  set_time_limit(120s)
+  var rng = random.new(each(1, 2)), position = Position.new(Board.hex(11, 11))
+  for turn, move in games.play(edit rng, position.board) {
+    player = Player.all[turn % 2]
+    position.place(player, move)
+    if turn % 9 == 8 { expect keeps_the_plain_links<2>(position, player, Limits {}) }
+  }
+}
+
+test "and where cells share a bit" {
+  var rng = random.new(each(1, 2))
+  position = samples.scattered(edit rng, Board.hex(4, 40), 130)
+  expect keeps_the_plain_links<1>(position, :black, Limits { carrier: 10 })
+}
+
+test "and where a pair has long lists" {
+  position = samples.with_stones(samples.grid(4, has_diagonals: true), [], [])
+  expect keeps_the_plain_links<1>(position, :black, Limits {
+    firm_links: 20,
+    threats: 70,
+    carrier: 8,
+  })
 }
