@@ -2,6 +2,7 @@
 //
 // Combining links never gives a smaller one. So if all those of one size are made before any of the
 // next, a link that's kept is never outdone by a later one, and no list needs sorting or removal.
+import ./bundler { Bundler }
 import ./findings { Findings, LinkId, Origin, record }
 import ./graph { Graph, Node }
 import ./hub { Hub, Matches, Span, Spoke }
@@ -29,6 +30,7 @@ type Search<width> {
   hubs: List<Hub<width>>,
   pairs: List<Pair<width>> = [],
   pair_index: PairIndex,
+  bundler: Bundler<width>,
   origins: List<Origin> = [],
   due: List<List<Size>> = [],  // For each size, the pairs that have queued a link of that size.
   size: Size = 0,              // The size of the links that are being made.
@@ -43,7 +45,15 @@ fn Search.run<width>(graph: Graph, limits: Limits) -> Search<width> {
 
   pair_index = PairIndex.new(hubs.size)
   first_middle = if limits.joins_at_shores { 0 } else { graph.shore_count() }
-  var search = Search { limits, first_middle, group_count: graph.group_count, hubs, pair_index }
+  var search = Search {
+    limits,
+    first_middle,
+    group_count: graph.group_count,
+    hubs,
+    pair_index,
+    bundler: Bundler<width>.new(limits),
+  }
+
   for (low, high) in graph.borders() { search.add_touch(low, high) }
   var matches = Matches.new()
   while search.can_grow() {
@@ -147,7 +157,7 @@ fn Search.add_firm<width>(edit self, pair: Size, entry: Entry<width>) {
 fn Search.add_threat<width>(edit self, pair: Size, entry: Entry<width>) {
   queued_before = @pairs[pair].queued.size
   @pairs[pair].threats.add(entry)
-  @pairs[pair].join_in_parallel(@limits, edit @origins)
+  @pairs[pair].join_in_parallel(edit @bundler, edit @origins)
   for link in @pairs[pair].queued[queued_before..] {
     @due.grow_to(link.size + 1, [])
     @due[link.size].push(pair)
