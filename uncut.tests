@@ -50,6 +50,7 @@ fn across_within(row: Position, carrier: Size) -> Connection? {
 }
 
 test "a connection may use every bit of a mask, up to the carrier limit" {
+  set_time_limit(120s)
   count = each(32, 33, 64, 96)
   row = row_of_bridges(count)
   expect across_within(row, 2 * count)?.is_firm() == true

@@ -1,21 +1,20 @@
 // Joins one pair's threats in parallel. A bundle is some of them together. Its weak cells are those
 // that all of its threats need, and once it has none, it's a firm link.
 import cpu/simd512
-import ./findings { LinkId, Origin, record }
 import ./limits { Limits }
+import ./lineage { BundleId, Lineage, Series }
 import ./mask { Mask }
+import ./pairs { Opening, Pairs, Queued, is_firm }
 
 const lanes = 16
 
-// A firm link, kept or queued, that a new one has to improve on.
-pub data Rival<width> { mask: Mask<width>, size: u32, id: LinkId }
-
-data Threat<width> { mask: Mask<width>, id: LinkId }
+data Threat<width> { mask: Mask<width>, series: Series }
 
 // It's filled again for each pair, so that its lists are only allocated once.
 pub type Bundler<width> {
   limits: Limits,
-  pub readonly rivals: List<Rival<width>> = [],
+  rivals: List<Queued<width>> = [],  // The firm links, kept or queued, that a new one has to beat.
+  old_count: Size = 0,               // The rivals after these are new.
   threats: List<Threat<width>> = [],
   end_count: Size = 0,  // How many bits of each mask are the pair's ends.
 
@@ -28,31 +27,47 @@ pub type Bundler<width> {
 
 pub fn Bundler.new<width>(limits: Limits) -> Bundler<width> { Bundler { limits } }
 
-pub inline fn Bundler.clear<width>(edit self) {
+// Finds the firm links that a pair's new threat makes with its earlier ones. Returns how many
+// bundles of several threats that took.
+pub inline fn Bundler.join<width>(
+  edit self,
+  kept: Pairs<width>,
+  opening: Opening,
+  edit made: Lineage,
+) -> Size {
   @rivals.clear()
   @threats.clear()
-}
+  var ends = Mask<width>.full()
+  for link in kept.links_of(opening.pair)[..opening.link_count] {
+    mask = kept.mask_of(link)
+    ends = ends.intersection(mask)
+    if is_firm(link) {
+      @rivals.push(Queued { mask, size: 0, bundle: 0 })
+    } else {
+      @add_threat(mask, link)
+    }
+  }
 
-pub inline fn Bundler.add_rival<width>(edit self, rival: Rival<width>) { @rivals.push(rival) }
-
-pub inline fn Bundler.add_threat<width>(edit self, mask: Mask<width>, id: LinkId) {
-  at = @threats.size
-  @threats.push(Threat { mask, id })
-  if at / lanes == @blocks.size { @blocks.push([[0; lanes]; width]) }
-  edit block = @blocks[at / lanes]
-  for word in 0..width { block[word][at % lanes] = mask.words[word] }
-}
-
-// Adds to the rivals each firm link that the last threat makes with the others.
-pub inline fn Bundler.join<width>(edit self, ends: Mask<width>, edit origins: List<Origin>) {
-  @end_count = ends.count()
+  kept.each_queued(opening.pair, link => @rivals.push(link))
+  (@old_count, @end_count) = (@rivals.size, ends.count())
   @helpers.clear()
   for base in 0..@threats.size by lanes {
     @helpers.push((u32(1) << min(@threats.size - base, lanes)) - 1)
   }
 
-  Threat { mask, id } = @threats[@threats.size - 1]
-  @widen(mask, mask.without(ends), id, 1, edit origins)
+  Threat { mask, series } = @threats[@threats.size - 1]
+  @widen(mask, mask.without(ends), made.add_bundle(none, series), 1, edit made)
+}
+
+// The firm links that the last join found.
+pub inline fn Bundler.made<width>(self) -> [Queued<width>] { @rivals[@old_count..] }
+
+inline fn Bundler.add_threat<width>(edit self, mask: Mask<width>, series: Series) {
+  at = @threats.size
+  @threats.push(Threat { mask, series })
+  if at / lanes == @blocks.size { @blocks.push([[0; lanes]; width]) }
+  edit block = @blocks[at / lanes]
+  for word in 0..width { block[word][at % lanes] = mask.words[word] }
 }
 
 // Some threat has to avoid the bundle's lowest weak cell, so only those that do are tried next.
@@ -60,10 +75,10 @@ simd fn Bundler.widen<width>(
   edit self,
   mask: Mask<width>,
   weak: Mask<width>,
-  id: LinkId,
+  id: BundleId,
   branches: Size,
-  edit origins: List<Origin>,
-) {
+  edit made: Lineage,
+) -> Size {
   simd512.enable()
   block_count = @threats.size.ceil_div(lanes)
   start = branches * block_count
@@ -80,7 +95,12 @@ simd fn Bundler.widen<width>(
     }
   }
 
-  if not hopeless.is_empty() { return }
+  if not hopeless.is_empty() {
+    made.drop_bundles(id)
+    return 0
+  }
+
+  var bundle_count: Size = 0
   cell = weak.lowest()
   known = @rivals.size
   for block in 0..block_count {
@@ -92,21 +112,23 @@ simd fn Bundler.widen<width>(
       size = wider.count() - @end_count
       if size > @limits.carrier or not @wants(wider, size, known) { continue }
       if left.is_empty() {
-        @rivals.push(Rival {
+        @rivals.push(Queued {
           mask: wider,
           size: u32(size),
-          id: record(edit origins, :parallel(id, threat.id)),
+          bundle: made.add_bundle(id, threat.series),
         })
-      } else if branches + 1 < @limits.branches {
-        rivals_before = @rivals.size
-        wider_id = record(edit origins, :parallel(id, threat.id))
 
+        bundle_count += 1
+      } else if branches + 1 < @limits.branches {
         // allow(may-not-terminate): each call has fewer weak cells.
-        @widen(wider, left, wider_id, branches + 1, edit origins)
-        if @rivals.size == rivals_before { origins.truncate(wider_id) }
+        below = @widen(wider, left, made.add_bundle(id, threat.series), branches + 1, edit made)
+        bundle_count += below + Int(below > 0)
       }
     }
   }
+
+  if bundle_count == 0 { made.drop_bundles(id) }
+  bundle_count
 }
 
 // Says whether a firm link would be wanted once the rivals that are no larger have been kept. The

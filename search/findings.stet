@@ -1,25 +1,14 @@
-// What a search leaves behind: how each link was made, and the best one for each pair of nodes.
+// What a search leaves behind: how each link was made, and the best one for each pair of groups.
 import ../game/board { Spot }
 import ../links/derivation { Step }
 import ./graph { Graph, Node }
-import ./pair_index { PairIndex }
-
-pub type LinkId = u32
-
-// A series names its middle node, then the half at its lower end, then the half at its higher end.
-pub type Origin = touch | series(Node, LinkId, LinkId) | parallel(LinkId, LinkId)
-
-pub fn record(edit origins: List<Origin>, origin: Origin) -> LinkId {
-  origins.push(origin)
-  LinkId(origins.size - 1)
-}
+import ./lineage { BundleId, Lineage, Origin, Series, Spoke, reversed }
 
 pub data Findings {
-  origins: List<Origin>,
-  pair_index: PairIndex,
+  lineage: Lineage,
 
-  // For each pair, its smallest firm link, or else its threats in parallel.
-  best: List<LinkId?>,
+  // For each pair of groups, lower first, its smallest firm link, or else its threats in parallel.
+  best: Map<(Node, Node), Origin>,
 }
 
 // Spells out the best link between two spots, a border at a time, for the check to follow.
@@ -27,12 +16,12 @@ pub fn Findings.steps(self, take graph: Graph, start: Spot, end: Spot) -> List<S
   (start_node, end_node) = (try graph.node_at(start), try graph.node_at(end))
   graph.move_anchor(start_node, start)
   graph.move_anchor(end_node, end)
-  var writer = Writer { origins: @origins, graph }
+  var writer = Writer { lineage: @lineage, graph }
   if start_node == end_node {
     _ = writer.add_path(graph.path_to_anchor(start))
   } else {
-    link = try @best[try @pair_index.get(start_node, end_node)]
-    _ = writer.add_link(link, start_node, end_node)
+    origin = try @best.get((min(start_node, end_node), max(start_node, end_node)))
+    _ = writer.add_link(origin, start_node, end_node)
   }
 
   writer.steps
@@ -40,10 +29,10 @@ pub fn Findings.steps(self, take graph: Graph, start: Spot, end: Spot) -> List<S
 
 // Each of its methods returns the index of the step that completes what it added.
 type Writer {
-  origins: [Origin],
+  lineage: read Lineage,
   graph: read Graph,
   steps: List<Step> = [],
-  written: Map<(LinkId, Node), Size> = Map(),  // By link, and the end that it starts from.
+  written: Map<Spoke, Size> = Map(),
 }
 
 fn Writer.add(edit self, step: Step) -> Size {
@@ -63,25 +52,36 @@ fn Writer.add_path(edit self, path: [Spot]) -> Size {
   @add(:series(first, second))
 }
 
-fn Writer.add_link(edit self, link: LinkId, start: Node, end: Node) -> Size {
-  if @written.get((link, start)) is some(step) { return step }
-  step = match @origins[link] {
+fn Writer.add_link(edit self, origin: Origin, start: Node, end: Node) -> Size {
+  match origin {
     :touch => @add_path(@graph.path_across(start, end))
-    :series(middle, low_half, high_half) => {
-      (near, far) = if start < end { (low_half, high_half) } else { (high_half, low_half) }
-
-      // allow(may-not-terminate): a link is made only from earlier ones.
-      first = @add_link(near, start, middle)
-      second = @add_link(far, middle, end)
-      @add(:series(first, second))
-    }
-    :parallel(one, other) => {
-      first = @add_link(one, start, end)
-      second = @add_link(other, start, end)
-      @add(:parallel(first, second))
-    }
+    :series(series) => @add_series(series, start)
+    :parallel(bundle) => @add_bundle(bundle, start)
   }
+}
 
-  @written[(link, start)] = step
+fn Writer.add_spoke(edit self, spoke: Spoke) -> Size {
+  if @written.get(spoke) is some(step) { return step }
+  (start, end) = (@lineage.far_ends[reversed(spoke)], @lineage.far_ends[spoke])
+
+  // allow(may-not-terminate): a link is made only from earlier ones.
+  step = @add_link(@lineage.origins[spoke / 2], start, end)
+  @written[spoke] = step
   step
+}
+
+fn Writer.add_series(edit self, series: Series, start: Node) -> Size {
+  Series { first, second } = series
+  (back, onward) = if @lineage.far_ends[first] == start { (first, second) } else { (second, first) }
+  near = @add_spoke(reversed(back))
+  far = @add_spoke(onward)
+  @add(:series(near, far))
+}
+
+fn Writer.add_bundle(edit self, id: BundleId, start: Node) -> Size {
+  bundle = @lineage.bundles[id]
+  earlier = bundle.earlier else return @add_series(bundle.threat, start)
+  first = @add_bundle(earlier, start)
+  second = @add_series(bundle.threat, start)
+  @add(:parallel(first, second))
 }

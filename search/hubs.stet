@@ -1,11 +1,8 @@
 // The firm links that end at each node, and the loop that tests them against each other.
 import ./agenda { Agenda }
 import ./graph { Node }
+import ./lineage { Spoke }
 import ./mask { Mask }
-
-// A firm link, as seen from one of its ends. Link n is spoke 2n from one end, and 2n + 1 from the
-// other.
-pub type Spoke = u32
 
 const lanes = 8
 
@@ -63,6 +60,10 @@ pub fn Hubs.new<width>(node_count: Size, group_count: Size) -> Hubs<width> {
 }
 
 pub inline fn Hubs.bit<width>(self, node: Node) -> Mask<width> { @hubs[node].bit }
+
+pub inline fn Hubs.bits<width>(self, ends: (Node, Node)) -> Mask<width> {
+  @bit(ends.0).union(@bit(ends.1))
+}
 
 pub inline fn Hubs.add<width>(edit self, node: Node, spoke: Spoke, mask: Mask<width>) {
   edit hub = @hubs[node]

@@ -61,3 +61,10 @@ pub inline fn Mask.lowest<width>(self) -> Mask<width> {
 
   Mask { words }
 }
+
+// Folds the mask into one word. If a mask lies within another, so does its sketch.
+pub inline fn Mask.sketch<width>(self) -> u64 {
+  var bits: u64 = 0
+  for i in 0..width { bits |= @words[i] }
+  bits
+}

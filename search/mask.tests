@@ -15,3 +15,4 @@ test "masks agree with lists of numbers" (a: List<u8>, b: List<u8>) {
 }
 
 expect Mask<2>.of(130) == Mask<2>.of(2)
+expect mask_of([1, 65, 130]).sketch() == 0b110

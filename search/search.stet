@@ -2,14 +2,18 @@
 //
 // Combining links never gives a smaller one. So if all those of one size are made before any of the
 // next, a link that's kept is never outdone by a later one, and no list needs sorting or removal.
+// Among links of one size, the order decides which survive trimming, and plain.tests pins it.
+import hint
 import ./agenda { Agenda }
 import ./bundler { Bundler }
-import ./findings { Findings, LinkId, Origin, record }
+import ./findings { Findings }
 import ./graph { Graph, Node }
-import ./hubs { Hubs, Job, Matches, Progress, Spoke }
+import ./hubs { Hubs, Job, Matches, Progress }
 import ./limits { Limits }
-import ./pair { Entry, Pair }
+import ./lineage { Lineage, Origin, Series, reversed }
+import ./mask { Mask }
 import ./pair_index { PairIndex }
+import ./pairs { Offer, Opening, PairId, Pairs, Queued, is_firm }
 
 // Runs the search with the narrowest masks that have a bit for each empty cell.
 pub fn run(graph: Graph, limits: Limits) -> Findings {
@@ -28,44 +32,45 @@ type Search<width> {
   first_middle: Size,  // Links aren't joined at the nodes before this one.
   group_count: Size,
   hubs: Hubs<width>,
-  firm: List<Entry<width>> = [],
-  far_ends: List<Node> = [],  // For each spoke.
-  matches: Matches = Matches {},
-  extended: List<u32>,  // For each group, how many of its spokes have been joined to its touches.
-  pairs: List<Pair<width>> = [],
   pair_index: PairIndex,
-  bundler: Bundler<width>,
-  origins: List<Origin> = [],
-  // For each size, the pairs that have queued a link of that size.
-  due: Agenda<u32> = Agenda.new(),
+  pairs: Pairs<width>,
+  lineage: Lineage = Lineage.new(),
+  due: Agenda<PairId> = Agenda.new(),  // The pair of each queued link.
+  extended: List<u32>,  // For each group, how many of its spokes have been joined to its touches.
   size: Size = 0,  // The size of the links that are being made.
+  link_count: Size = 0,  // Each bundle of several threats counts too.
+
+  // Scratch space.
+  bundler: Bundler<width>,
+  matches: Matches = Matches {},
+  offers: List<Offer> = [],
+  new_ends: List<(Node, Node)> = [],
+  openings: List<Opening> = [],
 }
 
 fn Search.run<width>(graph: Graph, limits: Limits) -> Search<width> {
-  hubs = Hubs<width>.new(graph.node_count(), graph.group_count)
-  pair_index = PairIndex.new(graph.node_count())
-  first_middle = if limits.joins_at_shores { 0 } else { graph.shore_count() }
   var search = Search {
     limits,
-    first_middle,
+    first_middle: if limits.joins_at_shores { 0 } else { graph.shore_count() },
     group_count: graph.group_count,
-    hubs,
+    hubs: Hubs<width>.new(graph.node_count(), graph.group_count),
+    pair_index: PairIndex.new(graph.node_count()),
+    pairs: Pairs<width>.new(limits, 24 * graph.node_count()),
     extended: List.filled(graph.group_count, u32(0)),
-    pair_index,
     bundler: Bundler<width>.new(limits),
   }
 
-  for (low, high) in graph.borders() { search.add_touch(low, high) }
-  var jobs = List<Job>(), due = List<u32>()
+  search.add_touches(graph.borders())
+  var jobs = List<Job>(), due = List<PairId>()
   while search.can_grow() {
     search.due.list_due(search.size, edit due)
-    for pair in reverse due { search.admit_queued(pair) }
+    search.admit_queued(due)
     search.hubs.list_jobs(search.size, edit jobs)
     at_groups = jobs.partition_point(job => job.hub < graph.group_count)
-    search.join_in_series(jobs[..at_groups])
+    search.join_at_groups(jobs[..at_groups])
     search.extend_by_touches()
     search.hubs.close(u32(search.size))
-    search.join_in_series(jobs[at_groups..])
+    search.join_at_empty_cells(jobs[at_groups..])
     search.size += 1
   }
 
@@ -77,21 +82,54 @@ fn Search.can_grow<width>(self) -> Bool {
   @size == 0 or @hubs.has_jobs_from(@size) or @size < @due.end()
 }
 
-inline fn Search.is_full<width>(self) -> Bool { @origins.size >= @limits.total_links }
+inline fn Search.is_full<width>(self) -> Bool { @link_count >= @limits.total_links }
 
-fn Search.add_touch<width>(edit self, low: Node, high: Node) {
+simd fn Search.add_touches<width>(edit self, take borders: List<(Node, Node)>) {
   // If two cells that share a bit were linked, one could be taken for the other, and be lost from a
   // carrier. Any other way for them to meet is stopped by the test for overlap.
-  if @hubs.bit(low).overlaps(@hubs.bit(high)) { return }
-  pair = @pair_of(low, high)
-  id = record(edit @origins, :touch)
-  @add_firm(pair, Entry { mask: @pairs[pair].ends, id })
+  borders.retain(((low, high)) => not @hubs.bit(low).overlaps(@hubs.bit(high)))
+  @pairs.add_pairs(borders.size, at => @hubs.bits(borders[at]))
+  for at, ends in borders {
+    @add_firm(@pair_index.number(ends.0, ends.1, PairId(at)), ends, @hubs.bits(ends), :touch)
+  }
+
+  @link_count = borders.size
 }
 
-fn Search.admit_queued<width>(edit self, pair: u32) {
-  at = @pairs[pair].queued.find_where(link => link.size == @size) else panic("a link is due")
-  link = @pairs[pair].queued.swap_remove(at)
-  if @pairs[pair].firm.wants(link.entry.mask, @limits.firm_links) { @add_firm(pair, link.entry) }
+simd fn Search.admit_queued<width>(edit self, due: [PairId]) {
+  for pair in reverse due {
+    Queued { mask, bundle, .. } = @pairs.take_queued(pair, @size)
+    if not @pairs.wants_firm(pair, mask) { continue }
+    @add_firm(pair, @lineage.ends(@lineage.bundles[bundle].threat), mask, :parallel(bundle))
+  }
+}
+
+inline fn Search.add_firm<width>(
+  edit self,
+  pair: PairId,
+  ends: (Node, Node),
+  mask: Mask<width>,
+  origin: Origin,
+) {
+  spoke = @lineage.add_firm(ends.0, ends.1, origin)
+  @pairs.add_firm(pair, spoke, mask)
+  if ends.0 >= @first_middle { @hubs.add(ends.0, spoke, mask) }
+  if ends.1 >= @first_middle { @hubs.add(ends.1, reversed(spoke), mask) }
+}
+
+// Two firm links that meet at a group make another.
+simd fn Search.join_at_groups<width>(edit self, jobs: [Job]) {
+  var progress = Progress {}
+  while progress.job < jobs.size {
+    for at in 0..@next_offers(jobs, edit progress) {
+      if @is_full() { return }
+      Offer { series, pair } = @offers[at]
+      mask = @pairs.mask_of(series)
+      if not @pairs.wants_firm(pair, mask) { continue }
+      @add_firm(pair, @lineage.ends(series), mask, :series(series))
+      @link_count += 1
+    }
+  }
 }
 
 // A link that's joined to a touch stays the same size, and may then be extended at its other end.
@@ -102,73 +140,113 @@ fn Search.extend_by_touches<width>(edit self) {
     for group in @first_middle..@group_count {
       job = @hubs.touch_job(Node(group), @extended[group])
       if job.one.size() == 0 { continue }
-      @join_in_series([job])
+      @join_at_groups([job])
       @extended[group] = job.one.end
       has_grown = true
     }
   }
 }
 
-// Two firm links that meet at a group make another. If they meet at an empty cell, they make a
-// threat, whose carrier has that cell too.
-fn Search.join_in_series<width>(edit self, jobs: [Job]) {
+// Two firm links that meet at an empty cell make a threat, whose carrier has that cell too.
+simd fn Search.join_at_empty_cells<width>(edit self, jobs: [Job]) {
   var progress = Progress {}
   while progress.job < jobs.size and not @is_full() {
-    @hubs.match_batch(jobs, edit progress, edit @matches)
-    for at in 0..@matches.count { @offer_series(@matches.firsts[at], @matches.seconds[at]) }
+    offer_count = @next_offers(jobs, edit progress)
+    sifted_count = @pairs.sift(edit @offers[..offer_count])
+    @openings.grow_to(sifted_count, Opening { pair: 0, link_count: 0, kept_count: 0 })
+    (kept_count, opening_count) = @pairs.keep_threats(edit @offers[..sifted_count], edit @openings)
+
+    // The limit on links applies as if each threat had been joined before the next was kept.
+    var counted = 0
+    for at in 0..opening_count {
+      opening = @openings[at]
+      if opening.kept_count - counted > @room() { break }
+      @link_count += opening.kept_count - counted
+      counted = opening.kept_count
+      @join_in_parallel(opening)
+    }
+
+    allowed = min(kept_count - counted, @room())
+    @link_count += allowed
+    for offer in @offers[counted + allowed..kept_count] { @pairs.drop_last_threat(offer.pair) }
   }
 }
 
-inline fn Search.offer_series<width>(edit self, first: Spoke, second: Spoke) {
-  (start, middle, end) = (@far_ends[first], @far_ends[first ^ 1], @far_ends[second])
-  if start == end or @is_full() { return }
-  pair = @pair_of(start, end)
-  (a, b) = (@firm[first / 2], @firm[second / 2])
-  mask = a.mask.union(b.mask)
-  is_firm = middle < @group_count
-  if is_firm {
-    if not @pairs[pair].firm.wants(mask, @limits.firm_links) { return }
-  } else {
-    if not @pairs[pair].threats.wants(mask, @limits.threats) { return }
-    if @pairs[pair].firm.has_part_of(mask) { return }
+inline fn Search.room<width>(self) -> Size { max(@limits.total_links - @link_count, 0) }
+
+// Puts the jobs' next batch of matches at the front of the offers, and returns how many there are.
+simd fn Search.next_offers<width>(edit self, jobs: [Job], edit progress: Progress) -> Size {
+  hint.no_inline()
+  @hubs.match_batch(jobs, edit progress, edit @matches)
+  count = @matches.count
+  @offers.grow_to(count, Offer { series: Series { first: 0, second: 0 }, pair: 0 })
+  @new_ends.grow_to(count, (0, 0))
+  (firsts, seconds) = (@matches.firsts[..count], @matches.seconds[..count])
+  edit offers = @offers[..count]
+  edit new_ends = @new_ends[..count]
+  var offer_count: Size = 0, new_count: Size = 0
+  known = @pairs.count()
+  for at in 0..count {
+    series = Series { first: firsts[at], second: seconds[at] }
+    (start, end) = @lineage.ends(series)
+    if start == end { continue }
+    next = PairId(known + new_count)
+    pair = @pair_index.number(start, end, next)
+    new_ends[new_count] = (start, end)
+    new_count += Int(pair == next)
+    offers[offer_count] = Offer { series, pair }
+    offer_count += 1
   }
 
-  id = record(
-    edit @origins,
-    if start < end { :series(middle, a.id, b.id) } else { :series(middle, b.id, a.id) },
-  )
-  if is_firm { @add_firm(pair, Entry { mask, id }) } else { @add_threat(pair, Entry { mask, id }) }
+  @pairs.add_pairs(new_count, at => @hubs.bits(@new_ends[at]))
+  offer_count
 }
 
-fn Search.add_firm<width>(edit self, pair: Size, entry: Entry<width>) {
-  (low, high) = (@pairs[pair].low, @pairs[pair].high)
-  @pairs[pair].firm.add(entry)
-  spoke = Spoke(@far_ends.size)
-  @firm.push(entry)
-  @far_ends.extend([high, low])
-  if low >= @first_middle { @hubs.add(low, spoke, entry.mask) }
-  if high >= @first_middle { @hubs.add(high, spoke + 1, entry.mask) }
+// Queues the firm links that a new threat makes in parallel with its pair's earlier ones.
+inline fn Search.join_in_parallel<width>(edit self, opening: Opening) {
+  links = @pairs.links_of(opening.pair)[..opening.link_count]
+  if links is [older, newer] {
+    // This is the usual case, and the two share only their ends.
+    (a, b) = (@pairs.mask_of(older), @pairs.mask_of(newer))
+    size = a.union(b).without(a.intersection(b)).count()
+    if size > @limits.carrier { return }
+    bundle = @lineage.add_bundle(@lineage.add_bundle(none, newer), older)
+    @link_count += 1
+    @queue(opening.pair, Queued { mask: a.union(b), size: u32(size), bundle })
+    return
+  }
+
+  @link_count += @bundler.join(@pairs, opening, edit @lineage)
+  for at in 0..@bundler.made().size { @queue(opening.pair, @bundler.made()[at]) }
 }
 
-fn Search.add_threat<width>(edit self, pair: Size, entry: Entry<width>) {
-  queued_before = @pairs[pair].queued.size
-  @pairs[pair].threats.add(entry)
-  @pairs[pair].join_in_parallel(edit @bundler, edit @origins)
-  for link in @pairs[pair].queued[queued_before..] { @due.add(link.size, u32(pair)) }
+inline fn Search.queue<width>(edit self, pair: PairId, link: Queued<width>) {
+  @pairs.queue(pair, link)
+  @due.add(link.size, pair)
 }
 
-inline fn Search.pair_of<width>(edit self, a: Node, b: Node) -> u32 {
-  @pair_index.get(a, b) else @add_pair(a, b)
+// Callers can only ask about their own stones, so by default it leaves out the empty cells' pairs.
+fn Search.findings<width>(take self, node_count: Size? = none) -> Findings {
+  var best = Map<(Node, Node), Origin>()
+  @pair_index.each_below(node_count else @group_count, (ends, pair) => {
+    if best_link(@pairs, pair, edit @lineage) is some(origin) { best[ends] = origin }
+  })
+
+  Findings { lineage: @lineage, best }
 }
 
-fn Search.add_pair<width>(edit self, a: Node, b: Node) -> u32 {
-  pair = u32(@pairs.size)
-  @pair_index.put(a, b, pair)
-  @pairs.push(Pair.new(min(a, b), max(a, b), @hubs.bit(a).union(@hubs.bit(b))))
-  pair
-}
+// Returns the smallest firm link, or else the threats in parallel, with as few weak cells as can
+// be.
+fn best_link<width>(kept: Pairs<width>, pair: PairId, edit made: Lineage) -> Origin? {
+  links = kept.links_of(pair)
+  if links.first_where(is_firm) is some(smallest) { return made.origins[smallest.first / 2] }
+  first = try links.first()
+  var bundle = made.add_bundle(none, first), weak = kept.mask_of(first)
+  for threat in links {
+    if weak.is_within(kept.mask_of(threat)) { continue }
+    weak = weak.intersection(kept.mask_of(threat))
+    bundle = made.add_bundle(bundle, threat)
+  }
 
-fn Search.findings<width>(take self) -> Findings {
-  best = @pairs.map(pair => pair.best(edit @origins))
-  Findings { origins: @origins, pair_index: @pair_index, best }
+  :parallel(bundle)
 }

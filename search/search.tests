@@ -87,12 +87,12 @@ const untrimmed = Limits { firm_links: 10_000, threats: 10_000, branches: 64 }
 
 fn fast_links(graph: Graph, joins_at_shores: Bool) -> List<PlainLink> {
   var links = List<PlainLink>()
-  for pair in Search<1>.run(graph, Limits { ..untrimmed, joins_at_shores }).pairs {
-    for (entries, is_firm) in [(pair.firm.entries, true), (pair.threats.entries, false)] {
-      for entry in entries {
-        carrier = Int(entry.mask.without(pair.ends).words[0]) << graph.group_count
-        links.push(PlainLink { start: pair.low, end: pair.high, carrier, is_firm })
-      }
+  search = Search<1>.run(graph, Limits { ..untrimmed, joins_at_shores })
+  for ends, kept in search.links(graph) {
+    for link in kept {
+      cells = search.pairs.mask_of(link).without(search.hubs.bits(ends))
+      carrier = Int(cells.words[0]) << graph.group_count
+      links.push(PlainLink { start: ends.0, end: ends.1, carrier, is_firm: pairs.is_firm(link) })
     }
   }
 
@@ -111,11 +111,11 @@ const tight = Limits { firm_links: 1, threats: 2, carrier: 12 }
 test "wider masks find the same links" (seed: u64) {
   var rng = random.new(seed)
   graph = Graph.new(samples.scattered(edit rng, Board.hex(9, 10), 70), :black)
-  expected = Search<2>.run(graph, tight).origins
-  expect Search<3>.run(graph, tight).origins == expected
-  expect Search<4>.run(graph, tight).origins == expected
-  expect Search<6>.run(graph, tight).origins == expected
-  expect Search<16>.run(graph, tight).origins == expected
+  expected = Search<2>.run(graph, tight).lineage
+  expect Search<3>.run(graph, tight).lineage == expected
+  expect Search<4>.run(graph, tight).lineage == expected
+  expect Search<6>.run(graph, tight).lineage == expected
+  expect Search<16>.run(graph, tight).lineage == expected
 }
 
 // Searches with 64 bits for more than 64 cells. Each firm link has to be firm by the check too,
@@ -123,13 +123,11 @@ test "wider masks find the same links" (seed: u64) {
 fn check_folded_links(position: Position, limits: Limits = tight) -> Size {
   graph = Graph.new(position, :black)
   search = Search<1>.run(graph, limits)
-  firm = search.pairs.filter(pair => not pair.firm.entries.is_empty())
-  findings = search.findings()
+  firm = search.links(graph).filter((_, kept) => kept.any(pairs.is_firm)).keys()
+  findings = search.findings(graph.node_count())
   spots = List<Size>.filled_by(position.board.spot_count(), spot => spot)
-  for pair in firm {
-    ends = [pair.low, pair.high].filter_map(
-      node => spots.find_where(spot => graph.node_at(spot) == node)
-    )
+  for (low, high) in firm {
+    ends = [low, high].filter_map(node => spots.find_where(spot => graph.node_at(spot) == node))
     var filled = copy position
     for end in ends {
       if filled.is_free(end) { filled.place(:black, end) }
@@ -168,28 +166,48 @@ test "nor do cells that share a bit and touch" {
   expect check_folded_links(Position.new(Board.new(65, borders, nowhere, nowhere)), untrimmed) > 8
 }
 
-fn Search.recipe<width>(self, id: LinkId, low: Node, high: Node) -> Recipe {
-  match @origins[id] {
-    :touch => plain.touch(low, high)
-    :series(middle, a, b) => {
-      first = @recipe(a, min(low, middle), max(low, middle))
-      plain.series(first, @recipe(b, min(middle, high), max(middle, high)))
-    }
-    :parallel(a, b) => plain.parallel(@recipe(a, low, high), @recipe(b, low, high))
-  }
+fn Search.links<width>(self, graph: Graph) -> Map<(Node, Node), List<Series>> {
+  var found = Map<(Node, Node), List<Series>>()
+  @pair_index.each_below(graph.node_count(), (ends, pair) => {
+    // A pair may have a number but no links, if the search filled up in the middle of a batch.
+    if not @pairs.links_of(pair).is_empty() { found[ends] = @pairs.links_of(pair) }
+  })
+
+  found
 }
 
-fn Search.recipes<width>(self) -> Map<(Node, Node), Recipes> {
-  Map.of(@pairs, pair => {
-    firm = pair.firm.entries.map(entry => @recipe(entry.id, pair.low, pair.high))
-    threats = pair.threats.entries.map(entry => @recipe(entry.id, pair.low, pair.high))
-    ((pair.low, pair.high), Recipes { firm, threats })
-  })
+fn series_recipe(firm: [Recipe], link: Series) -> Recipe {
+  plain.series(firm[link.first / 2], firm[link.second / 2])
+}
+
+fn bundle_recipe(made: Lineage, firm: [Recipe], id: u32) -> Recipe {
+  last = series_recipe(firm, made.bundles[id].threat)
+  earlier = made.bundles[id].earlier else return last
+  plain.parallel(bundle_recipe(made, firm, earlier), last)
+}
+
+fn Search.recipes<width>(self, graph: Graph) -> Map<(Node, Node), Recipes> {
+  var known = List<Recipe>(), found = Map<(Node, Node), Recipes>()
+  for at, origin in @lineage.origins {
+    known.push(match origin {
+      :touch => plain.touch(@lineage.far_ends[2 * at], @lineage.far_ends[2 * at + 1])
+      :series(link) => series_recipe(known, link)
+      :parallel(bundle) => bundle_recipe(@lineage, known, bundle)
+    })
+  }
+
+  for ends, kept in @links(graph) {
+    firm = kept.filter(pairs.is_firm).map(link => known[link.first / 2])
+    threats = kept.filter(link => not pairs.is_firm(link)).map(link => series_recipe(known, link))
+    found[ends] = Recipes { firm, threats }
+  }
+
+  found
 }
 
 fn keeps_the_plain_links<width>(position: Position, player: Player, limits: Limits) -> Bool {
   graph = Graph.new(position, player)
-  Search<width>.run(graph, limits).recipes() == PlainSearch<width>.run(graph, limits).recipes()
+  Search<width>.run(graph, limits).recipes(graph) == PlainSearch<width>.run(graph, limits).recipes()
 }
 
 test "under any limits, it keeps the links that the plain trimmed search does" (seed: u64) {
