@@ -1,4 +1,6 @@
 // The firm links that end at each node, and the loop that tests them against each other.
+import hint
+import cpu/simd512
 import ./agenda { Agenda }
 import ./graph { Node }
 import ./lineage { Spoke }
@@ -162,6 +164,8 @@ pub simd fn Hubs.match_batch<width>(
   edit progress: Progress,
   edit matches: Matches,
 ) {
+  hint.no_inline()
+  simd512.enable()
   var count = 0, skipped = progress.blocks
   for at in progress.job..jobs.size {
     Job { hub, one, other } = jobs[at]

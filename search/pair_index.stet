@@ -1,43 +1,70 @@
-// Numbers the pairs of nodes that have links.
-import hint
+// Gives each pair of nodes a slot, which holds the pair's number, or 0 until it has one.
+import cpu/simd
 import ./graph { Node }
+import ./lineage { Spoke }
 
-// Pairs of the first nodes are looked up in a triangular table, which covers any usual board. Its
-// size grows with their number squared, so the rest go in a Map.
+// Pairs of the first nodes have their slots in a triangular table, which covers any usual board.
+// Its size grows with their number squared, so the rest get slots after it, as they're needed.
 const max_table_side = 1024
+const table_end = max_table_side * (max_table_side + 1) / 2
 
-// The table holds one more than each pair's number, so that 0 means none.
-pub type PairIndex { table: List<u32>, others: Map<(Node, Node), u32> = Map() }
+pub type Slot = u32
+
+pub type PairIndex { pub numbers: List<u32>, others: Map<(Node, Node), Slot> = Map() }
 
 pub fn PairIndex.new(node_count: Size) -> PairIndex {
   side = min(node_count, max_table_side)
-  PairIndex { table: List.filled(side * (side + 1) / 2, u32(0)) }
+  PairIndex { numbers: List.filled(side * (side + 1) / 2, u32(0)) }
 }
 
-// Returns the number of a pair of nodes, which may be in either order. A new pair gets `next`.
-pub inline fn PairIndex.number(edit self, a: Node, b: Node, next: u32) -> u32 {
-  (low, high) = (min(a, b), max(a, b))
-  if high >= max_table_side { return @number_beyond_table(low, high, next) }
-  edit slot = @table[Int(high) * (high + 1) / 2 + low]
-  fresh = next + 1
-  slot = if slot == 0 { fresh } else { slot }
-  slot - 1
+// This is at least `table_end` if either node is beyond the table.
+inline fn table_slot(a: Node, b: Node) -> Slot {
+  (low, high) = (min(min(a, b), max_table_side), min(max(a, b), max_table_side))
+  high * (high + 1) / 2 + low
 }
 
-fn PairIndex.number_beyond_table(edit self, low: Node, high: Node, next: u32) -> u32 {
-  hint.no_inline()
-  @others.get_or_insert((low, high), next)
+// The nodes may be in either order.
+pub inline fn PairIndex.slot(edit self, a: Node, b: Node) -> Slot {
+  slot = table_slot(a, b)
+  if slot < table_end { slot } else { @slot_beyond_table(min(a, b), max(a, b)) }
+}
+
+fn PairIndex.slot_beyond_table(edit self, low: Node, high: Node) -> Slot {
+  slot = @others.get_or_insert((low, high), Slot(@numbers.size))
+  if slot == @numbers.size { @numbers.push(0) }
+  slot
+}
+
+// Finds the slot for the far ends of each two spokes.
+pub simd fn PairIndex.find_slots(
+  edit self,
+  far_ends: [Node],
+  firsts: [Spoke],
+  seconds: [Spoke],
+  edit slots: [Slot],
+) {
+  require firsts.size == slots.size, seconds.size == slots.size
+
+  simd.enable_gathers()
+  for at in 0..slots.size {
+    slots[at] = table_slot(far_ends[firsts[at]], far_ends[seconds[at]])
+  }
+
+  if @numbers.size < table_end { return }
+  for at in 0..slots.size {
+    slots[at] = @slot(far_ends[firsts[at]], far_ends[seconds[at]])
+  }
 }
 
 // Visits each numbered pair of the first nodes, with the lower node first.
 pub fn PairIndex.each_below(self, node_count: Size, visit: fn((Node, Node), u32)) {
   for high in 0..min(node_count, max_table_side) {
-    for low, slot in @table[high * (high + 1) / 2..][..high] {
-      if slot != 0 { visit((Node(low), Node(high)), slot - 1) }
+    for low, pair in @numbers[high * (high + 1) / 2..][..high] {
+      if pair != 0 { visit((Node(low), Node(high)), pair) }
     }
   }
 
-  for ends, pair in @others {
-    if ends.1 < node_count { visit(ends, pair) }
+  for (low, high), slot in @others {
+    if low < high < node_count and @numbers[slot] != 0 { visit((low, high), @numbers[slot]) }
   }
 }

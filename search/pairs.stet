@@ -5,18 +5,25 @@
 // counts only its carrier.
 import hint
 import cpu/simd512
+import ./graph { Node }
+import ./hubs { Hubs }
 import ./limits { Limits }
-import ./lineage { BundleId, Series, Spoke, reversed }
+import ./lineage { BundleId, Lineage, Series, Spoke, reversed }
 import ./mask { Mask }
+import ./pair_index { PairIndex, Slot }
 
 pub type PairId = u32
 
-// A series that the search has found, and the pair of its ends.
-pub data Offer { series: Series, pair: PairId }
+// Two numbers stand for no real pair: one that has no links yet, and a group paired with itself.
+const no_links = 0
+const same_ends = 1
+
+// A series that the search has found, and the slot of its ends.
+pub data Offer { series: Series, slot: Slot }
 
 // A threat that left its pair's threats with no cell in common. It's the last of the pair's first
 // `link_count` links, and the last of the batch's first `kept_count` threats.
-pub data Opening { pair: PairId, link_count: u32, kept_count: u32 }
+pub data Opening { slot: Slot, pair: PairId, link_count: u32, kept_count: u32 }
 
 // A firm link that waits for the search to reach its size.
 pub data Queued<width> { mask: Mask<width>, size: u32, bundle: BundleId }
@@ -26,6 +33,9 @@ data Kept<width> { shared: Mask<width>, count: u32, earlier: u32 }
 data Waiting<width> { link: Queued<width>, earlier: u32 }
 
 data Pair<width> {
+  // No threat that has all of these bits is wanted. It's the reason that the last one was refused,
+  // which is the likeliest reason for the next.
+  veto: Mask<width>,
   weak: Mask<width>,  // The cells that all of its threats need.
   start: u32,         // Where its links are in the pool.
   count: u32 = 0,
@@ -39,33 +49,46 @@ const first_room = 4
 
 // How many sketches are tested at once. The pool has this many spare slots at its end.
 const lanes = 16
+const pool_step = 256
 
 pub type Pairs<width> {
   limits: Limits,
-  pairs: List<Pair<width>> = [],
+  pub index: PairIndex,
+  pairs: List<Pair<width>>,
   masks: List<Mask<width>> = [],  // For each firm link. A threat's is the union of two of them.
 
   // The pool has each pair's links in a row, oldest first. A firm link is listed as both of its own
   // spokes, which gives the right mask and ends.
-  links: List<Series>,
-  sketches: List<u64>,
+  links: List<Series> = [],
+  sketches: List<u64> = [],
+  pool_used: u32 = 0,
   kept: List<Kept<width>>,  // Item n + 1 sums up firm link n and its pair's earlier ones.
   waiting: List<Waiting<width>>,
 }
 
 const unused = Series { first: 0, second: 0 }
 
-pub fn Pairs.new<width>(limits: Limits, likely_count: Size) -> Pairs<width> {
+pub fn Pairs.new<width>(limits: Limits, node_count: Size, group_count: Size) -> Pairs<width> {
   var made = Pairs {
     limits,
-    links: List.filled(lanes, unused),
-    sketches: List.filled(lanes, u64(0)),
+    index: PairIndex.new(node_count),
+    pairs: [Mask<width>.full(), Mask<width>.empty()].map(veto => Pair {
+      veto,
+      weak: veto,
+      start: 0,
+    }),
     kept: [Kept { shared: Mask<width>.full(), count: 0, earlier: 0 }],
     waiting: [
       Waiting { link: Queued { mask: Mask<width>.full(), size: 0, bundle: 0 }, earlier: 0 },
     ],
   }
 
+  for group in 0..group_count {
+    slot = made.index.slot(Node(group), Node(group))
+    made.index.numbers[slot] = same_ends
+  }
+
+  likely_count = 24 * node_count
   made.pairs.reserve(likely_count)
   made.links.reserve(6 * likely_count)
   made.sketches.reserve(6 * likely_count)
@@ -77,23 +100,35 @@ pub fn Pairs.new<width>(limits: Limits, likely_count: Size) -> Pairs<width> {
 
 pub inline fn is_firm(link: Series) -> Bool { link.first == reversed(link.second) }
 
-pub inline fn Pairs.count<width>(self) -> Size { @pairs.size }
-
-// Adds pairs, given the bits of each one's ends.
-pub inline fn Pairs.add_pairs<width>(edit self, count: Size, ends: fn(Size) -> Mask<width>) {
-  start = @links.size - lanes
-  @grow_pool(count * first_room)
-  for at in 0..count {
-    @pairs.push(Pair {
-      weak: Mask<width>.full().without(ends(at)),
-      start: u32(start + at * first_room),
-    })
+// Makes sure that the pool has this many unused places.
+inline fn Pairs.make_room<width>(edit self, places: Size) {
+  if @pool_used + places + lanes > @links.size {
+    @grow_pool(@pool_used + places + lanes + pool_step)
   }
 }
 
-inline fn Pairs.grow_pool<width>(edit self, slots: Size) {
-  @links.grow_by(slots, unused)
-  @sketches.grow_by(slots, 0)
+fn Pairs.grow_pool<width>(edit self, size: Size) {
+  hint.no_inline()
+  @links.grow_to(size, unused)
+  @sketches.grow_to(size, 0)
+}
+
+inline fn Pairs.add_pair<width>(
+  edit self,
+  slot: Slot,
+  link: Series,
+  mask: Mask<width>,
+  weak: Mask<width>,
+  threat_count: u32,
+) -> PairId {
+  @make_room(first_room)
+  (id, start) = (PairId(@pairs.size), @pool_used)
+  @index.numbers[slot] = id
+  @pairs.push(Pair { veto: mask, weak, start, count: 1, threat_count })
+  @links[start] = link
+  @sketches[start] = mask.sketch()
+  @pool_used += first_room
+  id
 }
 
 // The pair's firm links and threats, oldest first.
@@ -118,14 +153,17 @@ inline fn Pairs.append<width>(edit self, id: PairId, link: Series, sketch: u64) 
 fn Pairs.move_to_more_room<width>(edit self, id: PairId) {
   hint.no_inline()
   Pair { start, count, .. } = @pairs[id]
-  moved = @links.size - lanes
-  @grow_pool(2 * Int(count))
+  moved = @pool_used
+  @make_room(2 * Int(count))
+  @pool_used += 2 * count
   @links.copy_items(start, moved, count)
   @sketches.copy_items(start, moved, count)
-  @pairs[id].start = u32(moved)
+  @pairs[id].start = moved
 }
 
-pub inline fn Pairs.wants_firm<width>(self, pair: PairId, mask: Mask<width>) -> Bool {
+pub inline fn Pairs.wants_firm<width>(self, slot: Slot, mask: Mask<width>) -> Bool {
+  pair = @index.numbers[slot]
+  if pair == same_ends { return false }
   var at = @pairs[pair].last_kept
   if not @kept[at].shared.is_within(mask) { return true }
   if @kept[at].count >= @limits.firm_links { return false }
@@ -138,12 +176,25 @@ pub inline fn Pairs.wants_firm<width>(self, pair: PairId, mask: Mask<width>) -> 
 }
 
 // Firm links have to be added in the order of their spokes.
-pub inline fn Pairs.add_firm<width>(edit self, pair: PairId, spoke: Spoke, mask: Mask<width>) {
+pub inline fn Pairs.add_firm<width>(
+  edit self,
+  slot: Slot,
+  spoke: Spoke,
+  mask: Mask<width>,
+  ends: Mask<width>,
+) {
+  link = Series { first: spoke, second: reversed(spoke) }
+  var pair = @index.numbers[slot]
+  if pair == no_links {
+    pair = @add_pair(slot, link, mask, Mask<width>.full().without(ends), threat_count: 0)
+  } else {
+    @append(pair, link, mask.sketch())
+  }
+
   earlier = replace(edit @pairs[pair].last_kept, u32(@kept.size))
   Kept { shared, count, .. } = @kept[earlier]
   @kept.push(Kept { shared: shared.intersection(mask), count: count + 1, earlier })
   @masks.push(mask)
-  @append(pair, Series { first: spoke, second: reversed(spoke) }, mask.sketch())
 }
 
 pub inline fn Pairs.queue<width>(edit self, pair: PairId, link: Queued<width>) {
@@ -173,20 +224,23 @@ pub inline fn Pairs.take_queued<width>(edit self, pair: PairId, size: Size) -> Q
   replace(edit @waiting[found].link, moved)
 }
 
-// Moves to the front the threats that their pairs might want, and returns how many there are. Most
-// are unwanted, in no pattern, so this tries the likeliest reason for each without a branch.
-pub simd fn Pairs.sift<width>(self, edit offers: [Offer]) -> Size {
-  simd512.enable()
+// Lists the threats that their pairs don't veto, and returns how many there are. About half are
+// vetoed, in no pattern, so it doesn't branch on that.
+pub simd fn Pairs.sift<width>(
+  self,
+  firsts: [Spoke],
+  seconds: [Spoke],
+  slots: [Slot],
+  edit offers: [Offer],
+) -> Size {
+  require firsts.size == slots.size, seconds.size == slots.size, offers.size == slots.size
+
+  hint.no_inline()
   var left: Size = 0
-  for at in 0..offers.size {
-    offer = offers[at]
-    (pair, mask) = (@pairs[offer.pair], @mask_of(offer.series))
-    suspects = @suspects(pair.start, pair.count, mask.sketch())
-    suspect = @links[Int(pair.start) + suspects.trailing_zeros() % lanes]
-    is_outdone = (suspects != 0) & @mask_of(suspect).is_within(mask)
-    is_surplus = (pair.threat_count >= @limits.threats) & pair.weak.is_within(mask)
-    offers[left] = offer
-    left += Int(not (is_outdone | is_surplus))
+  for at, slot in slots {
+    (series, pair) = (Series { first: firsts[at], second: seconds[at] }, @index.numbers[slot])
+    offers[left] = Offer { series, slot }
+    left += Int((pair == no_links) | (not @pairs[pair].veto.is_within(@mask_of(series))))
   }
 
   left
@@ -196,6 +250,8 @@ pub simd fn Pairs.sift<width>(self, edit offers: [Offer]) -> Size {
 // and how many openings they made.
 pub simd fn Pairs.keep_threats<width>(
   edit self,
+  made: Lineage,
+  nodes: Hubs<width>,
   edit offers: [Offer],
   edit openings: [Opening],
 ) -> (Size, Size) {
@@ -204,48 +260,64 @@ pub simd fn Pairs.keep_threats<width>(
   for at in 0..offers.size {
     offer = offers[at]
     mask = @mask_of(offer.series)
-    sketch = mask.sketch()
-    Pair { weak, start, count, threat_count, .. } = @pairs[offer.pair]
-    is_crowded = count >= min(@limits.threats, lanes)
-    if is_crowded | (@suspects(start, count, sketch) != 0) {
-      if not @wants_threat(offer.pair, mask) { continue }
+    id = @index.numbers[offer.slot]
+    offers[kept_count] = offer
+    if id == no_links {
+      carrier = mask.without(nodes.bits(made.ends(offer.series)))
+      _ = @add_pair(offer.slot, offer.series, mask, carrier, threat_count: 1)
+      kept_count += 1
+      continue
     }
 
-    @append(offer.pair, offer.series, sketch)
-    left = weak.intersection(mask)
-    @pairs[offer.pair].weak = left
-    @pairs[offer.pair].threat_count = threat_count + 1
-    offers[kept_count] = offer
+    if not @wants_threat(id, mask) { continue }
+    @append(id, offer.series, mask.sketch())
+    edit pair = @pairs[id]
+    pair.weak = pair.weak.intersection(mask)
+    pair.threat_count += 1
     kept_count += 1
     openings[opening_count] = Opening {
-      pair: offer.pair,
-      link_count: count + 1,
+      slot: offer.slot,
+      pair: id,
+      link_count: pair.count,
       kept_count: u32(kept_count),
     }
 
-    opening_count += Int(left.is_empty())
+    opening_count += Int(pair.weak.is_empty())
   }
 
   (kept_count, opening_count)
 }
 
-inline fn Pairs.wants_threat<width>(self, id: PairId, mask: Mask<width>) -> Bool {
-  pair = @pairs[id]
-  if pair.threat_count >= @limits.threats and pair.weak.is_within(mask) { return false }
-  for done in 0..Int(pair.count) by lanes {
-    var suspects = @suspects(pair.start + done, pair.count - done, mask.sketch())
-    while suspects != 0 {
-      suspect = @links[pair.start + done + suspects.trailing_zeros()]
-      if @mask_of(suspect).is_within(mask) { return false }
-      suspects &= suspects - 1
-    }
+inline fn Pairs.wants_threat<width>(edit self, id: PairId, mask: Mask<width>) -> Bool {
+  Pair { weak, start, count, threat_count, .. } = @pairs[id]
+  if threat_count >= @limits.threats and weak.is_within(mask) {
+    @pairs[id].veto = weak
+    return false
   }
 
-  true
+  var from = Int(start)
+  end = from + count
+  loop {
+    var suspects = @suspects(from, end - from, mask.sketch())
+    while suspects != 0 {
+      suspect = @mask_of(@links[from + suspects.trailing_zeros()])
+      if suspect.is_within(mask) {
+        @pairs[id].veto = suspect
+        return false
+      }
+
+      suspects &= suspects - 1
+    }
+
+    from += lanes
+    if from >= end { return true }
+  }
 }
 
 // Takes back the pair's last threat. The search can't go on afterward.
-pub fn Pairs.drop_last_threat<width>(edit self, pair: PairId) { @pairs[pair].count -= 1 }
+pub fn Pairs.drop_last_threat<width>(edit self, slot: Slot) {
+  @pairs[@index.numbers[slot]].count -= 1
+}
 
 // Returns a bit for each of the first links from `start` that, by its sketch, could lie within a
 // mask that has this one.

@@ -3,7 +3,6 @@
 // Combining links never gives a smaller one. So if all those of one size are made before any of the
 // next, a link that's kept is never outdone by a later one, and no list needs sorting or removal.
 // Among links of one size, the order decides which survive trimming, and plain.tests pins it.
-import hint
 import ./agenda { Agenda }
 import ./bundler { Bundler }
 import ./findings { Findings }
@@ -12,7 +11,7 @@ import ./hubs { Hubs, Job, Matches, Progress }
 import ./limits { Limits }
 import ./lineage { Lineage, Origin, Series, reversed }
 import ./mask { Mask }
-import ./pair_index { PairIndex }
+import ./pair_index { Slot }
 import ./pairs { Offer, Opening, PairId, Pairs, Queued, is_firm }
 
 // Runs the search with the narrowest masks that have a bit for each empty cell.
@@ -32,10 +31,9 @@ type Search<width> {
   first_middle: Size,  // Links aren't joined at the nodes before this one.
   group_count: Size,
   hubs: Hubs<width>,
-  pair_index: PairIndex,
   pairs: Pairs<width>,
   lineage: Lineage = Lineage.new(),
-  due: Agenda<PairId> = Agenda.new(),  // The pair of each queued link.
+  due: Agenda<Slot> = Agenda.new(),  // The pair of each queued link.
   extended: List<u32>,  // For each group, how many of its spokes have been joined to its touches.
   size: Size = 0,  // The size of the links that are being made.
   link_count: Size = 0,  // Each bundle of several threats counts too.
@@ -44,7 +42,7 @@ type Search<width> {
   bundler: Bundler<width>,
   matches: Matches = Matches {},
   offers: List<Offer> = [],
-  new_ends: List<(Node, Node)> = [],
+  slots: List<Slot> = [],
   openings: List<Opening> = [],
 }
 
@@ -54,14 +52,13 @@ fn Search.run<width>(graph: Graph, limits: Limits) -> Search<width> {
     first_middle: if limits.joins_at_shores { 0 } else { graph.shore_count() },
     group_count: graph.group_count,
     hubs: Hubs<width>.new(graph.node_count(), graph.group_count),
-    pair_index: PairIndex.new(graph.node_count()),
-    pairs: Pairs<width>.new(limits, 24 * graph.node_count()),
+    pairs: Pairs<width>.new(limits, graph.node_count(), graph.group_count),
     extended: List.filled(graph.group_count, u32(0)),
     bundler: Bundler<width>.new(limits),
   }
 
   search.add_touches(graph.borders())
-  var jobs = List<Job>(), due = List<PairId>()
+  var jobs = List<Job>(), due = List<Slot>()
   while search.can_grow() {
     search.due.list_due(search.size, edit due)
     search.admit_queued(due)
@@ -88,31 +85,30 @@ simd fn Search.add_touches<width>(edit self, take borders: List<(Node, Node)>) {
   // If two cells that share a bit were linked, one could be taken for the other, and be lost from a
   // carrier. Any other way for them to meet is stopped by the test for overlap.
   borders.retain(((low, high)) => not @hubs.bit(low).overlaps(@hubs.bit(high)))
-  @pairs.add_pairs(borders.size, at => @hubs.bits(borders[at]))
-  for at, ends in borders {
-    @add_firm(@pair_index.number(ends.0, ends.1, PairId(at)), ends, @hubs.bits(ends), :touch)
+  for ends in borders {
+    @add_firm(@pairs.index.slot(ends.0, ends.1), ends, @hubs.bits(ends), :touch)
   }
 
   @link_count = borders.size
 }
 
-simd fn Search.admit_queued<width>(edit self, due: [PairId]) {
-  for pair in reverse due {
-    Queued { mask, bundle, .. } = @pairs.take_queued(pair, @size)
-    if not @pairs.wants_firm(pair, mask) { continue }
-    @add_firm(pair, @lineage.ends(@lineage.bundles[bundle].threat), mask, :parallel(bundle))
+simd fn Search.admit_queued<width>(edit self, due: [Slot]) {
+  for slot in reverse due {
+    Queued { mask, bundle, .. } = @pairs.take_queued(@pairs.index.numbers[slot], @size)
+    if not @pairs.wants_firm(slot, mask) { continue }
+    @add_firm(slot, @lineage.ends(@lineage.bundles[bundle].threat), mask, :parallel(bundle))
   }
 }
 
 inline fn Search.add_firm<width>(
   edit self,
-  pair: PairId,
+  slot: Slot,
   ends: (Node, Node),
   mask: Mask<width>,
   origin: Origin,
 ) {
   spoke = @lineage.add_firm(ends.0, ends.1, origin)
-  @pairs.add_firm(pair, spoke, mask)
+  @pairs.add_firm(slot, spoke, mask, @hubs.bits(ends))
   if ends.0 >= @first_middle { @hubs.add(ends.0, spoke, mask) }
   if ends.1 >= @first_middle { @hubs.add(ends.1, reversed(spoke), mask) }
 }
@@ -121,12 +117,13 @@ inline fn Search.add_firm<width>(
 simd fn Search.join_at_groups<width>(edit self, jobs: [Job]) {
   var progress = Progress {}
   while progress.job < jobs.size {
-    for at in 0..@next_offers(jobs, edit progress) {
+    for at in 0..@next_matches(jobs, edit progress) {
       if @is_full() { return }
-      Offer { series, pair } = @offers[at]
+      (series, slot) =
+        (Series { first: @matches.firsts[at], second: @matches.seconds[at] }, @slots[at])
       mask = @pairs.mask_of(series)
-      if not @pairs.wants_firm(pair, mask) { continue }
-      @add_firm(pair, @lineage.ends(series), mask, :series(series))
+      if not @pairs.wants_firm(slot, mask) { continue }
+      @add_firm(slot, @lineage.ends(series), mask, :series(series))
       @link_count += 1
     }
   }
@@ -151,10 +148,17 @@ fn Search.extend_by_touches<width>(edit self) {
 simd fn Search.join_at_empty_cells<width>(edit self, jobs: [Job]) {
   var progress = Progress {}
   while progress.job < jobs.size and not @is_full() {
-    offer_count = @next_offers(jobs, edit progress)
-    sifted_count = @pairs.sift(edit @offers[..offer_count])
-    @openings.grow_to(sifted_count, Opening { pair: 0, link_count: 0, kept_count: 0 })
-    (kept_count, opening_count) = @pairs.keep_threats(edit @offers[..sifted_count], edit @openings)
+    count = @next_matches(jobs, edit progress)
+    @offers.grow_to(count, Offer { series: Series { first: 0, second: 0 }, slot: 0 })
+    sifted_count = @pairs.sift(
+      @matches.firsts[..count],
+      @matches.seconds[..count],
+      @slots[..count],
+      edit @offers[..count],
+    )
+    @openings.grow_to(sifted_count, Opening { slot: 0, pair: 0, link_count: 0, kept_count: 0 })
+    (kept_count, opening_count) =
+      @pairs.keep_threats(@lineage, @hubs, edit @offers[..sifted_count], edit @openings)
 
     // The limit on links applies as if each threat had been joined before the next was kept.
     var counted = 0
@@ -168,38 +172,24 @@ simd fn Search.join_at_empty_cells<width>(edit self, jobs: [Job]) {
 
     allowed = min(kept_count - counted, @room())
     @link_count += allowed
-    for offer in @offers[counted + allowed..kept_count] { @pairs.drop_last_threat(offer.pair) }
+    for offer in @offers[counted + allowed..kept_count] { @pairs.drop_last_threat(offer.slot) }
   }
 }
 
 inline fn Search.room<width>(self) -> Size { max(@limits.total_links - @link_count, 0) }
 
-// Puts the jobs' next batch of matches at the front of the offers, and returns how many there are.
-simd fn Search.next_offers<width>(edit self, jobs: [Job], edit progress: Progress) -> Size {
-  hint.no_inline()
+// Finds the jobs' next batch of matches and their slots, and returns how many there are.
+inline fn Search.next_matches<width>(edit self, jobs: [Job], edit progress: Progress) -> Size {
   @hubs.match_batch(jobs, edit progress, edit @matches)
   count = @matches.count
-  @offers.grow_to(count, Offer { series: Series { first: 0, second: 0 }, pair: 0 })
-  @new_ends.grow_to(count, (0, 0))
-  (firsts, seconds) = (@matches.firsts[..count], @matches.seconds[..count])
-  edit offers = @offers[..count]
-  edit new_ends = @new_ends[..count]
-  var offer_count: Size = 0, new_count: Size = 0
-  known = @pairs.count()
-  for at in 0..count {
-    series = Series { first: firsts[at], second: seconds[at] }
-    (start, end) = @lineage.ends(series)
-    if start == end { continue }
-    next = PairId(known + new_count)
-    pair = @pair_index.number(start, end, next)
-    new_ends[new_count] = (start, end)
-    new_count += Int(pair == next)
-    offers[offer_count] = Offer { series, pair }
-    offer_count += 1
-  }
-
-  @pairs.add_pairs(new_count, at => @hubs.bits(@new_ends[at]))
-  offer_count
+  @slots.grow_to(count, 0)
+  @pairs.index.find_slots(
+    @lineage.far_ends,
+    @matches.firsts[..count],
+    @matches.seconds[..count],
+    edit @slots[..count],
+  )
+  count
 }
 
 // Queues the firm links that a new threat makes in parallel with its pair's earlier ones.
@@ -212,23 +202,23 @@ inline fn Search.join_in_parallel<width>(edit self, opening: Opening) {
     if size > @limits.carrier { return }
     bundle = @lineage.add_bundle(@lineage.add_bundle(none, newer), older)
     @link_count += 1
-    @queue(opening.pair, Queued { mask: a.union(b), size: u32(size), bundle })
+    @queue(opening, Queued { mask: a.union(b), size: u32(size), bundle })
     return
   }
 
   @link_count += @bundler.join(@pairs, opening, edit @lineage)
-  for at in 0..@bundler.made().size { @queue(opening.pair, @bundler.made()[at]) }
+  for at in 0..@bundler.made().size { @queue(opening, @bundler.made()[at]) }
 }
 
-inline fn Search.queue<width>(edit self, pair: PairId, link: Queued<width>) {
-  @pairs.queue(pair, link)
-  @due.add(link.size, pair)
+inline fn Search.queue<width>(edit self, opening: Opening, link: Queued<width>) {
+  @pairs.queue(opening.pair, link)
+  @due.add(link.size, opening.slot)
 }
 
 // Callers can only ask about their own stones, so by default it leaves out the empty cells' pairs.
 fn Search.findings<width>(take self, node_count: Size? = none) -> Findings {
   var best = Map<(Node, Node), Origin>()
-  @pair_index.each_below(node_count else @group_count, (ends, pair) => {
+  @pairs.index.each_below(node_count else @group_count, (ends, pair) => {
     if best_link(@pairs, pair, edit @lineage) is some(origin) { best[ends] = origin }
   })
 

@@ -168,7 +168,7 @@ test "nor do cells that share a bit and touch" {
 
 fn Search.links<width>(self, graph: Graph) -> Map<(Node, Node), List<Series>> {
   var found = Map<(Node, Node), List<Series>>()
-  @pair_index.each_below(graph.node_count(), (ends, pair) => {
+  @pairs.index.each_below(graph.node_count(), (ends, pair) => {
     // A pair may have a number but no links, if the search filled up in the middle of a batch.
     if not @pairs.links_of(pair).is_empty() { found[ends] = @pairs.links_of(pair) }
   })
