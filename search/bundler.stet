@@ -1,140 +1,174 @@
 // Joins one pair's threats in parallel. A bundle is some of them together. Its weak cells are those
 // that all of its threats need, and once it has none, it's a firm link.
+//
+// A link that's unwanted stays so as it grows, and as it gets more rivals. So bundles can be pruned
+// in any way that loses no wanted link, and the same ones are still found in the same order.
+import hint
 import cpu/simd512
 import ./limits { Limits }
 import ./lineage { BundleId, Lineage, Series }
 import ./mask { Mask }
 import ./pairs { Opening, Pairs, Queued, is_firm }
 
+// The first threats, which are nearly always all of them, each have a lane of a vector.
 const lanes = 16
+
+// A bit for each lane.
+type LaneSet = u32
 
 data Threat<width> { mask: Mask<width>, series: Series }
 
 // It's filled again for each pair, so that its lists are only allocated once.
 pub type Bundler<width> {
+  rows: [[u64; lanes]; width],         // Each word of the threats' masks.
+  avoided: [u64; lanes] = [0; lanes],  // A sketch of the newest threat's cells that each avoids.
   limits: Limits,
+  threats: List<Threat<width>> = [],
   rivals: List<Queued<width>> = [],  // The firm links, kept or queued, that a new one has to beat.
   old_count: Size = 0,               // The rivals after these are new.
-  threats: List<Threat<width>> = [],
-  end_count: Size = 0,  // How many bits of each mask are the pair's ends.
-
-  // The threats' masks again, laid out so that one vector holds the same word of several of them.
-  blocks: List<[[u64; lanes]; width]> = [],
-
-  // For each bundle on the way to the current one, a bit for each threat that could still help it.
-  helpers: List<u32> = [],
+  end_count: u32 = 0,                // How many bits of each mask are the pair's ends.
 }
 
-pub fn Bundler.new<width>(limits: Limits) -> Bundler<width> { Bundler { limits } }
+pub fn Bundler.new<width>(limits: Limits) -> Bundler<width> {
+  Bundler { rows: [[0; lanes]; width], limits }
+}
 
 // Finds the firm links that a pair's new threat makes with its earlier ones. Returns how many
 // bundles of several threats that took.
-pub inline fn Bundler.join<width>(
+pub simd fn Bundler.join<width>(
   edit self,
   kept: Pairs<width>,
   opening: Opening,
   edit made: Lineage,
 ) -> Size {
+  hint.no_inline()
+  simd512.enable()
   @rivals.clear()
   @threats.clear()
-  var ends = Mask<width>.full()
-  for link in kept.links_of(opening.pair)[..opening.link_count] {
-    mask = kept.mask_of(link)
-    ends = ends.intersection(mask)
-    if is_firm(link) {
+  links = kept.links_of(opening.pair)[..opening.link_count]
+  newest = links[links.size - 1]
+  needed = kept.mask_of(newest)
+  var ends = needed
+  for series in links {
+    (mask, lane) = (kept.mask_of(series), @threats.size)
+    if is_firm(series) {
       @rivals.push(Queued { mask, size: 0, bundle: 0 })
-    } else {
-      @add_threat(mask, link)
+      continue
     }
+
+    ends = ends.intersection(mask)
+    @threats.push(Threat { mask, series })
+    if lane >= lanes { continue }
+    for word in 0..width { @rows[word][lane] = mask.words[word] }
+    @avoided[lane] = needed.without(mask).sketch()
   }
 
   kept.each_queued(opening.pair, link => @rivals.push(link))
-  (@old_count, @end_count) = (@rivals.size, ends.count())
-  @helpers.clear()
-  for base in 0..@threats.size by lanes {
-    @helpers.push((u32(1) << min(@threats.size - base, lanes)) - 1)
-  }
-
-  Threat { mask, series } = @threats[@threats.size - 1]
-  @widen(mask, mask.without(ends), made.add_bundle(none, series), 1, edit made)
+  (@old_count, @end_count) = (@rivals.size, u32(ends.count()))
+  helpers = (LaneSet(1) << min(@threats.size, lanes)) - 1
+  @widen(needed, needed.without(ends), helpers, made.add_bundle(none, newest), 1, edit made)
 }
 
 // The firm links that the last join found.
 pub inline fn Bundler.made<width>(self) -> [Queued<width>] { @rivals[@old_count..] }
 
-inline fn Bundler.add_threat<width>(edit self, mask: Mask<width>, series: Series) {
-  at = @threats.size
-  @threats.push(Threat { mask, series })
-  if at / lanes == @blocks.size { @blocks.push([[0; lanes]; width]) }
-  edit block = @blocks[at / lanes]
-  for word in 0..width { block[word][at % lanes] = mask.words[word] }
-}
-
-// Some threat has to avoid the bundle's lowest weak cell, so only those that do are tried next.
+// Some threat has to avoid the bundle's lowest weak cell, so only those that do are tried next. The
+// helpers are the threats that could still be added. One that has been tried isn't among them, as
+// every link that it leads to has been found.
 simd fn Bundler.widen<width>(
   edit self,
   mask: Mask<width>,
   weak: Mask<width>,
+  take helpers: LaneSet,
   id: BundleId,
   branches: Size,
   edit made: Lineage,
 ) -> Size {
   simd512.enable()
-  block_count = @threats.size.ceil_div(lanes)
-  start = branches * block_count
-  @helpers.truncate(start)
-  var hopeless = weak
-  for block in 0..block_count {
-    rows = @blocks[block]
-    var helpers = @helpers[start - block_count + block] & ~lanes_holding(rows, weak)
-    for rival in @rivals { helpers &= ~lanes_holding(rows, rival.mask.without(mask)) }
-    @helpers.push(helpers)
-    while helpers != 0 {
-      hopeless = hopeless.intersection(@threats[block * lanes + helpers.trailing_zeros()].mask)
-      helpers &= helpers - 1
-    }
-  }
-
-  if not hopeless.is_empty() {
-    made.drop_bundles(id)
-    return 0
-  }
-
-  var bundle_count: Size = 0
   cell = weak.lowest()
-  known = @rivals.size
-  for block in 0..block_count {
-    var choices = @helpers[start + block] & ~lanes_holding(@blocks[block], cell)
-    while choices != 0 {
-      threat = @threats[block * lanes + choices.trailing_zeros()]
-      choices &= choices - 1
-      (wider, left) = (mask.union(threat.mask), weak.intersection(threat.mask))
-      size = wider.count() - @end_count
-      if size > @limits.carrier or not @wants(wider, size, known) { continue }
-      if left.is_empty() {
-        @rivals.push(Queued {
-          mask: wider,
-          size: u32(size),
-          bundle: made.add_bundle(id, threat.series),
-        })
+  avoiders = @lanes_avoiding(cell)
+  var bundle_count: Size = 0, known: Size = 0, next_extra: Size = lanes
+  loop {
+    helpers &= ~@lanes_outdone(mask, @rivals[known..])
+    known = @rivals.size
+    if @is_hopeless(mask, weak, helpers) { break }
 
+    var at = (helpers & avoiders).trailing_zeros()
+    if at < lanes {
+      helpers &= ~(LaneSet(1) << at)
+    } else {
+      at = @find_extra(next_extra, mask, cell) else break
+      next_extra = at + 1
+    }
+
+    threat = @threats[at]
+    (wider, left) = (mask.union(threat.mask), weak.intersection(threat.mask))
+    size = wider.count() - @end_count
+    if size <= @limits.carrier and @has_room_for(wider, size) {
+      if left.is_empty() {
+        bundle = made.add_bundle(id, threat.series)
+        @rivals.push(Queued { mask: wider, size: u32(size), bundle })
         bundle_count += 1
       } else if branches + 1 < @limits.branches {
+        bundle = made.add_bundle(id, threat.series)
+
         // allow(may-not-terminate): each call has fewer weak cells.
-        below = @widen(wider, left, made.add_bundle(id, threat.series), branches + 1, edit made)
+        below = @widen(wider, left, helpers, bundle, branches + 1, edit made)
         bundle_count += below + Int(below > 0)
       }
     }
+
+    if (helpers & avoiders == 0) & (next_extra >= @threats.size) { break }
   }
 
   if bundle_count == 0 { made.drop_bundles(id) }
   bundle_count
 }
 
-// Says whether a firm link would be wanted once the rivals that are no larger have been kept. The
-// first `known` rivals are known not to lie within it.
-inline fn Bundler.wants<width>(self, mask: Mask<width>, size: Int, known: Size) -> Bool {
-  if @rivals[known..].any(rival => rival.mask.is_within(mask)) { return false }
+// Says whether some weak cell is needed by every threat that could be added. It may miss one.
+inline fn Bundler.is_hopeless<width>(
+  self,
+  mask: Mask<width>,
+  weak: Mask<width>,
+  helpers: LaneSet,
+) -> Bool {
+  var avoided: u64 = 0
+  for lane in 0..lanes {
+    avoided |= if (helpers >> lane) & 1 != 0 { @avoided[lane] } else { 0 }
+  }
+
+  if @threats.size > lanes { avoided |= @avoided_by_extras(mask, weak) }
+  weak.sketch() & ~avoided != 0
+}
+
+simd fn Bundler.avoided_by_extras<width>(self, mask: Mask<width>, weak: Mask<width>) -> u64 {
+  hint.no_inline()
+  var avoided: u64 = 0
+  for threat in @threats[lanes..] {
+    cells = weak.without(threat.mask).sketch()
+    if cells & ~avoided != 0 and not @is_outdone(mask.union(threat.mask)) { avoided |= cells }
+  }
+
+  avoided
+}
+
+// Finds the next threat without a lane that avoids the cell, and could be added to the bundle.
+simd fn Bundler.find_extra<width>(self, from: Size, mask: Mask<width>, cell: Mask<width>) -> Size? {
+  hint.no_inline()
+  for at in from..@threats.size {
+    other = @threats[at].mask
+    if not other.overlaps(cell) and not @is_outdone(mask.union(other)) { return at }
+  }
+
+  none
+}
+
+inline fn Bundler.is_outdone<width>(self, mask: Mask<width>) -> Bool {
+  @rivals.any(rival => rival.mask.is_within(mask))
+}
+
+// Says whether the limit would let a firm link be kept, after the rivals that are no larger.
+inline fn Bundler.has_room_for<width>(self, mask: Mask<width>, size: Int) -> Bool {
   if @rivals.size < @limits.firm_links { return true }
   var shared = Mask<width>.full(), count = 0
   for rival in @rivals {
@@ -146,16 +180,36 @@ inline fn Bundler.wants<width>(self, mask: Mask<width>, size: Int, known: Size) 
   count < @limits.firm_links or not shared.is_within(mask)
 }
 
-// Returns a bit for each of a block's masks that has all of these cells.
-inline fn lanes_holding<width>(rows: [[u64; lanes]; width], cells: Mask<width>) -> u32 {
-  var missing = [u64(0); lanes], holding: u32 = 0
+// Returns the threats that, with this mask, would have all the cells of one of the rivals.
+inline fn Bundler.lanes_outdone<width>(
+  self,
+  mask: Mask<width>,
+  rivals: [Queued<width>],
+) -> LaneSet {
+  var outside = @rows, outdone: LaneSet = 0
   for word in 0..width {
-    for lane in 0..lanes { missing[lane] |= cells.words[word] & ~rows[word][lane] }
+    for lane in 0..lanes {
+      outside[word][lane] = ~(outside[word][lane] | mask.words[word])
+    }
+  }
+
+  for rival in rivals { outdone |= lanes_apart(outside, rival.mask) }
+  outdone
+}
+
+inline fn Bundler.lanes_avoiding<width>(self, cell: Mask<width>) -> LaneSet {
+  lanes_apart(@rows, cell)
+}
+
+inline fn lanes_apart<width>(rows: [[u64; lanes]; width], cells: Mask<width>) -> LaneSet {
+  var shared = [u64(0); lanes], apart: LaneSet = 0
+  for word in 0..width {
+    for lane in 0..lanes { shared[lane] |= rows[word][lane] & cells.words[word] }
   }
 
   for lane in 0..lanes {
-    holding |= if missing[lane] == 0 { u32(1) << lane } else { 0 }
+    apart |= if shared[lane] == 0 { LaneSet(1) << lane } else { 0 }
   }
 
-  holding
+  apart
 }
