@@ -1,9 +1,10 @@
 // Turns both players' connections into a winner and the necessary defenses.
+import parallel
 import ./game/board { Cell, Player }
 import ./game/position { Position }
 import ./links/connection { Connection }
 import ./search/limits { Limits }
-import ./search/links { Links }
+import ./search/links { find_across }
 
 pub data Analysis {
   // The player who joins their shores first, whatever the other does. None means that no proof was
@@ -36,8 +37,11 @@ pub fn Analysis.of(position: Position, to_move: Player, limits: Limits = Limits 
     }
   }
 
-  attack = Links.find(position, to_move, limits).across()
-  threat = Links.find(position, to_move.opponent(), limits).across()
+  (attack, threat) = parallel.both_complete(
+    () => find_across(position, to_move, limits),
+    () => find_across(position, to_move.opponent(), limits),
+  )
+
   var winner: Player? = none, defenses = position.free_cells()
   if attack is some(found) and finishes_first(found, moves_next: true) { winner = to_move }
   if threat is some(found) and finishes_first(found, moves_next: false) {

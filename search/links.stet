@@ -15,7 +15,19 @@ pub fn Links.find(position: Position, player: Player, limits: Limits = Limits {}
   claim result.is_for(position, player)
 
   graph = Graph.new(position, player)
-  Links { findings: search.run(graph, limits), graph }
+  Links { findings: search.run(graph, limits, :all_groups), graph }
+}
+
+// Returns what `Links.find(position, player, limits).across()` would, sometimes sooner.
+pub fn find_across(position: Position, player: Player, limits: Limits) -> Connection? {
+  claim if result is some(found) {
+    identical(found.position, position)
+      and found.player == player
+      and found.ends() == position.board.shores(player)
+  }
+
+  graph = Graph.new(position, player)
+  Links { findings: search.run(graph, limits, :shores), graph }.across()
 }
 
 pub spec fn Links.is_for(self, position: Position, player: Player) -> Bool {

@@ -114,3 +114,9 @@ test "a link between any two stones ends as a chain between them" (seed: u64) {
     }
   }
 }
+
+test "a search that stops at the shores' link returns the same connection" (seed: u64) {
+  var rng = random.new(seed)
+  (position, limits) = (samples.small_position(edit rng, 10), random_limits(edit rng))
+  expect find_across(position, :black, limits) == Links.find(position, :black, limits).across()
+}

@@ -161,6 +161,11 @@ fn Pairs.move_to_more_room<width>(edit self, id: PairId) {
   @pairs[id].start = moved
 }
 
+pub fn Pairs.are_linked<width>(edit self, a: Node, b: Node) -> Bool {
+  slot = @index.slot(a, b)
+  @pairs[@index.numbers[slot]].last_kept != 0
+}
+
 pub inline fn Pairs.wants_firm<width>(self, slot: Slot, mask: Mask<width>) -> Bool {
   pair = @index.numbers[slot]
   if pair == same_ends { return false }

@@ -14,15 +14,20 @@ import ./mask { Mask }
 import ./pair_index { Slot }
 import ./pairs { Offer, Opening, PairId, Pairs, Queued, is_firm }
 
+// What the caller will ask about. The first firm link between the shores is their smallest, so a
+// search for that alone can stop there.
+pub type Goal = all_groups | shores
+
 // Runs the search with the narrowest masks that have a bit for each empty cell.
-pub fn run(graph: Graph, limits: Limits) -> Findings {
+pub fn run(graph: Graph, limits: Limits, goal: Goal) -> Findings {
   match (graph.node_count() - graph.group_count).ceil_div(64) {
-    0 | 1 => Search<1>.run(graph, limits).findings()
-    2 => Search<2>.run(graph, limits).findings()
-    3 => Search<3>.run(graph, limits).findings()
-    4 => Search<4>.run(graph, limits).findings()
-    5 | 6 => Search<6>.run(graph, limits).findings()
-    else => Search<16>.run(graph, limits).findings()
+    0 | 1 => Search<1>.run(graph, limits, goal).findings()
+    2 => Search<2>.run(graph, limits, goal).findings()
+    3 => Search<3>.run(graph, limits, goal).findings()
+    4 => Search<4>.run(graph, limits, goal).findings()
+    5 => Search<5>.run(graph, limits, goal).findings()
+    6 => Search<6>.run(graph, limits, goal).findings()
+    else => Search<16>.run(graph, limits, goal).findings()
   }
 }
 
@@ -46,7 +51,7 @@ type Search<width> {
   openings: List<Opening> = [],
 }
 
-fn Search.run<width>(graph: Graph, limits: Limits) -> Search<width> {
+fn Search.run<width>(graph: Graph, limits: Limits, goal: Goal = :all_groups) -> Search<width> {
   var search = Search {
     limits,
     first_middle: if limits.joins_at_shores { 0 } else { graph.shore_count() },
@@ -66,6 +71,7 @@ fn Search.run<width>(graph: Graph, limits: Limits) -> Search<width> {
     at_groups = jobs.partition_point(job => job.hub < graph.group_count)
     search.join_at_groups(jobs[..at_groups])
     search.extend_by_touches()
+    if goal is :shores and (graph.shore_count() == 1 or search.pairs.are_linked(0, 1)) { break }
     search.hubs.close(u32(search.size))
     search.join_at_empty_cells(jobs[at_groups..])
     search.size += 1
