@@ -5,7 +5,11 @@ pub type Agenda<T: Plain> { newest: List<u32> = [], entries: List<Entry<T>> = []
 
 data Entry<T: Plain> { item: T, earlier: u32 }
 
-pub fn Agenda.new() -> Agenda<T> { Agenda {} }
+pub fn Agenda.new(likely_count: Size) -> Agenda<T> {
+  var agenda = Agenda<T> {}
+  agenda.entries.reserve(likely_count)
+  agenda
+}
 
 // Nothing is due at this size or any later one.
 pub inline fn Agenda.end(self) -> Size { @newest.size }

@@ -8,136 +8,186 @@ import ./mask { Mask }
 
 const lanes = 8
 
-// Several spokes, laid out so that one vector holds the same word of each of their masks. The masks
-// leave out the hub's own bit.
-data Block<width> { rows: [[u64; lanes]; width], spokes: [Spoke; lanes] }
+// Several of a hub's spokes, laid out so that one vector holds the same word of each of their
+// masks. The masks leave out the hub's own bit.
+data Block<width> { rows: [[u64; lanes]; width], spokes: [Spoke; lanes], next: u32 }
 
-// A range of a hub's spokes.
-pub data Span { start: u32, end: u32 }
+inline fn Block.empty<width>() -> Block<width> {
+  Block { rows: [[0; lanes]; width], spokes: [0; lanes], next: 0 }
+}
+
+// A range of a hub's spokes, and the block that it starts in.
+pub data Span { start: u32, end: u32, block: u32 }
 
 pub inline fn Span.size(self) -> Int { Int(@end) - @start }
 
-// All of a hub's spokes of one size.
+// All of a hub's spokes of one size, and the bits that they all have.
 data Run<width> { shared: Mask<width>, span: Span, size: u32, earlier: u32? }
 
 type Hub<width> {
-  bit: Mask<width>,  // A group has none.
-  blocks: List<Block<width>> = [],
-  open: Span = Span { start: 0, end: 0 },  // The spokes of the size that's being made.
-  open_shared: Mask<width>,                // The bits that they all have.
-  touch_count: u32? = none,                // It's known once size 0 is closed.
-  last_run: u32? = none,
+  open: Run<width>,  // The spokes of the size that's being made.
+  last_block: u32,
 }
 
+// A group's spokes of size 0, and those that have still to be joined to them.
+data Group { touch_count: u32? = none, fresh_start: u32 = 0, fresh_block: u32 }
+
 // Two spans of a hub whose spokes are to be tested against each other.
-pub data Job { hub: Node, one: Span, other: Span }
+pub data Job { hub: Node, short: Span, long: Span }
+
+inline fn Job.new(hub: Node, one: Span, other: Span) -> Job {
+  (spans, shorter) = ([other, one], Int(one.size() < other.size()))
+  Job { hub, short: spans[shorter], long: spans[1 - shorter] }
+}
+
+// A job that isn't due yet, by the numbers of its runs.
+data Meeting { hub: Node, earlier: u32, later: u32 }
 
 pub type Hubs<width> {
-  group_count: Size,
+  bits: List<Mask<width>>,  // A group has none.
   hubs: List<Hub<width>>,
+  groups: List<Group>,
+  blocks: List<Block<width>> = [],  // Each hub's first block has the hub's number.
   runs: List<Run<width>> = [],
-  jobs: Agenda<Job> = Agenda.new(),
+  meetings: Agenda<Meeting>,
 
   // Its first `opened_count` items are the hubs that have spokes of the size that's being made.
   opened: List<Node>,
   opened_count: Size = 0,
 
   // Scratch space for sorting jobs.
-  unsorted: List<Job> = [],
+  due: List<Meeting> = [],
   places: List<u32>,
+  busy: List<u64>,
 }
 
-pub fn Hubs.new<width>(node_count: Size, group_count: Size) -> Hubs<width> {
-  hubs = List.filled_by(node_count, node => {
-    bit = if node < group_count { Mask<width>.empty() } else { Mask<width>.of(node - group_count) }
-    Hub { bit, open_shared: Mask<width>.full() }
-  })
-
-  Hubs {
-    group_count,
-    hubs,
+pub fn Hubs.new<width>(node_count: Size, group_count: Size, likely_links: Size) -> Hubs<width> {
+  var made = Hubs {
+    bits: List.filled_by(node_count, node => {
+      if node < group_count { Mask<width>.empty() } else { Mask<width>.of(node - group_count) }
+    }),
+    hubs: List.filled_by(node_count, node => {
+      Hub { open: Run<width>.empty(0, u32(node), none), last_block: u32(node) }
+    }),
+    groups: List.filled_by(group_count, group => Group { fresh_block: u32(group) }),
+    meetings: Agenda<Meeting>.new(likely_links),
     opened: List.filled(node_count + 1, Node(0)),
     places: List.filled(node_count, u32(0)),
+    busy: List.filled(node_count.ceil_div(64), u64(0)),
   }
+
+  made.runs.reserve(likely_links / 2)
+  made.blocks.reserve(node_count + 2 * likely_links / lanes)
+  made.blocks.grow_to(node_count, Block<width>.empty())
+  made
 }
 
-pub inline fn Hubs.bit<width>(self, node: Node) -> Mask<width> { @hubs[node].bit }
+inline fn Run.empty<width>(at: u32, block: u32, earlier: u32?) -> Run<width> {
+  Run { shared: Mask<width>.full(), span: Span { start: at, end: at, block }, size: 0, earlier }
+}
 
-pub inline fn Hubs.bits<width>(self, ends: (Node, Node)) -> Mask<width> {
+pub inline fn Hubs.bit<width>(self, node: Node) -> Mask<width> { @bits[node] }
+
+pub inline fn Hubs.bits_of<width>(self, ends: (Node, Node)) -> Mask<width> {
   @bit(ends.0).union(@bit(ends.1))
 }
 
 pub inline fn Hubs.add<width>(edit self, node: Node, spoke: Spoke, mask: Mask<width>) {
+  others = mask.without(@bits[node])
   edit hub = @hubs[node]
-  (at, others) = (hub.open.end, mask.without(hub.bit))
+  lane = hub.open.span.end % lanes
   @opened[@opened_count] = node
-  @opened_count += Int(hub.open.start == at)
-  hub.open.end += 1
-  hub.open_shared = hub.open_shared.intersection(others)
-  if at % lanes == 0 {
-    hub.blocks.push(Block { rows: [[0; lanes]; width], spokes: [0; lanes] })
-  }
+  @opened_count += Int(hub.open.span.size() == 0)
+  hub.open.span.end += 1
+  hub.open.shared = hub.open.shared.intersection(others)
+  edit block = @blocks[hub.last_block]
+  block.spokes[lane] = spoke
+  for word in 0..width { block.rows[word][lane] = others.words[word] }
+  if lane == lanes - 1 { @add_block(node) }
+}
 
-  edit block = hub.blocks[at / lanes]
-  block.spokes[at % lanes] = spoke
-  for word in 0..width { block.rows[word][at % lanes] = others.words[word] }
+simd fn Hubs.add_block<width>(edit self, node: Node) {
+  hint.no_inline()
+  added = u32(@blocks.size)
+  full = replace(edit @hubs[node].last_block, added)
+  @blocks[full].next = added
+  @blocks.push(Block<width>.empty())
 }
 
 // Says that the spokes added since the last call have this size, and that there will be no more.
 // Each hub's new run is due to meet its others at the size of the links that they'd make.
 pub simd fn Hubs.close<width>(edit self, size: u32) {
+  if size == 0 {
+    for node, edit group in @groups { group.touch_count = @hubs[node].open.span.end }
+  }
+
   for node in @opened[..@opened_count] {
     edit hub = @hubs[node]
-    run = Run { shared: hub.open_shared, span: hub.open, size, earlier: hub.last_run }
-    hub.last_run = u32(@runs.size)
-    @runs.push(run)
-    hub.open.start = hub.open.end
-    hub.open_shared = Mask<width>.full()
-    if size == 0 { hub.touch_count = hub.open.end }
+    (later, shared) = (u32(@runs.size), hub.open.shared)
+    @runs.push(Run { ..hub.open, size })
+    hub.open = Run<width>.empty(hub.open.span.end, hub.last_block, later)
 
-    with_middle = Int(size) + Int(node >= @group_count)
-    var next = hub.last_run
-    while next is some(at) {
-      other = @runs[at]
+    // A group's meeting with its touches is already past, and `take_touch_job` has seen to it.
+    with_middle = Int(size) + Int(node >= @groups.size)
+    var next: u32? = later
+    while next is some(earlier) {
+      other = @runs[earlier]
       next = other.earlier
-      if other.shared.overlaps(run.shared) { continue }
-      @jobs.add(with_middle + other.size, Job { hub: node, one: other.span, other: run.span })
+      if other.shared.overlaps(shared) { continue }
+      @meetings.add(with_middle + other.size, Meeting { hub: node, earlier, later })
     }
   }
 
   @opened_count = 0
 }
 
-pub fn Hubs.has_jobs_from<width>(self, size: Size) -> Bool { size < @jobs.end() }
+pub fn Hubs.has_jobs_from<width>(self, size: Size) -> Bool { size < @meetings.end() }
 
 // Lists the jobs that make links of this size, by hub and then by the size of their smaller run.
-pub fn Hubs.list_jobs<width>(edit self, size: Size, edit sorted: List<Job>) {
-  @jobs.list_due(size, edit @unsorted)
-  sorted.clear()
-  sorted.extend(@unsorted)
-  if sorted.size <= 1 { return }
-  edit places = @places[..]
-  places.fill(0)
-  for job in @unsorted { places[job.hub] += 1 }
-  var total: u32 = 0
-  for edit place in places { (place, total) = (total, total + place) }
-  for job in @unsorted {
-    sorted[places[job.hub]] = job
-    places[job.hub] += 1
+pub simd fn Hubs.list_jobs<width>(edit self, size: Size, edit jobs: List<Job>) {
+  @meetings.list_due(size, edit @due)
+  for Meeting { hub, .. } in @due {
+    @places[hub] += 1
+    @busy[hub / 64] |= u64(1) << (hub % 64)
   }
+
+  var total: u32 = 0
+  for word, edit bits in @busy {
+    while bits != 0 {
+      total += replace(edit @places[64 * word + bits.trailing_zeros()], total)
+      bits &= bits - 1
+    }
+  }
+
+  nothing = Span { start: 0, end: 0, block: 0 }
+  jobs.truncate(total)
+  jobs.grow_to(total, Job.new(0, nothing, nothing))
+  for Meeting { hub, earlier, later } in @due {
+    jobs[@places[hub]] = Job.new(hub, @runs[earlier].span, @runs[later].span)
+    @places[hub] += 1
+  }
+
+  for meeting in @due { @places[meeting.hub] = 0 }
 }
 
-// Returns the job that joins a group's touches to its open spokes, apart from the first `done`.
-pub inline fn Hubs.touch_job<width>(self, group: Node, done: u32) -> Job {
-  hub = @hubs[group]
-  touches = Span { start: 0, end: hub.touch_count else hub.open.end }
-  Job { hub: group, one: Span { start: done, end: hub.open.end }, other: touches }
+// Returns a job that joins a group's touches to the spokes that it has gained since the last one.
+pub inline fn Hubs.take_touch_job<width>(edit self, node: Node) -> Job? {
+  edit group = @groups[node]
+  fresh = Span {
+    start: group.fresh_start,
+    end: @hubs[node].open.span.end,
+    block: group.fresh_block,
+  }
+
+  if fresh.size() == 0 { return none }
+  (group.fresh_start, group.fresh_block) = (fresh.end, @hubs[node].last_block)
+  Job.new(node, fresh, Span { start: 0, end: group.touch_count else fresh.end, block: node })
 }
 
 // A reusable list of pairs of spokes. Only the first `count` are in use.
 pub data Matches { firsts: List<Spoke> = [], seconds: List<Spoke> = [], count: Size = 0 }
 
-// A batch of this many matches stays in the nearest cache.
+// A batch of about this many matches stays in the nearest cache.
 const batch_size = 256
 
 // For each set of lanes, the numbers of those lanes.
@@ -154,66 +204,77 @@ fn list_lanes(set: u8) -> [u8; lanes] {
   found
 }
 
-// How far a list of jobs has been done: the job, and how many of its blocks.
-pub data Progress { job: Size = 0, blocks: Size = 0 }
-
-// Replaces the matches with the next batch of pairs of spokes that don't overlap.
-pub simd fn Hubs.match_batch<width>(
-  self,
-  jobs: [Job],
-  edit progress: Progress,
-  edit matches: Matches,
-) {
+// Replaces the matches with the jobs' next batch of pairs of spokes that don't overlap. Returns how
+// many jobs are finished, and takes what it did of the next out of that job.
+pub simd fn Hubs.match_batch<width>(self, edit jobs: [Job], edit matches: Matches) -> Size {
   hint.no_inline()
   simd512.enable()
-  var count = 0, skipped = progress.blocks
-  for at in progress.job..jobs.size {
-    Job { hub, one, other } = jobs[at]
-    spans = [one, other]
-    (short, long) = (spans[Int(one.size() >= other.size())], spans[Int(one.size() < other.size())])
-    blocks = @hubs[hub].blocks[..]
-
-    // Within one span, a spoke only meets those before it.
-    reach = if one.start == other.start { 0 } else { Int(long.end) }
-    for number in long.start / lanes + skipped..Int(long.end).ceil_div(lanes) {
-      if count >= batch_size {
-        (progress, matches.count) =
-          (Progress { job: at, blocks: number - long.start / lanes }, count)
-        return
+  matches.count = 0
+  for finished, edit job in jobs {
+    short = job.short
+    var long = job.long
+    while long.start < long.end {
+      if matches.count >= batch_size {
+        job.long = long
+        return finished
       }
 
-      room = count + lanes * short.size()
-      if room > matches.firsts.size {
-        matches.firsts.grow_to(2 * room, 0)
-        matches.seconds.grow_to(2 * room, 0)
-      }
-
-      base = number * lanes
-      Block { rows, spokes } = blocks[number]
-      in_span = lanes_below(long.end - base) & ~lanes_below(long.start - base)
-      edit firsts = matches.firsts[..room]
-      edit seconds = matches.seconds[..room]
-      for first in Int(short.start)..short.end {
-        probe = blocks[first / lanes]
-        apart =
-          lanes_apart(rows, probe, first % lanes) & in_span & lanes_below(first + reach - base)
-
-        // Matches come in no pattern. So all lanes are stored, with the matches at the front, and
-        // the rest are overwritten later.
-        chosen = lanes_of[apart]
-        spoke = probe.spokes[first % lanes]
-        edit first_slots = firsts[count..count + lanes]
-        edit second_slots = seconds[count..count + lanes]
-        for lane in 0..lanes { first_slots[lane] = spoke }
-        for lane in 0..lanes { second_slots[lane] = spokes[chosen[lane] % lanes] }
-        count += apart.count_ones()
-      }
+      room = matches.count + lanes * (short.size() + 1)
+      if room > matches.firsts.size { matches.grow_to(2 * room) }
+      matches.count = @match_block(
+        short,
+        long,
+        edit matches.firsts[..room],
+        edit matches.seconds[..room],
+        matches.count,
+      )
+      long.start = (long.start / lanes + 1) * lanes
+      long.block = @blocks[long.block].next
     }
-
-    skipped = 0
   }
 
-  (progress, matches.count) = (Progress { job: jobs.size }, count)
+  jobs.size
+}
+
+fn Matches.grow_to(edit self, size: Size) {
+  hint.no_inline()
+  @firsts.grow_to(size, 0)
+  @seconds.grow_to(size, 0)
+}
+
+// Matches the short span with the first block of the long one, and returns the new count.
+inline fn Hubs.match_block<width>(
+  self,
+  short: Span,
+  long: Span,
+  edit firsts: [Spoke],
+  edit seconds: [Spoke],
+  take count: Size,
+) -> Size {
+  Block { rows, spokes, .. } = @blocks[long.block]
+  base = Int(long.start / lanes * lanes)
+  in_span = lanes_below(long.end - base) & ~lanes_below(long.start % lanes)
+
+  // Within one span, a spoke only meets those before it.
+  reach = Int(short.end != long.end) * long.end - base
+  var at = short.block
+  for first in Int(short.start)..short.end {
+    probe = @blocks[at]
+    lane = first % lanes
+    apart = lanes_apart(rows, probe, lane) & in_span & lanes_below(first + reach)
+
+    // Matches come in no pattern. So all lanes are stored, with the matches at the front, and the
+    // rest are overwritten later.
+    (chosen, spoke, next) = (lanes_of[apart], probe.spokes[lane], probe.next)
+    edit first_places = firsts[count..count + lanes]
+    edit second_places = seconds[count..count + lanes]
+    for k in 0..lanes { first_places[k] = spoke }
+    for k in 0..lanes { second_places[k] = spokes[chosen[k] % lanes] }
+    count += apart.count_ones()
+    at = if lane == lanes - 1 { next } else { at }
+  }
+
+  count
 }
 
 // Returns a bit for each lane whose number is less than the limit, which may be outside the block.

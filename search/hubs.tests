@@ -1,7 +1,7 @@
 import random
 
 test "the vector loop matches the same spokes as a plain one" (seed: u64, count: u8) {
-  var rng = random.new(seed), hubs = Hubs<3>.new(node_count: 1, group_count: 1)
+  var rng = random.new(seed), hubs = Hubs<3>.new(node_count: 1, group_count: 1, likely_links: 0)
   sizes = List.filled_by(count % 128, _ => rng.below(4)).sorted()
   cells = sizes.map(_ => [23 * rng.below(8), 23 * rng.below(8)])
   for at, size in sizes {
@@ -11,10 +11,10 @@ test "the vector loop matches the same spokes as a plain one" (seed: u64, count:
 
   var jobs = List<Job>(), matches = Matches {}
   for total in 0..8 {
-    var found = List<(Int, Int)>(), expected = List<(Int, Int)>(), progress = Progress {}
+    var found = List<(Int, Int)>(), expected = List<(Int, Int)>(), finished = 0
     hubs.list_jobs(total, edit jobs)
-    while progress.job < jobs.size {
-      hubs.match_batch(jobs, edit progress, edit matches)
+    while finished < jobs.size {
+      finished += hubs.match_batch(edit jobs[finished..], edit matches)
       for at in 0..matches.count {
         (a, b) = (Int(matches.firsts[at]), Int(matches.seconds[at]))
         found.push((max(a, b), min(a, b)))

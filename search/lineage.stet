@@ -20,7 +20,13 @@ pub type Lineage {
   pub readonly bundles: List<Bundle> = [],
 }
 
-pub fn Lineage.new() -> Lineage { Lineage {} }
+pub fn Lineage.new(likely_links: Size) -> Lineage {
+  var made = Lineage {}
+  made.origins.reserve(likely_links)
+  made.far_ends.reserve(2 * likely_links)
+  made.bundles.reserve(2 * likely_links)
+  made
+}
 
 // Returns the link's spoke from `start`.
 pub inline fn Lineage.add_firm(edit self, start: Node, end: Node, origin: Origin) -> Spoke {

@@ -68,7 +68,12 @@ pub type Pairs<width> {
 
 const unused = Series { first: 0, second: 0 }
 
-pub fn Pairs.new<width>(limits: Limits, node_count: Size, group_count: Size) -> Pairs<width> {
+pub fn Pairs.new<width>(
+  limits: Limits,
+  node_count: Size,
+  group_count: Size,
+  likely_links: Size,
+) -> Pairs<width> {
   var made = Pairs {
     limits,
     index: PairIndex.new(node_count),
@@ -88,13 +93,12 @@ pub fn Pairs.new<width>(limits: Limits, node_count: Size, group_count: Size) -> 
     made.index.numbers[slot] = same_ends
   }
 
-  likely_count = 24 * node_count
-  made.pairs.reserve(likely_count)
-  made.links.reserve(6 * likely_count)
-  made.sketches.reserve(6 * likely_count)
-  made.masks.reserve(likely_count / 2)
-  made.kept.reserve(likely_count / 2)
-  made.waiting.reserve(likely_count / 2)
+  made.pairs.reserve(likely_links + likely_links / 4)
+  made.links.reserve(9 * likely_links)
+  made.sketches.reserve(9 * likely_links)
+  made.masks.reserve(likely_links)
+  made.kept.reserve(likely_links)
+  made.waiting.reserve(likely_links)
   made
 }
 
@@ -268,7 +272,7 @@ pub simd fn Pairs.keep_threats<width>(
     id = @index.numbers[offer.slot]
     offers[kept_count] = offer
     if id == no_links {
-      carrier = mask.without(nodes.bits(made.ends(offer.series)))
+      carrier = mask.without(nodes.bits_of(made.ends(offer.series)))
       _ = @add_pair(offer.slot, offer.series, mask, carrier, threat_count: 1)
       kept_count += 1
       continue

@@ -7,7 +7,7 @@ import ./agenda { Agenda }
 import ./bundler { Bundler }
 import ./findings { Findings }
 import ./graph { Graph, Node }
-import ./hubs { Hubs, Job, Matches, Progress }
+import ./hubs { Hubs, Job, Matches }
 import ./limits { Limits }
 import ./lineage { Lineage, Origin, Series, reversed }
 import ./mask { Mask }
@@ -37,10 +37,9 @@ type Search<width> {
   group_count: Size,
   hubs: Hubs<width>,
   pairs: Pairs<width>,
-  lineage: Lineage = Lineage.new(),
-  due: Agenda<Slot> = Agenda.new(),  // The pair of each queued link.
-  extended: List<u32>,  // For each group, how many of its spokes have been joined to its touches.
-  size: Size = 0,  // The size of the links that are being made.
+  lineage: Lineage,
+  due: Agenda<Slot>,     // The pair of each queued link.
+  size: Size = 0,        // The size of the links that are being made.
   link_count: Size = 0,  // Each bundle of several threats counts too.
 
   // Scratch space.
@@ -52,13 +51,15 @@ type Search<width> {
 }
 
 fn Search.run<width>(graph: Graph, limits: Limits, goal: Goal = :all_groups) -> Search<width> {
+  likely_links = min(graph.node_count() * min(graph.node_count(), 28), limits.total_links / 4)
   var search = Search {
     limits,
     first_middle: if limits.joins_at_shores { 0 } else { graph.shore_count() },
     group_count: graph.group_count,
-    hubs: Hubs<width>.new(graph.node_count(), graph.group_count),
-    pairs: Pairs<width>.new(limits, graph.node_count(), graph.group_count),
-    extended: List.filled(graph.group_count, u32(0)),
+    hubs: Hubs<width>.new(graph.node_count(), graph.group_count, likely_links),
+    pairs: Pairs<width>.new(limits, graph.node_count(), graph.group_count, likely_links),
+    lineage: Lineage.new(likely_links),
+    due: Agenda<Slot>.new(likely_links),
     bundler: Bundler<width>.new(limits),
   }
 
@@ -69,11 +70,11 @@ fn Search.run<width>(graph: Graph, limits: Limits, goal: Goal = :all_groups) -> 
     search.admit_queued(due)
     search.hubs.list_jobs(search.size, edit jobs)
     at_groups = jobs.partition_point(job => job.hub < graph.group_count)
-    search.join_at_groups(jobs[..at_groups])
+    search.join_at_groups(edit jobs[..at_groups])
     search.extend_by_touches()
     if goal is :shores and (graph.shore_count() == 1 or search.pairs.are_linked(0, 1)) { break }
     search.hubs.close(u32(search.size))
-    search.join_at_empty_cells(jobs[at_groups..])
+    search.join_at_empty_cells(edit jobs[at_groups..])
     search.size += 1
   }
 
@@ -92,7 +93,7 @@ simd fn Search.add_touches<width>(edit self, take borders: List<(Node, Node)>) {
   // carrier. Any other way for them to meet is stopped by the test for overlap.
   borders.retain(((low, high)) => not @hubs.bit(low).overlaps(@hubs.bit(high)))
   for ends in borders {
-    @add_firm(@pairs.index.slot(ends.0, ends.1), ends, @hubs.bits(ends), :touch)
+    @add_firm(@pairs.index.slot(ends.0, ends.1), ends, @hubs.bits_of(ends), :touch)
   }
 
   @link_count = borders.size
@@ -114,16 +115,17 @@ inline fn Search.add_firm<width>(
   origin: Origin,
 ) {
   spoke = @lineage.add_firm(ends.0, ends.1, origin)
-  @pairs.add_firm(slot, spoke, mask, @hubs.bits(ends))
+  @pairs.add_firm(slot, spoke, mask, @hubs.bits_of(ends))
   if ends.0 >= @first_middle { @hubs.add(ends.0, spoke, mask) }
   if ends.1 >= @first_middle { @hubs.add(ends.1, reversed(spoke), mask) }
 }
 
 // Two firm links that meet at a group make another.
-simd fn Search.join_at_groups<width>(edit self, jobs: [Job]) {
-  var progress = Progress {}
-  while progress.job < jobs.size {
-    for at in 0..@next_matches(jobs, edit progress) {
+simd fn Search.join_at_groups<width>(edit self, edit jobs: [Job]) {
+  var finished = 0
+  while finished < jobs.size {
+    finished += @match_batch(edit jobs[finished..])
+    for at in 0..@matches.count {
       if @is_full() { return }
       (series, slot) =
         (Series { first: @matches.firsts[at], second: @matches.seconds[at] }, @slots[at])
@@ -141,20 +143,20 @@ fn Search.extend_by_touches<width>(edit self) {
   while has_grown {
     has_grown = false
     for group in @first_middle..@group_count {
-      job = @hubs.touch_job(Node(group), @extended[group])
-      if job.one.size() == 0 { continue }
-      @join_at_groups([job])
-      @extended[group] = job.one.end
+      job = @hubs.take_touch_job(Node(group)) else continue
+      var jobs = [job]
+      @join_at_groups(edit jobs)
       has_grown = true
     }
   }
 }
 
 // Two firm links that meet at an empty cell make a threat, whose carrier has that cell too.
-simd fn Search.join_at_empty_cells<width>(edit self, jobs: [Job]) {
-  var progress = Progress {}
-  while progress.job < jobs.size and not @is_full() {
-    count = @next_matches(jobs, edit progress)
+simd fn Search.join_at_empty_cells<width>(edit self, edit jobs: [Job]) {
+  var finished = 0
+  while finished < jobs.size and not @is_full() {
+    finished += @match_batch(edit jobs[finished..])
+    count = @matches.count
     @offers.grow_to(count, Offer { series: Series { first: 0, second: 0 }, slot: 0 })
     sifted_count = @pairs.sift(
       @matches.firsts[..count],
@@ -184,9 +186,9 @@ simd fn Search.join_at_empty_cells<width>(edit self, jobs: [Job]) {
 
 inline fn Search.room<width>(self) -> Size { max(@limits.total_links - @link_count, 0) }
 
-// Finds the jobs' next batch of matches and their slots, and returns how many there are.
-inline fn Search.next_matches<width>(edit self, jobs: [Job], edit progress: Progress) -> Size {
-  @hubs.match_batch(jobs, edit progress, edit @matches)
+// Finds the jobs' next batch of matches and their slots, and returns how many jobs that finished.
+inline fn Search.match_batch<width>(edit self, edit jobs: [Job]) -> Size {
+  finished = @hubs.match_batch(edit jobs, edit @matches)
   count = @matches.count
   @slots.grow_to(count, 0)
   @pairs.index.find_slots(
@@ -195,7 +197,7 @@ inline fn Search.next_matches<width>(edit self, jobs: [Job], edit progress: Prog
     @matches.seconds[..count],
     edit @slots[..count],
   )
-  count
+  finished
 }
 
 // Queues the firm links that a new threat makes in parallel with its pair's earlier ones.

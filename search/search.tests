@@ -90,7 +90,7 @@ fn fast_links(graph: Graph, joins_at_shores: Bool) -> List<PlainLink> {
   search = Search<1>.run(graph, Limits { ..untrimmed, joins_at_shores })
   for ends, kept in search.links(graph) {
     for link in kept {
-      cells = search.pairs.mask_of(link).without(search.hubs.bits(ends))
+      cells = search.pairs.mask_of(link).without(search.hubs.bits_of(ends))
       carrier = Int(cells.words[0]) << graph.group_count
       links.push(PlainLink { start: ends.0, end: ends.1, carrier, is_firm: pairs.is_firm(link) })
     }
