@@ -134,7 +134,7 @@ inline fn Bundler.is_hopeless<width>(
 ) -> Bool {
   var avoided: u64 = 0
   for lane in 0..lanes {
-    avoided |= if (helpers >> lane) & 1 != 0 { @avoided[lane] } else { 0 }
+    avoided |= @avoided[lane] & (0 -% ((u64(helpers) >> lane) & 1))  // All of its bits, or none.
   }
 
   if @threats.size > lanes { avoided |= @avoided_by_extras(mask, weak) }

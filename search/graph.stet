@@ -24,12 +24,17 @@ pub fn Graph.new(position: Position, player: Player) -> Graph {
     toward_anchor: List<Spot?>.filled(spot_count, none),
   }
 
+  graph.anchors.reserve(spot_count)
+
   // Going backward makes each shore the anchor of its group.
   for spot in reverse 0..spot_count {
     if position.owner(spot) == player and graph.node_of[spot] is none { graph.add_group(spot) }
   }
 
-  for cell in position.free_cells() { graph.add_node(cell) }
+  for cell in 0..position.board.cell_count {
+    if position.is_free(cell) { graph.add_node(cell) }
+  }
+
   graph
 }
 
@@ -65,15 +70,21 @@ pub fn Graph.node_at(self, spot: Spot) -> Node? { @node_of[spot] }
 
 // Returns each pair of nodes that touch, with the lower one first.
 pub fn Graph.borders(self) -> List<(Node, Node)> {
-  var found = Set<(Node, Node)>()
+  var found = List<(Node, Node)>(), at_groups = Set<(Node, Node)>()
+  found.reserve(4 * @node_count())
   for spot, node in @node_of {
     low = node else continue
     for next in @position.board.neighbors(spot) {
-      if @node_of[next] is some(high) and low < high { found.add((low, high)) }
+      high = @node_of[next] else continue
+
+      // Only a group can touch the same cell twice.
+      if low < high and (low >= @group_count or at_groups.add((low, high))) {
+        found.push((low, high))
+      }
     }
   }
 
-  found.keys()
+  found
 }
 
 // Returns the way from a spot to its node's anchor, with both ends.

@@ -8,6 +8,8 @@ import ./lineage { Spoke }
 const max_table_side = 1024
 const table_end = max_table_side * (max_table_side + 1) / 2
 
+const lanes = 8
+
 pub type Slot = u32
 
 pub type PairIndex { pub numbers: List<u32>, others: Map<(Node, Node), Slot> = Map() }
@@ -46,12 +48,21 @@ pub simd fn PairIndex.find_slots(
   require firsts.size == slots.size, seconds.size == slots.size
 
   simd.enable_gathers()
-  for at in 0..slots.size {
-    slots[at] = table_slot(far_ends[firsts[at]], far_ends[seconds[at]])
+  var done: Size = 0
+  fits_table = @numbers.size < table_end
+  while fits_table and done + lanes <= slots.size {
+    var starts = [u32(0); lanes], ends = [u32(0); lanes]
+    for lane in 0..lanes {
+      (starts[lane], ends[lane]) = (firsts[done + lane], seconds[done + lane])
+    }
+
+    for lane in 0..lanes { starts[lane] = far_ends[Int(starts[lane])] }
+    for lane in 0..lanes { ends[lane] = far_ends[Int(ends[lane])] }
+    for lane in 0..lanes { slots[done + lane] = table_slot(starts[lane], ends[lane]) }
+    done += lanes
   }
 
-  if @numbers.size < table_end { return }
-  for at in 0..slots.size {
+  for at in done..slots.size {
     slots[at] = @slot(far_ends[firsts[at]], far_ends[seconds[at]])
   }
 }
