@@ -29,7 +29,6 @@ pub data Opening { slot: Slot, pair: PairId, link_count: u32, kept_count: u32 }
 pub data Queued<width> { mask: Mask<width>, size: u32, bundle: BundleId }
 
 // A pair's firm links, and its queued ones, are each chained from the newest. Item 0 ends a chain.
-data Kept<width> { shared: Mask<width>, count: u32, earlier: u32 }
 data Waiting<width> { link: Queued<width>, earlier: u32 }
 
 data Pair<width> {
@@ -40,7 +39,7 @@ data Pair<width> {
   start: u32,         // Where its links are in the pool.
   count: u32 = 0,
   threat_count: u32 = 0,
-  last_kept: u32 = 0,
+  last_firm: u32 = 0,
   last_waiting: u32 = 0,
 }
 
@@ -62,8 +61,9 @@ pub type Pairs<width> {
   links: List<Series> = [],
   sketches: List<u64> = [],
   pool_used: u32 = 0,
-  kept: List<Kept<width>>,  // Item n + 1 sums up firm link n and its pair's earlier ones.
+  earlier_firm: List<u32> = [],
   waiting: List<Waiting<width>>,
+  last_vacant: u32 = 0,  // The unused items of `waiting` are chained too.
 }
 
 const unused = Series { first: 0, second: 0 }
@@ -82,7 +82,6 @@ pub fn Pairs.new<width>(
       weak: veto,
       start: 0,
     }),
-    kept: [Kept { shared: Mask<width>.full(), count: 0, earlier: 0 }],
     waiting: [
       Waiting { link: Queued { mask: Mask<width>.full(), size: 0, bundle: 0 }, earlier: 0 },
     ],
@@ -97,8 +96,8 @@ pub fn Pairs.new<width>(
   made.links.reserve(9 * likely_links)
   made.sketches.reserve(9 * likely_links)
   made.masks.reserve(likely_links)
-  made.kept.reserve(likely_links)
-  made.waiting.reserve(likely_links)
+  made.earlier_firm.reserve(likely_links)
+  made.waiting.reserve(likely_links / 4)
   made
 }
 
@@ -147,12 +146,15 @@ pub inline fn Pairs.mask_of<width>(self, link: Series) -> Mask<width> {
 
 inline fn Pairs.append<width>(edit self, id: PairId, link: Series, sketch: u64) {
   count = @pairs[id].count
-  if (count >= first_room) & count.is_power_of_two() { @move_to_more_room(id) }
+  if is_out_of_room(count) { @move_to_more_room(id) }
   at = Int(@pairs[id].start) + count
   @links[at] = link
   @sketches[at] = sketch
   @pairs[id].count = count + 1
 }
+
+// That's a power of two that's at least `first_room`, found with one test.
+inline fn is_out_of_room(count: u32) -> Bool { count & ((count - 1) | (first_room - 1)) == 0 }
 
 fn Pairs.move_to_more_room<width>(edit self, id: PairId) {
   hint.no_inline()
@@ -167,21 +169,22 @@ fn Pairs.move_to_more_room<width>(edit self, id: PairId) {
 
 pub fn Pairs.are_linked<width>(edit self, a: Node, b: Node) -> Bool {
   slot = @index.slot(a, b)
-  @pairs[@index.numbers[slot]].last_kept != 0
+  @pairs[@index.numbers[slot]].last_firm != 0
 }
 
 pub inline fn Pairs.wants_firm<width>(self, slot: Slot, mask: Mask<width>) -> Bool {
   pair = @index.numbers[slot]
   if pair == same_ends { return false }
-  var at = @pairs[pair].last_kept
-  if not @kept[at].shared.is_within(mask) { return true }
-  if @kept[at].count >= @limits.firm_links { return false }
+  var at = @pairs[pair].last_firm
+  var shared = Mask<width>.full(), count = 0
   while at != 0 {
     if @masks[at - 1].is_within(mask) { return false }
-    at = @kept[at].earlier
+    shared = shared.intersection(@masks[at - 1])
+    count += 1
+    at = @earlier_firm[at - 1]
   }
 
-  true
+  count < @limits.firm_links or not shared.is_within(mask)
 }
 
 // Firm links have to be added in the order of their spokes.
@@ -200,15 +203,20 @@ pub inline fn Pairs.add_firm<width>(
     @append(pair, link, mask.sketch())
   }
 
-  earlier = replace(edit @pairs[pair].last_kept, u32(@kept.size))
-  Kept { shared, count, .. } = @kept[earlier]
-  @kept.push(Kept { shared: shared.intersection(mask), count: count + 1, earlier })
   @masks.push(mask)
+  @earlier_firm.push(replace(edit @pairs[pair].last_firm, u32(@masks.size)))
 }
 
 pub inline fn Pairs.queue<width>(edit self, pair: PairId, link: Queued<width>) {
-  earlier = replace(edit @pairs[pair].last_waiting, u32(@waiting.size))
-  @waiting.push(Waiting { link, earlier })
+  item = Waiting { link, earlier: @pairs[pair].last_waiting }
+  if @last_vacant == 0 {
+    @pairs[pair].last_waiting = u32(@waiting.size)
+    @waiting.push(item)
+  } else {
+    at = replace(edit @last_vacant, @waiting[@last_vacant].earlier)
+    @pairs[pair].last_waiting = at
+    @waiting[at] = item
+  }
 }
 
 pub inline fn Pairs.each_queued<width>(self, pair: PairId, visit: fn(Queued<width>)) {
@@ -229,6 +237,7 @@ pub inline fn Pairs.take_queued<width>(edit self, pair: PairId, size: Size) -> Q
     at = @waiting[at].earlier
   }
 
+  @waiting[last].earlier = replace(edit @last_vacant, last)
   moved = @waiting[last].link
   replace(edit @waiting[found].link, moved)
 }
