@@ -37,10 +37,14 @@ pub fn Analysis.of(position: Position, to_move: Player, limits: Limits = Limits 
     }
   }
 
-  (attack, threat) = parallel.both_complete(
-    () => find_across(position, to_move, limits),
-    () => find_across(position, to_move.opponent(), limits),
-  )
+  (attack, threat) = if is_worth_two_cores(position.board.cell_count) {
+    parallel.both_complete(
+      () => find_across(position, to_move, limits),
+      () => find_across(position, to_move.opponent(), limits),
+    )
+  } else {
+    (find_across(position, to_move, limits), find_across(position, to_move.opponent(), limits))
+  }
 
   var winner: Player? = none, defenses = position.free_cells()
   if attack is some(found) and finishes_first(found, moves_next: true) { winner = to_move }
@@ -51,6 +55,10 @@ pub fn Analysis.of(position: Position, to_move: Player, limits: Limits = Limits 
 
   Analysis { winner, defenses, attack, threat }
 }
+
+// A tiny search is over before another core can help, and two huge ones at once would need twice
+// the memory.
+fn is_worth_two_cores(cell_count: Size) -> Bool { 25 < cell_count <= 1024 }
 
 // It's this player's connection from shore to shore, in this position.
 pub spec fn spans(connection: Connection, position: Position, player: Player) -> Bool {

@@ -42,7 +42,6 @@ pub simd fn Bundler.join<width>(
   edit made: Lineage,
 ) -> Size {
   hint.no_inline()
-  simd512.enable()
   @rivals.clear()
   @threats.clear()
   links = kept.links_of(opening.pair)[..opening.link_count]

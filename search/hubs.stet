@@ -188,7 +188,7 @@ pub inline fn Hubs.take_touch_job<width>(edit self, node: Node) -> Job? {
 pub data Matches { firsts: List<Spoke> = [], seconds: List<Spoke> = [], count: Size = 0 }
 
 // A batch of about this many matches stays in the nearest cache.
-const batch_size = 256
+const batch_size = 512
 
 // For each set of lanes, the numbers of those lanes.
 const lanes_of: List<[u8; lanes]> = List.filled_by(1 << lanes, set => list_lanes(u8(set)))

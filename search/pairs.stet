@@ -28,7 +28,6 @@ pub data Opening { slot: Slot, pair: PairId, link_count: u32, kept_count: u32 }
 // A firm link that waits for the search to reach its size.
 pub data Queued<width> { mask: Mask<width>, size: u32, bundle: BundleId }
 
-// A pair's firm links, and its queued ones, are each chained from the newest. Item 0 ends a chain.
 data Waiting<width> { link: Queued<width>, earlier: u32 }
 
 data Pair<width> {
@@ -39,6 +38,9 @@ data Pair<width> {
   start: u32,         // Where its links are in the pool.
   count: u32 = 0,
   threat_count: u32 = 0,
+
+  // Its firm links, and its queued ones, are each chained from the newest. They count from 1, and 0
+  // ends a chain.
   last_firm: u32 = 0,
   last_waiting: u32 = 0,
 }
@@ -46,8 +48,10 @@ data Pair<width> {
 // A pair starts with room for this many links, and moves to twice the room when that's full.
 const first_room = 4
 
-// How many sketches are tested at once. The pool has this many spare slots at its end.
+// How many sketches are tested at once. The pool has this many spare places at its end.
 const lanes = 16
+
+// The pool grows by this many places at a time, so that little of it is touched before it's used.
 const pool_step = 256
 
 pub type Pairs<width> {
@@ -61,7 +65,8 @@ pub type Pairs<width> {
   links: List<Series> = [],
   sketches: List<u64> = [],
   pool_used: u32 = 0,
-  earlier_firm: List<u32> = [],
+
+  earlier_firm: List<u32> = [],  // For each firm link, the one before it in its pair.
   waiting: List<Waiting<width>>,
   last_vacant: u32 = 0,  // The unused items of `waiting` are chained too.
 }
@@ -153,7 +158,7 @@ inline fn Pairs.append<width>(edit self, id: PairId, link: Series, sketch: u64) 
   @pairs[id].count = count + 1
 }
 
-// That's a power of two that's at least `first_room`, found with one test.
+// A pair's room is full at each power of two from `first_room` on. This takes only one branch.
 inline fn is_out_of_room(count: u32) -> Bool { count & ((count - 1) | (first_room - 1)) == 0 }
 
 fn Pairs.move_to_more_room<width>(edit self, id: PairId) {
@@ -175,8 +180,7 @@ pub fn Pairs.are_linked<width>(edit self, a: Node, b: Node) -> Bool {
 pub inline fn Pairs.wants_firm<width>(self, slot: Slot, mask: Mask<width>) -> Bool {
   pair = @index.numbers[slot]
   if pair == same_ends { return false }
-  var at = @pairs[pair].last_firm
-  var shared = Mask<width>.full(), count = 0
+  var at = @pairs[pair].last_firm, shared = Mask<width>.full(), count = 0
   while at != 0 {
     if @masks[at - 1].is_within(mask) { return false }
     shared = shared.intersection(@masks[at - 1])

@@ -51,7 +51,9 @@ type Search<width> {
 }
 
 fn Search.run<width>(graph: Graph, limits: Limits, goal: Goal = :all_groups) -> Search<width> {
-  likely_links = min(graph.node_count() * min(graph.node_count(), 28), limits.total_links / 4)
+  // The lists start large enough for most games, since growing them takes a twentieth of the time.
+  spot_count = graph.position.board.spot_count()
+  likely_links = min(spot_count * min(spot_count, 24), limits.total_links / 4)
   var search = Search {
     limits,
     first_middle: if limits.joins_at_shores { 0 } else { graph.shore_count() },

@@ -114,6 +114,7 @@ test "wider masks find the same links" (seed: u64) {
   expected = Search<2>.run(graph, tight).lineage
   expect Search<3>.run(graph, tight).lineage == expected
   expect Search<4>.run(graph, tight).lineage == expected
+  expect Search<5>.run(graph, tight).lineage == expected
   expect Search<6>.run(graph, tight).lineage == expected
   expect Search<16>.run(graph, tight).lineage == expected
 }
@@ -245,6 +246,18 @@ test "and where cells share a bit" {
   var rng = random.new(each(1, 2))
   position = samples.scattered(edit rng, Board.hex(4, 40), 130)
   expect keeps_the_plain_links<1>(position, :black, Limits { carrier: 10 })
+}
+
+test "and where some pairs are beyond the index's table" {
+  var rng = random.new(1)
+  position = samples.scattered(edit rng, Board.hex(3, 400), 1100)
+  expect Graph.new(position, :black).node_count() > 1024
+  expect keeps_the_plain_links<1>(position, :black, Limits { carrier: 4 })
+}
+
+test "and wherever the limit on links stops it" {
+  position = samples.with_stones(Board.hex(4, 4), [5], [10])
+  expect keeps_the_plain_links<1>(position, :black, Limits { total_links: each(30..330) })
 }
 
 test "and where a pair has long lists" {
