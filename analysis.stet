@@ -1,10 +1,9 @@
 // Turns both players' connections into a winner and the necessary defenses.
-import parallel
 import ./game/board { Cell, Player }
 import ./game/position { Position }
 import ./links/connection { Connection }
 import ./search/limits { Limits }
-import ./search/links { find_across }
+import ./search/links { find_both, spans }
 
 pub data Analysis {
   // The player who joins their shores first, whatever the other does. None means that no proof was
@@ -37,15 +36,7 @@ pub fn Analysis.of(position: Position, to_move: Player, limits: Limits = Limits 
     }
   }
 
-  (attack, threat) = if is_worth_two_cores(position.board.cell_count) {
-    parallel.both_complete(
-      () => find_across(position, to_move, limits),
-      () => find_across(position, to_move.opponent(), limits),
-    )
-  } else {
-    (find_across(position, to_move, limits), find_across(position, to_move.opponent(), limits))
-  }
-
+  (attack, threat) = find_both(position, to_move, limits)
   var winner: Player? = none, defenses = position.free_cells()
   if attack is some(found) and finishes_first(found, moves_next: true) { winner = to_move }
   if threat is some(found) and finishes_first(found, moves_next: false) {
@@ -54,17 +45,6 @@ pub fn Analysis.of(position: Position, to_move: Player, limits: Limits = Limits 
   }
 
   Analysis { winner, defenses, attack, threat }
-}
-
-// A tiny search is over before another core can help, and two huge ones at once would need twice
-// the memory.
-fn is_worth_two_cores(cell_count: Size) -> Bool { 25 < cell_count <= 1024 }
-
-// It's this player's connection from shore to shore, in this position.
-pub spec fn spans(connection: Connection, position: Position, player: Player) -> Bool {
-  identical(connection.position, position)
-    and connection.player == player
-    and connection.ends() == position.board.shores(player)
 }
 
 // Says whether a connection that can't be cut is also sure to be complete before the opponent's. On

@@ -24,7 +24,7 @@ fn main() -> u8 {
 }
 
 fn rounds_from_arguments() -> Size? {
-  if Env.args().is_empty() { return 1 }
+  if Env.args().is_empty() { return 3 }
   [rounds] = Env.args() else return none
   Size.of(try rounds.to_int())
 }

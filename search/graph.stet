@@ -10,6 +10,10 @@ pub type Graph {
   pub readonly position: Position,
   pub readonly player: Player,
   pub readonly group_count: Size = 0,
+
+  // A guess at how long the search will take. Most links run through the groups that are away from
+  // the shores, and each of those joins every two cells around it.
+  pub readonly likely_work: F64 = 0.0,
   anchors: List<Spot> = [],  // The spot that stands for each node.
   node_of: List<Node?>,
   toward_anchor: List<Spot?>,  // For each stone but an anchor, the next stone on the way there.
@@ -46,16 +50,19 @@ fn Graph.add_node(edit self, anchor: Spot) {
 fn Graph.add_group(edit self, anchor: Spot) {
   @add_node(anchor)
   @group_count += 1
-  var waiting = Deque<Spot>()
+  var waiting = Deque<Spot>(), contacts = 0
   waiting.push_back(anchor)
   while waiting.pop_front() is some(stone) {
     for next in @position.board.neighbors(stone) {
+      contacts += Int(@position.owner(next) is none)
       if @position.owner(next) != @player or @node_of[next] is not none { continue }
       @node_of[next] = @node_of[anchor]
       @toward_anchor[next] = stone
       waiting.push_back(next)
     }
   }
+
+  if anchor < @position.board.cell_count { @likely_work += F64(contacts) * F64(contacts) }
 }
 
 pub fn Graph.node_count(self) -> Size { @anchors.size }

@@ -1,4 +1,5 @@
 // Runs the search for one player, and passes what it finds through the check.
+import parallel
 import ../game/board { Player }
 import ../game/position { Position }
 import ../links/connection { Connection }
@@ -18,16 +19,41 @@ pub fn Links.find(position: Position, player: Player, limits: Limits = Limits {}
   Links { findings: search.run(graph, limits, :all_groups), graph }
 }
 
-// Returns what `Links.find(position, player, limits).across()` would, sometimes sooner.
-pub fn find_across(position: Position, player: Player, limits: Limits) -> Connection? {
-  claim if result is some(found) {
-    identical(found.position, position)
-      and found.player == player
-      and found.ends() == position.board.shores(player)
+// Returns what `across` would for the player and for their opponent, but sooner.
+pub fn find_both(position: Position, player: Player, limits: Limits) -> (Connection?, Connection?) {
+  claim if result.0 is some(found) { spans(found, position, player) }
+  claim if result.1 is some(found) { spans(found, position, player.opponent()) }
+
+  (own, other) = (Graph.new(position, player), Graph.new(position, player.opponent()))
+  if not is_worth_two_cores(position.board.cell_count) {
+    return (find_across(own, limits), find_across(other, limits))
   }
 
-  graph = Graph.new(position, player)
+  // The longer search stays on this thread, so that nobody waits for the other thread to wake.
+  if own.likely_work >= other.likely_work {
+    return parallel.both_complete(() => find_across(own, limits), () => find_across(other, limits))
+  }
+
+  (second, first) =
+    parallel.both_complete(() => find_across(other, limits), () => find_across(own, limits))
+  (first, second)
+}
+
+// A tiny search is over before another core can help, and two huge ones at once would need twice
+// the memory.
+fn is_worth_two_cores(cell_count: Size) -> Bool { 25 < cell_count <= 1024 }
+
+fn find_across(graph: Graph, limits: Limits) -> Connection? {
+  claim if result is some(found) { spans(found, graph.position, graph.player) }
+
   Links { findings: search.run(graph, limits, :shores), graph }.across()
+}
+
+// It's this player's connection from shore to shore, in this position.
+pub spec fn spans(connection: Connection, position: Position, player: Player) -> Bool {
+  identical(connection.position, position)
+    and connection.player == player
+    and connection.ends() == position.board.shores(player)
 }
 
 pub spec fn Links.is_for(self, position: Position, player: Player) -> Bool {

@@ -115,8 +115,16 @@ test "a link between any two stones ends as a chain between them" (seed: u64) {
   }
 }
 
-test "a search that stops at the shores' link returns the same connection" (seed: u64) {
+test "searching for both players, and only across, returns the same connections" (seed: u64) {
   var rng = random.new(seed)
-  (position, limits) = (samples.small_position(edit rng, 10), random_limits(edit rng))
-  expect find_across(position, :black, limits) == Links.find(position, :black, limits).across()
+  position = if rng.chance(0.5) {
+    samples.small_position(edit rng, 10)
+  } else {
+    samples.scattered(edit rng, Board.hex(6, 6), 16)
+  }
+
+  limits = random_limits(edit rng)
+  (black, white) = find_both(position, :black, limits)
+  expect black == Links.find(position, :black, limits).across()
+  expect white == Links.find(position, :white, limits).across()
 }
