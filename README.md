@@ -62,9 +62,19 @@ search/ applies these rules to bitmasks, smallest links first. It isn't trusted:
 
 The threats that are left between the ends you ask about are always joined, so a returned connection can exceed `branches` and `carrier`. With over 1,024 empty cells, some share a bit of the masks, which may lose proofs too.
 
-With the defaults, analyzing a random Hex middle game on one core takes about 2 ms on 9 by 9, 5 ms on 11 by 11, 20 ms on 13 by 13 and 70 ms on 19 by 19. Maps of 1,000 to 90,000 cells took up to 6 s and 800 MB.
+With the defaults, `Analysis.of` takes about this long for an average position of a whole Hex game:
 
-To time it yourself: `stet build bench/main.stet -o tmp/bench && tmp/bench`.
+| Board | Two cores | One core |
+|-|-|-|
+| 11 by 11 | 0.3 ms | 0.4 ms |
+| 13 by 13 | 0.7 ms | 0.9 ms |
+| 19 by 19 | 2 ms | 3 ms |
+
+Stones that are scattered at random take up to ten times as long. Maps of 1,600 and 90,000 cells each took about 1 s, and the larger needed 560 MB.
+
+On maps of 26 to 1,024 cells, `Analysis.of` searches for both players at once. The answers are the same on any number of cores. Over whole 19 by 19 games, a program peaks at about 24 MB, or at 13 MB with `STET_CORES=1`.
+
+To time it yourself: `stet build bench/main.stet -o tmp/bench && tmp/bench`. bench/scattered.stet times random positions, under any limits.
 
 ## What's proved
 These hold on every map, for calls that return.
@@ -78,5 +88,6 @@ These hold on every map, for calls that return.
 
 **Only tested:**
 - That a connection is finished before the opponent's, which makes it a win. Winners and defenses are compared with trying every move on small maps, and the test for flat maps with every way to fill them.
-- What the search finds. Untrimmed, it's compared link for link with a plain version. It also finds the standard edge templates of Hex's second, third and fourth rows.
+- What the search finds. It's compared link for link with two plain versions, one untrimmed and one that trims. It also finds the standard edge templates of Hex's second, third and fourth rows.
+- That `Analysis.of`, which may stop early, returns the same connections as `Links.find`.
 - That a board has the borders and shores that you asked for.
