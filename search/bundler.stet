@@ -3,7 +3,6 @@
 //
 // A link that's unwanted stays so as it grows, and as it gets more rivals. So bundles can be pruned
 // in any way that loses no wanted link, and the same ones are still found in the same order.
-import hint
 import cpu/simd512
 import ./limits { Limits }
 import ./lineage { BundleId, Lineage, Series }
@@ -41,7 +40,6 @@ pub simd fn Bundler.join<width>(
   opening: Opening,
   edit made: Lineage,
 ) -> Size {
-  hint.no_inline()
   @rivals.clear()
   @threats.clear()
   links = kept.links_of(opening.pair)[..opening.link_count]
@@ -141,7 +139,6 @@ inline fn Bundler.is_hopeless<width>(
 }
 
 simd fn Bundler.avoided_by_extras<width>(self, mask: Mask<width>, weak: Mask<width>) -> u64 {
-  hint.no_inline()
   var avoided: u64 = 0
   for threat in @threats[lanes..] {
     cells = weak.without(threat.mask).sketch()
@@ -153,7 +150,6 @@ simd fn Bundler.avoided_by_extras<width>(self, mask: Mask<width>, weak: Mask<wid
 
 // Finds the next threat without a lane that avoids the cell, and could be added to the bundle.
 simd fn Bundler.find_extra<width>(self, from: Size, mask: Mask<width>, cell: Mask<width>) -> Size? {
-  hint.no_inline()
   for at in from..@threats.size {
     other = @threats[at].mask
     if not other.overlaps(cell) and not @is_outdone(mask.union(other)) { return at }

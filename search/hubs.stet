@@ -1,5 +1,4 @@
 // The firm links that end at each node, and the loop that tests them against each other.
-import hint
 import cpu/simd512
 import ./agenda { Agenda }
 import ./graph { Node }
@@ -107,7 +106,6 @@ pub inline fn Hubs.add<width>(edit self, node: Node, spoke: Spoke, mask: Mask<wi
 }
 
 simd fn Hubs.add_block<width>(edit self, node: Node) {
-  hint.no_inline()
   added = u32(@blocks.size)
   full = replace(edit @hubs[node].last_block, added)
   @blocks[full].next = added
@@ -207,7 +205,6 @@ fn list_lanes(set: u8) -> [u8; lanes] {
 // Replaces the matches with the jobs' next batch of pairs of spokes that don't overlap. Returns how
 // many jobs are finished, and takes what it did of the next out of that job.
 pub simd fn Hubs.match_batch<width>(self, edit jobs: [Job], edit matches: Matches) -> Size {
-  hint.no_inline()
   simd512.enable()
   matches.count = 0
   for finished, edit job in jobs {
@@ -237,7 +234,6 @@ pub simd fn Hubs.match_batch<width>(self, edit jobs: [Job], edit matches: Matche
 }
 
 fn Matches.grow_to(edit self, size: Size) {
-  hint.no_inline()
   @firsts.grow_to(size, 0)
   @seconds.grow_to(size, 0)
 }

@@ -3,7 +3,6 @@
 // A link's mask has the bits of its carrier, and also those of its ends if they're empty cells. So
 // one test shows that two links neither overlap nor run over each other's ends. A link's size
 // counts only its carrier.
-import hint
 import cpu/simd512
 import ./graph { Node }
 import ./hubs { Hubs }
@@ -116,7 +115,6 @@ inline fn Pairs.make_room<width>(edit self, places: Size) {
 }
 
 fn Pairs.grow_pool<width>(edit self, size: Size) {
-  hint.no_inline()
   @links.grow_to(size, unused)
   @sketches.grow_to(size, 0)
 }
@@ -162,7 +160,6 @@ inline fn Pairs.append<width>(edit self, id: PairId, link: Series, sketch: u64) 
 inline fn is_out_of_room(count: u32) -> Bool { count & ((count - 1) | (first_room - 1)) == 0 }
 
 fn Pairs.move_to_more_room<width>(edit self, id: PairId) {
-  hint.no_inline()
   Pair { start, count, .. } = @pairs[id]
   moved = @pool_used
   @make_room(2 * Int(count))
@@ -257,7 +254,6 @@ pub simd fn Pairs.sift<width>(
 ) -> Size {
   require firsts.size == slots.size, seconds.size == slots.size, offers.size == slots.size
 
-  hint.no_inline()
   var left: Size = 0
   for at, slot in slots {
     (series, pair) = (Series { first: firsts[at], second: seconds[at] }, @index.numbers[slot])
