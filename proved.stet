@@ -4,10 +4,13 @@ import ./links/connection { Connection }
 pub type Turn = opponent_plays(Int) | player_plays(Int) | player_advances
 
 // Whatever the opponent does, and whatever else the player does, a firm connection has an answer to
-// every legal move, and ends as a chain of the player's stones between the same two ends.
+// every legal move, and ends as a chain of the player's stones between the same two ends. None of
+// these calls hangs or panics, unless a link is nested too deeply for the stack.
 pub fn follow_the_replies(edit connection: Connection, turns: [Turn]) {
   require connection.is_firm()
   claim succeeds
+  claim terminates
+  claim never panics except ["deep recursion"]
   claim connection.continues(old connection) and connection.is_complete()
 
   for turn in turns {
@@ -21,6 +24,8 @@ pub fn follow_the_replies(edit connection: Connection, turns: [Turn]) {
   }
 
   loop {
+    decreases connection.carrier_size()
+
     if connection.advance() is none { return }
   }
 }

@@ -34,6 +34,7 @@ pub type Board {
   pub readonly is_flat: Bool,
   neighbors_of: List<List<Spot>>,
 }
+  claim @neighbors_of.size == @cell_count + shore_count
 
 // Makes a map from the pairs of cells that touch. A pair may be given twice, or in either order.
 pub fn Board.new(cell_count: Size, borders: [(Int, Int)], black: Shores, white: Shores) -> Board

@@ -1,5 +1,5 @@
 // The stones on a board.
-import ./board { Board, Cell, Player, Spot }
+import ./board { Board, Cell, Player, Spot, shore_count }
 
 pub type IllegalMove = off_the_map(Int) | taken(Int)
 
@@ -14,6 +14,7 @@ IllegalMove is Shown {
 
 // Copies of a position share its board.
 pub type Position { pub readonly board: Frozen<Board>, owners: List<Player?> }
+  claim @owners.size == @board.cell_count + shore_count
 
 pub fn Position.new(take board: Board) -> Position {
   var owners = List<Player?>.filled(board.spot_count(), none)

@@ -42,7 +42,24 @@ pub fn Connection.ends(self) -> (Spot, Spot) { (@link.start, @link.end) }
 
 // The empty cells that it relies on.
 pub fn Connection.carrier(self) -> List<Cell> {
-  @link.carrier.list().filter(cell => @position.is_free(cell))
+  claim every cell: Cell { result.has(cell) == @relies_on(cell) }
+  claim result.size == @carrier_size()
+
+  cells = @link.carrier.list().filter(cell => @position.is_free(cell))
+  spec listed = range_list(0, @position.board.cell_count).filter(cell => @relies_on(cell))
+  prove cells.strictly_sorted((a, b) => a < b) and listed.strictly_sorted((a, b) => a < b)
+  prove every cell in cells { listed.has(cell) }
+  prove every cell in listed { cells.has(cell) }
+  proof same_members_sorted(cells, listed, (a, b) => a < b)
+  cells
+}
+
+pub spec fn Connection.relies_on(self, cell: Int) -> Bool {
+  @link.carrier.has(cell) and @position.is_free(cell)
+}
+
+pub spec fn Connection.carrier_size(self) -> Int {
+  range_list(0, @position.board.cell_count).count(cell => @relies_on(cell))
 }
 
 // The cells where it has no reply to an intrusion.
@@ -73,6 +90,10 @@ pub fn Connection.answer(edit self, intrusion: Int) -> Cell? fails IllegalMove |
     (old @position).is_free(reply) and reply != intrusion
   }
 
+  // The carrier never grows, and each reply fills one of its cells.
+  claim @carrier_size() <= (old self).carrier_size()
+  claim if succeeds and result is not none { @carrier_size() < (old self).carrier_size() }
+
   claim if succeeds {
     every spot: Int {
       if spot == intrusion {
@@ -96,6 +117,8 @@ pub fn Connection.advance(edit self) -> Cell? {
   claim @is_firm() and @continues(old self)
   claim if result is some(move) { (old @position).is_free(move) } else { @is_complete() }
   claim every spot: Int { @has_only_played(result, old self, spot) }
+  claim @carrier_size() <= (old self).carrier_size()
+  claim if result is not none { @carrier_size() < (old self).carrier_size() }
 
   secured = links.secure(@link)
   @link = secured.link
@@ -111,8 +134,12 @@ pub fn Connection.advance(edit self) -> Cell? {
 // Places a stone of the player's own choosing, which never harms the connection.
 pub fn Connection.play(edit self, cell: Int) fails IllegalMove {
   claim fails == not (old @position).is_free(cell)
+  claim if fails { identical(self, old self) }
   claim @continues(old self)
   claim if (old self).is_firm() { @is_firm() }
+  claim if succeeds {
+    every spot: Int { @has_only_played(Cell.of(cell), old self, spot) }
+  }
 
   @position.place(@player, cell)
   secured = links.secure(@link)

@@ -71,6 +71,17 @@ test "a cell that the player has already taken isn't given as a reply" {
   expect link.route() == [0, 3, 4]
 }
 
+test "a move of the player's own choosing adds that stone, and a refused one changes nothing" {
+  var link = bridge()
+  link.play(8)
+  expect link.position == samples.with_stones(Board.hex(3, 3), [0, 4, 8], [])
+  expect link.carrier() == [1, 3]
+  before = copy link
+  expect link.play(8) fails :taken(8)
+  expect link.play(-1) fails :off_the_map(-1)
+  expect link == before
+}
+
 test "a threat has no reply at its key, until its player moves there" {
   var link = half_bridge()
   expect not link.is_firm() and link.weak_cells() == [1]
