@@ -102,6 +102,14 @@ pub fn Board.shores(self, player: Player) -> (Spot, Spot) {
   }
 }
 
+// A row of spots from start to end, in which each touches the next.
+pub spec fn is_path(spots: [Spot], start: Spot, end: Spot, board: Board) -> Bool {
+  spots.size >= 1
+    and spots[0] == start
+    and spots[spots.size - 1] == end
+    and every i in 1..spots.size { board.touches(spots[i - 1], spots[i]) }
+}
+
 fn checked_cell(cell: Int, cell_count: Size) -> Cell {
   if not 0 <= cell < cell_count { fail NoSuchCell { cell } }
   cell

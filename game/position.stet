@@ -1,5 +1,7 @@
 // The stones on a board.
-import ./board { Board, Cell, Player, Spot, shore_count }
+import ./board { Board, Cell, Player, Spot, is_path, shore_count }
+
+part proofs/position
 
 pub type IllegalMove = off_the_map(Int) | taken(Int)
 
@@ -15,6 +17,9 @@ IllegalMove is Shown {
 // Copies of a position share its board.
 pub type Position { pub readonly board: Frozen<Board>, owners: List<Player?> }
   claim @owners.size == @board.cell_count + shore_count
+  claim every player: Player {
+    @owners[@board.shores(player).0] == player and @owners[@board.shores(player).1] == player
+  }
 
 pub fn Position.new(take board: Board) -> Position {
   var owners = List<Player?>.filled(board.spot_count(), none)
@@ -58,23 +63,82 @@ pub fn Position.place(edit self, player: Player, cell: Int) fails IllegalMove {
 }
 
 // Says whether a chain of the player's stones already joins their shores.
-pub fn Position.has_joined(self, player: Player) -> Bool { @stones_needed(player) == 0 }
+pub fn Position.has_joined(self, player: Player) -> Bool {
+  claim result == @can_join(player, 0)
+
+  @stones_needed(player) == 0
+}
 
 // Returns the fewest stones that would join the player's shores, or none if they're cut off.
 pub fn Position.stones_needed(self, player: Player) -> Size? {
+  claim every count: Int {
+    @can_join(player, count) == (result is some(fewest) and fewest <= count)
+  }
+
+  claim terminates
+
   (first, second) = @board.shores(player)
   var is_reached = List.filled(@board.spot_count(), false), waiting = Deque<(Spot, Size)>()
   is_reached[first] = true
   waiting.push_back((first, 0))
+  spec var needs = SpecMap<Int, Int>().with_entry(first, 0)
+  spec var least = 0
+  proof starts_at_shore(self, player)
   while waiting.pop_front() is some((spot, needed)) {
-    if spot == second { return needed }
-    for next in @board.neighbors(spot) {
+    invariant @is_searching(player, needs, is_reached, waiting.items(), least)
+    invariant @is_waiting_or_left(player, needs, waiting.items(), -1)
+    decreases waiting.size + is_reached.count(is_done => not is_done)
+
+    if spot == second {
+      proof none_is_shorter(self, player, needs, needed)
+      return needed
+    }
+
+    spec least = needed
+    spec work = waiting.size + is_reached.count(is_done => not is_done)
+    for at, next in @board.neighbors(spot) {
+      invariant @is_searching(player, needs, is_reached, waiting.items(), needed)
+      invariant @is_waiting_or_left(player, needs, waiting.items(), spot)
+      invariant needs.get(spot) == needed
+      invariant waiting.size + is_reached.count(is_done => not is_done) <= work
+      invariant every i in 0..at { @has_tried(player, needs, needed, @board.neighbors(spot)[i]) }
+
       if is_reached[next] { continue }
       is_reached[next] = true
       if @owner(next) == player { waiting.push_front((next, needed)) }
       if @is_free(next) { waiting.push_back((next, needed + 1)) }
+      spec needs = if @is_open(player, next) {
+        needs.with_entry(next, needed + Int(@is_free(next)))
+      } else {
+        needs
+      }
+
+      proof goes_on(self, player, spot, needed, next)
     }
   }
 
+  prove every count: Int { not @can_join(player, count) } by {
+    none_is_shorter(self, player, needs, count + 1)
+  }
+
   none
+}
+
+// A path from a player's first shore, and the stones that they'd place to make it a chain.
+pub spec data Way { spots: List<Spot>, stones: List<Int> }
+
+pub spec fn is_way(position: Position, player: Player, way: Way, end: Spot) -> Bool {
+  is_path(way.spots, position.board.shores(player).0, end, position.board)
+    and every spot in way.spots {
+      position.owner(spot) == player or (position.is_free(spot) and way.stones.has(spot))
+    }
+}
+
+pub spec fn Position.can_reach(self, player: Player, end: Spot, count: Int) -> Bool {
+  any way: Way { is_way(self, player, way, end) and way.stones.size <= count }
+}
+
+// With at most this many more stones, the player could have a chain from shore to shore.
+pub spec fn Position.can_join(self, player: Player, count: Int) -> Bool {
+  @can_reach(player, @board.shores(player).1, count)
 }

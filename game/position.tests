@@ -23,3 +23,11 @@ test "exactly one player has joined on every full 3 by 3 Hex board" {
     expect position.has_joined(:black) != position.has_joined(:white)
   }
 }
+
+test "a long way over the player's own stones needs fewer than a short one" {
+  var position = Position.new(Board.hex(4, 4))
+  expect position.stones_needed(:black) == 4
+  for cell in [4, 8, 9, 10, 11] { position.place(:black, cell) }
+  for cell in [12, 13, 14] { position.place(:white, cell) }
+  expect position.stones_needed(:black) == 2 and position.stones_needed(:white) == 1
+}

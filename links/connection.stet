@@ -1,7 +1,7 @@
 // A link that's tied to a position, and follows the game from there.
-import ../game/board { Cell, Player, Spot }
+import ../game/board { Cell, Player, Spot, is_path }
 import ../game/position { IllegalMove, Position }
-import ./link as links { Link, is_nothing, is_on, is_path }
+import ./link as links { Link, is_nothing, is_on }
 
 // The opponent played on a weak cell.
 pub data NoReply { cell: Int }

@@ -1,7 +1,7 @@
 // Links, and the only four ways to make one. The fields can't be set from outside, so every Link is
 // a proof, whatever the code that asked for it has got wrong.
 import bitset { BitSet }
-import ../game/board { Board, Cell, Spot }
+import ../game/board { Board, Cell, Spot, is_path }
 
 type Rule =
   | touch
@@ -157,14 +157,6 @@ pub fn answer(link: Frozen<Link>, intrusion: Int) -> Answer {
 
 // Makes a link firm by moving first, which is the same as answering an intrusion on no cell.
 pub fn secure(link: Frozen<Link>) -> Answer { answer(link, -1) }
-
-// A row of spots from start to end, in which each touches the next.
-pub spec fn is_path(spots: [Spot], start: Spot, end: Spot, board: Board) -> Bool {
-  spots.size >= 1
-    and spots[0] == start
-    and spots[spots.size - 1] == end
-    and every i in 1..spots.size { board.touches(spots[i - 1], spots[i]) }
-}
 
 // Returns one of the chains that the link could become, with both of its ends.
 pub fn route(link: Link, board: ProofOnly<Board>) -> List<Spot> {
