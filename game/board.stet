@@ -39,24 +39,85 @@ pub type Board {
 // Makes a map from the pairs of cells that touch. A pair may be given twice, or in either order.
 pub fn Board.new(cell_count: Size, borders: [(Int, Int)], black: Shores, white: Shores) -> Board
     fails NoSuchCell {
+  spec sides = [black.first, white.first, black.second, white.second]
+
+  claim succeeds
+    == ((every border in borders { 0 <= border.0 < cell_count and 0 <= border.1 < cell_count })
+      and every side in sides {
+        every cell in side { 0 <= cell < cell_count }
+      })
+
+  // Spots touch just if they were given as a border, or as a shore and a cell on it.
+  claim if succeeds {
+    result.cell_count == cell_count and every a: Spot {
+      every b: Spot {
+        result.touches(a, b) == (is_border(borders, a, b) or is_coast(sides, cell_count, a, b))
+      }
+    }
+  }
+
   var neighbors_of = List.filled(cell_count + shore_count, List<Spot>())
-  for (a, b) in borders {
+  for at, (a, b) in borders {
+    invariant every x: Spot {
+      every y: Spot {
+        are_neighbors(neighbors_of, x, y) == is_border(borders[..at], x, y)
+      }
+    }
+
     add_border(edit neighbors_of, checked_cell(a, cell_count), checked_cell(b, cell_count))
   }
 
   for shore, cells in [black.first, white.first, black.second, white.second] {
-    for cell in cells {
+    invariant every x: Spot {
+      every y: Spot {
+        are_neighbors(neighbors_of, x, y)
+          == (is_border(borders, x, y) or is_coast(sides[..shore], cell_count, x, y))
+      }
+    }
+
+    for at, cell in cells {
+      invariant every x: Spot {
+        every y: Spot {
+          are_neighbors(neighbors_of, x, y)
+            == (is_border(borders, x, y)
+              or is_coast(sides[..shore] + [cells[..at]], cell_count, x, y))
+        }
+      }
+
       add_border(edit neighbors_of, cell_count + shore, checked_cell(cell, cell_count))
     }
   }
 
+  spec unsorted = neighbors_of
   for edit neighbors in neighbors_of {
+    invariant every x: Spot {
+      every y: Spot {
+        are_neighbors(neighbors_of, x, y) == are_neighbors(unsorted, x, y)
+      }
+    }
+
     neighbors.sort()
     neighbors.dedup()
   }
 
   shores = List<Spot>.filled_by(shore_count, shore => cell_count + shore)
   Board { cell_count, is_flat: planar.fits_inside_ring(neighbors_of, shores), neighbors_of }
+}
+
+spec fn are_neighbors(neighbors_of: [List<Spot>], a: Spot, b: Spot) -> Bool {
+  a < neighbors_of.size and neighbors_of[a].has(b)
+}
+
+spec fn is_border(borders: [(Int, Int)], a: Int, b: Int) -> Bool {
+  a != b and any border in borders {
+    (border.0 == a and border.1 == b) or (border.0 == b and border.1 == a)
+  }
+}
+
+// One spot is a shore, and the other is among the cells of that side.
+spec fn is_coast(sides: [[Int]], cell_count: Int, a: Int, b: Int) -> Bool {
+  (sides.get(a - cell_count) is some(cells) and cells.has(b))
+    or (sides.get(b - cell_count) is some(others) and others.has(a))
 }
 
 // The board of Hex. A cell's number is row * columns + column, and each row lies half a cell to the
