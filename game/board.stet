@@ -1,4 +1,5 @@
 // The map that a game is played on: its cells, which of them touch, and each player's two shores.
+import ./peeling { Chord, has_crossing }
 import ./planar
 
 pub type Player = black | white
@@ -35,73 +36,108 @@ pub type Board {
   neighbors_of: List<List<Spot>>,
 }
   claim @neighbors_of.size == @cell_count + shore_count
+  claim lists(@neighbors_of, (a, b) => are_neighbors(@neighbors_of, b, a))  // Borders go both ways.
+  claim if @is_flat { not has_crossing(@neighbors_of, ring_of_shores(@cell_count)) }
 
 // Makes a map from the pairs of cells that touch. A pair may be given twice, or in either order.
 pub fn Board.new(cell_count: Size, borders: [(Int, Int)], black: Shores, white: Shores) -> Board
     fails NoSuchCell {
   spec sides = [black.first, white.first, black.second, white.second]
 
-  claim succeeds
-    == ((every border in borders { 0 <= border.0 < cell_count and 0 <= border.1 < cell_count })
-      and every side in sides {
-        every cell in side { 0 <= cell < cell_count }
-      })
+  claim succeeds == (borders_fit(borders, cell_count) and sides_fit(sides, cell_count))
+  claim if succeeds { result.cell_count == cell_count }
 
   // Spots touch just if they were given as a border, or as a shore and a cell on it.
   claim if succeeds {
-    result.cell_count == cell_count and every a: Spot {
-      every b: Spot {
-        result.touches(a, b) == (is_border(borders, a, b) or is_coast(sides, cell_count, a, b))
-      }
-    }
+    lists(
+      result.neighbors_of,
+      (a, b) => is_border(borders, a, b) or is_coast(sides, cell_count, a, b),
+    )
+  }
+
+  var neighbors_of = list_borders(cell_count, borders)
+  add_coasts(edit neighbors_of, cell_count, [black.first, white.first, black.second, white.second])
+  sort_neighbors(edit neighbors_of)
+  shores = List<Spot>.filled_by(shore_count, shore => cell_count + shore)
+  prove shores == ring_of_shores(cell_count)
+  Board { cell_count, is_flat: planar.fits_inside_ring(neighbors_of, shores), neighbors_of }
+}
+
+fn list_borders(cell_count: Size, borders: [(Int, Int)]) -> List<List<Spot>> {
+  claim succeeds == borders_fit(borders, cell_count)
+  claim if succeeds {
+    result.size == cell_count + shore_count and lists(result, (a, b) => is_border(borders, a, b))
   }
 
   var neighbors_of = List.filled(cell_count + shore_count, List<Spot>())
-  for at, (a, b) in borders {
-    invariant every x: Spot {
-      every y: Spot {
-        are_neighbors(neighbors_of, x, y) == is_border(borders[..at], x, y)
-      }
-    }
+  for at, (one, other) in borders {
+    invariant lists(neighbors_of, (a, b) => is_border(borders[..at], a, b))
 
-    add_border(edit neighbors_of, checked_cell(a, cell_count), checked_cell(b, cell_count))
+    add_border(edit neighbors_of, checked_cell(one, cell_count), checked_cell(other, cell_count))
   }
 
-  for shore, cells in [black.first, white.first, black.second, white.second] {
-    invariant every x: Spot {
-      every y: Spot {
-        are_neighbors(neighbors_of, x, y)
-          == (is_border(borders, x, y) or is_coast(sides[..shore], cell_count, x, y))
-      }
-    }
+  neighbors_of
+}
+
+fn add_coasts(edit neighbors_of: List<List<Spot>>, cell_count: Size, sides: [List<Int>]) {
+  claim succeeds == sides_fit(sides, cell_count)
+  claim neighbors_of.size == old neighbors_of.size
+  claim if succeeds {
+    lists(
+      neighbors_of,
+      (a, b) => are_neighbors(old neighbors_of, a, b) or is_coast(sides, cell_count, a, b),
+    )
+  }
+
+  for shore, cells in sides {
+    invariant lists(
+      neighbors_of,
+      (a, b) => are_neighbors(old neighbors_of, a, b) or is_coast(sides[..shore], cell_count, a, b),
+    )
 
     for at, cell in cells {
-      invariant every x: Spot {
-        every y: Spot {
-          are_neighbors(neighbors_of, x, y)
-            == (is_border(borders, x, y)
-              or is_coast(sides[..shore] + [cells[..at]], cell_count, x, y))
-        }
-      }
+      invariant lists(
+        neighbors_of,
+        (a, b) => are_neighbors(old neighbors_of, a, b)
+          or is_coast(sides[..shore] + [cells[..at]], cell_count, a, b),
+      )
 
       add_border(edit neighbors_of, cell_count + shore, checked_cell(cell, cell_count))
     }
   }
+}
 
-  spec unsorted = neighbors_of
+fn sort_neighbors(edit neighbors_of: List<List<Spot>>) {
+  claim neighbors_of.size == old neighbors_of.size
+  claim lists(neighbors_of, (a, b) => are_neighbors(old neighbors_of, a, b))
+
   for edit neighbors in neighbors_of {
-    invariant every x: Spot {
-      every y: Spot {
-        are_neighbors(neighbors_of, x, y) == are_neighbors(unsorted, x, y)
-      }
-    }
+    invariant lists(neighbors_of, (a, b) => are_neighbors(old neighbors_of, a, b))
 
     neighbors.sort()
     neighbors.dedup()
   }
+}
 
-  shores = List<Spot>.filled_by(shore_count, shore => cell_count + shore)
-  Board { cell_count, is_flat: planar.fits_inside_ring(neighbors_of, shores), neighbors_of }
+spec fn ring_of_shores(cell_count: Size) -> [Spot] {
+  [cell_count, cell_count + 1, cell_count + 2, cell_count + 3]
+}
+
+spec fn borders_fit(borders: [(Int, Int)], cell_count: Int) -> Bool {
+  every border in borders { 0 <= border.0 < cell_count and 0 <= border.1 < cell_count }
+}
+
+spec fn sides_fit(sides: [[Int]], cell_count: Int) -> Bool {
+  every side in sides {
+    every cell in side { 0 <= cell < cell_count }
+  }
+}
+
+// Each spot's list has just the spots that it should touch.
+spec fn lists(neighbors_of: [List<Spot>], should_touch: fn(Spot, Spot) -> Bool) -> Bool {
+  every a: Spot {
+    every b: Spot { are_neighbors(neighbors_of, a, b) == should_touch(a, b) }
+  }
 }
 
 spec fn are_neighbors(neighbors_of: [List<Spot>], a: Spot, b: Spot) -> Bool {
@@ -169,6 +205,20 @@ pub spec fn is_path(spots: [Spot], start: Spot, end: Spot, board: Board) -> Bool
     and spots[0] == start
     and spots[spots.size - 1] == end
     and every i in 1..spots.size { board.touches(spots[i - 1], spots[i]) }
+}
+
+// On a flat map, a path between Black's shores always meets one between White's.
+pub proof fn paths_meet(board: Board, black: [Spot], white: [Spot]) {
+  require board.is_flat
+  require is_path(black, board.shores(:black).0, board.shores(:black).1, board)
+  require is_path(white, board.shores(:white).0, board.shores(:white).1, board)
+  claim any spot in black { white.has(spot) }
+
+  if every spot in black { not white.has(spot) } {
+    (one, other) =
+      (Chord { nodes: black, start: 0, end: 2 }, Chord { nodes: white, start: 1, end: 3 })
+    peeling.found_crossing(one, other, board.neighbors_of, ring_of_shores(board.cell_count))
+  }
 }
 
 fn checked_cell(cell: Int, cell_count: Size) -> Cell {

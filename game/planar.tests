@@ -51,3 +51,57 @@ test "both players can never join on a map that's called flat" (seed: u64) {
     }
   }
 }
+
+// Grows a map inside the ring of shores, by putting each new cell in a face and joining it to some
+// of that face's corners. Some borders are lost, which leaves holes, dead ends and islands.
+fn grown_map(edit rng: random.Rng, cell_count: Size, kept_share: F64) -> Board {
+  var faces: List<List<Int>> = [List.filled_by(4, side => cell_count + side)]
+  var borders = List<(Int, Int)>(), sides = List.filled(4, List<Int>())
+  for cell in 0..cell_count {
+    face = faces.swap_remove(rng.below(faces.size))
+    corners =
+      rng.sample(List<Int>.filled_by(face.size, at => at), rng.between(2, face.size)).sorted()
+    around = face + face
+    for at, corner in corners {
+      next = corners.get(at + 1) else (corners[0] + face.size)
+      faces.push(around[corner..next + 1] + [cell])
+      if not rng.chance(kept_share) { continue }
+      spot = face[corner]
+      if spot < cell_count {
+        borders.push((cell, spot))
+      } else {
+        sides[spot - cell_count].push(cell)
+      }
+    }
+  }
+
+  black = Shores { first: sides[0], second: sides[2] }
+  Board.new(cell_count, borders, black, Shores { first: sides[1], second: sides[3] })
+}
+
+test "a map that was drawn with no borders crossing is flat" (seed: u64) {
+  var rng = random.new(seed)
+  for kept_share in [1.0, 0.8, 0.5] {
+    cell_count = rng.below(60)
+    expect grown_map(edit rng, cell_count, kept_share).is_flat
+  }
+}
+
+test "a tangle that hangs from one cell or from none doesn't count, but one between two does" {
+  ties = [4, 5].first_items(each(0, 1, 2))
+  hex = Board.hex(3, 3)
+  var borders = List<(Int, Int)>()
+  for a in 0..9 {
+    borders.extend(hex.neighbors(a).filter(b => b < a).map(b => (a, Int(b))))
+  }
+
+  // Cells 9 to 13 all touch each other, and each of the ties.
+  for a in 9..14 {
+    for b in 9..a { borders.push((a, b)) }
+    for tie in ties { borders.push((a, tie)) }
+  }
+
+  black = Shores { first: [0, 1, 2], second: [6, 7, 8] }
+  white = Shores { first: [0, 3, 6], second: [2, 5, 8] }
+  expect Board.new(14, borders, black, white).is_flat == (ties.size < 2)
+}

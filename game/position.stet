@@ -1,5 +1,5 @@
 // The stones on a board.
-import ./board { Board, Cell, Player, Spot, is_path, shore_count }
+import ./board { Board, Cell, Player, Spot, is_path, paths_meet, shore_count }
 
 part proofs/position
 
@@ -141,4 +141,21 @@ pub spec fn Position.can_reach(self, player: Player, end: Spot, count: Int) -> B
 // With at most this many more stones, the player could have a chain from shore to shore.
 pub spec fn Position.can_join(self, player: Player, count: Int) -> Bool {
   @can_reach(player, @board.shores(player).1, count)
+}
+
+// On a flat map, the players can't both have joined their shores.
+pub proof fn only_one_joins(position: Position) {
+  require position.board.is_flat
+  claim not (position.can_join(:black, 0) and position.can_join(:white, 0))
+
+  prove every black: Way {
+    every white: Way {
+      if is_way(position, :black, black, position.board.shores(:black).1)
+          and is_way(position, :white, white, position.board.shores(:white).1) {
+        black.stones.size > 0 or white.stones.size > 0
+      }
+    }
+  } by {
+    paths_meet(position.board, black.spots, white.spots)
+  }
 }
