@@ -22,18 +22,18 @@ pub fn Analysis.of(position: Position, to_move: Player, limits: Limits = Limits 
   claim if result.attack is some(attack) { spans(attack, position, to_move) }
   claim if result.threat is some(threat) { spans(threat, position, to_move.opponent()) }
 
-  // A win always comes with the connection that carries it out.
-  claim if result.winner == to_move { result.attack is not none }
-  claim if result.winner == to_move.opponent() {
-    result.threat is some(threat) and threat.is_firm()
-  }
+  // A win is reported just when a connection can't be cut, and is sure to finish first.
+  claim (result.winner == to_move.opponent())
+    == (result.threat is some(threat) and threat.is_firm() and is_ahead(threat, moves_next: false))
 
-  // Every defense is a legal move, and the opponent has a reply to every other.
-  claim every cell in result.defenses { position.is_free(cell) }
+  claim (result.winner == to_move)
+    == (result.winner != to_move.opponent()
+      and result.attack is some(attack)
+      and is_ahead(attack, moves_next: true))
+
+  // The defenses are the legal moves, less those that the opponent can answer and still be ahead.
   claim every cell: Cell {
-    if position.is_free(cell) and not result.defenses.has(cell) {
-      result.threat is some(threat) and not threat.is_weak_at(cell)
-    }
+    result.defenses.has(cell) == (position.is_free(cell) and not is_answered(result.threat, cell))
   }
 
   (attack, threat) = find_both(position, to_move, limits)
@@ -47,10 +47,23 @@ pub fn Analysis.of(position: Position, to_move: Player, limits: Limits = Limits 
   Analysis { winner, defenses, attack, threat }
 }
 
-// Says whether a connection that can't be cut is also sure to be complete before the opponent's. On
-// a flat map there's only room for one. On any other it's a race, in which each of the player's
-// moves fills a cell of the carrier.
+spec fn is_answered(threat: Connection?, cell: Cell) -> Bool {
+  threat is some(found) and is_ahead(found, moves_next: false) and not found.is_weak_at(cell)
+}
+
+// On a flat map there's only room for one chain. On any other it's a race, in which each of the
+// player's moves fills a cell of the carrier. The opponent mustn't be able to join their shores
+// with the moves that they get before the last of those.
+pub spec fn is_ahead(connection: Connection, moves_next: Bool) -> Bool {
+  opponent_moves = max(connection.carrier_size() - Int(moves_next), 0)
+  connection.position.board.is_flat
+    or not connection.position.can_join(connection.player.opponent(), opponent_moves)
+}
+
+// Says whether a connection that can't be cut is also sure to be complete before the opponent's.
 fn finishes_first(connection: Connection, moves_next: Bool) -> Bool {
+  claim result == is_ahead(connection, moves_next)
+
   if connection.position.board.is_flat { return true }
   opponent_needs = connection.position.stones_needed(connection.player.opponent()) else return true
   needs = connection.carrier().size

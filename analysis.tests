@@ -85,3 +85,64 @@ test "wins and defenses agree with trying every move" (seed: u64) {
     }
   }
 }
+
+// Each player has a road of their own: a row of gaps, each of which any one of `width` cells fills.
+// The map isn't flat, since the roads don't meet. Black's cells come first.
+fn race(black_gaps: Size, black_width: Size, white_gaps: Size, white_width: Size) -> Position {
+  var borders = List<(Int, Int)>(), cell_count: Size = 0
+  black = add_road(black_gaps, black_width, edit borders, edit cell_count)
+  white = add_road(white_gaps, white_width, edit borders, edit cell_count)
+  samples.with_stones(Board.new(cell_count, borders, ends_of(black), ends_of(white)), black, white)
+}
+
+// Returns the cells between the gaps, which are for the road's player.
+fn add_road(
+  gaps: Size,
+  width: Size,
+  edit borders: List<(Int, Int)>,
+  edit cell_count: Size,
+) -> List<Int> {
+  stones = List<Int>.filled_by(gaps + 1, gap => cell_count + gap * (width + 1))
+  for gap in 0..gaps {
+    for cell in stones[gap] + 1..stones[gap + 1] {
+      borders.extend([(stones[gap], cell), (cell, stones[gap + 1])])
+    }
+  }
+
+  cell_count = stones[gaps] + 1
+  stones
+}
+
+fn ends_of(stones: [Int]) -> Shores {
+  Shores { first: [stones[0]], second: [stones[stones.size - 1]] }
+}
+
+test "a race is reported as won just when the whole carrier can be filled in time" {
+  (black, white, to_move) = (each(1..8), each(1..16), each(Player.all))
+  position = race(black, 2, white, 2)
+  analysis = Analysis.of(position, to_move)
+  expect not position.board.is_flat
+  expect analysis.attack?.is_firm() == true and analysis.threat?.is_firm() == true
+
+  // A road's carrier has two cells for each gap, and its player needs one stone for each.
+  expect (analysis.winner == :black) == (2 * black < white + Int(to_move == :black))
+  expect (analysis.winner == :white) == (2 * white < black + Int(to_move == :white))
+  expect analysis.defenses
+    == if analysis.winner == to_move.opponent() { [] } else { position.free_cells() }
+}
+
+test "a long race is never called for the player who's behind" {
+  (black, white, to_move) = (each(1..12), each(1..12), each(Player.all))
+  winner = Analysis.of(race(black, each(2, 3), white, 2), to_move).winner else return
+
+  // A gap takes one stone to fill, so an intrusion only loses a move, and the shorter road wins.
+  expect winner == if black == white { to_move } else if black < white { :black } else { :white }
+}
+
+test "a threat on a map that isn't flat only narrows the defenses if it would finish first" {
+  expect Analysis.of(race(1, 1, 2, 2), :white).defenses == [1]
+
+  even = race(1, 1, 1, 2)
+  expect Analysis.of(even, :white).defenses == even.free_cells()
+  expect Analysis.of(even, :black).winner == :black
+}

@@ -43,8 +43,12 @@ pub fn Position.is_free(self, cell: Int) -> Bool {
 }
 
 pub fn Position.free_cells(self) -> List<Cell> {
+  claim every cell: Cell { result.has(cell) == @is_free(cell) }
+
   var cells = List<Cell>()
   for cell in 0..@board.cell_count {
+    invariant every other: Cell { cells.has(other) == (other < cell and @is_free(other)) }
+
     if @is_free(cell) { cells.push(cell) }
   }
 
