@@ -146,20 +146,3 @@ pub spec fn Position.can_reach(self, player: Player, end: Spot, count: Int) -> B
 pub spec fn Position.can_join(self, player: Player, count: Int) -> Bool {
   @can_reach(player, @board.shores(player).1, count)
 }
-
-// On a flat map, the players can't both have joined their shores.
-pub proof fn only_one_joins(position: Position) {
-  require position.board.is_flat
-  claim not (position.can_join(:black, 0) and position.can_join(:white, 0))
-
-  prove every black: Way {
-    every white: Way {
-      if is_way(position, :black, black, position.board.shores(:black).1)
-          and is_way(position, :white, white, position.board.shores(:white).1) {
-        black.stones.size > 0 or white.stones.size > 0
-      }
-    }
-  } by {
-    paths_meet(position.board, black.spots, white.spots)
-  }
-}

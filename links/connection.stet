@@ -1,6 +1,6 @@
 // A link that's tied to a position, and follows the game from there.
 import ../game/board { Cell, Player, Spot, is_path }
-import ../game/position { IllegalMove, Position }
+import ../game/position { IllegalMove, Position, Way, is_way }
 import ./link as links { Link, is_nothing, is_on }
 
 // The opponent played on a weak cell.
@@ -159,6 +159,32 @@ pub spec fn Connection.is_complete(self) -> Bool {
   any chain: List<Spot> {
     is_path(chain, @link.start, @link.end, @position.board)
       and every spot in chain { @position.owner(spot) == @player }
+  }
+}
+
+// A connection from shore to shore needs no more stones than its carrier has cells.
+pub proof fn can_finish(connection: Connection) {
+  spec position = connection.position
+  spec player = connection.player
+
+  require connection.ends() == position.board.shores(player)
+
+  claim position.can_join(player, connection.carrier_size())
+  claim if connection.is_complete() { position.can_join(player, 0) }
+
+  links.walk_is_a_path(connection.link, position.board)
+  stones = range_list(0, position.board.cell_count).filter(cell => connection.relies_on(cell))
+  prove is_way(
+    position,
+    player,
+    Way { spots: links.walk(connection.link), stones },
+    connection.link.end,
+  )
+  prove every chain: List<Spot> {
+    if is_path(chain, connection.link.start, connection.link.end, position.board)
+        and every spot in chain { position.owner(spot) == player } {
+      is_way(position, player, Way { spots: chain, stones: [] }, connection.link.end)
+    }
   }
 }
 

@@ -181,3 +181,27 @@ fn splice(first: [Spot], second: [Spot]) -> List<Spot> {
   enter = second.find(first[leave]) else panic("the paths meet")
   first[..leave] + second[enter..]
 }
+
+// The path that `route` follows, before its loops are cut out.
+pub spec fn walk(link: Link) -> [Spot] {
+  claim result.size >= 1
+
+  match link.rule {
+    :touch => if link.start == link.end { [link.start] } else { [link.start, link.end] }
+    :series(a, b) | :threat(a, b) => walk(a) + walk(b)[1..]
+    :parallel(a, _) => walk(a)
+  }
+}
+
+pub proof fn walk_is_a_path(link: Link, board: Board) {
+  require is_on(link, board)
+  claim is_path(walk(link), link.start, link.end, board)
+  claim every spot in walk(link) {
+    spot == link.start or spot == link.end or link.carrier.has(spot) or link.stones.has(spot)
+  }
+
+  if link.rule is :series(a, b) | :threat(a, b) | :parallel(a, b) {
+    walk_is_a_path(a, board)
+    walk_is_a_path(b, board)
+  }
+}

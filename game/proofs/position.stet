@@ -1,4 +1,4 @@
-// Why `stones_needed` is exact.
+// Why `stones_needed` is exact, and how moves and flat maps bear on it.
 part of position
 
 // The stones that each spot was found to need, by a search outward from the player's first shore.
@@ -141,5 +141,69 @@ proof fn has_stone_at(
   if way.spots.find_where(spot => (needs.get(spot) else distance) >= distance) is some(at) {
     prove at > 0 and position.board.touches(way.spots[at - 1], way.spots[at])
     prove position.is_free(way.spots[at]) and needs.get(way.spots[at]) == distance
+  }
+}
+
+// On a flat map, a player who has joined their shores has cut the other off.
+pub proof fn only_one_joins(position: Position, player: Player, count: Int) {
+  claim if position.board.is_flat and position.can_join(player, count) {
+    not position.can_join(player.opponent(), 0)
+  }
+
+  prove every own: Way {
+    every other: Way {
+      if position.board.is_flat
+          and is_way(position, player, own, position.board.shores(player).1)
+          and is_way(
+            position,
+            player.opponent(),
+            other,
+            position.board.shores(player.opponent()).1,
+          ) {
+        other.stones.size > 0
+      }
+    }
+  } by {
+    (black, white) = if player == :black { (own, other) } else { (other, own) }
+    paths_meet(position.board, black.spots, white.spots)
+  }
+}
+
+// A move brings its player at most one stone nearer. It doesn't help the other.
+pub proof fn one_move(before: Position, after: Position, player: Player, cell: Int) {
+  require identical(before.board, after.board), before.is_free(cell), after.owner(cell) == player
+  require every spot: Int { spot == cell or after.owner(spot) == before.owner(spot) }
+  claim every count: Int {
+    if after.can_join(player, count) { before.can_join(player, count + 1) }
+  }
+
+  claim every count: Int {
+    if after.can_join(player.opponent(), count) { before.can_join(player.opponent(), count) }
+  }
+
+  prove every way: Way {
+    end = after.board.shores(player).1
+    if is_way(after, player, way, end) {
+      is_way(before, player, Way { ..way, stones: way.stones + [cell] }, end)
+    }
+  }
+
+  prove every way: Way {
+    end = after.board.shores(player.opponent()).1
+    if is_way(after, player.opponent(), way, end) { is_way(before, player.opponent(), way, end) }
+  }
+}
+
+pub proof fn same_stones(one: Position, other: Position) {
+  claim if identical(one.board, other.board)
+      and every spot: Int { one.owner(spot) == other.owner(spot) } {
+    identical(one, other)
+  }
+
+  prove if identical(one.board, other.board)
+      and every spot: Int { one.owner(spot) == other.owner(spot) } {
+    every spot in 0..one.owners.size {
+      one.owner(spot) == other.owner(spot) and one.owners[spot] == other.owners[spot]
+    }
   }
 }
