@@ -81,11 +81,18 @@ simd fn Bundler.widen<width>(
   branches: Size,
   edit made: Lineage,
 ) -> Size {
+  claim terminates
+  claim @threats.size == old @threats.size and @limits == old @limits
+  decreases max(@limits.branches - branches, 0)
+
   simd512.enable()
   cell = weak.lowest()
   avoiders = @lanes_avoiding(cell)
   var bundle_count: Size = 0, known: Size = 0, next_extra: Size = lanes
   loop {
+    invariant @threats.size == old @threats.size and @limits == old @limits
+    decreases (helpers, max(@threats.size - next_extra, 0))
+
     helpers &= ~@lanes_outdone(mask, @rivals[known..])
     known = @rivals.size
     if @is_hopeless(mask, weak, helpers) { break }
@@ -109,7 +116,7 @@ simd fn Bundler.widen<width>(
       } else if branches + 1 < @limits.branches {
         bundle = made.add_bundle(id, threat.series)
 
-        // allow(may-not-terminate): each call has fewer weak cells.
+        // allow(deep-input): each call has fewer weak cells, and a mask has at most 1,024.
         below = @widen(wider, left, helpers, bundle, branches + 1, edit made)
         bundle_count += below + Int(below > 0)
       }
@@ -150,6 +157,8 @@ simd fn Bundler.avoided_by_extras<width>(self, mask: Mask<width>, weak: Mask<wid
 
 // Finds the next threat without a lane that avoids the cell, and could be added to the bundle.
 simd fn Bundler.find_extra<width>(self, from: Size, mask: Mask<width>, cell: Mask<width>) -> Size? {
+  claim if result is some(at) { from <= at < @threats.size }
+
   for at in from..@threats.size {
     other = @threats[at].mask
     if not other.overlaps(cell) and not @is_outdone(mask.union(other)) { return at }

@@ -21,7 +21,7 @@ pub fn Findings.steps(self, take graph: Graph, start: Spot, end: Spot) -> List<S
     _ = writer.add_path(graph.path_to_anchor(start))
   } else {
     origin = try @best.get((min(start_node, end_node), max(start_node, end_node)))
-    _ = writer.add_link(origin, start_node, end_node)
+    _ = writer.add_link(origin, start_node, end_node, usable: @lineage.origins.size)
   }
 
   writer.steps
@@ -52,36 +52,46 @@ fn Writer.add_path(edit self, path: [Spot]) -> Size {
   @add(:series(first, second))
 }
 
-fn Writer.add_link(edit self, origin: Origin, start: Node, end: Node) -> Size {
+// The link may only be made from the first `usable` firm links.
+fn Writer.add_link(edit self, origin: Origin, start: Node, end: Node, usable: Size) -> Size {
+  decreases (usable, 3, 0)
+
   match origin {
     :touch => @add_path(@graph.path_across(start, end))
-    :series(series) => @add_series(series, start)
-    :parallel(bundle) => @add_bundle(bundle, start)
+    // allow(deep-input): links only nest a few times for each bit of their masks.
+    :series(series) => @add_series(series, start, usable)
+    :parallel(bundle) => @add_bundle(bundle, start, usable)
   }
 }
 
-fn Writer.add_spoke(edit self, spoke: Spoke) -> Size {
+fn Writer.add_spoke(edit self, spoke: Spoke, usable: Size) -> Size {
+  decreases (usable, 0, 0)
+
+  if spoke / 2 >= usable { panic("a link is made only from earlier ones") }
   if @written.get(spoke) is some(step) { return step }
   (start, end) = (@lineage.far_ends[reversed(spoke)], @lineage.far_ends[spoke])
-
-  // allow(may-not-terminate): a link is made only from earlier ones.
-  step = @add_link(@lineage.origins[spoke / 2], start, end)
+  step = @add_link(@lineage.origins[spoke / 2], start, end, usable: spoke / 2)
   @written[spoke] = step
   step
 }
 
-fn Writer.add_series(edit self, series: Series, start: Node) -> Size {
+fn Writer.add_series(edit self, series: Series, start: Node, usable: Size) -> Size {
+  decreases (usable, 1, 0)
+
   Series { first, second } = series
   (back, onward) = if @lineage.far_ends[first] == start { (first, second) } else { (second, first) }
-  near = @add_spoke(reversed(back))
-  far = @add_spoke(onward)
+  near = @add_spoke(reversed(back), usable)
+  far = @add_spoke(onward, usable)
   @add(:series(near, far))
 }
 
-fn Writer.add_bundle(edit self, id: BundleId, start: Node) -> Size {
+fn Writer.add_bundle(edit self, id: BundleId, start: Node, usable: Size) -> Size {
+  decreases (usable, 2, id)
+
   bundle = @lineage.bundles[id]
-  earlier = bundle.earlier else return @add_series(bundle.threat, start)
-  first = @add_bundle(earlier, start)
-  second = @add_series(bundle.threat, start)
+  earlier = bundle.earlier else return @add_series(bundle.threat, start, usable)
+  if earlier >= id { panic("a bundle is made only from an earlier one") }
+  first = @add_bundle(earlier, start, usable)
+  second = @add_series(bundle.threat, start, usable)
   @add(:parallel(first, second))
 }

@@ -48,12 +48,21 @@ fn Graph.add_node(edit self, anchor: Spot) {
 }
 
 fn Graph.add_group(edit self, anchor: Spot) {
+  claim terminates
+
   @add_node(anchor)
   @group_count += 1
   var waiting = Deque<Spot>(), contacts = 0
   waiting.push_back(anchor)
   while waiting.pop_front() is some(stone) {
+    invariant anchor < @node_of.size and @node_of[anchor] is not none
+    decreases waiting.size + @node_of.count(node => node is none)
+
+    spec work = waiting.size + @node_of.count(node => node is none)
     for next in @position.board.neighbors(stone) {
+      invariant anchor < @node_of.size and @node_of[anchor] is not none
+      invariant waiting.size + @node_of.count(node => node is none) <= work
+
       contacts += Int(@position.owner(next) is none)
       if @position.owner(next) != @player or @node_of[next] is not none { continue }
       @node_of[next] = @node_of[anchor]
@@ -96,8 +105,16 @@ pub fn Graph.borders(self) -> List<(Node, Node)> {
 
 // Returns the way from a spot to its node's anchor, with both ends.
 pub fn Graph.path_to_anchor(self, spot: Spot) -> List<Spot> {
+  claim terminates
+
   var path: List<Spot> = [spot]
-  while @toward_anchor[path[path.size - 1]] is some(next) { path.push(next) }
+  while @toward_anchor[path[path.size - 1]] is some(next) {
+    decreases @toward_anchor.size - path.size
+
+    if path.size >= @toward_anchor.size { panic("the way to an anchor has no loop") }
+    path.push(next)
+  }
+
   path
 }
 

@@ -59,6 +59,13 @@ pub type Hubs<width> {
   places: List<u32>,
   busy: List<u64>,
 }
+  // Each hub's runs are chained from the newest to the oldest.
+  claim every hub in @hubs { is_below(hub.open.earlier, @runs.size) }
+  claim every at, run in @runs { is_below(run.earlier, at) }
+
+spec fn is_below(run: u32?, limit: Int) -> Bool {
+  if run is some(at) { at < limit }
+}
 
 pub fn Hubs.new<width>(node_count: Size, group_count: Size, likely_links: Size) -> Hubs<width> {
   var made = Hubs {
@@ -115,6 +122,8 @@ simd fn Hubs.add_block<width>(edit self, node: Node) {
 // Says that the spokes added since the last call have this size, and that there will be no more.
 // Each hub's new run is due to meet its others at the size of the links that they'd make.
 pub simd fn Hubs.close<width>(edit self, size: u32) {
+  claim terminates
+
   if size == 0 {
     for node, edit group in @groups { group.touch_count = @hubs[node].open.span.end }
   }
@@ -129,6 +138,8 @@ pub simd fn Hubs.close<width>(edit self, size: u32) {
     with_middle = Int(size) + Int(node >= @groups.size)
     var next: u32? = later
     while next is some(earlier) {
+      decreases if next is some(at) { at + 1 } else { 0 }
+
       other = @runs[earlier]
       next = other.earlier
       if other.shared.overlaps(shared) { continue }
@@ -143,6 +154,8 @@ pub fn Hubs.has_jobs_from<width>(self, size: Size) -> Bool { size < @meetings.en
 
 // Lists the jobs that make links of this size, by hub and then by the size of their smaller run.
 pub simd fn Hubs.list_jobs<width>(edit self, size: Size, edit jobs: List<Job>) {
+  claim terminates
+
   @meetings.list_due(size, edit @due)
   for Meeting { hub, .. } in @due {
     @places[hub] += 1
@@ -152,6 +165,8 @@ pub simd fn Hubs.list_jobs<width>(edit self, size: Size, edit jobs: List<Job>) {
   var total: u32 = 0
   for word, edit bits in @busy {
     while bits != 0 {
+      decreases bits
+
       total += replace(edit @places[64 * word + bits.trailing_zeros()], total)
       bits &= bits - 1
     }
@@ -170,6 +185,8 @@ pub simd fn Hubs.list_jobs<width>(edit self, size: Size, edit jobs: List<Job>) {
 
 // Returns a job that joins a group's touches to the spokes that it has gained since the last one.
 pub inline fn Hubs.take_touch_job<width>(edit self, node: Node) -> Job? {
+  claim @room_to_touch() <= (old self).room_to_touch() - Int(result is not none)
+
   edit group = @groups[node]
   fresh = Span {
     start: group.fresh_start,
@@ -177,9 +194,16 @@ pub inline fn Hubs.take_touch_job<width>(edit self, node: Node) -> Job? {
     block: group.fresh_block,
   }
 
-  if fresh.size() == 0 { return none }
+  if fresh.size() <= 0 { return none }
   (group.fresh_start, group.fresh_block) = (fresh.end, @hubs[node].last_block)
   Job.new(node, fresh, Span { start: 0, end: group.touch_count else fresh.end, block: node })
+}
+
+// How many more spokes the groups' jobs could take before they'd run out of numbers.
+pub spec fn Hubs.room_to_touch<width>(self) -> Int {
+  claim result >= 0
+
+  @groups.sum(group => u32.max_value() - group.fresh_start)
 }
 
 // A reusable list of pairs of spokes. Only the first `count` are in use.
@@ -205,12 +229,24 @@ fn list_lanes(set: u8) -> [u8; lanes] {
 // Replaces the matches with the jobs' next batch of pairs of spokes that don't overlap. Returns how
 // many jobs are finished, and takes what it did of the next out of that job.
 pub simd fn Hubs.match_batch<width>(self, edit jobs: [Job], edit matches: Matches) -> Size {
+  claim terminates
+  claim result <= jobs.size
+
+  // Each batch gets some of the first job done.
+  claim if result == 0 and jobs.size > 0 { work_in_first(jobs) < work_in_first(old jobs) }
+
   simd512.enable()
   matches.count = 0
   for finished, edit job in jobs {
+    invariant if finished == 0 { matches.count == 0 and jobs == old jobs }
+
     short = job.short
     var long = job.long
     while long.start < long.end {
+      invariant long.end == job.long.end and long.start >= job.long.start
+      invariant if finished == 0 and long.start == job.long.start { matches.count == 0 }
+      decreases max(long.size(), 0)
+
       if matches.count >= batch_size {
         job.long = long
         return finished
@@ -231,6 +267,10 @@ pub simd fn Hubs.match_batch<width>(self, edit jobs: [Job], edit matches: Matche
   }
 
   jobs.size
+}
+
+pub spec fn work_in_first(jobs: [Job]) -> Int {
+  if jobs.first() is some(job) { max(job.long.end - job.long.start, 0) } else { 0 }
 }
 
 fn Matches.grow_to(edit self, size: Size) {

@@ -14,6 +14,7 @@ pub type Links { graph: Graph, findings: Findings }
 
 pub fn Links.find(position: Position, player: Player, limits: Limits = Limits {}) -> Links {
   claim result.is_for(position, player)
+  claim terminates
 
   graph = Graph.new(position, player)
   Links { findings: search.run(graph, limits, :all_groups), graph }
@@ -45,6 +46,7 @@ fn is_worth_two_cores(cell_count: Size) -> Bool { 25 < cell_count <= 1024 }
 
 fn find_across(graph: Graph, limits: Limits) -> Connection? {
   claim if result is some(found) { spans(found, graph.position, graph.player) }
+  claim terminates
 
   Links { findings: search.run(graph, limits, :shores), graph }.across()
 }
@@ -67,6 +69,8 @@ pub fn Links.between(self, start: Int, end: Int) -> Connection? {
   claim if result is some(found) {
     @is_for(found.position, found.player) and found.ends() == (start, end)
   }
+
+  claim terminates
 
   (position, player) = (@graph.position, @graph.player)
   if position.owner(start) != player or position.owner(end) != player { return none }

@@ -11,6 +11,8 @@ import ./lineage { BundleId, Lineage, Series, Spoke, reversed }
 import ./mask { Mask }
 import ./pair_index { PairIndex, Slot }
 
+part proofs/pairs
+
 pub type PairId = u32
 
 // Two numbers stand for no real pair: one that has no links yet, and a group paired with itself.
@@ -68,7 +70,19 @@ pub type Pairs<width> {
   earlier_firm: List<u32> = [],  // For each firm link, the one before it in its pair.
   waiting: List<Waiting<width>>,
   last_vacant: u32 = 0,  // The unused items of `waiting` are chained too.
+  places: ProofOnly<List<Place>> = proof_only(grown([])),  // For each item of `waiting`.
 }
+  // No chain has a loop.
+  claim @earlier_firm.size == @masks.size
+  claim every at, earlier in @earlier_firm { earlier <= at }
+  claim every pair in @pairs { pair.last_firm <= @masks.size }
+  claim @places.size == @waiting.size >= 1 and is_held(@places, @last_vacant, :vacant)
+  claim every place in @places { place.depth >= 0 }
+  claim every id, pair in @pairs { is_held(@places, pair.last_waiting, :pair(id)) }
+  claim every at in 1..@waiting.size {
+    earlier = @waiting[at].earlier
+    is_held(@places, earlier, :item(at)) and @places[earlier].depth < @places[at].depth
+  }
 
 const unused = Series { first: 0, second: 0 }
 
@@ -175,10 +189,14 @@ pub fn Pairs.are_linked<width>(edit self, a: Node, b: Node) -> Bool {
 }
 
 pub inline fn Pairs.wants_firm<width>(self, slot: Slot, mask: Mask<width>) -> Bool {
+  claim terminates
+
   pair = @index.numbers[slot]
   if pair == same_ends { return false }
   var at = @pairs[pair].last_firm, shared = Mask<width>.full(), count = 0
   while at != 0 {
+    decreases at
+
     if @masks[at - 1].is_within(mask) { return false }
     shared = shared.intersection(@masks[at - 1])
     count += 1
@@ -212,10 +230,12 @@ pub inline fn Pairs.queue<width>(edit self, pair: PairId, link: Queued<width>) {
   item = Waiting { link, earlier: @pairs[pair].last_waiting }
   if @last_vacant == 0 {
     @pairs[pair].last_waiting = u32(@waiting.size)
+    @places = proof_only(rechained(grown(@places), @waiting.size, :pair(pair), 0, item.earlier))
     @waiting.push(item)
   } else {
     at = replace(edit @last_vacant, @waiting[@last_vacant].earlier)
     @pairs[pair].last_waiting = at
+    @places = proof_only(rechained(@places, at, :pair(pair), @last_vacant, item.earlier))
     @waiting[at] = item
   }
 }
@@ -223,6 +243,9 @@ pub inline fn Pairs.queue<width>(edit self, pair: PairId, link: Queued<width>) {
 pub inline fn Pairs.each_queued<width>(self, pair: PairId, visit: fn(Queued<width>)) {
   var at = @pairs[pair].last_waiting
   while at != 0 {
+    invariant at < @places.size
+    decreases @places[at].depth
+
     visit(@waiting[at].link)
     at = @waiting[at].earlier
   }
@@ -230,14 +253,21 @@ pub inline fn Pairs.each_queued<width>(self, pair: PairId, visit: fn(Queued<widt
 
 // Removes the pair's first queued link of this size, and puts its last one in that place.
 pub inline fn Pairs.take_queued<width>(edit self, pair: PairId, size: Size) -> Queued<width> {
+  require @pairs[pair].last_waiting != 0
+  claim terminates
+
   last = @pairs[pair].last_waiting
   var found = last, at = @waiting[last].earlier
   @pairs[pair].last_waiting = at
   while at != 0 {
+    invariant at < @places.size
+    decreases @places[at].depth
+
     if @waiting[at].link.size == size { found = at }
     at = @waiting[at].earlier
   }
 
+  @places = proof_only(rechained(@places, last, :vacant, @waiting[last].earlier, @last_vacant))
   @waiting[last].earlier = replace(edit @last_vacant, last)
   moved = @waiting[last].link
   replace(edit @waiting[found].link, moved)
@@ -307,6 +337,8 @@ pub simd fn Pairs.keep_threats<width>(
 }
 
 inline fn Pairs.wants_threat<width>(edit self, id: PairId, mask: Mask<width>) -> Bool {
+  claim terminates
+
   Pair { weak, start, count, threat_count, .. } = @pairs[id]
   if threat_count >= @limits.threats and weak.is_within(mask) {
     @pairs[id].veto = weak
@@ -316,8 +348,12 @@ inline fn Pairs.wants_threat<width>(edit self, id: PairId, mask: Mask<width>) ->
   var from = Int(start)
   end = from + count
   loop {
+    decreases max(end - from, 0)
+
     var suspects = @suspects(from, end - from, mask.sketch())
     while suspects != 0 {
+      decreases suspects
+
       suspect = @mask_of(@links[from + suspects.trailing_zeros()])
       if suspect.is_within(mask) {
         @pairs[id].veto = suspect

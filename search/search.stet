@@ -7,7 +7,7 @@ import ./agenda { Agenda }
 import ./bundler { Bundler }
 import ./findings { Findings }
 import ./graph { Graph, Node }
-import ./hubs { Hubs, Job, Matches }
+import ./hubs { Hubs, Job, Matches, work_in_first }
 import ./limits { Limits }
 import ./lineage { Lineage, Origin, Series, reversed }
 import ./mask { Mask }
@@ -20,6 +20,8 @@ pub type Goal = all_groups | shores
 
 // Runs the search with the narrowest masks that have a bit for each empty cell.
 pub fn run(graph: Graph, limits: Limits, goal: Goal) -> Findings {
+  claim terminates
+
   match (graph.node_count() - graph.group_count).ceil_div(64) {
     0 | 1 => Search<1>.run(graph, limits, goal).findings()
     2 => Search<2>.run(graph, limits, goal).findings()
@@ -68,6 +70,9 @@ fn Search.run<width>(graph: Graph, limits: Limits, goal: Goal = :all_groups) -> 
   search.add_touches(graph.borders())
   var jobs = List<Job>(), due = List<Slot>()
   while search.can_grow() {
+    invariant search.limits == limits
+    decreases max(limits.carrier + 1 - search.size, 0)
+
     search.due.list_due(search.size, edit due)
     search.admit_queued(due)
     search.hubs.list_jobs(search.size, edit jobs)
@@ -124,8 +129,14 @@ inline fn Search.add_firm<width>(
 
 // Two firm links that meet at a group make another.
 simd fn Search.join_at_groups<width>(edit self, edit jobs: [Job]) {
+  claim terminates
+  claim @hubs.room_to_touch() == (old @hubs).room_to_touch()
+
   var finished = 0
   while finished < jobs.size {
+    invariant 0 <= finished <= jobs.size
+    decreases (jobs.size - finished, work_in_first(jobs[finished..]))
+
     finished += @match_batch(edit jobs[finished..])
     for at in 0..@matches.count {
       if @is_full() { return }
@@ -141,10 +152,17 @@ simd fn Search.join_at_groups<width>(edit self, edit jobs: [Job]) {
 
 // A link that's joined to a touch stays the same size, and may then be extended at its other end.
 fn Search.extend_by_touches<width>(edit self) {
+  claim terminates
+
   var has_grown = true
   while has_grown {
+    decreases @hubs.room_to_touch() + Int(has_grown)
+
     has_grown = false
+    spec room = @hubs.room_to_touch()
     for group in @first_middle..@group_count {
+      invariant @hubs.room_to_touch() + Int(has_grown) <= room
+
       job = @hubs.take_touch_job(Node(group)) else continue
       var jobs = [job]
       @join_at_groups(edit jobs)
@@ -155,8 +173,13 @@ fn Search.extend_by_touches<width>(edit self) {
 
 // Two firm links that meet at an empty cell make a threat, whose carrier has that cell too.
 simd fn Search.join_at_empty_cells<width>(edit self, edit jobs: [Job]) {
+  claim terminates
+
   var finished = 0
   while finished < jobs.size and not @is_full() {
+    invariant 0 <= finished <= jobs.size
+    decreases (jobs.size - finished, work_in_first(jobs[finished..]))
+
     finished += @match_batch(edit jobs[finished..])
     count = @matches.count
     @offers.grow_to(count, Offer { series: Series { first: 0, second: 0 }, slot: 0 })
