@@ -24,3 +24,18 @@ test "wins are reported and carried out on large maps where chains can cross" {
 
   expect open_wins >= 20
 }
+
+// Limits are generated, so they include the least and the greatest that their types allow.
+test "no limits make a call panic" (seed: u64, limits: Limits) {
+  var rng = random.new(seed)
+  position = samples.small_position(edit rng, 9)
+  moves = rng.sample(position.free_cells(), 4).map(cell => Int(cell))
+  expect winner_wins(position, Player.all[rng.below(2)], limits, moves)
+}
+
+test "nor does a map with so many empty cells that they share bits" (seed: u64) {
+  var rng = random.new(seed)
+  (small, bit_count) = (samples.small_position(edit rng, 9), rng.between(3, 9))
+  position = samples.spread_out(edit rng, small, period: 1024, bit_count: bit_count)
+  expect winner_wins(position, Player.all[rng.below(2)], Limits {}, [])
+}

@@ -69,3 +69,32 @@ pub fn small_position(edit rng: Rng, free_count: Size) -> Position {
 
   scattered(edit rng, board, free_count)
 }
+
+// Renumbers a position among many empty cells that touch nothing, so that its own empty cells share
+// a few bits of any mask whose size divides `period`.
+pub fn spread_out(edit rng: Rng, position: Position, period: Size, bit_count: Size) -> Position {
+  board = position.board
+  (free, count) = (position.free_cells(), board.cell_count)
+  rows = free.size.ceil_div(bit_count) + 1
+  places = List.filled_by(rows * bit_count, at => at / bit_count * period + at % bit_count)
+
+  // The stones come last, since they have no bits.
+  var names = List<Int>.filled_by(count, cell => rows * period + cell)
+  for at, place in rng.sample(places, free.size) { names[free[at]] = place }
+  var borders = List<(Int, Int)>()
+  for a in 0..count {
+    for b in board.neighbors(a) {
+      if b < a { borders.push((names[a], names[b])) }
+    }
+  }
+
+  sides = List.filled_by(4, side => board.neighbors(count + side).map(cell => names[cell]))
+  (black, white) =
+    (Shores { first: sides[0], second: sides[2] }, Shores { first: sides[1], second: sides[3] })
+  var spread = Position.new(Board.new(rows * period + count, borders, black, white))
+  for cell in 0..count {
+    if position.owner(cell) is some(player) { spread.place(player, names[cell]) }
+  }
+
+  spread
+}

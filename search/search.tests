@@ -167,6 +167,80 @@ test "nor do cells that share a bit and touch" {
   expect check_folded_links(Position.new(Board.new(65, borders, nowhere, nowhere)), untrimmed) > 8
 }
 
+// Puts every link that was kept through the check, and not just the best between the player's
+// stones. Each has to pass once there are stones on its ends, and rely on just its mask's cells.
+fn check_every_link<width>(position: Position, player: Player, limits: Limits) {
+  graph = Graph.new(position, player)
+  search = Search<width>.run(graph, limits)
+  var spot_of = List.filled(graph.node_count(), Size(0))
+  for spot in 0..position.board.spot_count() {
+    if graph.node_at(spot) is some(node) { spot_of[node] = spot }
+  }
+
+  var findings = Findings { lineage: search.lineage, best: Map() }
+  for ends, kept in search.links(graph) {
+    (start, end) = (spot_of[ends.0], spot_of[ends.1])
+    var filled = copy position
+    for spot in [start, end] {
+      if filled.is_free(spot) { filled.place(player, spot) }
+    }
+
+    for link in kept {
+      findings.best[ends] = if is_firm(link) {
+        search.lineage.origins[link.first / 2]
+      } else {
+        :series(link)
+      }
+
+      steps = findings.steps(graph, start, end) else panic("the pair has a link")
+      checked = derivation.check(steps, filled, player, (start, end))
+      expect checked?.is_firm() == is_firm(link)
+
+      var mask = search.hubs.bits_of(ends)
+      for cell in checked?.carrier() else [] {
+        mask = mask.union(search.hubs.bit(graph.node_at(cell) else panic("it's empty")))
+      }
+
+      expect mask == search.pairs.mask_of(link)
+    }
+  }
+}
+
+fn varied_position(edit rng: random.Rng) -> Position {
+  match rng.below(4) {
+    0 => samples.small_position(edit rng, 10)
+    1 => samples.scattered(edit rng, samples.grid(5, has_diagonals: true), 12)
+    2 => samples.scattered(edit rng, samples.random_board(edit rng, 20), 14)
+    else => samples.scattered(edit rng, Board.hex(6, 6), 24)
+  }
+}
+
+fn varied_limits(edit rng: random.Rng) -> Limits {
+  Limits {
+    firm_links: rng.between(1, 12),
+    threats: rng.between(1, 40),
+    branches: rng.between(2, 8),
+    carrier: rng.below(30),
+    total_links: rng.below(3000),
+    joins_at_shores: rng.chance(0.5),
+  }
+}
+
+test "under any limits, every link that's kept passes the check" (seed: u64) {
+  var rng = random.new(seed)
+  position = varied_position(edit rng)
+  check_every_link<1>(position, Player.all[rng.below(2)], varied_limits(edit rng))
+}
+
+test "and does so where many cells share a few bits" (seed: u64) {
+  var rng = random.new(seed)
+  (small, bit_count) = (varied_position(edit rng), rng.between(2, 16))
+  position = samples.spread_out(edit rng, small, period: 64, bit_count: bit_count)
+  limits = varied_limits(edit rng)
+  check_every_link<1>(position, :black, limits)
+  expect keeps_the_plain_links<1>(position, :black, limits)
+}
+
 fn Search.links<width>(self, graph: Graph) -> Map<(Node, Node), List<Series>> {
   var found = Map<(Node, Node), List<Series>>()
   @pairs.index.each_below(graph.node_count(), (ends, pair) => {
@@ -213,23 +287,8 @@ fn keeps_the_plain_links<width>(position: Position, player: Player, limits: Limi
 
 test "under any limits, it keeps the links that the plain trimmed search does" (seed: u64) {
   var rng = random.new(seed)
-  position = match rng.below(4) {
-    0 => samples.small_position(edit rng, 10)
-    1 => samples.scattered(edit rng, samples.grid(5, has_diagonals: true), 12)
-    2 => samples.scattered(edit rng, samples.random_board(edit rng, 20), 14)
-    else => samples.scattered(edit rng, Board.hex(6, 6), 24)
-  }
-
-  limits = Limits {
-    firm_links: rng.between(1, 12),
-    threats: rng.between(1, 40),
-    branches: rng.between(2, 8),
-    carrier: rng.below(30),
-    total_links: rng.below(3000),
-    joins_at_shores: rng.chance(0.5),
-  }
-
-  expect keeps_the_plain_links<1>(position, :black, limits)
+  position = varied_position(edit rng)
+  expect keeps_the_plain_links<1>(position, :black, varied_limits(edit rng))
 }
 
 test "and does so in real games, with the default limits" {
