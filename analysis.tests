@@ -146,3 +146,11 @@ test "a threat on a map that isn't flat only narrows the defenses if it would fi
   expect Analysis.of(even, :white).defenses == even.free_cells()
   expect Analysis.of(even, :black).winner == :black
 }
+
+test "a finished game has its winner, however low the limits are" (seed: u64) {
+  var rng = random.new(seed)
+  position = samples.small_position(edit rng, 2)
+  [winner] = Player.all.filter(player => position.has_joined(player)) else return
+  limits = Limits { firm_links: 1, threats: 1, branches: 2, carrier: 0, total_links: 0 }
+  expect Analysis.of(position, each(Player.all), limits).winner == winner
+}

@@ -22,6 +22,9 @@ pub type Position { pub readonly board: Frozen<Board>, owners: List<Player?> }
   }
 
 pub fn Position.new(take board: Board) -> Position {
+  claim identical(result.board.value, old board)
+  claim every cell in 0..result.board.cell_count { result.is_free(cell) }
+
   var owners = List<Player?>.filled(board.spot_count(), none)
   for player in Player.all {
     (first, second) = board.shores(player)
