@@ -19,6 +19,7 @@ pub fn follow_the_replies(edit connection: Connection, turns: [Turn]) {
   claim connection.continues(old connection) and connection.is_complete()
 
   for turn in turns {
+    // It's firm after every turn, and not just at the end.
     invariant connection.is_firm() and connection.continues(old connection)
 
     match turn {
@@ -45,6 +46,7 @@ pub fn winner_wins(position: Position, to_move: Player, limits: Limits, defense:
   var win = (if winner == to_move { analysis.attack } else { analysis.threat }) else return false
   var game = copy position
   if winner == to_move {
+    // No move is supplied if the game is already over.
     opening = win.advance() else {
       proof positions.same_stones(game, win.position)
       proof connections.can_finish(win)
@@ -53,7 +55,6 @@ pub fn winner_wins(position: Position, to_move: Player, limits: Limits, defense:
     }
 
     game.place(winner, opening)
-    proof positions.one_move(position, game, winner, opening)
     proof positions.same_stones(game, win.position)
   }
 
@@ -116,6 +117,7 @@ fn play_out(take game: Position, take connection: Connection, moves: [Int]) -> P
   }
 }
 
+// The connection is firm, or else the first move is a legal one that it has a reply to.
 spec fn can_meet(connection: Connection, moves: [Int]) -> Bool {
   (every cell: Int { not connection.is_weak_at(cell) })
     or (moves.first() is some(move)

@@ -59,7 +59,6 @@ pub fn Board.new(cell_count: Size, borders: [(Int, Int)], black: Shores, white: 
   add_coasts(edit neighbors_of, cell_count, [black.first, white.first, black.second, white.second])
   sort_neighbors(edit neighbors_of)
   shores = List<Spot>.filled_by(shore_count, shore => cell_count + shore)
-  prove shores == ring_of_shores(cell_count)
   Board { cell_count, is_flat: planar.fits_inside_ring(neighbors_of, shores), neighbors_of }
 }
 
@@ -70,9 +69,7 @@ fn list_borders(cell_count: Size, borders: [(Int, Int)]) -> List<List<Spot>> {
   }
 
   var neighbors_of = List.filled(cell_count + shore_count, List<Spot>())
-  for at, (one, other) in borders {
-    invariant lists(neighbors_of, (a, b) => is_border(borders[..at], a, b))
-
+  for (one, other) in borders {
     add_border(edit neighbors_of, checked_cell(one, cell_count), checked_cell(other, cell_count))
   }
 
@@ -90,11 +87,6 @@ fn add_coasts(edit neighbors_of: List<List<Spot>>, cell_count: Size, sides: [Lis
   }
 
   for shore, cells in sides {
-    invariant lists(
-      neighbors_of,
-      (a, b) => are_neighbors(old neighbors_of, a, b) or is_coast(sides[..shore], cell_count, a, b),
-    )
-
     for at, cell in cells {
       invariant lists(
         neighbors_of,

@@ -62,7 +62,6 @@ pub fn check(peeling: Peeling, neighbors_of: [List<Size>], ring: [Size]) -> Bool
   }
 
   for step in peeling.steps {
-    invariant is_tally(visits, rim.items())
     invariant if has_crossing(neighbors_of, ring) { has_crossing(edges, rim.items()) }
 
     if not take_step(step, edit edges, edit rim, edit visits) { return false }
@@ -123,8 +122,6 @@ fn without_hanging_parts(
   if hosts.size != neighbors_of.size or ring.any(node => hosts.get(node) != node) { return none }
   var edges = List<List<Size>>()
   for node, neighbors in neighbors_of {
-    invariant edges.size == node and keeps_edges_between_hosts(neighbors_of, edges, hosts)
-
     between_hosts = neighbors.filter(next => hosts[next] != hosts[node])
     if between_hosts.any(next => hosts[next] != next or hosts[node] != node) { return none }
     edges.push(between_hosts)

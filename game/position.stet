@@ -50,8 +50,6 @@ pub fn Position.free_cells(self) -> List<Cell> {
 
   var cells = List<Cell>()
   for cell in 0..@board.cell_count {
-    invariant every other: Cell { cells.has(other) == (other < cell and @is_free(other)) }
-
     if @is_free(cell) { cells.push(cell) }
   }
 

@@ -46,12 +46,21 @@ pub fn Connection.carrier(self) -> List<Cell> {
   claim result.size == @carrier_size()
 
   cells = @link.carrier.list().filter(cell => @position.is_free(cell))
-  spec listed = range_list(0, @position.board.cell_count).filter(cell => @relies_on(cell))
-  prove cells.strictly_sorted((a, b) => a < b) and listed.strictly_sorted((a, b) => a < b)
-  prove every cell in cells { listed.has(cell) }
-  prove every cell in listed { cells.has(cell) }
-  proof same_members_sorted(cells, listed, (a, b) => a < b)
+  proof counts_each_once(self, cells)
   cells
+}
+
+proof fn counts_each_once(connection: Connection, cells: [Cell]) {
+  require cells.strictly_sorted((a, b) => a < b)
+  require every cell: Cell { cells.has(cell) == connection.relies_on(cell) }
+  claim cells.size == connection.carrier_size()
+
+  all = range_list(0, connection.position.board.cell_count)
+  listed = all.filter(cell => connection.relies_on(cell))
+  prove listed.strictly_sorted((a, b) => a < b)
+  prove every cell in cells { cell < all.size and all[cell] == cell and listed.has(cell) }
+  prove every cell in listed { cells.has(cell) }
+  same_members_sorted(cells, listed, (a, b) => a < b)
 }
 
 pub spec fn Connection.relies_on(self, cell: Int) -> Bool {

@@ -90,7 +90,6 @@ simd fn Bundler.widen<width>(
   avoiders = @lanes_avoiding(cell)
   var bundle_count: Size = 0, known: Size = 0, next_extra: Size = lanes
   loop {
-    invariant @threats.size == old @threats.size and @limits == old @limits
     decreases (helpers, max(@threats.size - next_extra, 0))
 
     helpers &= ~@lanes_outdone(mask, @rivals[known..])

@@ -55,7 +55,6 @@ fn Graph.add_group(edit self, anchor: Spot) {
   var waiting = Deque<Spot>(), contacts = 0
   waiting.push_back(anchor)
   while waiting.pop_front() is some(stone) {
-    invariant anchor < @node_of.size and @node_of[anchor] is not none
     decreases waiting.size + @node_of.count(node => node is none)
 
     spec work = waiting.size + @node_of.count(node => node is none)

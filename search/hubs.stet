@@ -238,8 +238,6 @@ pub simd fn Hubs.match_batch<width>(self, edit jobs: [Job], edit matches: Matche
   simd512.enable()
   matches.count = 0
   for finished, edit job in jobs {
-    invariant if finished == 0 { matches.count == 0 and jobs == old jobs }
-
     short = job.short
     var long = job.long
     while long.start < long.end {

@@ -243,7 +243,6 @@ pub inline fn Pairs.queue<width>(edit self, pair: PairId, link: Queued<width>) {
 pub inline fn Pairs.each_queued<width>(self, pair: PairId, visit: fn(Queued<width>)) {
   var at = @pairs[pair].last_waiting
   while at != 0 {
-    invariant at < @places.size
     decreases @places[at].depth
 
     visit(@waiting[at].link)
@@ -260,7 +259,6 @@ pub inline fn Pairs.take_queued<width>(edit self, pair: PairId, size: Size) -> Q
   var found = last, at = @waiting[last].earlier
   @pairs[pair].last_waiting = at
   while at != 0 {
-    invariant at < @places.size
     decreases @places[at].depth
 
     if @waiting[at].link.size == size { found = at }

@@ -70,7 +70,6 @@ fn Search.run<width>(graph: Graph, limits: Limits, goal: Goal = :all_groups) -> 
   search.add_touches(graph.borders())
   var jobs = List<Job>(), due = List<Slot>()
   while search.can_grow() {
-    invariant search.limits == limits
     decreases max(limits.carrier + 1 - search.size, 0)
 
     search.due.list_due(search.size, edit due)
@@ -134,7 +133,6 @@ simd fn Search.join_at_groups<width>(edit self, edit jobs: [Job]) {
 
   var finished = 0
   while finished < jobs.size {
-    invariant 0 <= finished <= jobs.size
     decreases (jobs.size - finished, work_in_first(jobs[finished..]))
 
     finished += @match_batch(edit jobs[finished..])

@@ -113,12 +113,11 @@ proof fn erasing_keeps_crossing(before: [List<Size>], after: [List<Size>], rim: 
       if is_crossing(one, other, before, rim) { has_crossing(after, rim) }
     }
   } by {
+    // A chord can only use the edge if the other has neither of its ends.
     if not other.nodes.has(rim[0]) and not other.nodes.has(rim[rim.size - 1]) {
       cut_at_gap(one, other, before, after, rim)
     } else if not one.nodes.has(rim[0]) and not one.nodes.has(rim[rim.size - 1]) {
       cut_at_gap(other, one, before, after, rim)
-    } else {
-      found_crossing(one, other, after, rim)
     }
   }
 }
@@ -143,7 +142,6 @@ proof fn cut_at_gap(
   }
 
   prove is_crossing(inward, other, before, rim) and is_inside(other, inward.start)
-  prove is_chord(other, after, rim)
   if inward.nodes.find_where(node => is_at_gap(rim, node)) is some(at) {
     end = if inward.nodes[at] == rim[0] { 0 } else { rim.size - 1 }
     found_crossing(
@@ -152,8 +150,6 @@ proof fn cut_at_gap(
       after,
       rim,
     )
-  } else {
-    found_crossing(inward, other, after, rim)
   }
 }
 
@@ -201,6 +197,4 @@ proof fn hosts_make_chord(
   require is_chord(chord, all, rim), every node in rim { host_of(hosts, node) == node }
   claim is_chord(hosted(chord, hosts), kept, rim)
   claim every node in hosted(chord, hosts).nodes { chord.nodes.has(node) }
-
-  prove every i in 0..chord.nodes.size { chord.nodes.has(host_of(hosts, chord.nodes[i])) }
 }

@@ -140,7 +140,6 @@ proof fn has_stone_at(
 
   if way.spots.find_where(spot => (needs.get(spot) else distance) >= distance) is some(at) {
     prove at > 0 and position.board.touches(way.spots[at - 1], way.spots[at])
-    prove position.is_free(way.spots[at]) and needs.get(way.spots[at]) == distance
   }
 }
 
@@ -187,23 +186,11 @@ pub proof fn one_move(before: Position, after: Position, player: Player, cell: I
       is_way(before, player, Way { ..way, stones: way.stones + [cell] }, end)
     }
   }
-
-  prove every way: Way {
-    end = after.board.shores(player.opponent()).1
-    if is_way(after, player.opponent(), way, end) { is_way(before, player.opponent(), way, end) }
-  }
 }
 
 pub proof fn same_stones(one: Position, other: Position) {
   claim if identical(one.board, other.board)
       and every spot: Int { one.owner(spot) == other.owner(spot) } {
     identical(one, other)
-  }
-
-  prove if identical(one.board, other.board)
-      and every spot: Int { one.owner(spot) == other.owner(spot) } {
-    every spot in 0..one.owners.size {
-      one.owner(spot) == other.owner(spot) and one.owners[spot] == other.owners[spot]
-    }
   }
 }
