@@ -1,7 +1,7 @@
 # Notes
 
 ## Open questions about the spec
-- **What is a win on a map where both players can join their shores?** The spec allows any map, and on some, chains can cross. Here the first to join wins, so on such a map a proven connection alone isn't reported as a win.
+- **What is a win on a map where both players can join their shores?** The spec allows any map, and on some, chains can cross. Here the first to join wins, so on such a map a proven connection alone isn't reported as a win. README.md gives the rule for when it is.
 - **How small is a "small" link?** The spec gives no number, so the caller sets the limits, and they have defaults.
 
 ## Rules that must always hold

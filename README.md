@@ -42,7 +42,7 @@ A `Connection` has its own copy of the position, so tell it of every move.
 | `is_firm()`, `weak_cells()` | A firm connection has a reply to every move. Any other has none at its weak cells, until you `advance()`. |
 | `route()` | Lists one chain that it could become, from end to end. |
 
-A missing proof says nothing about who wins, and a listed defense may still lose. On a map where chains can cross (`board.is_flat` is false), a connection only counts as a win if it's also sure to finish first, so there you must `advance()` whenever no reply is needed.
+A missing proof says nothing about who wins, and a listed defense may still lose. On a map where chains can cross (`board.is_flat` is false), it's a race, so there you must `advance()` whenever no reply is needed. A connection then only counts as a win, or narrows the defenses, if its player could fill its whole carrier before the opponent could place `position.stones_needed(opponent)` stones. That misses some races that are won.
 
 ## How it works
 Cells that touch are linked. Two links that meet at a stone, and share no empty cell, make a longer one *in series*. If they meet at an empty cell they make a *threat*, which needs one more move. Threats with the same ends, and no cell common to them all, make a firm link *in parallel*.
@@ -70,24 +70,30 @@ With the defaults, `Analysis.of` takes about this long for an average position o
 | 13 by 13 | 0.7 ms | 0.9 ms |
 | 19 by 19 | 2 ms | 3 ms |
 
-Stones that are scattered at random take up to ten times as long. Maps of 1,600 and 90,000 cells each took about 1 s, and the larger needed 560 MB.
+Stones that are scattered at random take up to ten times as long. Maps of 1,600 and 90,000 cells each took about 1 s, and the larger needed 560 MB. Checking a connection takes memory for its length times the map's size, so a single chain of 200,000 stones needs nearly 3 GB.
 
 On maps of 26 to 1,024 cells, `Analysis.of` searches for both players at once. The answers are the same on any number of cores. Over whole 19 by 19 games, a program peaks at about 24 MB, or at 13 MB with `STET_CORES=1`.
 
 To time it yourself: `stet build bench/main.stet -o tmp/bench && tmp/bench`. bench/scattered.stet times random positions, under any limits.
 
 ## What's proved
-These hold on every map, for calls that return.
-- **Following the replies preserves a connection.** A firm one has an answer to every legal move and stays firm, whatever else its player does. When `advance` returns none, a chain of that player's stones joins its ends (proved.stet).
-- **Every supplied move is on an empty cell,** and no other stone is moved or added.
+These hold on every map and under any limits, for calls that return. The first three are laws about whole games, in proved.stet.
+- **A reported winner wins.** If they make the supplied moves, they join their shores while the opponent still hasn't, whatever the opponent plays.
+- **Every legal move that's left out of the defenses loses,** in the same way.
+- **Following the replies preserves a connection, and completes it.** A firm one has an answer to every legal move and stays firm, whatever else its player does. Calling `advance` until it returns none comes to an end, with a chain of that player's stones between its ends. None of those calls panics, short of running out of stack.
+- **A win that the search finds is reported.** The winner and the defenses follow exactly from `attack` and `threat`, by the rule for races above.
+- **Every supplied move is on an empty cell.** `answer`, `advance` and `play` place just the stones that they say, and a refused move changes nothing.
 - **Links in series never share an empty cell,** anywhere inside a connection.
-- **A reported winner has a connection between their shores** in the given position, and it's firm unless they're to move.
-- **The opponent's connection has a reply to every move that's left out of the defenses.**
+- **`stones_needed` is exactly the fewest stones that would join the shores,** so `has_joined` is exact too.
+- **`Board.new` makes just the borders and shores that you give it,** and refuses them only if one is off the map.
+- **Each player's search ends,** by returning or by a panic. That covers `Links.find`, `between`, `across` and both of the searches in `Analysis.of`, but doesn't say how soon they end.
 
-**Checked on every call:** that the search, however it's trimmed, made no false link. The check is proved to let none through. That it never has to panic is only tested.
+**Checked on every call.** The proofs above rely on two checks. Each is proved to let nothing false through, and panics instead.
+- links/ checks that the search, however it's trimmed, made no false link.
+- game/peeling.stet checks, when a board is made and called flat, that the players can't both join their shores on it.
 
 **Only tested:**
-- That a connection is finished before the opponent's, which makes it a win. Winners and defenses are compared with trying every move on small maps, and the test for flat maps with every way to fill them.
-- What the search finds. It's compared link for link with two plain versions, one untrimmed and one that trims. It also finds the standard edge templates of Hex's second, third and fourth rows.
-- That `Analysis.of`, which may stop early, returns the same connections as `Links.find`.
-- That a board has the borders and shores that you asked for.
+- That neither check has to panic, and that the search doesn't panic itself. Every link that's kept is put through the check on generated maps, including ones whose cells share bits. test/large_maps.stet runs huge and crowded maps.
+- What the search finds, so the proofs would still hold if it found nothing. It's compared link for link with two plain versions, one untrimmed and one that trims. It also finds finished chains, and the standard edge templates of Hex's second, third and fourth rows.
+- That `Analysis.of`, which may stop early and use two cores, returns the same connections as `Links.find`.
+- That making a board ends, that every flat map is called flat, and that `Board.hex` has the shape of Hex.
