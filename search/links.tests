@@ -128,3 +128,12 @@ test "searching for both players, and only across, returns the same connections"
   expect black == Links.find(position, :black, limits).across()
   expect white == Links.find(position, :white, limits).across()
 }
+
+test "a player who fills the only weak cell has a firm connection" {
+  var link = black_links(Board.hex(4, 4), [10], [4]).across() else panic("it's a threat")
+  var advanced = copy link
+  expect link.weak_cells() == [6] and advanced.advance() != 6
+  link.play(6)
+  expect link.weak_cells() == [] and link.is_firm()
+  expect survives_every_attack(link)
+}
