@@ -1,7 +1,7 @@
 // A link that's tied to a position, and follows the game from there.
 import ../game/board { Cell, Player, Spot, is_path }
 import ../game/position { IllegalMove, Position, Way, is_way }
-import ./link as links { Link, is_nothing, is_on }
+import ./link as links { Link, is_on }
 
 // The opponent played on a weak cell.
 pub data NoReply { cell: Int }
@@ -73,18 +73,18 @@ pub spec fn Connection.carrier_size(self) -> Int {
 
 // The cells where it has no reply to an intrusion.
 pub fn Connection.weak_cells(self) -> List<Cell> {
-  claim every cell: Cell {
-    result.has(cell) == (@is_weak_at(cell) and @position.is_free(cell))
-  }
+  claim every cell: Cell { result.has(cell) == @is_weak_at(cell) }
 
   @link.weak.list().filter(cell => @position.is_free(cell))
 }
 
-pub spec fn Connection.is_weak_at(self, cell: Int) -> Bool { @link.weak.has(cell) }
+pub spec fn Connection.is_weak_at(self, cell: Int) -> Bool {
+  @link.weak.has(cell) and @position.is_free(cell)
+}
 
 // A firm connection survives even if the opponent moves first.
 pub fn Connection.is_firm(self) -> Bool {
-  claim result == is_nothing(@link.weak)
+  claim result == every cell: Int { not @is_weak_at(cell) }
 
   @link.weak.is_empty()
 }
