@@ -24,7 +24,9 @@ pub fn Analysis.of(position: Position, to_move: Player, limits: Limits = Limits 
 
   // A win is reported just when a connection can't be cut, and is sure to finish first.
   claim (result.winner == to_move.opponent())
-    == (result.threat is some(threat) and threat.is_firm() and is_ahead(threat, moves_next: false))
+    == (result.threat is some(threat)
+      and threat.has_every_reply()
+      and is_ahead(threat, moves_next: false))
 
   claim (result.winner == to_move)
     == (result.winner != to_move.opponent()

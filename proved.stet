@@ -20,7 +20,7 @@ pub fn follow_the_replies(edit connection: Connection, turns: [Turn]) {
 
   for turn in turns {
     // It's firm after every turn, and not just at the end.
-    invariant connection.is_firm() and connection.continues(old connection)
+    invariant connection.has_every_reply() and connection.continues(old connection)
 
     match turn {
       :opponent_plays(cell) => if connection.position.is_free(cell) { _ = connection.answer(cell) }
@@ -55,6 +55,7 @@ pub fn winner_wins(position: Position, to_move: Player, limits: Limits, defense:
     }
 
     game.place(winner, opening)
+    proof positions.one_move(position, game, winner, opening)
     proof positions.same_stones(game, win.position)
   }
 
@@ -119,7 +120,7 @@ fn play_out(take game: Position, take connection: Connection, moves: [Int]) -> P
 
 // The connection is firm, or else the first move is a legal one that it has a reply to.
 spec fn can_meet(connection: Connection, moves: [Int]) -> Bool {
-  (every cell: Int { not connection.is_weak_at(cell) })
+  connection.has_every_reply()
     or (moves.first() is some(move)
       and connection.position.is_free(move)
       and not connection.is_weak_at(move))

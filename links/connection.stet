@@ -82,18 +82,22 @@ pub spec fn Connection.is_weak_at(self, cell: Int) -> Bool {
   @link.weak.has(cell) and @position.is_free(cell)
 }
 
+pub spec fn Connection.has_every_reply(self) -> Bool {
+  every cell: Int { not @is_weak_at(cell) }
+}
+
 // A firm connection survives even if the opponent moves first.
 pub fn Connection.is_firm(self) -> Bool {
-  claim result == every cell: Int { not @is_weak_at(cell) }
+  claim result == @has_every_reply()
 
-  @link.weak.is_empty()
+  @weak_cells().is_empty()
 }
 
 // Places the opponent's stone and then the reply, which it returns. If it returns none, no reply is
 // needed, and the player may move anywhere.
 pub fn Connection.answer(edit self, intrusion: Int) -> Cell? fails IllegalMove | NoReply {
   claim fails == (not (old @position).is_free(intrusion) or (old self).is_weak_at(intrusion))
-  claim if fails { identical(self, old self) } else { @is_firm() }
+  claim if fails { identical(self, old self) } else { @has_every_reply() }
   claim @continues(old self)
   claim if succeeds and result is some(reply) {
     (old @position).is_free(reply) and reply != intrusion
@@ -123,7 +127,7 @@ pub fn Connection.answer(edit self, intrusion: Int) -> Cell? fails IllegalMove |
 // Plays a move that makes the connection firm, or if it already is, one that builds its chain.
 // Returns that move, or none once the chain is complete.
 pub fn Connection.advance(edit self) -> Cell? {
-  claim @is_firm() and @continues(old self)
+  claim @has_every_reply() and @continues(old self)
   claim if result is some(move) { (old @position).is_free(move) } else { @is_complete() }
   claim every spot: Int { @has_only_played(result, old self, spot) }
   claim @carrier_size() <= (old self).carrier_size()
@@ -145,7 +149,7 @@ pub fn Connection.play(edit self, cell: Int) fails IllegalMove {
   claim fails == not (old @position).is_free(cell)
   claim if fails { identical(self, old self) }
   claim @continues(old self)
-  claim if (old self).is_firm() { @is_firm() }
+  claim if (old self).has_every_reply() { @has_every_reply() }
   claim if succeeds {
     every spot: Int { @has_only_played(Cell.of(cell), old self, spot) }
   }
