@@ -154,3 +154,20 @@ test "a finished game has its winner, however low the limits are" (seed: u64) {
   limits = Limits { firm_links: 1, threats: 1, branches: 2, carrier: 0, total_links: 0 }
   expect Analysis.of(position, each(Player.all), limits).winner == winner
 }
+
+// Black joins their shores with cell 0 alone, or with cell 1 and then either 2 or 3. White needs
+// both 4 and 5.
+fn short_and_long_way(white: [Int]) -> Position {
+  black = Shores { first: [0, 1], second: [0, 2, 3] }
+  board = Board.new(6, [(1, 2), (1, 3), (4, 5)], black, Shores { first: [4], second: [5] })
+  samples.with_stones(board, [], white)
+}
+
+test "a second way across doesn't hide a win in one move" {
+  analysis = Analysis.of(short_and_long_way([4]), :black)
+  expect analysis.winner == :black and analysis.attack?.carrier() == [0]
+}
+
+test "nor does it hide the only defense" {
+  expect Analysis.of(short_and_long_way([]), :white).defenses == [0]
+}
