@@ -1,4 +1,5 @@
 import random
+import ../analysis { Analysis }
 import ../bench/games
 import ../game/board { Board, Player, Shores }
 import ../game/position { Position }
@@ -326,4 +327,27 @@ test "and where a pair has long lists" {
     threats: 70,
     carrier: 8,
   })
+}
+
+// In a race the smallest link counts, which needn't be the one that's hardest to cut.
+test "every link across that's in time is counted, for the winner and the defenses" (seed: u64) {
+  var rng = random.new(seed)
+  (position, limits) = (varied_position(edit rng), varied_limits(edit rng))
+  if Player.all.any(player => position.has_joined(player)) { return }
+  for player in Player.all {
+    graph = Graph.new(position, player)
+    search = Search<1>.run(graph, limits)
+    across = search.links(graph).get((0, 1)) else continue
+    leading = Analysis.of(position, player, limits)
+    following = Analysis.of(position, player.opponent(), limits)
+    opponent_needs = position.stones_needed(player.opponent()) else Int.max_value()
+    for link in across {
+      size = search.pairs.mask_of(link).count()
+      if position.board.is_flat or size <= opponent_needs { expect leading.winner == player }
+      if position.board.is_flat or size < opponent_needs {
+        expect following.defenses.size <= size
+        if is_firm(link) { expect following.winner == player }
+      }
+    }
+  }
 }
