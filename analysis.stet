@@ -38,7 +38,9 @@ pub fn Analysis.of(position: Position, to_move: Player, limits: Limits = Limits 
     result.defenses.has(cell) == (position.is_free(cell) and not is_answered(result.threat, cell))
   }
 
-  (attack, threat) = find_both(position, to_move, limits)
+  own_moves = moves_in_time(position, to_move, moves_next: true)
+  other_moves = moves_in_time(position, to_move.opponent(), moves_next: false)
+  (attack, threat) = find_both(position, to_move, limits, (own_moves, other_moves))
   var winner: Player? = none, defenses = position.free_cells()
   if attack is some(found) and finishes_first(found, moves_next: true) { winner = to_move }
   if threat is some(found) and finishes_first(found, moves_next: false) {
@@ -66,8 +68,13 @@ pub spec fn is_ahead(connection: Connection, moves_next: Bool) -> Bool {
 fn finishes_first(connection: Connection, moves_next: Bool) -> Bool {
   claim result == is_ahead(connection, moves_next)
 
-  if connection.position.board.is_flat { return true }
-  opponent_needs = connection.position.stones_needed(connection.player.opponent()) else return true
-  needs = connection.carrier().size
-  needs < opponent_needs or (moves_next and needs == opponent_needs and needs > 0)
+  connection.carrier().size <= moves_in_time(connection.position, connection.player, moves_next)
+}
+
+// How many moves the player can take to finish a connection and still be first. It's negative if
+// the opponent has already joined their shores.
+fn moves_in_time(position: Position, player: Player, moves_next: Bool) -> Int {
+  if position.board.is_flat { return position.board.cell_count }
+  opponent_needs = position.stones_needed(player.opponent()) else return position.board.cell_count
+  if moves_next and opponent_needs > 0 { opponent_needs } else { opponent_needs - 1 }
 }

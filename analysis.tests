@@ -119,16 +119,23 @@ fn ends_of(stones: [Int]) -> Shores {
 
 test "a race is reported as won just when the whole carrier can be filled in time" {
   (black, white, to_move) = (each(1..8), each(1..16), each(Player.all))
+  (own, other) = if to_move == :black { (black, white) } else { (white, black) }
   position = race(black, 2, white, 2)
   analysis = Analysis.of(position, to_move)
   expect not position.board.is_flat
-  expect analysis.attack?.is_firm() == true and analysis.threat?.is_firm() == true
 
-  // A road's carrier has two cells for each gap, and its player needs one stone for each.
-  expect (analysis.winner == :black) == (2 * black < white + Int(to_move == :black))
-  expect (analysis.winner == :white) == (2 * white < black + Int(to_move == :white))
-  expect analysis.defenses
-    == if analysis.winner == to_move.opponent() { [] } else { position.free_cells() }
+  // A road's player needs one stone for each gap. Its firm link has two cells for each, and its
+  // threats are one cell smaller.
+  expect (analysis.winner == to_move) == (2 * own - 1 <= other)
+  expect (analysis.winner == to_move.opponent()) == (2 * other < own)
+  expect analysis.attack?.is_firm() == (2 * own - 1 != other)
+  expect analysis.threat?.is_firm() == (2 * other != own)
+  if 2 * other == own {
+    expect analysis.defenses.size == 2 * other - 1
+      and analysis.threat?.carrier() == analysis.defenses
+  } else {
+    expect analysis.defenses == if 2 * other < own { [] } else { position.free_cells() }
+  }
 }
 
 test "a long race is never called for the player who's behind" {
@@ -170,4 +177,21 @@ test "a second way across doesn't hide a win in one move" {
 
 test "nor does it hide the only defense" {
   expect Analysis.of(short_and_long_way([]), :white).defenses == [0]
+}
+
+test "a win in one move is always reported, and so is the need to stop one" (seed: u64) {
+  var rng = random.new(seed)
+  free_count = rng.between(8, 20)
+  position = samples.scattered(edit rng, samples.grid(5, has_diagonals: true), free_count)
+  if position.stones_needed(:black) != 1 or position.has_joined(:white) { return }
+  expect Analysis.of(position, :black).winner == :black
+  if position.stones_needed(:white) != 1 { expect Analysis.of(position, :white).defenses.size <= 1 }
+}
+
+test "on a flat map, the connections are the ones that a full search returns" (seed: u64) {
+  var rng = random.new(seed)
+  position = samples.scattered(edit rng, Board.hex(each(4, 6), 5), 14)
+  analysis = Analysis.of(position, :black)
+  expect analysis.attack == links.Links.find(position, :black).across()
+  expect analysis.threat == links.Links.find(position, :white).across()
 }

@@ -20,23 +20,34 @@ pub fn Links.find(position: Position, player: Player, limits: Limits = Limits {}
   Links { findings: search.run(graph, limits, :all_groups), graph }
 }
 
-// Returns what `across` would for the player and for their opponent, but sooner.
-pub fn find_both(position: Position, player: Player, limits: Limits) -> (Connection?, Connection?) {
+// Returns what `across` would for the player and for their opponent, but sooner. `in_time` has the
+// largest carrier that each could fill first, and a link that fits is preferred to a firmer one.
+pub fn find_both(
+  position: Position,
+  player: Player,
+  limits: Limits,
+  in_time: (Int, Int),
+) -> (Connection?, Connection?) {
   claim if result.0 is some(found) { spans(found, position, player) }
   claim if result.1 is some(found) { spans(found, position, player.opponent()) }
 
   (own, other) = (Graph.new(position, player), Graph.new(position, player.opponent()))
   if not is_worth_two_cores(position.board.cell_count) {
-    return (find_across(own, limits), find_across(other, limits))
+    return (find_across(own, limits, in_time.0), find_across(other, limits, in_time.1))
   }
 
   // The longer search stays on this thread, so that nobody waits for the other thread to wake.
   if own.likely_work >= other.likely_work {
-    return parallel.both_complete(() => find_across(own, limits), () => find_across(other, limits))
+    return parallel.both_complete(
+      () => find_across(own, limits, in_time.0),
+      () => find_across(other, limits, in_time.1),
+    )
   }
 
-  (second, first) =
-    parallel.both_complete(() => find_across(other, limits), () => find_across(own, limits))
+  (second, first) = parallel.both_complete(
+    () => find_across(other, limits, in_time.1),
+    () => find_across(own, limits, in_time.0),
+  )
   (first, second)
 }
 
@@ -44,11 +55,11 @@ pub fn find_both(position: Position, player: Player, limits: Limits) -> (Connect
 // the memory.
 fn is_worth_two_cores(cell_count: Size) -> Bool { 25 < cell_count <= 1024 }
 
-fn find_across(graph: Graph, limits: Limits) -> Connection? {
+fn find_across(graph: Graph, limits: Limits, in_time: Int) -> Connection? {
   claim if result is some(found) { spans(found, graph.position, graph.player) }
   claim terminates
 
-  Links { findings: search.run(graph, limits, :shores), graph }.across()
+  Links { findings: search.run(graph, limits, :shores(in_time)), graph }.across()
 }
 
 // It's this player's connection from shore to shore, in this position.

@@ -124,7 +124,8 @@ test "searching for both players, and only across, returns the same connections"
   }
 
   limits = random_limits(edit rng)
-  (black, white) = find_both(position, :black, limits)
+  whole_map = position.board.cell_count
+  (black, white) = find_both(position, :black, limits, (whole_map, whole_map))
   expect black == Links.find(position, :black, limits).across()
   expect white == Links.find(position, :white, limits).across()
 }

@@ -15,8 +15,9 @@ import ./pair_index { Slot }
 import ./pairs { Offer, Opening, PairId, Pairs, Queued, is_firm }
 
 // What the caller will ask about. The first firm link between the shores is their smallest, so a
-// search for that alone can stop there.
-pub type Goal = all_groups | shores
+// search for that alone can stop there. In a race it may be too large to finish first, so `shores`
+// holds the size of the largest link that would.
+pub type Goal = all_groups | shores(Int)
 
 // Runs the search with the narrowest masks that have a bit for each empty cell.
 pub fn run(graph: Graph, limits: Limits, goal: Goal) -> Findings {
@@ -35,6 +36,7 @@ pub fn run(graph: Graph, limits: Limits, goal: Goal) -> Findings {
 
 type Search<width> {
   limits: Limits,
+  goal: Goal,
   first_middle: Size,  // Links aren't joined at the nodes before this one.
   group_count: Size,
   hubs: Hubs<width>,
@@ -58,6 +60,7 @@ fn Search.run<width>(graph: Graph, limits: Limits, goal: Goal = :all_groups) -> 
   likely_links = min(spot_count * min(spot_count, 24), limits.total_links / 4)
   var search = Search {
     limits,
+    goal,
     first_middle: if limits.joins_at_shores { 0 } else { graph.shore_count() },
     group_count: graph.group_count,
     hubs: Hubs<width>.new(graph.node_count(), graph.group_count, likely_links),
@@ -78,7 +81,7 @@ fn Search.run<width>(graph: Graph, limits: Limits, goal: Goal = :all_groups) -> 
     at_groups = jobs.partition_point(job => job.hub < graph.group_count)
     search.join_at_groups(edit jobs[..at_groups])
     search.extend_by_touches()
-    if goal is :shores and (graph.shore_count() == 1 or search.pairs.are_linked(0, 1)) { break }
+    if goal is :shores(_) and (graph.shore_count() == 1 or search.pairs.are_linked(0, 1)) { break }
     search.hubs.close(u32(search.size))
     search.join_at_empty_cells(edit jobs[at_groups..])
     search.size += 1
@@ -249,23 +252,35 @@ inline fn Search.queue<width>(edit self, opening: Opening, link: Queued<width>) 
 // Callers can only ask about their own stones, so by default it leaves out the empty cells' pairs.
 fn Search.findings<width>(take self, node_count: Size? = none) -> Findings {
   var best = Map<(Node, Node), Origin>()
+  in_time = if @goal is :shores(size) { size } else { any_size }
   @pairs.index.each_below(node_count else @group_count, (ends, pair) => {
-    if best_link(@pairs, pair, edit @lineage) is some(origin) { best[ends] = origin }
+    found = best_link(@pairs, pair, in_time, edit @lineage)
+      else best_link(@pairs, pair, any_size, edit @lineage)
+    if found is some(origin) { best[ends] = origin }
   })
 
   Findings { lineage: @lineage, best }
 }
 
-// Returns the smallest firm link, or else the threats in parallel, with as few weak cells as can
-// be.
-fn best_link<width>(kept: Pairs<width>, pair: PairId, edit made: Lineage) -> Origin? {
-  links = kept.links_of(pair)
+const any_size = Int.max_value()
+
+// Returns the smallest firm link, or else the threats in parallel, with as few weak cells as the
+// size allows when the smallest are taken first.
+fn best_link<width>(
+  kept: Pairs<width>,
+  pair: PairId,
+  max_size: Int,
+  edit made: Lineage,
+) -> Origin? {
+  all = kept.links_of(pair)
+  links = all[..all.partition_point(link => kept.mask_of(link).count() <= max_size)]
   if links.first_where(is_firm) is some(smallest) { return made.origins[smallest.first / 2] }
   first = try links.first()
-  var bundle = made.add_bundle(none, first), weak = kept.mask_of(first)
+  var bundle = made.add_bundle(none, first), weak = kept.mask_of(first), carrier = weak
   for threat in links {
-    if weak.is_within(kept.mask_of(threat)) { continue }
-    weak = weak.intersection(kept.mask_of(threat))
+    mask = kept.mask_of(threat)
+    if weak.is_within(mask) or carrier.union(mask).count() > max_size { continue }
+    (weak, carrier) = (weak.intersection(mask), carrier.union(mask))
     bundle = made.add_bundle(bundle, threat)
   }
 
