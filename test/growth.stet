@@ -1,7 +1,8 @@
 // Checks that time and memory grow in step with a map. Each job gets several times what it needs,
 // and is large enough that it would need far more if its cost grew with the square of its size.
+import random
 import tasks
-import uncut { Board, Links, Position, Shores }
+import uncut { Board, Links, Player, Position, Shores }
 
 const no_shores = Shores { first: [], second: [] }
 const budget = tasks.Limits { cpu: :total(30s), memory: 1 << 30 }
@@ -9,6 +10,10 @@ const budget = tasks.Limits { cpu: :total(30s), memory: 1 << 30 }
 fn main() {
   Console.print("a long chain")
   tasks.isolated(limits: budget, () => check_chain(200_000))
+  for seed in 1..=3 {
+    Console.print("stretched game {seed}")
+    tasks.isolated(limits: budget, () => play_stretched(seed, 10_000))
+  }
 }
 
 fn check_chain(length: Size) {
@@ -18,4 +23,52 @@ fn check_chain(length: Size) {
   for cell in chain.free_cells() { chain.place(:black, cell) }
   route = Links.find(chain, :black).across()?.route() else panic("a finished chain is found")
   if route.size != length + 2 { panic("the route is the whole chain") }
+}
+
+// Draws a Hex position in which Black has a connection, stretches it, and plays that out.
+fn play_stretched(seed: Int, length: Size) {
+  var rng = random.new(seed), game = Position.new(Board.hex(9, 9))
+  while Links.find(game, :black).across() is none {
+    game = Position.new(Board.hex(9, 9))
+    for turn, cell in rng.sample(game.free_cells(), 50) { game.place(Player.all[turn % 2], cell) }
+  }
+
+  var connection = Links.find(stretched(game, length), :black).across() else panic("it's the same")
+  _ = connection.advance()
+  while rng.choice(connection.carrier()) is some(intrusion) { _ = connection.answer(intrusion) }
+  if connection.advance() is not none { panic("the replies end in a chain") }
+}
+
+// Puts a chain of so many more stones between each two of Black's that touch. White has no shores.
+fn stretched(game: Position, length: Size) -> Position {
+  board = game.board
+  var borders = List<(Int, Int)>(), cell_count = board.cell_count
+  for cell in 0..board.cell_count {
+    for other in board.neighbors(cell).filter(other => other < cell) {
+      var end = cell
+      if game.owner(cell) == :black and game.owner(other) == :black {
+        for added in cell_count..cell_count + length {
+          borders.push((replace(edit end, added), added))
+        }
+
+        cell_count += length
+      }
+
+      borders.push((end, other))
+    }
+  }
+
+  (top, bottom) = board.shores(:black)
+  black = Shores {
+    first: board.neighbors(top).map(cell => Int(cell)),
+    second: board.neighbors(bottom).map(cell => Int(cell)),
+  }
+
+  var position = Position.new(Board.new(cell_count, borders, black, no_shores))
+  for cell in 0..board.cell_count {
+    if game.owner(cell) is some(player) { position.place(player, cell) }
+  }
+
+  for cell in board.cell_count..cell_count { position.place(:black, cell) }
+  position
 }
