@@ -24,7 +24,7 @@ pub type Connection {
 pub spec fn stands(link: Link, position: Position, player: Player) -> Bool {
   is_on(link, position.board)
     and (every spot: Int {
-      if link.stones.has(spot) { position.owner(spot) == player }
+      if link.needs_stone(spot) { position.owner(spot) == player }
     })
     and every cell: Int {
       if link.carrier.has(cell) { position.is_free(cell) or position.owner(cell) == player }

@@ -9,29 +9,25 @@ type Rule =
   | threat(Frozen<Link>, Frozen<Link>)  // They meet at an empty cell, the key.
   | parallel(Frozen<Link>, Frozen<Link>)
 
-// A way for the owner of `stones` to join `start` to `end` by playing only in `carrier`. It has a
+// A way for the owner of its stones to join `start` to `end` by playing only in `carrier`. It has a
 // reply to an intrusion on any cell that isn't in `weak`. A link with no weak cells is firm.
 pub type Link {
   pub readonly start: Spot,
   pub readonly end: Spot,
   pub readonly carrier: BitSet,
   pub readonly weak: BitSet,
-  pub readonly stones: BitSet,
   rule: Rule,
 }
   claim is_subset(@weak, @carrier)
   claim if @rule is :series(a, b) | :threat(a, b) | :parallel(a, b) {
-    is_subset(a.carrier, @carrier)
-      and is_subset(b.carrier, @carrier)
-      and is_subset(a.stones, @stones)
-      and is_subset(b.stones, @stones)
+    is_subset(a.carrier, @carrier) and is_subset(b.carrier, @carrier)
   }
   claim if @rule is :series(a, b) | :threat(a, b) {
     @start == a.start and @end == b.end and fit_in_series(a, b)
   }
   claim match @rule {
     :touch => is_nothing(@weak) and is_nothing(@carrier)
-    :series(a, _) => is_nothing(@weak) and @stones.has(a.end)
+    :series(_, _) => is_nothing(@weak)
     :threat(a, _) => is_subset(@carrier, @weak) and @carrier.has(a.end)
     :parallel(a, b) => {
       @start == a.start == b.start
@@ -58,6 +54,15 @@ spec fn fit_in_series(a: Link, b: Link) -> Bool {
     and every cell: Int { not (a.carrier.has(cell) and b.carrier.has(cell)) }
 }
 
+// The stones aren't stored, since a set for each step of a long chain would fill the memory.
+pub spec fn Link.needs_stone(self, spot: Int) -> Bool {
+  match @rule {
+    :touch => false
+    :series(a, b) => spot == a.end or a.needs_stone(spot) or b.needs_stone(spot)
+    :threat(a, b) | :parallel(a, b) => a.needs_stone(spot) or b.needs_stone(spot)
+  }
+}
+
 // Everything that the link takes to be touching does touch on this board.
 pub spec fn is_on(link: Link, board: Board) -> Bool {
   match link.rule {
@@ -67,7 +72,7 @@ pub spec fn is_on(link: Link, board: Board) -> Bool {
 }
 
 pub fn touch(start: Spot, end: Spot) -> Link {
-  Link { start, end, carrier: BitSet(), weak: BitSet(), stones: BitSet(), rule: :touch }
+  Link { start, end, carrier: BitSet(), weak: BitSet(), rule: :touch }
 }
 
 pub fn can_join_in_series(a: Link, b: Link) -> Bool {
@@ -80,10 +85,8 @@ pub fn can_join_in_series(a: Link, b: Link) -> Bool {
 pub fn series(take a: Frozen<Link>, take b: Frozen<Link>) -> Link {
   proved require fit_in_series(a, b)
 
-  var stones = union(a.stones, b.stones)
-  stones.add(a.end)
   carrier = union(a.carrier, b.carrier)
-  Link { start: a.start, end: b.end, carrier, weak: BitSet(), stones, rule: :series(a, b) }
+  Link { start: a.start, end: b.end, carrier, weak: BitSet(), rule: :series(a, b) }
 }
 
 // Joins two links that meet at an empty cell. It takes a move there to make the result firm.
@@ -92,8 +95,7 @@ pub fn threat(take a: Frozen<Link>, take b: Frozen<Link>) -> Link {
 
   var carrier = union(a.carrier, b.carrier)
   carrier.add(a.end)
-  stones = union(a.stones, b.stones)
-  Link { start: a.start, end: b.end, carrier, weak: carrier, stones, rule: :threat(a, b) }
+  Link { start: a.start, end: b.end, carrier, weak: carrier, rule: :threat(a, b) }
 }
 
 // Joins two links that have the same ends. An intrusion has to break both to break the result.
@@ -102,8 +104,8 @@ pub fn parallel(take a: Frozen<Link>, take b: Frozen<Link>) -> Link {
 
   var weak = copy a.weak
   weak.retain_all(b.weak)
-  (carrier, stones) = (union(a.carrier, b.carrier), union(a.stones, b.stones))
-  Link { start: a.start, end: a.end, carrier, weak, stones, rule: :parallel(a, b) }
+  carrier = union(a.carrier, b.carrier)
+  Link { start: a.start, end: a.end, carrier, weak, rule: :parallel(a, b) }
 }
 
 fn union(take a: BitSet, b: BitSet) -> BitSet {
@@ -124,8 +126,8 @@ pub fn answer(link: Frozen<Link>, intrusion: Int) -> Answer {
   claim is_subset(result.link.carrier, link.carrier) and not result.link.carrier.has(intrusion)
   claim if result.reply is some(reply) { link.carrier.has(reply) and reply != intrusion }
   claim every spot: Int {
-    if result.link.stones.has(spot) {
-      link.stones.has(spot) or (result.reply is some(reply) and reply == spot)
+    if result.link.needs_stone(spot) {
+      link.needs_stone(spot) or (result.reply is some(reply) and reply == spot)
     }
   }
 
@@ -164,7 +166,7 @@ pub fn route(link: Link, board: ProofOnly<Board>) -> List<Spot> {
 
   claim is_path(result, link.start, link.end, board)
   claim every spot in result {
-    spot == link.start or spot == link.end or link.carrier.has(spot) or link.stones.has(spot)
+    spot == link.start or spot == link.end or link.carrier.has(spot) or link.needs_stone(spot)
   }
 
   match link.rule {
@@ -176,7 +178,7 @@ pub fn route(link: Link, board: ProofOnly<Board>) -> List<Spot> {
 
 // Follows one path until it first meets the other, and then that one, so no spot is visited twice.
 fn splice(first: [Spot], second: [Spot]) -> List<Spot> {
-  later = BitSet.of(second)
+  later = Set.of(second)
   leave = first.find_where(spot => later.has(spot)) else panic("the paths meet")
   enter = second.find(first[leave]) else panic("the paths meet")
   first[..leave] + second[enter..]
@@ -197,7 +199,7 @@ pub proof fn walk_is_a_path(link: Link, board: Board) {
   require is_on(link, board)
   claim is_path(walk(link), link.start, link.end, board)
   claim every spot in walk(link) {
-    spot == link.start or spot == link.end or link.carrier.has(spot) or link.stones.has(spot)
+    spot == link.start or spot == link.end or link.carrier.has(spot) or link.needs_stone(spot)
   }
 
   if link.rule is :series(a, b) | :threat(a, b) | :parallel(a, b) {
