@@ -8,12 +8,23 @@ const no_shores = Shores { first: [], second: [] }
 const budget = tasks.Limits { cpu: :total(30s), memory: 1 << 30 }
 
 fn main() {
+  Console.print("many cells on both shores")
+  tasks.isolated(limits: budget, () => make_ferries(3_000))
   Console.print("a long chain")
   tasks.isolated(limits: budget, () => check_chain(200_000))
   for seed in 1..=3 {
     Console.print("stretched game {seed}")
     tasks.isolated(limits: budget, () => play_stretched(seed, 10_000))
   }
+}
+
+fn make_ferries(count: Size) {
+  cells = List<Int>.filled_by(count, cell => cell)
+  expect_flat(Board.new(count, [], Shores { first: cells, second: cells }, no_shores))
+}
+
+fn expect_flat(board: Board) {
+  if not board.is_flat { panic("the map is flat") }
 }
 
 fn check_chain(length: Size) {
