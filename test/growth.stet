@@ -10,6 +10,16 @@ const budget = tasks.Limits { cpu: :total(30s), memory: 1 << 30 }
 fn main() {
   Console.print("many cells on both shores")
   tasks.isolated(limits: budget, () => make_ferries(3_000))
+  for shape in Shape.all {
+    Console.print("a grown {shape}")
+    tasks.isolated(limits: budget, () => expect_flat(grown_map(shape, 200_000)))
+  }
+
+  for rows in [1, 3, 300] {
+    Console.print("Hex with {rows} rows")
+    tasks.isolated(limits: budget, () => expect_flat(Board.hex(rows, 150_000 / rows)))
+  }
+
   Console.print("a long chain")
   tasks.isolated(limits: budget, () => check_chain(200_000))
   for seed in 1..=3 {
@@ -21,6 +31,29 @@ fn main() {
 fn make_ferries(count: Size) {
   cells = List<Int>.filled_by(count, cell => cell)
   expect_flat(Board.new(count, [], Shores { first: cells, second: cells }, no_shores))
+}
+
+type Shape = book | fan | ladder | snake | tree | thicket
+
+// Each new cell touches both ends of an earlier border, which keeps the map flat. The shape comes
+// from which border is chosen.
+fn grown_map(shape: Shape, cell_count: Size) -> Board {
+  var rng = random.new(1), borders: List<(Int, Int)> = [(0, 1), (0, 2), (1, 2)]
+  for cell in 3..cell_count {
+    chosen = match shape {
+      :book => 0
+      :fan => borders.size - 2
+      :ladder => borders.size - 1
+      :snake => borders.size - rng.between(1, 2)
+      :tree => cell - 2
+      :thicket => rng.below(borders.size)
+    }
+
+    (one, other) = borders[chosen]
+    borders.extend([(one, cell), (other, cell)])
+  }
+
+  Board.new(cell_count, borders, Shores { first: [0], second: [1] }, no_shores)
 }
 
 fn expect_flat(board: Board) {
