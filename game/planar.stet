@@ -1,138 +1,92 @@
-// Decides whether a graph can be drawn inside a ring of its own nodes with no edges crossing, by
-// the method of Demoucron, Malgrange and Pertuiset. It starts with the ring, and draws one path at
-// a time, each of which splits a face in two. A finished drawing has to pass the check in
-// peeling.stet.
+// Decides whether a graph can be drawn inside a ring of its own nodes with no edges crossing. A
+// finished drawing has to pass the check in peeling.stet.
 import ./peeling { Peeling, Step, has_crossing }
+import ./sides
+import ./tree { Node, Tree }
 
-// A connected part of the graph that's still to be drawn. Its contacts are the drawn nodes that it
-// touches, and its path leads through it from one of them to another.
-data Piece { contacts: List<Size>, path: List<Size> }
-
-type Drawing {
-  faces: List<List<Size>>,     // Each face's nodes, in order around it.
-  faces_at: List<List<Size>>,  // Each node's faces. A node that isn't drawn has none.
-  pieces: List<Piece> = [],
-}
+// For each node, its neighbors in order around it, so that a face lies between each and the next.
+// They end where they start, except on the ring, where they leave out the face that's outside.
+data Drawing { around: List<List<Node>> }
 
 // The graph must have no edge between two nodes of the ring. A part that hangs from one node isn't
 // drawn, since no path between nodes of the ring goes through it.
-pub fn fits_inside_ring(neighbors_of: [List<Size>], ring: [Size]) -> Bool {
+pub fn fits_inside_ring(neighbors_of: [List<Node>], ring: [Node]) -> Bool {
   claim if result { not has_crossing(neighbors_of, ring) }
 
-  drawing = draw(neighbors_of, ring) else return false
-  peeled = Peeling { hosts: drawing.hosts(neighbors_of), steps: drawing.peel(ring) }
+  tree = Tree.new(with_wheel(neighbors_of, ring), root: neighbors_of.size)
+  is_left = sides.choose(tree) else return false
+  drawing = without_hub(order_neighbors(tree, is_left), ring)
+  peeled = Peeling { hosts: tree.hosts[..neighbors_of.size], steps: drawing.peel(ring) }
   if not peeling.check(peeled, neighbors_of, ring) { panic("the drawing of the map is false") }
   true
 }
 
-fn draw(neighbors_of: [List<Size>], ring: [Size]) -> Drawing? {
-  var drawing = Drawing { faces: [], faces_at: List.filled(neighbors_of.size, List<Size>()) }
-  drawing.add_face(copy ring)
-  drawing.add_pieces_beside(neighbors_of, ring)
-  while not drawing.pieces.is_empty() {
-    // A piece with no choice goes first. When they all have one, any choice is as good as another.
-    forced = drawing.pieces.find_last_where(each => drawing.faces_that_fit(each).size <= 1)
-    piece = drawing.pieces.swap_remove(forced else 0)
-    face = try drawing.faces_that_fit(piece).first()
-    drawing.split_face(face, piece.path)
-    drawing.add_pieces_beside(neighbors_of, piece.path[1..piece.path.size - 1])
-    drawing.add_edges_beside(neighbors_of, piece.path)
+// Closes the ring, and adds a last node, the hub, whose spokes to the ring take up its outside.
+fn with_wheel(neighbors_of: [List<Node>], ring: [Node]) -> List<List<Node>> {
+  var graph = copy neighbors_of
+  for at, node in ring {
+    (before, after) = beside(ring, at)
+    graph[node].extend([before, after, neighbors_of.size])
   }
 
-  drawing
+  graph.push(copy ring)
+  graph
 }
 
-fn Drawing.is_drawn(self, node: Size) -> Bool { not @faces_at[node].is_empty() }
-
-fn Drawing.faces_that_fit(self, piece: Piece) -> List<Size> {
-  @faces_at[piece.contacts[0]].filter(face => piece.contacts.all(node => @faces_at[node].has(face)))
+fn beside(ring: [Node], at: Size) -> (Node, Node) {
+  (ring[(at + ring.size - 1) % ring.size], ring[(at + 1) % ring.size])
 }
 
-fn Drawing.add_face(edit self, take nodes: List<Size>) {
-  for node in nodes { @faces_at[node].push(@faces.size) }
-  @faces.push(nodes)
-}
-
-fn Drawing.split_face(edit self, face: Size, path: [Size]) {
-  nodes = replace(edit @faces[face], [])
-  for node in nodes { @faces_at[node].retain(other => other != face) }
-
-  start = nodes.find(path[0]) else panic("a path starts on its face")
-  around = nodes[start..] + nodes[..start + 1]
-  end = around.find(path[path.size - 1]) else panic("a path ends on its face")
-  middle = path[1..path.size - 1]
-  @add_face(around[..end + 1] + middle.reversed())
-  @add_face(around[end..] + middle)
-}
-
-// Adds a piece for each connected set of undrawn nodes that touches one of the newly drawn ones.
-fn Drawing.add_pieces_beside(edit self, neighbors_of: [List<Size>], new_nodes: [Size]) {
-  var came_from = Map<Size, Size>()
-  for start in new_nodes {
-    for seed in neighbors_of[start] {
-      if @is_drawn(seed) or came_from.has(seed) { continue }
-      if @explore(neighbors_of, start, seed, edit came_from) is some(piece) { @pieces.push(piece) }
-    }
-  }
-}
-
-// Returns the piece that seed is in, unless it only touches start. Its path leads to the farthest
-// contact, which tends to cut the piece in half.
-fn Drawing.explore(
-  self,
-  neighbors_of: [List<Size>],
-  start: Size,
-  seed: Size,
-  edit came_from: Map<Size, Size>,
-) -> Piece? {
-  var contacts = Set.of([start]), path = List<Size>(), waiting = Deque<Size>()
-  came_from[seed] = start
-  waiting.push_back(seed)
-  while waiting.pop_front() is some(node) {
-    for next in neighbors_of[node] {
-      if @is_drawn(next) {
-        if contacts.add(next) { path = [next, node] }
-      } else if not came_from.has(next) {
-        came_from[next] = node
-        waiting.push_back(next)
-      }
+// Lists each node's neighbors in order around it. The back edges from below one of its children
+// arrive on either side of that child.
+fn order_neighbors(tree: Tree, is_left: [Bool]) -> List<List<Node>> {
+  var around = List.filled(tree.hosts.size, List<Node>()), left = copy around, right = copy around
+  for move in tree.tour(id => tree.edges[id].nesting() * (if is_left[id] { -1 } else { 1 })) {
+    :leave(id) = move else continue
+    edge = tree.edges[id]
+    if edge.is_back {
+      around[edge.from].push(edge.to)
+      if is_left[id] { left[edge.to].push(edge.from) } else { right[edge.to].push(edge.from) }
+    } else {
+      around[edge.to].push(edge.from)
+      while left[edge.from].pop() is some(node) { around[edge.from].push(node) }
+      around[edge.from].push(edge.to)
+      while right[edge.from].pop() is some(node) { around[edge.from].push(node) }
     }
   }
 
-  if path.is_empty() { return none }
-  while came_from.get(path[path.size - 1]) is some(earlier) { path.push(earlier) }
-  Piece { contacts: contacts.keys(), path }
+  around
 }
 
-// Adds a piece for each undrawn edge between the middle of a new path and a drawn node.
-fn Drawing.add_edges_beside(edit self, neighbors_of: [List<Size>], path: [Size]) {
-  for at in 1..path.size - 1 {
-    for other in neighbors_of[path[at]] {
-      if not @is_drawn(other) or other == path[at - 1] or other == path[at + 1] { continue }
-      @pieces.push(Piece { contacts: [path[at], other], path: [path[at], other] })
-    }
+// Redraws the ring's edges along the hub's spokes, which puts everything else inside the ring.
+fn without_hub(take around: List<List<Node>>, ring: [Node]) -> Drawing {
+  spokes = around.pop() else panic("the hub is the last node")
+  if following(spokes, ring[0])[0] != ring[1] {
+    for edit neighbors in around { neighbors.reverse() }  // It was drawn as its mirror image.
   }
-}
 
-// For each node, the drawn one that it is or hangs from. Any will do for a part that touches none.
-fn Drawing.hosts(self, neighbors_of: [List<Size>]) -> List<Size> {
-  var hosts =
-    List<Size?>.filled_by(neighbors_of.size, node => if @is_drawn(node) { node } else { none })
-  var waiting = hosts.filter_map(host => host)
-  while waiting.pop() is some(node) {
-    for next in neighbors_of[node] {
-      if hosts[next] is not none { continue }
-      hosts[next] = hosts[node]
-      waiting.push(next)
+  hub = around.size
+  for node, edit neighbors in around {
+    if ring.find(node) is some(at) {
+      (before, after) = beside(ring, at)
+      neighbors = [before] + following(neighbors, hub).filter(next => not ring.has(next)) + [after]
+    } else if neighbors.first() is some(first) {
+      neighbors.push(first)
     }
   }
 
-  hosts.map(host => host else 0)
+  Drawing { around }
+}
+
+// The rest of a loop of nodes, starting after one of them.
+fn following(nodes: [Node], node: Node) -> List<Node> {
+  at = nodes.find(node) else panic("the hub touches all of the ring")
+  nodes[at + 1..] + nodes[..at]
 }
 
 // Walks around the rim, and pushes it inward over each face that it meets. Where it has come to
 // run out to a node and straight back, that node is done with.
-fn Drawing.peel(self, ring: [Size]) -> List<Step> {
+fn Drawing.peel(self, ring: [Node]) -> List<Step> {
   var onward = @onward_nodes(), rim = Deque.of(copy ring), steps = List<Step>(), idle_turns = 0
   while rim.size > 3 and idle_turns <= rim.size {
     (first, last) = (rim[0], rim[rim.size - 1])
@@ -166,12 +120,10 @@ fn Drawing.peel(self, ring: [Size]) -> List<Step> {
 }
 
 // For each edge around a face, the node that comes next.
-fn Drawing.onward_nodes(self) -> Map<(Size, Size), Size> {
-  var onward = Map<(Size, Size), Size>()
-  for nodes in @faces {
-    for at, node in nodes {
-      onward[(node, nodes[(at + 1) % nodes.size])] = nodes[(at + 2) % nodes.size]
-    }
+fn Drawing.onward_nodes(self) -> Map<(Node, Node), Node> {
+  var onward = Map<(Node, Node), Node>()
+  for node, neighbors in @around {
+    for at in 1..neighbors.size { onward[(neighbors[at - 1], node)] = neighbors[at] }
   }
 
   onward

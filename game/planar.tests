@@ -1,5 +1,6 @@
 import random
 import ./board { Board, Shores }
+import ./by_paths
 import ./samples
 
 test "Hex boards and plain grids are flat" {
@@ -54,9 +55,14 @@ test "both players can never join on a map that's called flat" (seed: u64) {
 
 // Grows a map inside the ring of shores, by putting each new cell in a face and joining it to some
 // of that face's corners. Some borders are lost, which leaves holes, dead ends and islands.
-fn grown_map(edit rng: random.Rng, cell_count: Size, kept_share: F64) -> Board {
+fn grown_map(
+  edit rng: random.Rng,
+  cell_count: Size,
+  kept_share: F64,
+  tunnels: [(Int, Int)] = [],
+) -> Board {
   var faces: List<List<Int>> = [List.filled_by(4, side => cell_count + side)]
-  var borders = List<(Int, Int)>(), sides = List.filled(4, List<Int>())
+  var borders = copy tunnels, sides = List.filled(4, List<Int>())
   for cell in 0..cell_count {
     face = faces.swap_remove(rng.below(faces.size))
     corners =
@@ -84,6 +90,20 @@ test "a map that was drawn with no borders crossing is flat" (seed: u64) {
   for kept_share in [1.0, 0.8, 0.5] {
     cell_count = rng.below(60)
     expect grown_map(edit rng, cell_count, kept_share).is_flat
+  }
+}
+
+test "a map is flat just if the slow model can draw it" (seed: u64) {
+  var rng = random.new(seed)
+  for kept_share in [0.9, 0.6, 0.4] {
+    count = rng.between(1, 40)
+    tunnels = List.filled_by(rng.between(1, 3), _ => (rng.below(count), rng.below(count)))
+    grown = grown_map(edit rng, count, kept_share, tunnels)
+    for board in [grown, samples.random_board(edit rng, count)] {
+      neighbors_of = List.filled_by(board.spot_count(), spot => copy board.neighbors(spot))
+      ring = List<Size>.filled_by(4, side => count + side)
+      expect board.is_flat == by_paths.can_draw(neighbors_of, ring)
+    }
   }
 }
 
