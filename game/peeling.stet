@@ -53,7 +53,9 @@ pub spec fn has_crossing(edges: [List<Size>], rim: [Size]) -> Bool {
 pub fn check(peeling: Peeling, neighbors_of: [List<Size>], ring: [Size]) -> Bool {
   claim if result { not has_crossing(neighbors_of, ring) }
 
-  var edges = without_hanging_parts(neighbors_of, ring, peeling.hosts) else return false
+  kept = without_hanging_parts(neighbors_of, ring, peeling.hosts) else return false
+  var edges = kept.map(neighbors => Set.of(neighbors))
+  proof same_edges_keep_crossing(kept, listed(edges), ring)
   var rim = Deque.of(copy ring), visits = List.filled(edges.size, 0)
   for at, node in ring {
     invariant is_tally(visits, ring[..at])
@@ -62,47 +64,52 @@ pub fn check(peeling: Peeling, neighbors_of: [List<Size>], ring: [Size]) -> Bool
   }
 
   for step in peeling.steps {
-    invariant if has_crossing(neighbors_of, ring) { has_crossing(edges, rim.items()) }
+    invariant if has_crossing(neighbors_of, ring) { has_crossing(listed(edges), rim.items()) }
 
     if not take_step(step, edit edges, edit rim, edit visits) { return false }
   }
 
-  proof crossing_needs_four(edges, rim.items())
+  proof crossing_needs_four(listed(edges), rim.items())
   rim.size <= 3
 }
+
+// The edges are kept in sets, so that erasing one is quick however many its ends have.
+spec fn listed(edges: [Set<Size>]) -> [List<Size>] { edges.map(neighbors => neighbors.keys()) }
 
 // `visits` says how many times each node is on the rim.
 fn take_step(
   step: Step,
-  edit edges: List<List<Size>>,
+  edit edges: List<Set<Size>>,
   edit rim: Deque<Size>,
   edit visits: List<Int>,
 ) -> Bool {
   proved require is_tally(visits, rim.items())
   claim is_tally(visits, rim.items())
-  claim if has_crossing(old edges, (old rim).items()) { has_crossing(edges, rim.items()) }
+  claim if has_crossing(listed(old edges), (old rim).items()) {
+    has_crossing(listed(edges), rim.items())
+  }
 
   if rim.size < 2 { return false }
   (first, last) = (rim[0], rim[rim.size - 1])
   match step {
     :add(node) => {
-      proof adding_keeps_crossing(edges, rim.items(), node)
+      proof adding_keeps_crossing(listed(edges), rim.items(), node)
       rim.push_front(node)
       visits[node] += 1
     }
     :turn => {
-      proof turning_keeps_crossing(edges, rim.items())
+      proof turning_keeps_crossing(listed(edges), rim.items())
       rim.pop_front()
       rim.push_back(first)
     }
     :erase => {
-      edges[first].retain(node => node != last)
-      edges[last].retain(node => node != first)
-      proof erasing_keeps_crossing(old edges, edges, rim.items())
+      edges[first].swap_remove(last)
+      edges[last].swap_remove(first)
+      proof erasing_keeps_crossing(listed(old edges), listed(edges), rim.items())
     }
     :drop => {
       if last != first and (visits[last] > 1 or not edges[last].is_empty()) { return false }
-      proof dropping_keeps_crossing(edges, rim.items())
+      proof dropping_keeps_crossing(listed(edges), rim.items())
       rim.pop_back()
       visits[last] -= 1
     }

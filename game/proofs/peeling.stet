@@ -15,6 +15,23 @@ proof fn crossing_needs_four(edges: [List<Size>], rim: [Size]) {
   claim if has_crossing(edges, rim) { rim.size > 3 }
 }
 
+proof fn same_edges_keep_crossing(before: [List<Size>], after: [List<Size>], rim: [Size]) {
+  require before.size == after.size
+  require every a in 0..before.size {
+    every b in before[a] { after[a].has(b) }
+  }
+
+  claim if has_crossing(before, rim) { has_crossing(after, rim) }
+
+  prove every one: Chord {
+    every other: Chord {
+      if is_crossing(one, other, before, rim) { has_crossing(after, rim) }
+    }
+  } by {
+    found_crossing(one, other, after, rim)
+  }
+}
+
 spec fn moved(chord: Chord, place_of: fn(Int) -> Int) -> Chord {
   Chord { nodes: chord.nodes, start: place_of(chord.start), end: place_of(chord.end) }
 }
