@@ -55,6 +55,11 @@ pub fn Board.new(cell_count: Size, borders: [(Int, Int)], black: Shores, white: 
     )
   }
 
+  // Each player gets their own shores, as callers and the other claims see them.
+  claim if succeeds {
+    result.has_shores(:black, black) and result.has_shores(:white, white)
+  }
+
   var neighbors_of = list_borders(cell_count, borders)
   add_coasts(edit neighbors_of, cell_count, [black.first, white.first, black.second, white.second])
   sort_neighbors(edit neighbors_of)
@@ -108,6 +113,13 @@ fn sort_neighbors(edit neighbors_of: List<List<Spot>>) {
 
     neighbors.sort()
     neighbors.dedup()
+  }
+}
+
+spec fn Board.has_shores(self, player: Player, given: Shores) -> Bool {
+  every cell: Cell {
+    @touches(@shores(player).0, cell) == given.first.has(cell)
+      and @touches(@shores(player).1, cell) == given.second.has(cell)
   }
 }
 

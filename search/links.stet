@@ -91,6 +91,12 @@ pub fn Links.between(self, start: Int, end: Int) -> Connection? {
 
 // The same, between the player's two shores.
 pub fn Links.across(self) -> Connection? {
+  claim if result is some(found) {
+    @is_for(found.position, found.player) and spans(found, found.position, found.player)
+  }
+
+  claim terminates
+
   (first, second) = @graph.position.board.shores(@graph.player)
   @between(first, second)
 }
