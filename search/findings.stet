@@ -13,7 +13,8 @@ pub data Findings {
 
 // Spells out the best link between two spots, a border at a time, for the check to follow.
 pub fn Findings.steps(self, take graph: Graph, start: Spot, end: Spot) -> List<Step>? {
-  (start_node, end_node) = (try graph.node_at(start), try graph.node_at(end))
+  start_node = graph.node_at(start) else panic("an end isn't the opponent's")
+  end_node = graph.node_at(end) else panic("an end isn't the opponent's")
   graph.move_anchor(start_node, start)
   graph.move_anchor(end_node, end)
   var writer = Writer { lineage: @lineage, graph }
