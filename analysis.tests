@@ -182,7 +182,7 @@ test "nor does it hide the only defense" {
 test "a win in one move is always reported, and so is the need to stop one" (seed: u64) {
   var rng = random.new(seed)
   free_count = rng.between(8, 20)
-  position = samples.scattered(edit rng, samples.grid(5, has_diagonals: true), free_count)
+  position = samples.scattered(edit rng, samples.grid(each(5, 6), has_diagonals: true), free_count)
   if position.stones_needed(:black) != 1 or position.has_joined(:white) { return }
   expect Analysis.of(position, :black).winner == :black
   if position.stones_needed(:white) != 1 { expect Analysis.of(position, :white).defenses.size <= 1 }
