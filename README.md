@@ -93,7 +93,7 @@ These hold on every map and under any limits, for calls that return. The first t
 - game/peeling.stet checks, when a board is made and called flat, that the players can't both join their shores on it.
 
 **Only tested:**
-- That neither check has to panic, and that the search doesn't panic itself. Every link that's kept is put through the check on generated maps, including ones whose cells share bits. test/large_maps.stet runs huge and crowded maps.
+- That neither check has to panic, and that the search doesn't panic itself. Every link that's kept is put through the check on generated maps, including ones whose cells share bits. `stet run slow/large_maps.stet` tries huge and crowded maps.
 - What the search finds, so the proofs would still hold if it found nothing. It's compared link for link with two plain versions, one untrimmed and one that trims. It also finds finished chains, and the standard edge templates of Hex's second, third and fourth rows.
 - That `Analysis.of`, which may stop early and use two cores, returns the same connections as `Links.find` where there's no race.
 - That a win that the search finds is reported, which depends on the link that it chooses to return.
