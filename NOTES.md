@@ -2,6 +2,8 @@
 
 ## Open questions about the spec
 - **What is a win on a map where both players can join their shores?** The spec allows any map, and on some, chains can cross. Here the first to join wins, so on such a map a proven connection alone isn't reported as a win. README.md gives the rule for when it is.
+- **Should a race count the moves that a connection needs, and not its cells?** It now counts every cell of the carrier, which is safe but misses wins. If each player has two bridges left to fill, the one to move wins, and no winner is reported. Counting moves would report it, but `advance` would have to give up a connection's other branches as it went.
+- **Should the search have a limit on its work?** The limits bound the links that it keeps, and not the ones that it tries, so some maps take minutes. With `threats: 100_000` and `branches: 64`, a row of 20 gaps, each three cells wide, hadn't finished after five. A limit on work would stop that, and lose some proofs that are found today.
 - **How small is a "small" link?** The spec gives no number, so the caller sets the limits, and they have defaults.
 
 ## Rules that must always hold
@@ -17,6 +19,8 @@
 - A cell may lie on any number of shores, and a shore may have no cells.
 - A shore counts as one of its player's stones, so two stones that touch the same shore are linked.
 - A refused move changes nothing. That includes an intrusion on a weak cell, which fails with `NoReply`.
+- A connection is firm just when it has no weak cell, so filling them all by `play` makes it firm too.
+- `advance` keeps to the connection's own route, so it may supply a move even if other stones have already joined the ends.
 - `between` returns none if an end isn't the player's stone or shore.
 - If both players have already joined their shores, there's no winner, since a position doesn't say who was first.
 - The same position and limits always give the same answer.

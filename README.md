@@ -57,7 +57,7 @@ search/ applies these rules to bitmasks, smallest links first. It isn't trusted:
 | `firm_links`, `threats` | 8, 16 | How many of the smallest are kept for each pair of ends. Past that, a link is kept only if it avoids a cell that all the others need. |
 | `branches` | 8 | The most threats in one parallel link. |
 | `carrier` | 96 | The most empty cells in one link. |
-| `total_links` | 1,000,000 | The search stops after about this many. |
+| `total_links` | 1,000,000 | The search stops after about this many, counting one for each border. It limits memory, but not time. |
 | `joins_at_shores` | false | Lets a shore be the middle of a series. It proves a little more, and takes about ten times as long. |
 
 The threats that are left between the ends you ask about are always joined, so a returned connection can exceed `branches` and `carrier`. With over 1,024 empty cells, some share a bit of the masks, which may lose proofs too.
@@ -70,7 +70,9 @@ With the defaults, `Analysis.of` takes about this long for an average position o
 | 13 by 13 | 0.7 ms | 0.9 ms |
 | 19 by 19 | 2 ms | 3 ms |
 
-Stones that are scattered at random take up to ten times as long. Maps of 1,600 and 90,000 cells each took about 1 s, and the larger needed 560 MB. Checking a connection takes memory for its length times the map's size, so a single chain of 200,000 stones needs nearly 3 GB.
+Stones that are scattered at random take up to ten times as long. Maps of 1,600 and 90,000 cells each took about 1 s, and the larger needed 560 MB. Making a board and checking a connection grow in step with the map: a chain of a million stones takes 2 s and 360 MB.
+
+Maps with very many ways across take far longer than Hex, even with the defaults. A row of 48 gaps, each three cells wide, took 19 s, and 1,300 cells that all touch took two minutes. Raising `threats` and `branches` can make even a small map take longer than that. If the map or the limits come from outside, make the call inside `tasks.isolated`, with a limit on CPU time.
 
 On maps of 26 to 1,024 cells, `Analysis.of` searches for both players at once. The answers are the same on any number of cores. Over whole 19 by 19 games, a program peaks at about 24 MB, or at 13 MB with `STET_CORES=1`.
 
@@ -97,4 +99,5 @@ These hold on every map and under any limits, for calls that return. The first t
 - What the search finds, so the proofs would still hold if it found nothing. It's compared link for link with two plain versions, one untrimmed and one that trims. It also finds finished chains, and the standard edge templates of Hex's second, third and fourth rows.
 - That `Analysis.of`, which may stop early and use two cores, returns the same connections as `Links.find` where there's no race.
 - That a win that the search finds is reported, which depends on the link that it chooses to return.
-- That making a board ends, that every flat map is called flat, and that `Board.hex` has the shape of Hex.
+- That making a board ends, that every flat map is called flat, and that `Board.hex` has the shape of Hex. `is_flat` is compared with a slow model that uses another method.
+- How time and memory grow, by test/growth.stet.

@@ -125,7 +125,8 @@ pub fn Connection.answer(edit self, intrusion: Int) -> Cell? fails IllegalMove |
 }
 
 // Plays a move that makes the connection firm, or if it already is, one that builds its chain.
-// Returns that move, or none once the chain is complete.
+// Returns that move, or none once its route is complete. It keeps to that route even if other
+// stones have already joined the ends.
 pub fn Connection.advance(edit self) -> Cell? {
   claim @has_every_reply() and @continues(old self)
   claim if result is some(move) { (old @position).is_free(move) } else { @is_complete() }
