@@ -55,6 +55,8 @@ pub fn winner_wins(position: Position, to_move: Player, limits: Limits, defense:
     }
 
     game.place(winner, opening)
+
+    // The opening move doesn't help the opponent, so the winner is still ahead.
     proof positions.one_move(position, game, winner, opening)
     proof positions.same_stones(game, win.position)
   }

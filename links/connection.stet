@@ -57,6 +57,8 @@ proof fn counts_each_once(connection: Connection, cells: [Cell]) {
 
   all = range_list(0, connection.position.board.cell_count)
   listed = all.filter(cell => connection.relies_on(cell))
+
+  // Two rising lists with the same members are the same list.
   prove listed.strictly_sorted((a, b) => a < b)
   prove every cell in cells { cell < all.size and all[cell] == cell and listed.has(cell) }
   prove every cell in listed { cells.has(cell) }

@@ -22,14 +22,6 @@ proof fn same_edges_keep_crossing(before: [List<Size>], after: [List<Size>], rim
   }
 
   claim if has_crossing(before, rim) { has_crossing(after, rim) }
-
-  prove every one: Chord {
-    every other: Chord {
-      if is_crossing(one, other, before, rim) { has_crossing(after, rim) }
-    }
-  } by {
-    found_crossing(one, other, after, rim)
-  }
 }
 
 spec fn moved(chord: Chord, place_of: fn(Int) -> Int) -> Chord {
