@@ -31,6 +31,12 @@ test "a line of bridges across a 19 by 19 board is a win" {
   expect found.winner == :black and found.threat?.carrier().size == 20
 }
 
+test "so is one across a 17 by 17 board, whose masks have five words" {
+  stones = [28, 61, 94, 127, 160, 193, 226, 259]
+  found = Analysis.of(samples.with_stones(Board.hex(17, 17), stones, []), :white)
+  expect found.winner == :black and found.defenses == []
+}
+
 // A row of black stones from shore to shore, each a bridge from the next.
 fn row_of_bridges(count: Size) -> Position {
   var borders = List<(Int, Int)>()
@@ -58,6 +64,17 @@ test "a connection may use every bit of a mask, up to the carrier limit" {
   // The threats are one cell smaller, and are still joined in parallel when they're asked for.
   expect across_within(row, 2 * count - 1)?.is_firm() == true
   expect across_within(row, 2 * count - 2) is none
+}
+
+// In masks of too few words, cell 0 has the same bit as the first cell that doesn't fit.
+test "no two cells share a bit unless over 1,024 are empty" {
+  words = each(2..=16)
+  empty_count = each(64 * (words - 1) + 1, 64 * words)
+  for other in 64..empty_count by 64 {
+    black = Shores { first: [0, other], second: [0, other] }
+    board = Board.new(empty_count, [], black, Shores { first: [], second: [] })
+    expect Links.find(Position.new(board), :black).across()?.carrier() == [0, other]
+  }
 }
 
 test "a map with more empty cells than a mask has bits" {
