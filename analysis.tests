@@ -195,3 +195,52 @@ test "on a flat map, the connections are the ones that a full search returns" (s
   expect analysis.attack == links.Links.find(position, :black).across()
   expect analysis.threat == links.Links.find(position, :white).across()
 }
+
+test "a player with two winning cells wins if the opponent can't join in one" {
+  position = samples.with_stones(samples.grid(4, has_diagonals: true), [1, 9, 14], [6, 7])
+  analysis = Analysis.of(position, :white)
+  expect analysis.winner == :black and analysis.defenses == []
+  var threat = analysis.threat else panic("a win has a connection")
+  (intrusion, reply) = each((4, 5), (5, 4))
+  expect threat.answer(intrusion) == reply
+}
+
+// Black's cell 2 and White's cell 7 are each a bridge from both of their player's shores.
+const two_crosses: List<(Int, Int)> = [
+  (0, 2),
+  (1, 2),
+  (2, 3),
+  (2, 4),
+  (5, 7),
+  (6, 7),
+  (7, 8),
+  (7, 9),
+]
+
+const white_tips = Shores { first: [5, 6], second: [8, 9] }
+
+test "with two bridges left for each, the player to move joins with their second stone" {
+  board = Board.new(10, two_crosses, Shores { first: [0, 1], second: [3, 4] }, white_tips)
+  to_move = each(Player.all)
+  analysis = Analysis.of(samples.with_stones(board, [2], [7]), to_move)
+  expect analysis.winner == to_move
+  var attack = analysis.attack else panic("a win has a connection")
+  _ = attack.advance()
+  _ = attack.answer(each(attack.position.free_cells())) else attack.advance()
+  expect attack.position.has_joined(to_move)
+}
+
+test "two bridges beat three, even as the second to move" {
+  borders = two_crosses + [(3, 10), (4, 10), (10, 11), (10, 12)]
+  board = Board.new(13, borders, Shores { first: [0, 1], second: [11, 12] }, white_tips)
+  analysis = Analysis.of(samples.with_stones(board, [2, 10], [7]), :black)
+  expect analysis.winner == :white and analysis.defenses == []
+}
+
+test "a connection counts the moves of its slowest branch" {
+  black = Shores { first: [0, 1, 10], second: [3, 4, 10] }
+  position = samples.with_stones(Board.new(11, two_crosses, black, white_tips), [], [7])
+  analysis = Analysis.of(position, :white)
+  expect links.Links.find(position, :black).across()?.is_firm() == true
+  expect analysis.winner != :black and analysis.defenses == [10]
+}
