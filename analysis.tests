@@ -244,3 +244,70 @@ test "a connection counts the moves of its slowest branch" {
   expect links.Links.find(position, :black).across()?.is_firm() == true
   expect analysis.winner != :black and analysis.defenses == [10]
 }
+
+fn wins_at(take position: Position, player: Player, cell: Cell) -> Bool {
+  position.place(player, cell)
+  position.has_joined(player)
+}
+
+test "two winning cells always win, unless the opponent can join in one" (seed: u64) {
+  var rng = random.new(seed)
+  board = if each(true, false) {
+    samples.grid(rng.between(4, 6), has_diagonals: true)
+  } else {
+    samples.random_board(edit rng, 24)
+  }
+
+  free_count = rng.between(6, 14)
+  position = samples.scattered(edit rng, board, free_count)
+  for player in Player.all {
+    if position.stones_needed(player.opponent()) is some(0 | 1) { continue }
+    if position.free_cells().count(cell => wins_at(position, player, cell)) < 2 { continue }
+    analysis = Analysis.of(position, player.opponent())
+    expect analysis.winner == player and analysis.defenses == []
+  }
+}
+
+// Tries every defense, with the opponent first, and returns the most moves that are supplied.
+fn most_moves(connection: Connection) -> Size {
+  var passed = copy connection, most: Size = 0
+  if passed.advance() is not none { most = 1 + most_moves(passed) }
+  for cell in connection.carrier() {
+    if connection.weak_cells().has(cell) { continue }
+    var next = copy connection
+    if (next.answer(cell) else next.advance()) is not none {
+      most = max(most, 1 + most_moves(next))
+    }
+  }
+
+  most
+}
+
+test "a connection counts in a race just when its supplied moves would finish first" (seed: u64) {
+  var rng = random.new(seed)
+  board = if each(true, false) {
+    samples.grid(rng.between(4, 5), has_diagonals: true)
+  } else {
+    samples.random_board(edit rng, 16)
+  }
+
+  position = samples.scattered(edit rng, board, 9)
+  if board.is_flat { return }
+  for player in Player.all {
+    opponent_needs = position.stones_needed(player.opponent()) else Int.max_value()
+    analysis = Analysis.of(position, player.opponent())
+    threat = analysis.threat else continue
+    if most_moves(threat) < opponent_needs {
+      expect analysis.defenses == threat.weak_cells()
+      expect (analysis.winner == player) == threat.is_firm()
+    } else {
+      expect analysis.defenses == position.free_cells() and analysis.winner != player
+    }
+
+    // Nor is one passed over that a search for that player alone returns.
+    found = links.Links.find(position, player).across() else panic("there's a threat")
+    if most_moves(found) < opponent_needs {
+      expect analysis.defenses.all(cell => found.weak_cells().has(cell))
+    }
+  }
+}
