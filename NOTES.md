@@ -1,17 +1,14 @@
 # Notes
 
 ## Open questions about the spec
-- **What is a win on a map where both players can join their shores?** The spec allows any map, and on some, chains can cross. Here the first to join wins, so on such a map a proven connection alone isn't reported as a win. README.md gives the rule for when it is.
-- **Should a race count the moves that a connection needs, and not its cells?** It now counts every cell of the carrier, which is safe but misses wins. If each player has two bridges left to fill, the one to move wins, and no winner is reported. Counting moves would report it, but `advance` would have to give up a connection's other branches as it went.
 - **Should the search have a limit on its work?** The limits bound the links that it keeps, and not the ones that it tries, so some maps take minutes. With `threats: 100_000` and `branches: 64`, a row of 20 gaps, each three cells wide, hadn't finished after five. A limit on work would stop that, and lose some proofs that are found today.
-- **How small is a "small" link?** The spec gives no number, so the caller sets the limits, and they have defaults.
 
 ## Rules that must always hold
 1. If I follow the supplied replies, nobody can cut my proven connection, and it ends as a real chain of my stones.
 2. I'm never told to play on a cell that's taken or off the map.
 3. Two links are joined in series only when the empty cells that they rely on don't overlap.
 4. Trimming the lists may lose a proof, but never creates a false one.
-5. If I'm told that a player wins, that player wins against every defense.
+5. If I'm told that a player wins, and they make the supplied moves, they join their shores first against every defense, on any map.
 6. A move that could save my game is never left out of the necessary defenses.
 
 ## Other rules
@@ -21,6 +18,8 @@
 - A refused move changes nothing. That includes an intrusion on a weak cell, which fails with `NoReply`.
 - A connection is firm just when it has no weak cell, so filling them all by `play` makes it firm too.
 - `advance` keeps to the connection's own route, so it may supply a move even if other stones have already joined the ends.
+- On a flat map, `advance` fills that route from its start, and a firm connection keeps its other branches.
+- The 1,024 bits of a mask count as a limit, so two winning cells that share a bit may not be reported as a win.
 - `between` returns none if an end isn't the player's stone or shore.
 - If both players have already joined their shores, there's no winner, since a position doesn't say who was first.
 - The same position and limits always give the same answer.

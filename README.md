@@ -42,7 +42,11 @@ A `Connection` has its own copy of the position, so tell it of every move.
 | `is_firm()`, `weak_cells()` | A firm connection has a reply to every move. Any other has none at its weak cells, until you `advance()`. |
 | `route()` | Lists one chain that it could become, from end to end. |
 
-A missing proof says nothing about who wins, and a listed defense may still lose. On a map where chains can cross (`board.is_flat` is false), it's a race, so there you must `advance()` whenever no reply is needed. A connection then only counts as a win, or narrows the defenses, if its player could fill its whole carrier before the opponent could place `position.stones_needed(opponent)` stones. So `Analysis.of` prefers one that's small enough for that to one that's harder to cut. The rule misses some races that are won.
+A missing proof says nothing about who wins, and a listed defense may still lose. On a map where chains can cross (`board.is_flat` is false), it's a race, so there you must `advance()` whenever no reply is needed. The first to join their shores wins.
+
+A connection's *moves* are the most stones that its player may need to finish it, by making the supplied moves against any defense. So a bridge counts as one, links in series add up, and links in parallel count as the slowest of them. To keep to that count, `advance` and `answer` give up branches as they go. In a race, a connection only counts as a win, or narrows the defenses, if its player could make all of its moves before the opponent could place `position.stones_needed(opponent)` stones. So `Analysis.of` prefers one that's quick enough for that to one that's harder to cut.
+
+Unless a limit gets in the way, a player with two winning cells is always the winner if the opponent is to move and can't join in one. Longer races may be missed: the rule supposes that the opponent is never blocked, and the search stops at the smallest firm link across, which needn't be the quickest.
 
 ## How it works
 Cells that touch are linked. Two links that meet at a stone, and share no empty cell, make a longer one *in series*. If they meet at an empty cell they make a *threat*, which needs one more move. Threats with the same ends, and no cell common to them all, make a firm link *in parallel*.
@@ -84,6 +88,7 @@ These hold on every map and under any limits, for calls that return. The first t
 - **Every legal move that's left out of the defenses loses,** in the same way.
 - **Following the replies preserves a connection, and completes it.** A firm one has an answer to every legal move and stays firm, whatever else its player does. Calling `advance` until it returns none comes to an end, with a chain of that player's stones between its ends. None of those calls panics, short of running out of stack.
 - **The winner and the defenses follow exactly from `attack` and `threat`,** by the rule for races above.
+- **In a race, a connection is never supplied more moves than were counted for it.**
 - **Every supplied move is on an empty cell.** `answer`, `advance` and `play` place just the stones that they say, and a refused move changes nothing.
 - **Links in series never share an empty cell,** anywhere inside a connection.
 - **`stones_needed` is exactly the fewest stones that would join the shores,** so `has_joined` is exact too.
@@ -98,6 +103,7 @@ These hold on every map and under any limits, for calls that return. The first t
 - That neither check has to panic, and that the search doesn't panic itself. Every link that's kept is put through the check on generated maps, including ones whose cells share bits. `stet run slow/large_maps.stet` tries huge and crowded maps.
 - What the search finds, so the proofs would still hold if it found nothing. It's compared link for link with two plain versions, one untrimmed and one that trims. It also finds finished chains, and the standard edge templates of Hex's second, third and fourth rows.
 - That `Analysis.of`, which may stop early and use two cores, returns the same connections as `Links.find` where there's no race.
-- That a win that the search finds is reported, which depends on the link that it chooses to return.
+- That a win that the search finds is reported, which depends on the link that it chooses to return. That includes the win with two winning cells.
+- That no more moves are counted than a connection may need, which is compared with playing out every defense.
 - That making a board ends, that every flat map is called flat, and that `Board.hex` has the shape of Hex. `is_flat` is compared with a slow model that uses another method.
 - How time and memory grow, by test/growth.stet.

@@ -1,7 +1,7 @@
 // Turns both players' connections into a winner and the necessary defenses.
 import ./game/board { Cell, Player }
 import ./game/position { Position }
-import ./links/connection { Connection }
+import ./links/connection { Connection, move_count }
 import ./search/limits { Limits }
 import ./search/links { find_both, spans }
 
@@ -55,11 +55,10 @@ spec fn is_answered(threat: Connection?, cell: Cell) -> Bool {
   threat is some(found) and is_ahead(found, moves_next: false) and not found.is_weak_at(cell)
 }
 
-// On a flat map there's only room for one chain. On any other it's a race, in which each of the
-// player's moves fills a cell of the carrier. The opponent mustn't be able to join their shores
-// with the moves that they get before the last of those.
+// On a flat map there's only room for one chain. On any other it's a race, and the opponent
+// mustn't be able to join their shores with the moves that they get before the connection's last.
 pub spec fn is_ahead(connection: Connection, moves_next: Bool) -> Bool {
-  opponent_moves = max(connection.carrier_size() - Int(moves_next), 0)
+  opponent_moves = max(move_count(connection) - Int(moves_next), 0)
   connection.position.board.is_flat
     or not connection.position.can_join(connection.player.opponent(), opponent_moves)
 }
@@ -68,13 +67,14 @@ pub spec fn is_ahead(connection: Connection, moves_next: Bool) -> Bool {
 fn finishes_first(connection: Connection, moves_next: Bool) -> Bool {
   claim result == is_ahead(connection, moves_next)
 
-  connection.carrier().size <= moves_in_time(connection.position, connection.player, moves_next)
+  in_time = moves_in_time(connection.position, connection.player, moves_next) else return true
+  move_count(connection) <= in_time
 }
 
 // How many moves the player can take to finish a connection and still be first. It's negative if
-// the opponent has already joined their shores.
-fn moves_in_time(position: Position, player: Player, moves_next: Bool) -> Int {
-  if position.board.is_flat { return position.board.cell_count }
-  opponent_needs = position.stones_needed(player.opponent()) else return position.board.cell_count
+// the opponent has already joined their shores, and none if there's no race.
+fn moves_in_time(position: Position, player: Player, moves_next: Bool) -> Int? {
+  if position.board.is_flat { return none }
+  opponent_needs = try position.stones_needed(player.opponent())
   if moves_next and opponent_needs > 0 { opponent_needs } else { opponent_needs - 1 }
 }

@@ -117,25 +117,17 @@ fn ends_of(stones: [Int]) -> Shores {
   Shores { first: [stones[0]], second: [stones[stones.size - 1]] }
 }
 
-test "a race is reported as won just when the whole carrier can be filled in time" {
+test "a race between two roads is won by the player who'd fill their last gap first" {
   (black, white, to_move) = (each(1..8), each(1..16), each(Player.all))
   (own, other) = if to_move == :black { (black, white) } else { (white, black) }
   position = race(black, 2, white, 2)
   analysis = Analysis.of(position, to_move)
   expect not position.board.is_flat
 
-  // A road's player needs one stone for each gap. Its firm link has two cells for each, and its
-  // threats are one cell smaller.
-  expect (analysis.winner == to_move) == (2 * own - 1 <= other)
-  expect (analysis.winner == to_move.opponent()) == (2 * other < own)
-  expect analysis.attack?.is_firm() == (2 * own - 1 != other)
-  expect analysis.threat?.is_firm() == (2 * other != own)
-  if 2 * other == own {
-    expect analysis.defenses.size == 2 * other - 1
-      and analysis.threat?.carrier() == analysis.defenses
-  } else {
-    expect analysis.defenses == if 2 * other < own { [] } else { position.free_cells() }
-  }
+  // A road's player needs one stone for each gap, though its firm link has two cells for each.
+  expect analysis.winner == if own <= other { to_move } else { to_move.opponent() }
+  expect analysis.attack?.is_firm() == true and analysis.threat?.is_firm() == true
+  expect analysis.defenses == if other < own { [] } else { position.free_cells() }
 }
 
 test "a long race is never called for the player who's behind" {
@@ -310,4 +302,20 @@ test "a connection counts in a race just when its supplied moves would finish fi
       expect analysis.defenses.all(cell => found.weak_cells().has(cell))
     }
   }
+}
+
+// Black starts on cell 0 or 1024, which share a bit, and then has two bridges. White needs 9
+// stones.
+test "a third way across doesn't hide what two others prove, though they seem to share a cell" {
+  var borders: List<(Int, Int)> = [(0, 1025), (1024, 1028)]
+  bridges = [(1025, 1, 1026), (1026, 3, 1029), (1025, 5, 1027), (1027, 7, 1029), (1028, 9, 1026)]
+  for (start, cell, end) in bridges {
+    borders.extend([(start, cell), (cell, end), (start, cell + 1), (cell + 1, end)])
+  }
+
+  borders.extend(List.filled_by(8, step => (11 + step, 12 + step)))
+  black = Shores { first: [0, 1024], second: [1029] }
+  board = Board.new(1030, borders, black, Shores { first: [11], second: [19] })
+  position = samples.with_stones(board, [1025, 1026, 1027, 1028, 1029], [])
+  expect Analysis.of(position, :white).defenses.all(cell => cell is 3 | 4)
 }

@@ -38,6 +38,10 @@ pub fn of_link(take link: Frozen<Link>, take position: Position, player: Player)
   Connection { position, player, link }
 }
 
+// The most stones that the player may need to finish it, by making the supplied moves against any
+// defense. That holds on a map that isn't flat, where `advance` keeps to it.
+pub fn move_count(connection: Connection) -> Size { connection.link.moves }
+
 pub fn Connection.ends(self) -> (Spot, Spot) { (@link.start, @link.end) }
 
 // The empty cells that it relies on.
@@ -108,6 +112,9 @@ pub fn Connection.answer(edit self, intrusion: Int) -> Cell? fails IllegalMove |
   // The carrier never grows, and each reply fills one of its cells.
   claim @carrier_size() <= (old self).carrier_size()
   claim if succeeds and result is not none { @carrier_size() < (old self).carrier_size() }
+  claim if succeeds {
+    move_count(self) + Int(result is not none) <= move_count(old self)
+  }
 
   claim if succeeds {
     every spot: Int {
@@ -128,18 +135,33 @@ pub fn Connection.answer(edit self, intrusion: Int) -> Cell? fails IllegalMove |
 
 // Plays a move that makes the connection firm, or if it already is, one that builds its chain.
 // Returns that move, or none once its route is complete. It keeps to that route even if other
-// stones have already joined the ends.
+// stones have already joined the ends. In a race, it gives up other branches as it goes.
 pub fn Connection.advance(edit self) -> Cell? {
   claim @has_every_reply() and @continues(old self)
   claim if result is some(move) { (old @position).is_free(move) } else { @is_complete() }
   claim every spot: Int { @has_only_played(result, old self, spot) }
   claim @carrier_size() <= (old self).carrier_size()
   claim if result is not none { @carrier_size() < (old self).carrier_size() }
+  claim if not @position.board.is_flat {
+    move_count(self) + Int(result is not none) <= move_count(old self)
+  }
 
   secured = links.secure(@link)
   @link = secured.link
   if secured.reply is some(key) and @position.is_free(key) {
     return play_if_free(edit @position, @player, key)
+  }
+
+  // A stone that's placed in just one branch would be wasted if a reply later took another.
+  while not @position.board.is_flat and @link.moves > 0 {
+    invariant links.is_subset(@link.carrier, (old @link).carrier)
+    decreases @link.moves
+
+    shortened = links.shorten(@link)
+    @link = shortened.link
+    if shortened.reply is some(key) and @position.is_free(key) {
+      return play_if_free(edit @position, @player, key)
+    }
   }
 
   route = @route()
@@ -186,7 +208,7 @@ pub proof fn can_finish(connection: Connection) {
   require connection.ends() == position.board.shores(player)
 
   claim position.can_join(player, connection.carrier_size())
-  claim if connection.is_complete() { position.can_join(player, 0) }
+  claim if connection.is_complete() or move_count(connection) == 0 { position.can_join(player, 0) }
 
   links.walk_is_a_path(connection.link, position.board)
   stones = range_list(0, position.board.cell_count).filter(cell => connection.relies_on(cell))

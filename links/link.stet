@@ -16,9 +16,17 @@ pub type Link {
   pub readonly end: Spot,
   pub readonly carrier: BitSet,
   pub readonly weak: BitSet,
+  pub readonly moves: Size,  // The most keys that have to be played to finish it.
   rule: Rule,
 }
   claim is_subset(@weak, @carrier)
+  claim if @moves == 0 { is_nothing(@carrier) }
+  claim @moves == match @rule {
+    :touch => 0
+    :series(a, b) => a.moves + b.moves
+    :threat(a, b) => a.moves + b.moves + 1
+    :parallel(a, b) => max(a.moves, b.moves)
+  }
   claim if @rule is :series(a, b) | :threat(a, b) | :parallel(a, b) {
     is_subset(a.carrier, @carrier) and is_subset(b.carrier, @carrier)
   }
@@ -72,7 +80,7 @@ pub spec fn is_on(link: Link, board: Board) -> Bool {
 }
 
 pub fn touch(start: Spot, end: Spot) -> Link {
-  Link { start, end, carrier: BitSet(), weak: BitSet(), rule: :touch }
+  Link { start, end, carrier: BitSet(), weak: BitSet(), moves: 0, rule: :touch }
 }
 
 pub fn can_join_in_series(a: Link, b: Link) -> Bool {
@@ -85,8 +93,8 @@ pub fn can_join_in_series(a: Link, b: Link) -> Bool {
 pub fn series(take a: Frozen<Link>, take b: Frozen<Link>) -> Link {
   proved require fit_in_series(a, b)
 
-  carrier = union(a.carrier, b.carrier)
-  Link { start: a.start, end: b.end, carrier, weak: BitSet(), rule: :series(a, b) }
+  (carrier, moves) = (union(a.carrier, b.carrier), a.moves + b.moves)
+  Link { start: a.start, end: b.end, carrier, weak: BitSet(), moves, rule: :series(a, b) }
 }
 
 // Joins two links that meet at an empty cell. It takes a move there to make the result firm.
@@ -95,7 +103,8 @@ pub fn threat(take a: Frozen<Link>, take b: Frozen<Link>) -> Link {
 
   var carrier = union(a.carrier, b.carrier)
   carrier.add(a.end)
-  Link { start: a.start, end: b.end, carrier, weak: carrier, rule: :threat(a, b) }
+  moves = a.moves + b.moves + 1
+  Link { start: a.start, end: b.end, carrier, weak: carrier, moves, rule: :threat(a, b) }
 }
 
 // Joins two links that have the same ends. An intrusion has to break both to break the result.
@@ -104,8 +113,8 @@ pub fn parallel(take a: Frozen<Link>, take b: Frozen<Link>) -> Link {
 
   var weak = copy a.weak
   weak.retain_all(b.weak)
-  carrier = union(a.carrier, b.carrier)
-  Link { start: a.start, end: a.end, carrier, weak, rule: :parallel(a, b) }
+  (carrier, moves) = (union(a.carrier, b.carrier), max(a.moves, b.moves))
+  Link { start: a.start, end: a.end, carrier, weak, moves, rule: :parallel(a, b) }
 }
 
 fn union(take a: BitSet, b: BitSet) -> BitSet {
@@ -118,22 +127,29 @@ fn union(take a: BitSet, b: BitSet) -> BitSet {
 // What's left of a link once the reply, if it needs one, has been played.
 pub data Answer { reply: Cell?, link: Frozen<Link> }
 
+// It's a firm link between the same ends, which relies on nothing new but the reply.
+spec fn Answer.is_left_of(self, link: Link) -> Bool {
+  @link.start == link.start
+    and @link.end == link.end
+    and is_nothing(@link.weak)
+    and is_subset(@link.carrier, link.carrier)
+    and @link.moves + Int(@reply is not none) <= link.moves
+    and (if @reply is some(reply) { link.carrier.has(reply) })
+    and (every spot: Int {
+      if @link.needs_stone(spot) {
+        link.needs_stone(spot) or (@reply is some(reply) and reply == spot)
+      }
+    })
+    and every board: Board {
+      if is_on(link, board) { is_on(@link, board) }
+    }
+}
+
 pub fn answer(link: Frozen<Link>, intrusion: Int) -> Answer {
   proved require not link.weak.has(intrusion)
 
-  claim result.link.start == link.start and result.link.end == link.end
-  claim is_nothing(result.link.weak)
-  claim is_subset(result.link.carrier, link.carrier) and not result.link.carrier.has(intrusion)
-  claim if result.reply is some(reply) { link.carrier.has(reply) and reply != intrusion }
-  claim every spot: Int {
-    if result.link.needs_stone(spot) {
-      link.needs_stone(spot) or (result.reply is some(reply) and reply == spot)
-    }
-  }
-
-  claim every board: Board {
-    if is_on(link, board) { is_on(result.link, board) }
-  }
+  claim result.is_left_of(link) and not result.link.carrier.has(intrusion)
+  claim if result.reply is some(reply) { reply != intrusion }
 
   if link.weak.is_empty() and not link.carrier.has(intrusion) {
     return Answer { reply: none, link }
@@ -159,6 +175,25 @@ pub fn answer(link: Frozen<Link>, intrusion: Int) -> Answer {
 
 // Makes a link firm by moving first, which is the same as answering an intrusion on no cell.
 pub fn secure(link: Frozen<Link>) -> Answer { answer(link, -1) }
+
+// Plays the next key on the link's route, and gives up the branches that would have avoided it.
+pub fn shorten(link: Frozen<Link>) -> Answer {
+  claim result.is_left_of(link)
+  claim result.link.moves < link.moves or link.moves == 0
+
+  match link.rule {
+    :touch => Answer { reply: none, link }
+    :threat(a, b) => Answer { reply: a.end, link: Frozen.of(series(a, b)) }
+    :parallel(a, _) => shorten(a)
+    :series(a, b) => if a.moves > 0 {
+      part = shorten(a)
+      Answer { reply: part.reply, link: Frozen.of(series(part.link, b)) }
+    } else {
+      part = shorten(b)
+      Answer { reply: part.reply, link: Frozen.of(series(a, part.link)) }
+    }
+  }
+}
 
 // Returns one of the chains that the link could become, with both of its ends.
 pub fn route(link: Link, board: ProofOnly<Board>) -> List<Spot> {

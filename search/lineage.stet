@@ -48,5 +48,36 @@ pub inline fn Lineage.ends(self, series: Series) -> (Node, Node) {
   (@far_ends[series.first], @far_ends[series.second])
 }
 
+// For each firm link, the most stones that it may take to finish.
+pub fn Lineage.count_moves(self) -> List<Size> {
+  var moves = List<Size>()
+  for origin in @origins {
+    moves.push(match origin {
+      :touch => 0
+      :series(series) => moves_in_parts(series, moves)
+      :parallel(bundle) => @slowest_threat(bundle, moves)
+    })
+  }
+
+  moves
+}
+
+fn Lineage.slowest_threat(self, take id: BundleId, moves: [Size]) -> Size {
+  var most: Size = 0
+  loop {
+    decreases id
+
+    most = max(most, moves_in_parts(@bundles[id].threat, moves) + 1)
+    earlier = @bundles[id].earlier else return most
+    if earlier >= id { panic("a bundle is made only from an earlier one") }
+    id = earlier
+  }
+}
+
+// A threat takes one more move than this, for its key.
+pub fn moves_in_parts(series: Series, moves: [Size]) -> Size {
+  moves[series.first / 2] + moves[series.second / 2]
+}
+
 // The same link, seen from its other end.
 pub inline fn reversed(spoke: Spoke) -> Spoke { spoke ^ 1 }

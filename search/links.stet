@@ -20,13 +20,14 @@ pub fn Links.find(position: Position, player: Player, limits: Limits = Limits {}
   Links { findings: search.run(graph, limits, :all_groups), graph }
 }
 
-// Returns what `across` would for the player and for their opponent, but sooner. `in_time` has the
-// largest carrier that each could fill first, and a link that fits is preferred to a firmer one.
+// Returns what `across` would for the player and for their opponent, but sooner. In a race,
+// `in_time` has the most moves that each can take, and a link that fits is preferred to a firmer
+// one.
 pub fn find_both(
   position: Position,
   player: Player,
   limits: Limits,
-  in_time: (Int, Int),
+  in_time: (Int?, Int?),
 ) -> (Connection?, Connection?) {
   claim if result.0 is some(found) { spans(found, position, player) }
   claim if result.1 is some(found) { spans(found, position, player.opponent()) }
@@ -55,7 +56,7 @@ pub fn find_both(
 // the memory.
 fn is_worth_two_cores(cell_count: Size) -> Bool { 25 < cell_count <= 1024 }
 
-fn find_across(graph: Graph, limits: Limits, in_time: Int) -> Connection? {
+fn find_across(graph: Graph, limits: Limits, in_time: Int?) -> Connection? {
   claim if result is some(found) { spans(found, graph.position, graph.player) }
   claim terminates
 

@@ -124,8 +124,7 @@ test "searching for both players, and only across, returns the same connections"
   }
 
   limits = random_limits(edit rng)
-  whole_map = position.board.cell_count
-  (black, white) = find_both(position, :black, limits, (whole_map, whole_map))
+  (black, white) = find_both(position, :black, limits, (none, none))
   expect black == Links.find(position, :black, limits).across()
   expect white == Links.find(position, :white, limits).across()
 }

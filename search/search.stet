@@ -9,15 +9,15 @@ import ./findings { Findings }
 import ./graph { Graph, Node }
 import ./hubs { Hubs, Job, Matches, work_in_first }
 import ./limits { Limits }
-import ./lineage { Lineage, Origin, Series, reversed }
+import ./lineage { Lineage, Origin, Series, moves_in_parts, reversed }
 import ./mask { Mask }
 import ./pair_index { Slot }
 import ./pairs { Offer, Opening, PairId, Pairs, Queued, is_firm }
 
 // What the caller will ask about. The first firm link between the shores is their smallest, so a
-// search for that alone can stop there. In a race it may be too large to finish first, so `shores`
-// holds the size of the largest link that would.
-pub type Goal = all_groups | shores(Int)
+// search for that alone can stop there. In a race it may be too slow to finish first, so `shores`
+// then holds the most moves that a link can take.
+pub type Goal = all_groups | shores(Int?)
 
 // Runs the search with the narrowest masks that have a bit for each empty cell.
 pub fn run(graph: Graph, limits: Limits, goal: Goal) -> Findings {
@@ -252,10 +252,15 @@ inline fn Search.queue<width>(edit self, opening: Opening, link: Queued<width>) 
 // Callers can only ask about their own stones, so by default it leaves out the empty cells' pairs.
 fn Search.findings<width>(take self, node_count: Size? = none) -> Findings {
   var best = Map<(Node, Node), Origin>()
-  in_time = if @goal is :shores(size) { size } else { any_size }
+  in_time = if @goal is :shores(moves) { moves } else { none }
   @pairs.index.each_below(node_count else @group_count, (ends, pair) => {
-    found = best_link(@pairs, pair, in_time, edit @lineage)
-      else best_link(@pairs, pair, any_size, edit @lineage)
+    all = @pairs.links_of(pair)
+    var found: Origin? = none
+    if ends == (0, 1) and in_time is some(moves) {
+      found = best_link(@pairs, links_in_time(all, @lineage, moves), moves, edit @lineage)
+    }
+
+    if found is none { found = best_link(@pairs, all, any_size, edit @lineage) }
     if found is some(origin) { best[ends] = origin }
   })
 
@@ -264,24 +269,38 @@ fn Search.findings<width>(take self, node_count: Size? = none) -> Findings {
 
 const any_size = Int.max_value()
 
-// Returns the smallest firm link, or else the threats in parallel, with as few weak cells as the
-// size allows when the smallest are taken first.
+fn links_in_time(links: [Series], made: Lineage, in_time: Int) -> List<Series> {
+  moves = made.count_moves()
+  links.filter(link => {
+    if is_firm(link) {
+      moves[link.first / 2] <= in_time
+    } else {
+      moves_in_parts(link, moves) < in_time
+    }
+  })
+}
+
+// Returns the smallest firm link, or else the threats in parallel, with as few weak cells as they
+// allow.
+//
+// Where cells share a bit, a threat may seem not to help once others have been taken. So those that
+// fit into `sure_size` cells go first, and a larger one can only add to what they prove.
 fn best_link<width>(
   kept: Pairs<width>,
-  pair: PairId,
-  max_size: Int,
+  links: [Series],
+  sure_size: Int,
   edit made: Lineage,
 ) -> Origin? {
-  all = kept.links_of(pair)
-  links = all[..all.partition_point(link => kept.mask_of(link).count() <= max_size)]
   if links.first_where(is_firm) is some(smallest) { return made.origins[smallest.first / 2] }
   first = try links.first()
   var bundle = made.add_bundle(none, first), weak = kept.mask_of(first), carrier = weak
-  for threat in links {
-    mask = kept.mask_of(threat)
-    if weak.is_within(mask) or carrier.union(mask).count() > max_size { continue }
-    (weak, carrier) = (weak.intersection(mask), carrier.union(mask))
-    bundle = made.add_bundle(bundle, threat)
+  for max_size in [sure_size, any_size] {
+    for threat in links {
+      mask = kept.mask_of(threat)
+      if weak.is_within(mask) or carrier.union(mask).count() > max_size { continue }
+      (weak, carrier) = (weak.intersection(mask), carrier.union(mask))
+      bundle = made.add_bundle(bundle, threat)
+    }
   }
 
   :parallel(bundle)

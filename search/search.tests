@@ -4,6 +4,7 @@ import ../bench/games
 import ../game/board { Board, Player, Shores }
 import ../game/position { Position }
 import ../game/samples
+import ../links/connection { move_count }
 import ../links/derivation
 import ./plain { PlainSearch, Recipe, Recipes }
 
@@ -329,7 +330,8 @@ test "and where a pair has long lists" {
   })
 }
 
-// In a race the smallest link counts, which needn't be the one that's hardest to cut.
+// In a race a small link counts, which needn't be the one that's hardest to cut. No link takes more
+// moves than it has cells.
 test "every link across that's in time is counted, for the winner and the defenses" (seed: u64) {
   var rng = random.new(seed)
   (position, limits) = (varied_position(edit rng), varied_limits(edit rng))
@@ -349,5 +351,31 @@ test "every link across that's in time is counted, for the winner and the defens
         if is_firm(link) { expect following.winner == player }
       }
     }
+  }
+}
+
+test "the search counts as many moves in each link as the check does" (seed: u64) {
+  var rng = random.new(seed)
+  graph = Graph.new(varied_position(edit rng), :black)
+  search = Search<1>.run(graph, varied_limits(edit rng))
+  across = search.links(graph).get((0, 1)) else return
+  if graph.shore_count() == 1 { return }
+  (start, end) = graph.position.board.shores(:black)
+  for link in across {
+    origin: Origin = if is_firm(link) {
+      search.lineage.origins[link.first / 2]
+    } else {
+      :series(link)
+    }
+
+    findings = Findings {
+      lineage: search.lineage,
+      best: Map.of_pairs([((Node(0), Node(1)), origin)]),
+    }
+
+    steps = findings.steps(graph, start, end) else panic("the pair has a link")
+    checked = derivation.check(steps, graph.position, :black, (start, end)) else panic("it's true")
+    expect links_in_time([link], search.lineage, move_count(checked)) == [link]
+    expect links_in_time([link], search.lineage, move_count(checked) - 1) == []
   }
 }
