@@ -1,6 +1,7 @@
 // Times the maps and limits that are hardest for the search, and panics if one takes too long.
+import random { Rng }
 import tasks
-import uncut { Analysis, Board, Limits, Player, Position, Shores }
+import uncut { Analysis, Board, Limits, Links, Player, Position, Shores }
 
 const no_shores = Shores { first: [], second: [] }
 
@@ -12,6 +13,15 @@ fn main() {
   expect_soon("a game of Hex with long lists", hex_game(), :black, long_lists)
   expect_soon("cells that all touch", Position.new(clique(1300)), :black, Limits {})
   if Analysis.of(hex_game(), :black).winner != :black { panic("the default limits find the win") }
+
+  var rng = random.new(1)
+  for shape in Shape.all {
+    for round in 0..6 {
+      position = drawn_position(edit rng, shape)
+      limits = if round == 0 { highest_limits } else { drawn_limits(edit rng) }
+      expect_in_step("{shape} {round}", position, Limits { ..limits, work: 30_000_000 })
+    }
+  }
 }
 
 // These should take under 5 s. They get twice that, in case the machine is slow.
@@ -23,6 +33,102 @@ fn expect_soon(name: Str, position: Position, to_move: Player, limits: Limits) {
 
   Console.print("{name}: {Clock.monotonic() - start}")
   if winner == :white { panic("White has no win") }
+}
+
+// There are three searches and three questions, and each may take a nanosecond for each unit of
+// work. The rest is for the map, and in case the machine is slow.
+fn expect_in_step(name: Str, position: Position, limits: Limits) {
+  board = position.board
+  var map_size = board.spot_count()
+  for spot in 0..board.spot_count() { map_size += board.neighbors(spot).size }
+  allowed = 500ms + 6us * (limits.work / 1000) + 5us * map_size
+  start = Clock.monotonic()
+  tasks.isolated(limits: tasks.Limits { cpu: :total(allowed) }, () => {
+    _ = Analysis.of(position, :white, limits)
+    _ = Links.find(position, :black, limits).across()
+  })
+
+  Console.print("{name}: {Clock.monotonic() - start} of {allowed}")
+}
+
+const unlimited = Size.max_items()
+
+const highest_limits = Limits {
+  firm_links: unlimited,
+  threats: unlimited,
+  branches: unlimited,
+  carrier: unlimited,
+  total_links: unlimited,
+  joins_at_shores: true,
+}
+
+fn drawn_limits(edit rng: Rng) -> Limits {
+  Limits {
+    firm_links: [1, 8, 1000, unlimited][rng.below(4)],
+    threats: [2, 16, 1000, unlimited][rng.below(4)],
+    branches: [2, 8, unlimited][rng.below(3)],
+    carrier: [8, 96, unlimited][rng.below(3)],
+    total_links: unlimited,
+    joins_at_shores: rng.chance(0.5),
+  }
+}
+
+// Each shape makes a different part of the search or the check do most of the work.
+type Shape = hex | row | long_row | clique | tangle | star | funnel | islands | tails
+
+fn drawn_position(edit rng: Rng, shape: Shape) -> Position {
+  match shape {
+    :hex => scattered(edit rng, Board.hex(12, rng.between(8, 40)))
+    :row => row_of_gaps(rng.between(10, 50), rng.between(3, 9))
+    :long_row => row_of_gaps(rng.between(200, 600), 2)
+    :clique => scattered(edit rng, clique(rng.between(30, 400)))
+    :tangle => {
+      count = rng.between(40, 2000)
+      borders = List.filled_by(3 * count, _ => (rng.below(count), rng.below(count)))
+      scattered(edit rng, map_of(count, borders))
+    }
+    :star => row_of_gaps(1, rng.between(5_000, 30_000))
+    :funnel => scattered(edit rng, map_of(20_000, List.filled_by(20_000, cell => (cell, 10))))
+    :islands => padded(row_of_gaps(rng.between(10, 300), 2), lone_count: 100_000, tail: 0)
+    :tails => padded(hex_game(), lone_count: 0, tail: rng.between(1000, 10_000))
+  }
+}
+
+fn scattered(edit rng: Rng, board: Board) -> Position {
+  stones = rng.sample(Position.new(board).free_cells(), rng.below(board.cell_count / 3))
+  with_stones(board, stones.map(cell => Int(cell)), [])
+}
+
+// Puts so many lone stones of Black's before the position's cells, and gives each of Black's own
+// stones a tail of more. White's stones touch nothing, and White has no shores.
+fn padded(position: Position, lone_count: Size, tail: Size) -> Position {
+  board = position.board
+  var borders = List<(Int, Int)>(), stones = List<Int>.filled_by(lone_count, cell => cell)
+  var cell_count = lone_count + board.cell_count
+  for cell in 0..board.cell_count {
+    if position.owner(cell) == :white { continue }
+    for other in board.neighbors(cell) {
+      if other >= cell or position.owner(other) == :white { continue }
+      borders.push((lone_count + cell, lone_count + other))
+    }
+
+    if position.is_free(cell) { continue }
+    stones.push(lone_count + cell)
+    for added in cell_count..cell_count + tail {
+      borders.push((stones[stones.size - 1], added))
+      stones.push(added)
+    }
+
+    cell_count += tail
+  }
+
+  (top, bottom) = board.shores(:black)
+  black = Shores {
+    first: board.neighbors(top).map(cell => lone_count + cell),
+    second: board.neighbors(bottom).map(cell => lone_count + cell),
+  }
+
+  with_stones(Board.new(cell_count, borders, black, no_shores), stones, [])
 }
 
 fn with_stones(board: Board, black: [Int], white: [Int]) -> Position {
@@ -53,7 +159,10 @@ fn hex_game() -> Position {
 }
 
 fn clique(count: Size) -> Board {
-  borders = List.filled_by(count * count, at => (at / count, at % count))
+  map_of(count, List.filled_by(count * count, at => (at / count, at % count)))
+}
+
+fn map_of(count: Size, borders: [(Int, Int)]) -> Board {
   black = Shores { first: [0], second: [count - 1] }
   Board.new(count, borders, black, Shores { first: [1], second: [count - 2] })
 }

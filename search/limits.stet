@@ -22,4 +22,8 @@ pub data Limits {
   // Whether a shore may be the middle of a series, as a stone may. That links all the cells near it
   // to each other, which proves a little more and takes about ten times as long.
   joins_at_shores: Bool = false,
+
+  // How much each player's search may try, whether that's kept or not, and how much each question
+  // about its result may take. A billion is roughly a second.
+  work: Size = 2_000_000_000,
 }
