@@ -1,15 +1,16 @@
 # Notes
 
 ## Open questions about the spec
-- **Should the search have a limit on its work?** The limits bound the links that it keeps, and not the ones that it tries, so some maps take minutes. With `threats: 100_000` and `branches: 64`, a row of 20 gaps, each three cells wide, hadn't finished after five. A limit on work would stop that, and lose some proofs that are found today.
+None.
 
 ## Rules that must always hold
 1. If I follow the supplied replies, nobody can cut my proven connection, and it ends as a real chain of my stones.
 2. I'm never told to play on a cell that's taken or off the map.
 3. Two links are joined in series only when the empty cells that they rely on don't overlap.
-4. Trimming the lists may lose a proof, but never creates a false one.
+4. Trimming the lists, or running out of work, may lose a proof, but never creates a false one.
 5. If I'm told that a player wins, and they make the supplied moves, they join their shores first against every defense, on any map.
-6. A move that could save my game is never left out of the necessary defenses.
+6. A move that could save my game is never left out of the necessary defenses, even if the work runs out.
+7. No map and no other limit makes a search go on past the work that I allowed.
 
 ## Other rules
 - A border may be given twice or in either order, and one from a cell to itself is ignored. A border or a shore that names a cell off the map is refused.
@@ -22,4 +23,3 @@
 - The 1,024 bits of a mask count as a limit, so two winning cells that share a bit may not be reported as a win.
 - `between` returns none if an end isn't the player's stone or shore.
 - If both players have already joined their shores, there's no winner, since a position doesn't say who was first.
-- The same position and limits always give the same answer.

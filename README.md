@@ -63,6 +63,7 @@ search/ applies these rules to bitmasks, smallest links first. It isn't trusted:
 | `carrier` | 96 | The most empty cells in one link. |
 | `total_links` | 1,000,000 | The search stops after about this many, counting one for each border. It limits memory, but not time. |
 | `joins_at_shores` | false | Lets a shore be the middle of a series. It proves a little more, and takes about ten times as long. |
+| `work` | 3,000,000,000 | How much each player's search may try, whether that's kept or not. Two billion is roughly a second. |
 
 The threats that are left between the ends you ask about are always joined, so a returned connection can exceed `branches` and `carrier`. With over 1,024 empty cells, some share a bit of the masks, which may lose proofs too.
 
@@ -76,14 +77,16 @@ With the defaults, `Analysis.of` takes about this long for an average position o
 
 Stones that are scattered at random take up to ten times as long. Maps of 1,600 and 90,000 cells each took about 1 s, and the larger needed 560 MB. Making a board and checking a connection grow in step with the map: a chain of a million stones takes 2 s and 360 MB.
 
-Maps with very many ways across take far longer than Hex, even with the defaults. A row of 48 gaps, each three cells wide, took 19 s, and 1,300 cells that all touch took two minutes. Raising `threats` and `branches` can make even a small map take longer than that. If the map or the limits come from outside, make the call inside `tasks.isolated`, with a limit on CPU time.
+**On a clock, set `work`.** Time grows at most in step with it and the size of the map, whatever the other limits are. It's a count and not a timer, so the same position and limits give the same answer on any machine. When it runs out, the call returns what it has proved so far, and a higher `work` finds the rest. A finished game has its winner even with none.
+
+Depending on the map, a second was 1 to 5 billion, and `Analysis.of` runs two searches. Hex games don't come near the default. Maps with very many ways across use it all, and so can high `threats` and `branches`: a row of 48 gaps, each three cells wide, then took 1 to 2 s, and 1,300 cells that all touch took 2 to 3 s.
 
 On maps of 26 to 1,024 cells, `Analysis.of` searches for both players at once. The answers are the same on any number of cores. Over whole 19 by 19 games, a program peaks at about 24 MB, or at 13 MB with `STET_CORES=1`.
 
-To time it yourself: `stet build bench/main.stet -o tmp/bench && tmp/bench`. bench/scattered.stet times random positions, under any limits.
+To time it yourself: `stet build bench/main.stet -o tmp/bench && tmp/bench`. bench/scattered.stet times random positions, under any limits, and bench/hard.stet times ones that use all their work.
 
 ## What's proved
-These hold on every map and under any limits, for calls that return. The first three are laws about whole games, in proved.stet.
+These hold on every map and under any limits, `work` included, for calls that return. The first three are laws about whole games, in proved.stet.
 - **A reported winner wins.** If they make the supplied moves, they join their shores while the opponent still hasn't, whatever the opponent plays.
 - **Every legal move that's left out of the defenses loses,** in the same way.
 - **Following the replies preserves a connection, and completes it.** A firm one has an answer to every legal move and stays firm, whatever else its player does. Calling `advance` until it returns none comes to an end, with a chain of that player's stones between its ends. None of those calls panics, short of running out of stack.
@@ -106,4 +109,5 @@ These hold on every map and under any limits, for calls that return. The first t
 - That a win that the search finds is reported, which depends on the link that it chooses to return. That includes the win with two winning cells.
 - That no more moves are counted than a connection may need, which is compared with playing out every defense.
 - That making a board ends, that every flat map is called flat, and that `Board.hex` has the shape of Hex. `is_flat` is compared with a slow model that uses another method.
-- How time and memory grow, by test/growth.stet.
+- That `work` bounds the time, which test/work.sh measures on drawn maps and limits, and that more of it never loses a proof.
+- How time and memory grow with the map, by test/growth.stet.

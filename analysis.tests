@@ -151,6 +151,7 @@ test "a finished game has its winner, however low the limits are" (seed: u64) {
   position = samples.small_position(edit rng, 2)
   [winner] = Player.all.filter(player => position.has_joined(player)) else return
   limits = Limits { firm_links: 1, threats: 1, branches: 2, carrier: 0, total_links: 0 }
+  expect Analysis.of(position, each(Player.all), Limits { work: 0 }).winner == winner
   expect Analysis.of(position, each(Player.all), limits).winner == winner
 }
 
@@ -318,4 +319,29 @@ test "a third way across doesn't hide what two others prove, though they seem to
   board = Board.new(1030, borders, black, Shores { first: [11], second: [19] })
   position = samples.with_stones(board, [1025, 1026, 1027, 1028, 1029], [])
   expect Analysis.of(position, :white).defenses.all(cell => cell is 3 | 4)
+}
+
+test "with no work, only a finished game has a winner" {
+  finished = samples.with_stones(Board.hex(3, 3), [0, 3, 6], [])
+  expect Analysis.of(finished, each(Player.all), Limits { work: 0 }).winner == :black
+
+  analysis = Analysis.of(samples.with_stones(Board.hex(5, 5), [12], []), :white, Limits { work: 0 })
+  expect analysis.winner is none and analysis.defenses.size == 24
+}
+
+test "more work never loses a proof, and enough of it finds them all" (seed: u64) {
+  var rng = random.new(seed)
+  position = samples.small_position(edit rng, 10)
+  to_move = each(Player.all)
+  var less = Analysis.of(position, to_move, Limits { work: 0 }), work = 1
+  while work < 100_000_000 {
+    more = Analysis.of(position, to_move, Limits { work })
+    if less.winner is not none { expect more.winner == less.winner }
+    expect more.defenses.all(cell => less.defenses.has(cell))
+    less = more
+    work += rng.between(1, work)
+  }
+
+  full = Analysis.of(position, to_move)
+  expect less.winner == full.winner and less.defenses == full.defenses
 }

@@ -8,6 +8,7 @@ import ./limits { Limits }
 import ./lineage { BundleId, Lineage, Series }
 import ./mask { Mask }
 import ./pairs { Opening, Pairs, Queued, is_firm }
+import ./work { Work }
 
 // The first threats, which are nearly always all of them, each have a lane of a vector.
 const lanes = 16
@@ -39,6 +40,7 @@ pub simd fn Bundler.join<width>(
   kept: Pairs<width>,
   opening: Opening,
   edit made: Lineage,
+  edit work: Work,
 ) -> Size {
   @rivals.clear()
   @threats.clear()
@@ -61,9 +63,18 @@ pub simd fn Bundler.join<width>(
   }
 
   kept.each_queued(opening.pair, link => @rivals.push(link))
+  work.spend(:visit, @threats.size + @rivals.size, width)
   (@old_count, @end_count) = (@rivals.size, u32(ends.count()))
   helpers = (LaneSet(1) << min(@threats.size, lanes)) - 1
-  @widen(needed, needed.without(ends), helpers, made.add_bundle(none, newest), 1, edit made)
+  @widen(
+    needed,
+    needed.without(ends),
+    helpers,
+    made.add_bundle(none, newest),
+    1,
+    edit made,
+    edit work,
+  )
 }
 
 // The firm links that the last join found.
@@ -80,6 +91,7 @@ simd fn Bundler.widen<width>(
   id: BundleId,
   branches: Size,
   edit made: Lineage,
+  edit work: Work,
 ) -> Size {
   claim terminates
   claim @threats.size == old @threats.size and @limits == old @limits
@@ -89,25 +101,27 @@ simd fn Bundler.widen<width>(
   cell = weak.lowest()
   avoiders = @lanes_avoiding(cell)
   var bundle_count: Size = 0, known: Size = 0, next_extra: Size = lanes
-  loop {
+  while not work.is_spent() {
     decreases (helpers, max(@threats.size - next_extra, 0))
 
+    work.spend(:widen, 1, width)
+    work.spend(:lanes, @rivals.size - known, width)
     helpers &= ~@lanes_outdone(mask, @rivals[known..])
     known = @rivals.size
-    if @is_hopeless(mask, weak, helpers) { break }
+    if @is_hopeless(mask, weak, helpers, edit work) { break }
 
     var at = (helpers & avoiders).trailing_zeros()
     if at < lanes {
       helpers &= ~(LaneSet(1) << at)
     } else {
-      at = @find_extra(next_extra, mask, cell) else break
+      at = @find_extra(next_extra, mask, cell, edit work) else break
       next_extra = at + 1
     }
 
     threat = @threats[at]
     (wider, left) = (mask.union(threat.mask), weak.intersection(threat.mask))
     size = wider.count() - @end_count
-    if size <= @limits.carrier and @has_room_for(wider, size) {
+    if size <= @limits.carrier and @has_room_for(wider, size, edit work) {
       if left.is_empty() {
         bundle = made.add_bundle(id, threat.series)
         @rivals.push(Queued { mask: wider, size: u32(size), bundle })
@@ -116,7 +130,7 @@ simd fn Bundler.widen<width>(
         bundle = made.add_bundle(id, threat.series)
 
         // allow(deep-input): each call has fewer weak cells, and a mask has at most 1,024.
-        below = @widen(wider, left, helpers, bundle, branches + 1, edit made)
+        below = @widen(wider, left, helpers, bundle, branches + 1, edit made, edit work)
         bundle_count += below + Int(below > 0)
       }
     }
@@ -134,45 +148,65 @@ inline fn Bundler.is_hopeless<width>(
   mask: Mask<width>,
   weak: Mask<width>,
   helpers: LaneSet,
+  edit work: Work,
 ) -> Bool {
   var avoided: u64 = 0
   for lane in 0..lanes {
     avoided |= @avoided[lane] & (0 -% ((u64(helpers) >> lane) & 1))  // All of its bits, or none.
   }
 
-  if @threats.size > lanes { avoided |= @avoided_by_extras(mask, weak) }
+  if @threats.size > lanes { avoided |= @avoided_by_extras(mask, weak, edit work) }
   weak.sketch() & ~avoided != 0
 }
 
-simd fn Bundler.avoided_by_extras<width>(self, mask: Mask<width>, weak: Mask<width>) -> u64 {
+simd fn Bundler.avoided_by_extras<width>(
+  self,
+  mask: Mask<width>,
+  weak: Mask<width>,
+  edit work: Work,
+) -> u64 {
+  work.spend(:compare, @threats.size - lanes, width)
   var avoided: u64 = 0
   for threat in @threats[lanes..] {
     cells = weak.without(threat.mask).sketch()
-    if cells & ~avoided != 0 and not @is_outdone(mask.union(threat.mask)) { avoided |= cells }
+    if cells & ~avoided == 0 { continue }
+    if work.is_spent() { break }
+    if not @is_outdone(mask.union(threat.mask), edit work) { avoided |= cells }
   }
 
   avoided
 }
 
 // Finds the next threat without a lane that avoids the cell, and could be added to the bundle.
-simd fn Bundler.find_extra<width>(self, from: Size, mask: Mask<width>, cell: Mask<width>) -> Size? {
+simd fn Bundler.find_extra<width>(
+  self,
+  from: Size,
+  mask: Mask<width>,
+  cell: Mask<width>,
+  edit work: Work,
+) -> Size? {
   claim if result is some(at) { from <= at < @threats.size }
 
   for at in from..@threats.size {
+    if work.is_spent() { break }
+    work.spend(:compare, 1, width)
     other = @threats[at].mask
-    if not other.overlaps(cell) and not @is_outdone(mask.union(other)) { return at }
+    if not other.overlaps(cell) and not @is_outdone(mask.union(other), edit work) { return at }
   }
 
   none
 }
 
-inline fn Bundler.is_outdone<width>(self, mask: Mask<width>) -> Bool {
-  @rivals.any(rival => rival.mask.is_within(mask))
+inline fn Bundler.is_outdone<width>(self, mask: Mask<width>, edit work: Work) -> Bool {
+  found = @rivals.find_where(rival => rival.mask.is_within(mask))
+  work.spend(:compare, (found else @rivals.size) + 1, width)
+  found is not none
 }
 
 // Says whether the limit would let a firm link be kept, after the rivals that are no larger.
-inline fn Bundler.has_room_for<width>(self, mask: Mask<width>, size: Int) -> Bool {
+inline fn Bundler.has_room_for<width>(self, mask: Mask<width>, size: Int, edit work: Work) -> Bool {
   if @rivals.size < @limits.firm_links { return true }
+  work.spend(:compare, @rivals.size, width)
   var shared = Mask<width>.full(), count = 0
   for rival in @rivals {
     if rival.size > size { continue }

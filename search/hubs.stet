@@ -4,6 +4,7 @@ import ./agenda { Agenda }
 import ./graph { Node }
 import ./lineage { Spoke }
 import ./mask { Mask }
+import ./work { Work }
 
 const lanes = 8
 
@@ -120,8 +121,9 @@ simd fn Hubs.add_block<width>(edit self, node: Node) {
 }
 
 // Says that the spokes added since the last call have this size, and that there will be no more.
-// Each hub's new run is due to meet its others at the size of the links that they'd make.
-pub simd fn Hubs.close<width>(edit self, size: u32) {
+// Each hub's new run is due to meet its others at the size of the links that they'd make. If the
+// work runs out, the search can't go on afterward.
+pub simd fn Hubs.close<width>(edit self, size: u32, edit work: Work) {
   claim terminates
 
   if size == 0 {
@@ -129,6 +131,7 @@ pub simd fn Hubs.close<width>(edit self, size: u32) {
   }
 
   for node in @opened[..@opened_count] {
+    if work.is_spent() { break }
     edit hub = @hubs[node]
     (later, shared) = (u32(@runs.size), hub.open.shared)
     @runs.push(Run { ..hub.open, size })
@@ -140,6 +143,7 @@ pub simd fn Hubs.close<width>(edit self, size: u32) {
     while next is some(earlier) {
       decreases if next is some(at) { at + 1 } else { 0 }
 
+      work.spend(:visit, 1, width)
       other = @runs[earlier]
       next = other.earlier
       if other.shared.overlaps(shared) { continue }
@@ -228,7 +232,12 @@ fn list_lanes(set: u8) -> [u8; lanes] {
 
 // Replaces the matches with the jobs' next batch of pairs of spokes that don't overlap. Returns how
 // many jobs are finished, and takes what it did of the next out of that job.
-pub simd fn Hubs.match_batch<width>(self, edit jobs: [Job], edit matches: Matches) -> Size {
+pub simd fn Hubs.match_batch<width>(
+  self,
+  edit jobs: [Job],
+  edit matches: Matches,
+  edit work: Work,
+) -> Size {
   claim terminates
   claim result <= jobs.size
 
@@ -237,19 +246,22 @@ pub simd fn Hubs.match_batch<width>(self, edit jobs: [Job], edit matches: Matche
 
   simd512.enable()
   matches.count = 0
+  var has_begun = false
   for finished, edit job in jobs {
     short = job.short
     var long = job.long
     while long.start < long.end {
       invariant long.end == job.long.end and long.start >= job.long.start
-      invariant if finished == 0 and long.start == job.long.start { matches.count == 0 }
+      invariant if finished == 0 and long.start == job.long.start { not has_begun }
       decreases max(long.size(), 0)
 
-      if matches.count >= batch_size {
+      if has_begun and (matches.count >= batch_size or work.is_spent()) {
         job.long = long
         return finished
       }
 
+      has_begun = true
+      work.spend(:lanes, short.size() + 1, width)
       room = matches.count + lanes * (short.size() + 1)
       if room > matches.firsts.size { matches.grow_to(2 * room) }
       matches.count = @match_block(

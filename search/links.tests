@@ -63,6 +63,7 @@ test "a tight limit loses a proof" {
   expect Links.find(position, :black).across()?.is_firm() == true
   expect Links.find(position, :black, Limits { carrier: 3 }).across() is none
   expect Links.find(position, :black, Limits { total_links: 100 }).across() is none
+  expect Links.find(position, :black, Limits { work: 10_000 }).across() is none
 }
 
 fn random_limits(edit rng: Rng) -> Limits {
@@ -73,6 +74,7 @@ fn random_limits(edit rng: Rng) -> Limits {
     carrier: rng.below(12),
     total_links: rng.below(400),
     joins_at_shores: rng.chance(0.5),
+    work: if rng.chance(0.5) { Limits {}.work } else { rng.below(50_000) },
   }
 }
 

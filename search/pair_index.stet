@@ -25,6 +25,9 @@ inline fn table_slot(a: Node, b: Node) -> Slot {
   high * (high + 1) / 2 + low
 }
 
+// Says whether every pair is sure to have its slot in the table.
+pub inline fn PairIndex.fits_table(self) -> Bool { @numbers.size < table_end }
+
 // The nodes may be in either order.
 pub inline fn PairIndex.slot(edit self, a: Node, b: Node) -> Slot {
   slot = table_slot(a, b)
@@ -49,7 +52,7 @@ pub simd fn PairIndex.find_slots(
 
   simd.enable_gathers()
   var done: Size = 0
-  fits_table = @numbers.size < table_end
+  fits_table = @fits_table()
   while fits_table and done + lanes <= slots.size {
     var starts = [u32(0); lanes], ends = [u32(0); lanes]
     for lane in 0..lanes {

@@ -10,6 +10,7 @@ import ./limits { Limits }
 import ./lineage { BundleId, Lineage, Series, Spoke, reversed }
 import ./mask { Mask }
 import ./pair_index { PairIndex, Slot }
+import ./work { Work }
 
 part proofs/pairs
 
@@ -188,7 +189,12 @@ pub fn Pairs.are_linked<width>(edit self, a: Node, b: Node) -> Bool {
   @pairs[@index.numbers[slot]].last_firm != 0
 }
 
-pub inline fn Pairs.wants_firm<width>(self, slot: Slot, mask: Mask<width>) -> Bool {
+pub inline fn Pairs.wants_firm<width>(
+  self,
+  slot: Slot,
+  mask: Mask<width>,
+  edit work: Work,
+) -> Bool {
   claim terminates
 
   pair = @index.numbers[slot]
@@ -197,6 +203,7 @@ pub inline fn Pairs.wants_firm<width>(self, slot: Slot, mask: Mask<width>) -> Bo
   while at != 0 {
     decreases at
 
+    work.spend(:visit, 1, width)
     if @masks[at - 1].is_within(mask) { return false }
     shared = shared.intersection(@masks[at - 1])
     count += 1
@@ -251,7 +258,12 @@ pub inline fn Pairs.each_queued<width>(self, pair: PairId, visit: fn(Queued<widt
 }
 
 // Removes the pair's first queued link of this size, and puts its last one in that place.
-pub inline fn Pairs.take_queued<width>(edit self, pair: PairId, size: Size) -> Queued<width> {
+pub inline fn Pairs.take_queued<width>(
+  edit self,
+  pair: PairId,
+  size: Size,
+  edit work: Work,
+) -> Queued<width> {
   require @pairs[pair].last_waiting != 0
   claim terminates
 
@@ -261,6 +273,7 @@ pub inline fn Pairs.take_queued<width>(edit self, pair: PairId, size: Size) -> Q
   while at != 0 {
     decreases @places[at].depth
 
+    work.spend(:visit, 1, width)
     if @waiting[at].link.size == size { found = at }
     at = @waiting[at].earlier
   }
@@ -300,22 +313,26 @@ pub simd fn Pairs.keep_threats<width>(
   nodes: Hubs<width>,
   edit offers: [Offer],
   edit openings: [Opening],
+  edit work: Work,
 ) -> (Size, Size) {
   simd512.enable()
   var kept_count: Size = 0, opening_count: Size = 0
   for at in 0..offers.size {
+    if work.is_spent() { break }
     offer = offers[at]
     mask = @mask_of(offer.series)
     id = @index.numbers[offer.slot]
     offers[kept_count] = offer
     if id == no_links {
       carrier = mask.without(nodes.bits_of(made.ends(offer.series)))
+      work.spend(:keep, 1, width)
       _ = @add_pair(offer.slot, offer.series, mask, carrier, threat_count: 1)
       kept_count += 1
       continue
     }
 
-    if not @wants_threat(id, mask) { continue }
+    if not @wants_threat(id, mask, edit work) { continue }
+    work.spend(:keep, 1, width)
     @append(id, offer.series, mask.sketch())
     edit pair = @pairs[id]
     pair.weak = pair.weak.intersection(mask)
@@ -334,7 +351,12 @@ pub simd fn Pairs.keep_threats<width>(
   (kept_count, opening_count)
 }
 
-inline fn Pairs.wants_threat<width>(edit self, id: PairId, mask: Mask<width>) -> Bool {
+inline fn Pairs.wants_threat<width>(
+  edit self,
+  id: PairId,
+  mask: Mask<width>,
+  edit work: Work,
+) -> Bool {
   claim terminates
 
   Pair { weak, start, count, threat_count, .. } = @pairs[id]
@@ -348,10 +370,12 @@ inline fn Pairs.wants_threat<width>(edit self, id: PairId, mask: Mask<width>) ->
   loop {
     decreases max(end - from, 0)
 
+    work.spend(:lanes, 1, width)
     var suspects = @suspects(from, end - from, mask.sketch())
     while suspects != 0 {
       decreases suspects
 
+      work.spend(:visit, 1, width)
       suspect = @mask_of(@links[from + suspects.trailing_zeros()])
       if suspect.is_within(mask) {
         @pairs[id].veto = suspect

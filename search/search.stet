@@ -13,6 +13,7 @@ import ./lineage { Lineage, Origin, Series, moves_in_parts, reversed }
 import ./mask { Mask }
 import ./pair_index { Slot }
 import ./pairs { Offer, Opening, PairId, Pairs, Queued, is_firm }
+import ./work { Work }
 
 // What the caller will ask about. The first firm link between the shores is their smallest, so a
 // search for that alone can stop there. In a race it may be too slow to finish first, so `shores`
@@ -45,6 +46,7 @@ type Search<width> {
   due: Agenda<Slot>,     // The pair of each queued link.
   size: Size = 0,        // The size of the links that are being made.
   link_count: Size = 0,  // Each bundle of several threats counts too.
+  work: Work,
 
   // Scratch space.
   bundler: Bundler<width>,
@@ -67,6 +69,7 @@ fn Search.run<width>(graph: Graph, limits: Limits, goal: Goal = :all_groups) -> 
     pairs: Pairs<width>.new(limits, graph.node_count(), graph.group_count, likely_links),
     lineage: Lineage.new(likely_links),
     due: Agenda<Slot>.new(likely_links),
+    work: Work.new(limits.work),
     bundler: Bundler<width>.new(limits),
   }
 
@@ -82,7 +85,7 @@ fn Search.run<width>(graph: Graph, limits: Limits, goal: Goal = :all_groups) -> 
     search.join_at_groups(edit jobs[..at_groups])
     search.extend_by_touches()
     if goal is :shores(_) and (graph.shore_count() == 1 or search.pairs.are_linked(0, 1)) { break }
-    search.hubs.close(u32(search.size))
+    search.hubs.close(u32(search.size), edit search.work)
     search.join_at_empty_cells(edit jobs[at_groups..])
     search.size += 1
   }
@@ -95,13 +98,17 @@ fn Search.can_grow<width>(self) -> Bool {
   @size == 0 or @hubs.has_jobs_from(@size) or @size < @due.end()
 }
 
-inline fn Search.is_full<width>(self) -> Bool { @link_count >= @limits.total_links }
+inline fn Search.is_full<width>(self) -> Bool {
+  @link_count >= @limits.total_links or @work.is_spent()
+}
 
 simd fn Search.add_touches<width>(edit self, take borders: List<(Node, Node)>) {
   // If two cells that share a bit were linked, one could be taken for the other, and be lost from a
   // carrier. Any other way for them to meet is stopped by the test for overlap.
   borders.retain(((low, high)) => not @hubs.bit(low).overlaps(@hubs.bit(high)))
   for ends in borders {
+    if @work.is_spent() { break }
+    if not @pairs.index.fits_table() { @work.spend(:lookup, 1, width) }
     @add_firm(@pairs.index.slot(ends.0, ends.1), ends, @hubs.bits_of(ends), :touch)
   }
 
@@ -110,8 +117,9 @@ simd fn Search.add_touches<width>(edit self, take borders: List<(Node, Node)>) {
 
 simd fn Search.admit_queued<width>(edit self, due: [Slot]) {
   for slot in reverse due {
-    Queued { mask, bundle, .. } = @pairs.take_queued(@pairs.index.numbers[slot], @size)
-    if not @pairs.wants_firm(slot, mask) { continue }
+    if @work.is_spent() { return }
+    Queued { mask, bundle, .. } = @pairs.take_queued(@pairs.index.numbers[slot], @size, edit @work)
+    if not @pairs.wants_firm(slot, mask, edit @work) { continue }
     @add_firm(slot, @lineage.ends(@lineage.bundles[bundle].threat), mask, :parallel(bundle))
   }
 }
@@ -123,6 +131,7 @@ inline fn Search.add_firm<width>(
   mask: Mask<width>,
   origin: Origin,
 ) {
+  @work.spend(:keep_firm, 1, width)
   spoke = @lineage.add_firm(ends.0, ends.1, origin)
   @pairs.add_firm(slot, spoke, mask, @hubs.bits_of(ends))
   if ends.0 >= @first_middle { @hubs.add(ends.0, spoke, mask) }
@@ -135,7 +144,7 @@ simd fn Search.join_at_groups<width>(edit self, edit jobs: [Job]) {
   claim @hubs.room_to_touch() == (old @hubs).room_to_touch()
 
   var finished = 0
-  while finished < jobs.size {
+  while finished < jobs.size and not @is_full() {
     decreases (jobs.size - finished, work_in_first(jobs[finished..]))
 
     finished += @match_batch(edit jobs[finished..])
@@ -144,7 +153,7 @@ simd fn Search.join_at_groups<width>(edit self, edit jobs: [Job]) {
       (series, slot) =
         (Series { first: @matches.firsts[at], second: @matches.seconds[at] }, @slots[at])
       mask = @pairs.mask_of(series)
-      if not @pairs.wants_firm(slot, mask) { continue }
+      if not @pairs.wants_firm(slot, mask, edit @work) { continue }
       @add_firm(slot, @lineage.ends(series), mask, :series(series))
       @link_count += 1
     }
@@ -160,6 +169,7 @@ fn Search.extend_by_touches<width>(edit self) {
     decreases @hubs.room_to_touch() + Int(has_grown)
 
     has_grown = false
+    @work.spend(:visit, @group_count, 0)
     spec room = @hubs.room_to_touch()
     for group in @first_middle..@group_count {
       invariant @hubs.room_to_touch() + Int(has_grown) <= room
@@ -192,13 +202,13 @@ simd fn Search.join_at_empty_cells<width>(edit self, edit jobs: [Job]) {
     )
     @openings.grow_to(sifted_count, Opening { slot: 0, pair: 0, link_count: 0, kept_count: 0 })
     (kept_count, opening_count) =
-      @pairs.keep_threats(@lineage, @hubs, edit @offers[..sifted_count], edit @openings)
+      @pairs.keep_threats(@lineage, @hubs, edit @offers[..sifted_count], edit @openings, edit @work)
 
     // The limit on links applies as if each threat had been joined before the next was kept.
     var counted = 0
     for at in 0..opening_count {
       opening = @openings[at]
-      if opening.kept_count - counted > @room() { break }
+      if opening.kept_count - counted > @room() or @work.is_spent() { break }
       @link_count += opening.kept_count - counted
       counted = opening.kept_count
       @join_in_parallel(opening)
@@ -214,7 +224,12 @@ inline fn Search.room<width>(self) -> Size { max(@limits.total_links - @link_cou
 
 // Finds the jobs' next batch of matches and their slots, and returns how many jobs that finished.
 inline fn Search.match_batch<width>(edit self, edit jobs: [Job]) -> Size {
-  finished = @hubs.match_batch(edit jobs, edit @matches)
+  finished = @hubs.match_batch(edit jobs, edit @matches, edit @work)
+
+  // A batch can be long, so it's paid for first.
+  @work.spend(:offer, @matches.count, width)
+  if not @pairs.index.fits_table() { @work.spend(:lookup, @matches.count, width) }
+  if @work.is_spent() { @matches.count = 0 }
   count = @matches.count
   @slots.grow_to(count, 0)
   @pairs.index.find_slots(
@@ -240,11 +255,12 @@ inline fn Search.join_in_parallel<width>(edit self, opening: Opening) {
     return
   }
 
-  @link_count += @bundler.join(@pairs, opening, edit @lineage)
+  @link_count += @bundler.join(@pairs, opening, edit @lineage, edit @work)
   for at in 0..@bundler.made().size { @queue(opening, @bundler.made()[at]) }
 }
 
 inline fn Search.queue<width>(edit self, opening: Opening, link: Queued<width>) {
+  @work.spend(:keep, 1, width)
   @pairs.queue(opening.pair, link)
   @due.add(link.size, opening.slot)
 }

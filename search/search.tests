@@ -330,6 +330,24 @@ test "and where a pair has long lists" {
   })
 }
 
+fn begins_with(all: [Recipe], first: [Recipe]) -> Bool { all.first_items(first.size) == first }
+
+test "wherever the work runs out, it has the plain search's first links, all true" (seed: u64) {
+  var rng = random.new(seed)
+  position = varied_position(edit rng)
+  graph = Graph.new(position, :black)
+  limits = Limits { ..varied_limits(edit rng), total_links: 1_000_000 }
+  all = PlainSearch<1>.run(graph, limits).recipes()
+  for bits in 8..22 by 2 {
+    cut_short = Limits { ..limits, work: rng.below(1 << bits) }
+    check_every_link<1>(position, :black, cut_short)
+    for ends, kept in Search<1>.run(graph, cut_short).recipes(graph) {
+      expected = all.get(ends) else panic("the plain search links them too")
+      expect begins_with(expected.firm, kept.firm) and begins_with(expected.threats, kept.threats)
+    }
+  }
+}
+
 // In a race a small link counts, which needn't be the one that's hardest to cut. No link takes more
 // moves than it has cells.
 test "every link across that's in time is counted, for the winner and the defenses" (seed: u64) {
