@@ -22,4 +22,5 @@ None.
 - On a flat map, `advance` fills that route from its start, and a firm connection keeps its other branches.
 - The 1,024 bits of a mask count as a limit, so two winning cells that share a bit may not be reported as a win.
 - `between` returns none if an end isn't the player's stone or shore.
+- Each question gets the whole of `work` afresh, and an allowance for the size of the map. A link whose check needs more counts as not found. Stones that are already joined are always found to be.
 - If both players have already joined their shores, there's no winner, since a position doesn't say who was first.

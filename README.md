@@ -63,7 +63,7 @@ search/ applies these rules to bitmasks, smallest links first. It isn't trusted:
 | `carrier` | 96 | The most empty cells in one link. |
 | `total_links` | 1,000,000 | The search stops after about this many, counting one for each border. It limits memory, but not time. |
 | `joins_at_shores` | false | Lets a shore be the middle of a series. It proves a little more, and takes about ten times as long. |
-| `work` | 3,000,000,000 | How much each player's search may try, whether that's kept or not. Two billion is roughly a second. |
+| `work` | 3,000,000,000 | How much each player's search may try, whether that's kept or not. Checking a link, for `Analysis.of`, `between` or `across`, may take as much again. Two billion is roughly a second. |
 
 The threats that are left between the ends you ask about are always joined, so a returned connection can exceed `branches` and `carrier`. With over 1,024 empty cells, some share a bit of the masks, which may lose proofs too.
 

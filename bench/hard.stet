@@ -90,7 +90,7 @@ fn drawn_position(edit rng: Rng, shape: Shape) -> Position {
     :star => row_of_gaps(1, rng.between(5_000, 30_000))
     :funnel => scattered(edit rng, map_of(20_000, List.filled_by(20_000, cell => (cell, 10))))
     :islands => padded(row_of_gaps(rng.between(10, 300), 2), lone_count: 100_000, tail: 0)
-    :tails => padded(hex_game(), lone_count: 0, tail: rng.between(1000, 10_000))
+    :tails => padded(row_of_gaps(rng.between(2, 6), 3), lone_count: 0, tail: 20_000)
   }
 }
 
@@ -100,19 +100,17 @@ fn scattered(edit rng: Rng, board: Board) -> Position {
 }
 
 // Puts so many lone stones of Black's before the position's cells, and gives each of Black's own
-// stones a tail of more. White's stones touch nothing, and White has no shores.
+// stones a tail of more. White has no shores.
 fn padded(position: Position, lone_count: Size, tail: Size) -> Position {
   board = position.board
   var borders = List<(Int, Int)>(), stones = List<Int>.filled_by(lone_count, cell => cell)
   var cell_count = lone_count + board.cell_count
   for cell in 0..board.cell_count {
-    if position.owner(cell) == :white { continue }
     for other in board.neighbors(cell) {
-      if other >= cell or position.owner(other) == :white { continue }
-      borders.push((lone_count + cell, lone_count + other))
+      if other < cell { borders.push((lone_count + cell, lone_count + other)) }
     }
 
-    if position.is_free(cell) { continue }
+    if position.owner(cell) != :black { continue }
     stones.push(lone_count + cell)
     for added in cell_count..cell_count + tail {
       borders.push((stones[stones.size - 1], added))

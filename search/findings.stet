@@ -3,26 +3,41 @@ import ../game/board { Spot }
 import ../links/derivation { Step }
 import ./graph { Graph, Node }
 import ./lineage { BundleId, Lineage, Origin, Series, Spoke, reversed }
+import ./work { Chore, Work }
 
 pub data Findings {
   lineage: Lineage,
 
   // For each pair of groups, lower first, its smallest firm link, or else its threats in parallel.
   best: Map<(Node, Node), Origin>,
+
+  work: Size,  // What each question may take.
 }
 
+// A proof may pass along a chain of stones many times, and each of its steps holds a set as wide as
+// the map. So its check is charged too, beyond this many steps for each spot.
+const free_steps = 16
+
+type OutOfWork {}
+
 // Spells out the best link between two spots, a border at a time, for the check to follow.
+// Returns none if there's no link, or if the check would take too much work.
 pub fn Findings.steps(self, take graph: Graph, start: Spot, end: Spot) -> List<Step>? {
   start_node = graph.node_at(start) else panic("an end isn't the opponent's")
   end_node = graph.node_at(end) else panic("an end isn't the opponent's")
   graph.move_anchor(start_node, start)
   graph.move_anchor(end_node, end)
-  var writer = Writer { lineage: @lineage, graph }
+
+  // A finished chain passes each spot only once, so it's never refused.
+  for_map = free_steps * Chore.step.base * graph.position.board.spot_count()
+  allowed = if start_node == end_node { Int.max_value() } else { @work + for_map }
+  var writer = Writer { lineage: @lineage, graph, work: Work.new(allowed) }
   if start_node == end_node {
-    _ = writer.add_path(graph.path_to_anchor(start))
+    _ = writer.add_path(graph.path_to_anchor(start)) catch OutOfWork(_) { panic("it has no limit") }
   } else {
     origin = try @best.get((min(start_node, end_node), max(start_node, end_node)))
-    _ = writer.add_link(origin, start_node, end_node, usable: @lineage.origins.size)
+    usable = @lineage.origins.size
+    _ = writer.add_link(origin, start_node, end_node, usable) catch OutOfWork(_) { return none }
   }
 
   writer.steps
@@ -32,25 +47,37 @@ pub fn Findings.steps(self, take graph: Graph, start: Spot, end: Spot) -> List<S
 type Writer {
   lineage: read Lineage,
   graph: read Graph,
+  work: Work,
   steps: List<Step> = [],
   written: Map<Spoke, Size> = Map(),
 }
 
-fn Writer.add(edit self, step: Step) -> Size {
+// A step with no carrier has no words.
+fn Writer.add(edit self, step: Step, words: Size) -> Size {
+  @work.spend(:step, 1, words)
+  if @work.is_spent() { fail OutOfWork {} }
   @steps.push(step)
   @steps.size - 1
 }
+
+fn Writer.add_touch(edit self, start: Spot, end: Spot) -> Size {
+  board = @graph.position.board
+  @work.spend(:compare, board.neighbors(start).size + board.neighbors(end).size, 0)
+  @add(:touch(start, end), words: 0)
+}
+
+fn Writer.carrier_words(self) -> Size { @graph.position.board.cell_count.ceil_div(64) }
 
 // Halving the path keeps a long chain of stones from making a deep proof.
 fn Writer.add_path(edit self, path: [Spot]) -> Size {
   claim terminates
 
-  if path.size <= 2 { return @add(:touch(path[0], path[path.size - 1])) }
+  if path.size <= 2 { return @add_touch(path[0], path[path.size - 1]) }
 
   // allow(deep-input): each call has half of the path.
   first = @add_path(path[..path.size / 2 + 1])
   second = @add_path(path[path.size / 2..])
-  @add(:series(first, second))
+  @add(:series(first, second), words: 0)
 }
 
 // The link may only be made from the first `usable` firm links.
@@ -83,7 +110,7 @@ fn Writer.add_series(edit self, series: Series, start: Node, usable: Size) -> Si
   (back, onward) = if @lineage.far_ends[first] == start { (first, second) } else { (second, first) }
   near = @add_spoke(reversed(back), usable)
   far = @add_spoke(onward, usable)
-  @add(:series(near, far))
+  @add(:series(near, far), @carrier_words())
 }
 
 fn Writer.add_bundle(edit self, id: BundleId, start: Node, usable: Size) -> Size {
@@ -94,5 +121,5 @@ fn Writer.add_bundle(edit self, id: BundleId, start: Node, usable: Size) -> Size
   if earlier >= id { panic("a bundle is made only from an earlier one") }
   first = @add_bundle(earlier, start, usable)
   second = @add_series(bundle.threat, start, usable)
-  @add(:parallel(first, second))
+  @add(:parallel(first, second), @carrier_words())
 }

@@ -23,7 +23,7 @@ pub data Limits {
   // to each other, which proves a little more and takes about ten times as long.
   joins_at_shores: Bool = false,
 
-  // How much each player's search may try, whether that's kept or not. This is what bounds its
-  // time, and two billion is roughly a second.
+  // How much each player's search may try, whether that's kept or not. Each question
+  // about its result may take as much again. Two billion is roughly a second.
   work: Size = 3_000_000_000,
 }

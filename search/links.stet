@@ -76,7 +76,7 @@ pub spec fn Links.is_for(self, position: Position, player: Player) -> Bool {
 
 // Returns the smallest firm connection that was found between two of the player's stones or shores.
 // Failing that, it returns one that holds if the player moves first. It returns none if neither was
-// found, or if an end isn't the player's.
+// found, if an end isn't the player's, or if the link would take too much work to check.
 pub fn Links.between(self, start: Int, end: Int) -> Connection? {
   claim if result is some(found) {
     @is_for(found.position, found.player) and found.ends() == (start, end)

@@ -139,3 +139,22 @@ test "a player who fills the only weak cell has a firm connection" {
   expect link.weak_cells() == [] and link.is_firm()
   expect survives_every_attack(link)
 }
+
+// Cells 0 to 30 are a binary tree, whose leaves all touch the start of a long chain. The link needs
+// every leaf, and its proof follows the chain from each of them.
+test "a question runs out of work too, but a finished chain needs none" {
+  (start, tip) = (31, 10_000)
+  borders = List.filled_by(30, cell => (cell + 1, cell / 2))
+    + List.filled_by(16, leaf => (15 + leaf, start))
+    + List.filled_by(tip - start, step => (start + step, start + step + 1))
+  black = Shores { first: [0], second: [tip] }
+  board = Board.new(tip + 1, borders, black, Shores { first: [], second: [] })
+  chain = List<Int>.filled_by(tip + 1 - start, step => start + step)
+  position = samples.with_stones(board, [0] + chain, [])
+
+  found = Links.find(position, :black)
+  hurried = Links.find(position, :black, Limits { work: 10_000_000 })
+  expect hurried.findings.best == found.findings.best
+  expect hurried.across() is none and found.across()?.is_firm() == true
+  expect Links.find(position, :black, Limits { work: 0 }).between(start, tip) is not none
+}

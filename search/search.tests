@@ -179,7 +179,7 @@ fn check_every_link<width>(position: Position, player: Player, limits: Limits) {
     if graph.node_at(spot) is some(node) { spot_of[node] = spot }
   }
 
-  var findings = Findings { lineage: search.lineage, best: Map() }
+  var findings = Findings { lineage: search.lineage, best: Map(), work: limits.work }
   for ends, kept in search.links(graph) {
     (start, end) = (spot_of[ends.0], spot_of[ends.1])
     var filled = copy position
@@ -389,6 +389,7 @@ test "the search counts as many moves in each link as the check does" (seed: u64
     findings = Findings {
       lineage: search.lineage,
       best: Map.of_pairs([((Node(0), Node(1)), origin)]),
+      work: Limits {}.work,
     }
 
     steps = findings.steps(graph, start, end) else panic("the pair has a link")

@@ -5,7 +5,7 @@
 // themselves long has to stop once the work is spent. The search then overruns by at most one pass
 // over the map, or over a list whose items it has already paid more for.
 
-// The prices were fitted to measured times, and most are higher for each word of a mask.
+// The prices were fitted to measured times, and most are higher for each word of a mask or set.
 pub table Chore | base: Size | per_word: Size {
   compare       | 1          | 1   // Tests one mask of a row.
   lanes         | 2          | 1   // Tests a vector of masks or sketches.
@@ -15,11 +15,12 @@ pub table Chore | base: Size | per_word: Size {
   widen         | 20         | 5   // Tries one more threat in a bundle.
   keep          | 40         | 10  // Stores a threat or a queued link.
   keep_firm     | 60         | 30  // Stores a firm link, and adds it to its hubs.
+  step          | 1000       | 16  // Spells out and checks one step of a proof.
 }
 
 pub type Work { left: Int }
 
-pub fn Work.new(allowed: Size) -> Work { Work { left: allowed } }
+pub fn Work.new(allowed: Int) -> Work { Work { left: allowed } }
 
 pub inline fn Work.spend(edit self, chore: Chore, count: Int, words: Size) {
   @left -= count * (chore.base + chore.per_word * words)
