@@ -109,5 +109,5 @@ These hold on every map and under any limits, `work` included, for calls that re
 - That a win that the search finds is reported, which depends on the link that it chooses to return. That includes the win with two winning cells.
 - That no more moves are counted than a connection may need, which is compared with playing out every defense.
 - That making a board ends, that every flat map is called flat, and that `Board.hex` has the shape of Hex. `is_flat` is compared with a slow model that uses another method.
-- That `work` bounds the time, which test/work.sh measures on drawn maps and limits, and that more of it never loses a proof.
+- That `work` bounds the time, which test/work.sh measures on drawn maps and limits, and that on small maps more of it never loses a proof.
 - How time and memory grow with the map, by test/growth.stet.

@@ -175,6 +175,7 @@ pub fn Connection.play(edit self, cell: Int) fails IllegalMove {
   claim if fails { identical(self, old self) }
   claim @continues(old self)
   claim if (old self).has_every_reply() { @has_every_reply() }
+  claim move_count(self) <= move_count(old self)
   claim if succeeds {
     every spot: Int { @has_only_played(Cell.of(cell), old self, spot) }
   }
