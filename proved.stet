@@ -105,10 +105,7 @@ fn play_out(take game: Position, take connection: Connection, moves: [Int]) -> P
     }
 
     spec between = game
-    if reply is none {
-      proof positions.same_stones(game, connection.position)
-      reply = connection.advance()
-    }
+    if reply is none { reply = connection.advance() }
 
     proof connections.can_finish(connection)
     proof positions.same_stones(game, connection.position)

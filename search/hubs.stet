@@ -251,6 +251,7 @@ pub simd fn Hubs.match_batch<width>(
     short = job.short
     var long = job.long
     while long.start < long.end {
+      // The first block is always matched, even if the work is spent, so the job gets shorter.
       invariant long.end == job.long.end and long.start >= job.long.start
       invariant if finished == 0 and long.start == job.long.start { not has_begun }
       decreases max(long.size(), 0)
