@@ -1,7 +1,7 @@
 # Notes
 
 ## Open questions about the spec
-None.
+- Should the analysis that starts a solve or a grading be paid for out of the same `work`? It has to find all that `Analysis.of` would under the same limits, which can take the whole of it. So it gets what it always has, and all the positions that are tried after it share one more `work`.
 
 ## Rules that must always hold
 1. If I follow the supplied replies, nobody can cut my proven connection, and it ends as a real chain of my stones.
@@ -10,7 +10,9 @@ None.
 4. Trimming the lists, or running out of work, may lose a proof, but never creates a false one.
 5. If I'm told that a player wins, and they make the supplied moves, they join their shores first against every defense, on any map.
 6. A move that could save my game is never left out of the necessary defenses, even if the work runs out.
-7. No map and no other limit makes a search go on past the work that I allowed.
+7. No map and no other limit makes a search, a solve or a grading go on past the work that I allowed.
+8. If I follow a plan for a win, I join my shores first against every defense, on any map. If I follow one for a draw, I never lose.
+9. Running out of work, or trimming the lists, may leave a result or a grade unknown, but never makes it wrong.
 
 ## Other rules
 - A border may be given twice or in either order, and one from a cell to itself is ignored. A border or a shore that names a cell off the map is refused.
@@ -24,3 +26,9 @@ None.
 - `between` returns none if an end isn't the player's stone or shore.
 - Each question gets the whole of `work` afresh, and an allowance for the size of the map. A link whose check needs more counts as not found. Stones that are already joined are always found to be.
 - If both players have already joined their shores, there's no winner, since a position doesn't say who was first.
+- A game is finished only once someone has joined. If neither player has a way left, a solve still gives a move, the plans play on until the board is full, and every move is graded as a draw.
+- If both players have already joined, a solve is unknown, with no move and no plan, and there are no grades.
+- The winner of a finished game gets a plan, which refuses every move.
+- When a plan's player is to move, its first move is the solve's move.
+- If a plan could refuse a move for several reasons, the end of the game comes first, then the turn, then the cell.
+- A move that's only known not to win, or not to lose, is graded as unknown.
