@@ -11,7 +11,8 @@ pub data Findings {
   // For each pair of groups, lower first, its smallest firm link, or else its threats in parallel.
   best: Map<(Node, Node), Origin>,
 
-  work: Size,  // What each question may take.
+  work: Size,      // What each question may take.
+  spent: Int = 0,  // What the search took.
 }
 
 // A proof may pass along a chain of stones many times, and each of its steps holds a set as wide as
@@ -23,6 +24,16 @@ type OutOfWork {}
 // Spells out the best link between two spots, a border at a time, for the check to follow.
 // Returns none if there's no link, or if the check would take too much work.
 pub fn Findings.steps(self, take graph: Graph, start: Spot, end: Spot) -> List<Step>? {
+  @steps_and_work(graph, start, end).0
+}
+
+// The same, with the work that it took.
+pub fn Findings.steps_and_work(
+  self,
+  take graph: Graph,
+  start: Spot,
+  end: Spot,
+) -> (List<Step>?, Int) {
   start_node = graph.node_at(start) else panic("an end isn't the opponent's")
   end_node = graph.node_at(end) else panic("an end isn't the opponent's")
   graph.move_anchor(start_node, start)
@@ -35,12 +46,14 @@ pub fn Findings.steps(self, take graph: Graph, start: Spot, end: Spot) -> List<S
   if start_node == end_node {
     _ = writer.add_path(graph.path_to_anchor(start)) catch OutOfWork(_) { panic("it has no limit") }
   } else {
-    origin = try @best.get((min(start_node, end_node), max(start_node, end_node)))
+    origin = @best.get((min(start_node, end_node), max(start_node, end_node))) else return (none, 0)
     usable = @lineage.origins.size
-    _ = writer.add_link(origin, start_node, end_node, usable) catch OutOfWork(_) { return none }
+    _ = writer.add_link(origin, start_node, end_node, usable) catch OutOfWork(_) {
+      return (none, allowed)
+    }
   }
 
-  writer.steps
+  (take writer.steps, allowed - writer.work.left)
 }
 
 // Each of its methods returns the index of the step that completes what it added.

@@ -1,9 +1,9 @@
 // Runs the search for one player, and passes what it finds through the check.
 import parallel
-import ../game/board { Player }
+import ../game/board { Player, Spot }
 import ../game/position { Position }
 import ../links/connection { Connection }
-import ../links/derivation
+import ../links/derivation { Step }
 import ./findings { Findings }
 import ./graph { Graph }
 import ./limits { Limits }
@@ -63,6 +63,22 @@ fn find_across(graph: Graph, limits: Limits, in_time: Int?) -> Connection? {
   Links { findings: search.run(graph, limits, :shores(in_time)), graph }.across()
 }
 
+// One search for a connection from shore to shore. It always ends the same way, so it can be kept
+// in place of the connection, which is far larger.
+pub data Probe { position: Position, player: Player, limits: Limits, in_time: Int? }
+
+// Returns what `find_both` would for this player, and the work that the search and the check took.
+pub fn Probe.run(self) -> (Connection?, Int) {
+  claim if result.0 is some(found) { spans(found, @position, @player) }
+  claim terminates
+
+  graph = Graph.new(@position, @player)
+  findings = search.run(graph, @limits, :shores(@in_time))
+  ends = @position.board.shores(@player)
+  (steps, work) = findings.steps_and_work(graph, ends.0, ends.1)
+  (steps.map(all => checked(all, @position, @player, ends)), findings.spent + work)
+}
+
 // It's this player's connection from shore to shore, in this position.
 pub spec fn spans(connection: Connection, position: Position, player: Player) -> Bool {
   identical(connection.position, position)
@@ -87,7 +103,11 @@ pub fn Links.between(self, start: Int, end: Int) -> Connection? {
   (position, player) = (@graph.position, @graph.player)
   if position.owner(start) != player or position.owner(end) != player { return none }
   steps = try @findings.steps(@graph, start, end)
-  derivation.check(steps, position, player, (start, end)) else panic("the search made a false link")
+  checked(steps, position, player, (start, end))
+}
+
+fn checked(steps: [Step], position: Position, player: Player, ends: (Spot, Spot)) -> Connection {
+  derivation.check(steps, position, player, ends) else panic("the search made a false link")
 }
 
 // The same, between the player's two shores.

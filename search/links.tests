@@ -158,3 +158,19 @@ test "a question runs out of work too, but a finished chain needs none" {
   expect hurried.across() is none and found.across()?.is_firm() == true
   expect Links.find(position, :black, Limits { work: 0 }).between(start, tip) is not none
 }
+
+test "a probe finds the connection across, and says how much work that takes" (seed: u64) {
+  var rng = random.new(seed)
+  position = samples.small_position(edit rng, 10)
+  probe = Probe { position, player: each(Player.all), limits: Limits {}, in_time: none }
+  (found, work) = probe.run()
+  expect found == Links.find(position, probe.player).across()
+  expect Probe { ..probe, limits: Limits { work: work + 1 } }.run() == (found, work)
+}
+
+test "a probe that runs out of work reports all of it" {
+  position = Position.new(Board.hex(9, 9))
+  limits = Limits { work: 50_000 }
+  (found, work) = Probe { position, player: :black, limits, in_time: none }.run()
+  expect found is none and 50_000 <= work < 60_000
+}

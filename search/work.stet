@@ -18,7 +18,7 @@ pub table Chore | base: Size | per_word: Size {
   step          | 1000       | 16  // Spells out and checks one step of a proof.
 }
 
-pub type Work { left: Int }
+pub type Work { pub readonly left: Int }
 
 pub fn Work.new(allowed: Int) -> Work { Work { left: allowed } }
 
