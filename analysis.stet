@@ -64,7 +64,7 @@ pub spec fn is_ahead(connection: Connection, moves_next: Bool) -> Bool {
 }
 
 // Says whether a connection that can't be cut is also sure to be complete before the opponent's.
-fn finishes_first(connection: Connection, moves_next: Bool) -> Bool {
+pub fn finishes_first(connection: Connection, moves_next: Bool) -> Bool {
   claim result == is_ahead(connection, moves_next)
 
   in_time = moves_in_time(connection.position, connection.player, moves_next) else return true
@@ -73,7 +73,7 @@ fn finishes_first(connection: Connection, moves_next: Bool) -> Bool {
 
 // How many moves the player can take to finish a connection and still be first. It's negative if
 // the opponent has already joined their shores, and none if there's no race.
-fn moves_in_time(position: Position, player: Player, moves_next: Bool) -> Int? {
+pub fn moves_in_time(position: Position, player: Player, moves_next: Bool) -> Int? {
   if position.board.is_flat { return none }
   opponent_needs = try position.stones_needed(player.opponent())
   if moves_next and opponent_needs > 0 { opponent_needs } else { opponent_needs - 1 }

@@ -56,6 +56,10 @@ pub fn Position.free_cells(self) -> List<Cell> {
   cells
 }
 
+pub spec fn Position.has_no_room(self) -> Bool {
+  every cell: Int { not @is_free(cell) }
+}
+
 // The players needn't take turns, so any position can be set up.
 pub fn Position.place(edit self, player: Player, cell: Int) fails IllegalMove {
   claim fails == not (old self).is_free(cell)

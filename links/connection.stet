@@ -42,6 +42,25 @@ pub fn of_link(take link: Frozen<Link>, take position: Position, player: Player)
 // defense. That holds on a map that isn't flat, where `advance` keeps to it.
 pub fn move_count(connection: Connection) -> Size { connection.link.moves }
 
+// The player still has their stones in that position, and the opponent has none in the carrier.
+pub spec fn survives_in(connection: Connection, position: Position) -> Bool {
+  identical(connection.position.board, position.board) and every spot: Int {
+    (if connection.position.owner(spot) == connection.player {
+      position.owner(spot) == connection.player
+    })
+      and if connection.relies_on(spot) {
+        position.is_free(spot) or position.owner(spot) == connection.player
+      }
+  }
+}
+
+// The same connection, in another position.
+pub fn moved_to(connection: Connection, take position: Position) -> Connection {
+  proved require survives_in(connection, position)
+
+  Connection { position, player: connection.player, link: connection.link }
+}
+
 pub fn Connection.ends(self) -> (Spot, Spot) { (@link.start, @link.end) }
 
 // The empty cells that it relies on.

@@ -4,7 +4,7 @@ part of position
 // The stones that each spot was found to need, by a search outward from the player's first shore.
 type Needs = SpecMap<Int, Int>
 
-spec fn Position.is_open(self, player: Player, spot: Int) -> Bool {
+pub spec fn Position.is_open(self, player: Player, spot: Int) -> Bool {
   @owner(spot) == player or @is_free(spot)
 }
 
@@ -192,5 +192,33 @@ pub proof fn same_stones(one: Position, other: Position) {
   claim if identical(one.board, other.board)
       and every spot: Int { one.owner(spot) == other.owner(spot) } {
     identical(one, other)
+  }
+}
+
+// A player is no worse off with more stones, or with fewer of their opponent's in the way.
+pub proof fn no_worse(one: Position, other: Position, player: Player, count: Int) {
+  require identical(one.board, other.board)
+  require every spot: Int {
+    if one.owner(spot) == player { other.owner(spot) == player }
+  }
+
+  claim if one.can_join(player, 0) { other.can_join(player, 0) }
+  claim if one.can_join(player, count) and other.leaves_open(one, player) {
+    other.can_join(player, if other.has_no_room() { 0 } else { count })
+  }
+
+  end = one.board.shores(player).1
+  prove every way: Way {
+    if is_way(one, player, way, end) and (way.stones.size == 0 or other.leaves_open(one, player)) {
+      is_way(other, player, way, end)
+        and if other.has_no_room() { is_way(other, player, Way { ..way, stones: [] }, end) }
+    }
+  }
+}
+
+// The player's opponent has none of the cells that are empty in the other position.
+pub spec fn Position.leaves_open(self, other: Position, player: Player) -> Bool {
+  every cell: Int {
+    if other.is_free(cell) { @is_open(player, cell) }
   }
 }
