@@ -66,9 +66,21 @@ pub fn Position.place(edit self, player: Player, cell: Int) fails IllegalMove {
   claim if fails { identical(self, old self) } else { @owner(cell) == player }
   claim every spot: Int { spot == cell or @owner(spot) == (old self).owner(spot) }
 
-  if not 0 <= cell < @board.cell_count { fail IllegalMove.off_the_map(cell) }
-  if @owners[cell] is not none { fail IllegalMove.taken(cell) }
+  check_free(self, cell)
   @owners[cell] = player
+}
+
+pub fn check_free(position: Position, cell: Int) fails IllegalMove {
+  if not 0 <= cell < position.board.cell_count { fail IllegalMove.off_the_map(cell) }
+  if position.owners[cell] is not none { fail IllegalMove.taken(cell) }
+}
+
+// It's the earlier position after one legal move.
+pub spec fn Position.follows(self, earlier: Position, player: Player, cell: Int) -> Bool {
+  identical(@board, earlier.board)
+    and earlier.is_free(cell)
+    and @owner(cell) == player
+    and every spot: Int { spot == cell or @owner(spot) == earlier.owner(spot) }
 }
 
 // Says whether a chain of the player's stones already joins their shores.

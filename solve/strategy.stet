@@ -9,6 +9,8 @@ import ../links/link { is_nothing, is_subset }
 import ../search/links { Probe, spans }
 import ./zone
 
+part moves
+
 // Where a strategy gets its connection. A large one ends in too many for them all to be kept, so
 // each is searched for again if a game reaches it.
 type Source = kept(Connection) | probed(Probe) | advanced(Probe)
