@@ -16,6 +16,7 @@ pub table Chore | base: Size | per_word: Size {
   keep          | 40         | 10  // Stores a threat or a queued link.
   keep_firm     | 60         | 30  // Stores a firm link, and adds it to its hubs.
   step          | 1000       | 16  // Spells out and checks one step of a proof.
+  survey        | 150        | 0   // Sets up the searches of a position, for one spot or border.
 }
 
 pub type Work { pub readonly left: Int }
