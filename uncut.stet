@@ -8,6 +8,8 @@ import ./game/position
 import ./links/connection
 import ./search/limits
 import ./search/links
+import ./solve/plan
+import ./solve/solution
 
 pub type Player = board.Player
 pub type Cell = board.Cell
@@ -24,3 +26,7 @@ pub type Limits = limits.Limits
 pub type ListSize = limits.ListSize
 pub type Branches = limits.Branches
 pub type Analysis = analysis.Analysis
+pub type Solution = solution.Solution
+pub type Outcome = solution.Outcome
+pub type Plan = plan.Plan
+pub type WrongTime = plan.WrongTime

@@ -77,15 +77,29 @@ pub fn Explorer.step(
   @nodes[root].answer
 }
 
-// Adds a strategy that the waiting player is known to have in a position that has been tried.
+// Adds a winning strategy that the waiting player has in a position that has been tried. Returns
+// the answer if that's known.
 pub fn Explorer.learn(
   edit self,
   position: Position,
   to_move: Player,
   take known: Frozen<Strategy>,
-) {
+) -> Frozen<Strategy>? {
   edit node = @nodes[@id_of(position, to_move)]
   if node.answer is none { node.refute(known) }
+  node.answer
+}
+
+// The waiting player's strategies against some of the moves in a position that has been tried.
+pub fn Explorer.refutations(self, position: Position, to_move: Player) -> [Frozen<Strategy>] {
+  @nodes[@id_of(position, to_move)].refutations
+}
+
+// The likeliest move that isn't refuted, in a position that has been tried and isn't settled.
+pub fn Explorer.best_move(edit self, position: Position, to_move: Player) -> Cell {
+  id = @id_of(position, to_move)
+  best = @estimate(id)
+  @nodes[id].moves[best].cell
 }
 
 fn Explorer.id_of(self, position: Position, to_move: Player) -> NodeId {
@@ -187,7 +201,9 @@ fn Explorer.estimate(edit self, id: NodeId) -> Size {
 fn Node.refute(edit self, take strategy: Frozen<Strategy>) {
   @moves.retain(edge => strategy.weak.has(edge.cell))
   @refutations.push(strategy)
-  if @moves.is_empty() { self = Node { answer: combine(@refutations) } }
+  if @moves.is_empty() {
+    self = Node { answer: combine(@refutations), refutations: @refutations }
+  }
 }
 
 // Joins strategies that have no weak cell in common. It leaves out those that the others make

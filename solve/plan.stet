@@ -80,6 +80,10 @@ fn Plan.check_turn(self, mover: Player) fails WrongTime {
   if @to_move != mover { fail WrongTime.out_of_turn }
 }
 
+pub spec fn Plan.starts(self, position: Position, to_move: Player, player: Player) -> Bool {
+  identical(@position, position) and @to_move == to_move and @player == player
+}
+
 pub spec fn Plan.is_turn_of(self, mover: Player) -> Bool {
   @to_move == mover and not @position.can_join(@player, 0) and not @position.has_no_room()
 }

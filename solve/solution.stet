@@ -1,0 +1,132 @@
+// Settles a position: by the analysis if it can, and otherwise by searching the game tree.
+import ../analysis { Analysis }
+import ../game/board { Cell, Player }
+import ../game/position { Position }
+import ../links/connection { Connection }
+import ../search/limits { Limits }
+import ../search/work { Work }
+import ./explorer { Explorer }
+import ./plan as plans { Plan }
+import ./strategy as strategies { Strategy }
+
+// It's a draw if neither player can force a win, and unknown if the work ran out.
+pub type Outcome = win(Player) | draw | unknown
+
+pub type Solution {
+  pub readonly outcome: Outcome,
+
+  // For the player to move, unless the game is over or the board is full. It keeps their win or
+  // their draw. If the outcome is unknown, it wasn't proved to lose.
+  pub readonly move: Cell?,
+  plans: List<Plan>,
+}
+
+pub fn Solution.of(position: Position, to_move: Player, limits: Limits = Limits {}) -> Solution {
+  // There's a plan for the winner, or for each player in a draw, and it starts from this position.
+  claim every player: Player {
+    (result.plan(player) is not none) == (result.outcome == :win(player) or result.outcome == :draw)
+  }
+
+  claim every player: Player {
+    if result.plan(player) is some(plan) {
+      plan.starts(position, to_move, player) and (plan.wins or result.outcome == :draw)
+    }
+  }
+
+  // There's a legal move just while the game goes on, and it's the one that the plan would play.
+  claim (result.move is none) == (is_finished(position) or position.has_no_room())
+  claim if result.move is some(cell) { position.is_free(cell) }
+  claim if result.move is not none and result.plan(to_move) is some(plan) {
+    result.move == first_move(plan)
+  }
+
+  if Player.all.all(player => position.has_joined(player)) {
+    return Solution { outcome: :unknown, move: none, plans: [] }
+  }
+
+  var solution = match search(position, to_move, limits) {
+    :win(strategy) => {
+      plan = checked_plan(strategy, position, to_move, strategy.player)
+      if not plan.wins { panic("a win has a winning strategy") }
+      Solution { outcome: :win(plan.player), move: position.free_cells().first(), plans: [plan] }
+    }
+    :draw(own, other) => Solution {
+      outcome: :draw,
+      move: none,
+      plans: [
+        checked_plan(own, position, to_move, to_move),
+        checked_plan(other, position, to_move, to_move.opponent()),
+      ],
+    }
+    :unknown(move) => {
+      if not position.is_free(move) { panic("the search only tries legal moves") }
+      Solution { outcome: :unknown, move, plans: [] }
+    }
+  }
+
+  if solution.plan(to_move) is some(plan) { solution.move = first_move(plan) }
+  if is_finished(position) { solution.move = none }
+  solution
+}
+
+// The winner has a plan, and so has each player in a draw. Each call returns one that's unplayed.
+pub fn Solution.plan(self, player: Player) -> Plan? {
+  @plans.first_where(plan => plan.player == player)
+}
+
+pub fn is_finished(position: Position) -> Bool {
+  position.has_joined(:black) or position.has_joined(:white)
+}
+
+fn first_move(take plan: Plan) -> Cell? {
+  plan.play() catch _ { return none }
+}
+
+// The search isn't trusted to have kept track of which strategy is for which position.
+fn checked_plan(
+  strategy: Frozen<Strategy>,
+  position: Position,
+  to_move: Player,
+  player: Player,
+) -> Plan {
+  claim result.starts(position, to_move, player)
+
+  if strategy.player != player or not strategy.stands_in(position) {
+    panic("a strategy doesn't stand")
+  }
+
+  if player != to_move and not strategy.weak.is_empty() { panic("a strategy isn't firm") }
+  plans.of_strategy(strategy, position, to_move)
+}
+
+// A draw has the strategy of the player to move, and then their opponent's.
+type Found = win(Frozen<Strategy>) | draw(Frozen<Strategy>, Frozen<Strategy>) | unknown(Cell)
+
+fn search(position: Position, to_move: Player, limits: Limits) -> Found {
+  analysis = Analysis.of(position, to_move, limits)
+  threat = strategy_of(analysis.threat, moves_next: false)
+  if analysis.winner is some(winner) {
+    win = if winner == to_move { strategy_of(analysis.attack, moves_next: true) } else { threat }
+    return :win(win else panic("a connection that's ahead makes a strategy"))
+  }
+
+  // First, can the player to move win? If not, can their opponent?
+  var work = Work.new(limits.work), losses = [threat].filter_map(known => known)
+  var holds = List<Frozen<Strategy>>()
+  for attacker in [to_move, to_move.opponent()] {
+    var tree = Explorer.new(position.board, attacker, limits)
+    var found = tree.step(position, to_move, edit work)
+    for known in losses { found = tree.learn(position, to_move, known) }
+    while found is none and not work.is_spent() { found = tree.step(position, to_move, edit work) }
+    answer = found else return :unknown(tree.best_move(position, to_move))
+    if answer.wins { return :win(answer) }
+    holds.push(answer)
+    losses.append(tree.refutations(position, to_move).filter(known => known.wins))
+  }
+
+  :draw(holds[1], holds[0])
+}
+
+pub fn strategy_of(connection: Connection?, moves_next: Bool) -> Frozen<Strategy>? {
+  Frozen.of(try strategies.of_connection(try connection, moves_next))
+}

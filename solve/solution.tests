@@ -1,0 +1,120 @@
+import random
+import ../game/board { Board, Shores }
+import ../game/samples
+import ./model { Model }
+import ./referee
+
+const no_work = Limits { work: 0 }
+const no_links = Limits { firm_links: 1, threats: 1, carrier: 0, work: 1 << 40 }
+
+fn plan_of(solution: Solution, player: Player) -> Plan {
+  solution.plan(player) else panic("the player has a plan")
+}
+
+fn outcome_of(winner: Player?) -> Outcome {
+  if winner is some(player) { :win(player) } else { :draw }
+}
+
+// Checks all that the solution says against trying every move.
+fn expect_right(solution: Solution, position: Position, to_move: Player) {
+  var slow = Model.new()
+  winner = slow.winner(position, to_move)
+  expect solution.outcome == :unknown or solution.outcome == outcome_of(winner)
+  expect (solution.move is none) == referee.is_over(position)
+  if solution.move is some(move) {
+    after = slow.winner_after(position, to_move, move)
+    expect solution.outcome == :unknown or after == winner
+  }
+
+  for player in Player.all {
+    has_plan = solution.outcome == :win(player) or solution.outcome == :draw
+    expect (solution.plan(player) is not none) == has_plan
+    plan = solution.plan(player) else continue
+    expect plan.wins == (winner == player) and referee.meets_every_defense(plan, position, to_move)
+  }
+}
+
+test "with enough work a position is settled, whatever the other limits" (
+  seed: u64,
+  drawn: Limits,
+) {
+  var rng = random.new(seed)
+  (position, to_move) = (samples.small_position(edit rng, 6), Player.all[rng.below(2)])
+  if Player.all.all(player => position.has_joined(player)) { return }
+  solution = Solution.of(position, to_move, each(Limits {}, Limits { ..drawn, work: 1 << 40 }))
+  expect solution.outcome != :unknown
+  expect_right(solution, position, to_move)
+}
+
+test "with too little, it's never wrong, and knows all that the analysis does" (seed: u64) {
+  var rng = random.new(seed)
+  (position, to_move) = (samples.small_position(edit rng, 7), Player.all[rng.below(2)])
+  if Player.all.all(player => position.has_joined(player)) { return }
+  limits = Limits { work: rng.below(1 << rng.between(8, 20)), carrier: each(2, 96) }
+  (solution, analysis) =
+    (Solution.of(position, to_move, limits), Analysis.of(position, to_move, limits))
+  expect_right(solution, position, to_move)
+  if analysis.winner is some(winner) { expect solution.outcome == :win(winner) }
+  if solution.outcome == :unknown { expect analysis.defenses.any(cell => solution.move == cell) }
+}
+
+test "with no work, an open game is unknown, and has a move but no plan" {
+  position = Position.new(Board.hex(5, 5))
+  solution = Solution.of(position, :black, no_work)
+  expect solution.outcome == :unknown and solution.move is some(cell) and position.is_free(cell)
+  expect solution.plan(each(Player.all)) is none
+}
+
+test "with no work, a finished game has its winner, and no move" {
+  solution =
+    Solution.of(samples.with_stones(Board.hex(3, 3), [0, 3, 6], []), each(Player.all), no_work)
+  expect solution.outcome == :win(:black) and solution.move is none
+  expect plan_of(solution, :black).is_over()
+}
+
+test "if both players have joined, it stays unknown" {
+  position = samples.with_stones(samples.grid(3, has_diagonals: true), [0, 4, 7], [3, 1, 2])
+  solution = Solution.of(position, each(Player.all))
+  expect solution.outcome == :unknown and solution.move is none
+  expect solution.plan(each(Player.all)) is none
+}
+
+test "a map with no cells is a draw, with no move" {
+  nowhere = Shores { first: [], second: [] }
+  solution = Solution.of(Position.new(Board.new(0, [], nowhere, nowhere)), :black, no_work)
+  expect solution.outcome == :draw and solution.move is none
+}
+
+test "an empty grid without diagonals is a draw, and neither plan loses" {
+  (position, to_move) = (Position.new(samples.grid(3, has_diagonals: false)), each(Player.all))
+  solution = Solution.of(position, to_move)
+  expect solution.outcome == :draw
+  expect referee.meets_every_defense(plan_of(solution, each(Player.all)), position, to_move)
+}
+
+test "it can still be won, and is a draw with no work once both are cut off" {
+  board = samples.grid(3, has_diagonals: false)
+  won = Solution.of(samples.with_stones(board, [0, 3], [4, 7]), :black)
+  expect won.outcome == :win(:black) and won.move == 6
+
+  (blocked, to_move) = (samples.with_stones(board, [0, 4, 8], [1, 3, 5]), each(Player.all))
+  drawn = Solution.of(blocked, to_move, no_work)
+  expect drawn.outcome == :draw
+  expect_right(drawn, blocked, to_move)
+}
+
+test "a race between two firm connections is settled" {
+  position = samples.with_stones(samples.grid(4, has_diagonals: true), [9, 11, 13], [4, 15])
+  analysis = Analysis.of(position, :white)
+  expect analysis.winner is none
+  expect analysis.attack?.is_firm() == true and analysis.threat?.is_firm() == true
+  solution = Solution.of(position, :white)
+  expect solution.outcome == :win(:white) and solution.move == 5
+}
+
+test "so is one that the player to move loses, even with no links to help" {
+  position = samples.with_stones(samples.grid(4, has_diagonals: true), [4, 5, 9], [6, 7])
+  solution = Solution.of(position, :white, each(Limits {}, no_links))
+  expect solution.outcome == :win(:black) and solution.plan(:white) is none
+  expect referee.meets_every_defense(plan_of(solution, :black), position, :white)
+}
