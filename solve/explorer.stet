@@ -10,6 +10,7 @@ import ../game/position { Position }
 import ../search/limits { Limits }
 import ../search/links { Probe }
 import ../search/work { Work }
+import ./currents { rank_moves }
 import ./key { Key }
 import ./strategy as strategies { Strategy }
 
@@ -24,6 +25,7 @@ type Node {
   answer: Frozen<Strategy>? = none,
   to_succeed: Int = 1,
   to_fail: Int = 1,
+  is_quiet: Bool = false,                    // The move that led here made no threat.
   moves: List<Edge> = [],                    // Those that aren't refuted, the likeliest first.
   refutations: List<Frozen<Strategy>> = [],  // Each answers all but its weak cells.
 }
@@ -132,7 +134,8 @@ fn Explorer.examine(self, position: Position, to_move: Player, edit work: Work) 
     return Node { answer: attack }
   }
 
-  var node = Node { moves: position.free_cells().map(cell => Edge { cell: u32(cell) }) }
+  moves = rank_moves(position).map(cell => Edge { cell: u32(cell) })
+  var node = Node { moves, is_quiet: threat is none }
   if threat is some(found) { node.refute(found) }
   node
 }
@@ -179,21 +182,27 @@ fn Explorer.settled_move(self, id: NodeId) -> (Cell, Frozen<Strategy>)? {
 const hopeless = 1 << 40
 
 // The player needs just one move to succeed, and fails only when they all do.
+//
+// A move that leaves few defenses looks cheap to prove, and that steers the search well. But all
+// quiet moves look alike, so each of those makes the later ones look dearer, or they'd all be
+// searched abreast. The weights were chosen by timing Hex and grids that are drawn.
 fn Explorer.estimate(edit self, id: NodeId) -> Size {
-  var best: Size = 0, to_succeed = Int.max_value(), to_fail = 0
-  for rank, edge in @nodes[id].moves {
-    (good, bad) = if edge.child is some(child) {
-      (@nodes[child].to_fail, @nodes[child].to_succeed)
-    } else {
-      (1, 1)
+  moves = @nodes[id].moves
+  breadth = min(moves.size * moves.size, hopeless)
+  var best: Size = 0, to_succeed = Int.max_value(), to_fail = breadth, quiet_count = 0
+  for rank, edge in moves {
+    var cost = 1 + quiet_count * breadth
+    if edge.child is some(child) {
+      cost = (1 + quiet_count) * @nodes[child].to_fail
+      to_fail += @nodes[child].to_succeed
+      quiet_count += Int(@nodes[child].is_quiet)
     }
 
-    if good < to_succeed { (best, to_succeed) = (rank, good) }
-    to_fail = min(to_fail + bad, hopeless)
+    if cost < to_succeed { (best, to_succeed) = (rank, cost) }
   }
 
-  @nodes[id].to_succeed = to_succeed
-  @nodes[id].to_fail = to_fail
+  @nodes[id].to_succeed = min(to_succeed, hopeless)
+  @nodes[id].to_fail = min(to_fail, hopeless)
   best
 }
 

@@ -1,5 +1,6 @@
 import random
 import ../game/board { Board, Shores }
+import ../game/position { IllegalMove }
 import ../game/samples
 import ./model { Model }
 import ./referee
@@ -117,4 +118,40 @@ test "so is one that the player to move loses, even with no links to help" {
   solution = Solution.of(position, :white, each(Limits {}, no_links))
   expect solution.outcome == :win(:black) and solution.plan(:white) is none
   expect referee.meets_every_defense(plan_of(solution, :black), position, :white)
+}
+
+test "the first player wins on an empty 6 by 6 Hex board, where the analysis can't say" {
+  position = Position.new(Board.hex(6, 6))
+  solution = Solution.of(position, :black)
+  expect Analysis.of(position, :black).winner is none and solution.outcome == :win(:black)
+  expect solution.move is some(5 | 7..=28 | 30)
+
+  var plan = plan_of(solution, :black), rng = random.new(1)
+  opening = plan.play()
+  untold = copy plan
+  expect solution.move == opening
+  expect plan.tell(opening) fails IllegalMove.taken(_)
+  expect plan.tell(36) fails IllegalMove.off_the_map(36)
+  expect plan == untold
+  for cell in plan.position.free_cells() {
+    var told = copy plan
+    told.tell(cell)
+    expect referee.meets_drawn_defense(edit rng, told)
+  }
+}
+
+test "a 9 by 9 position is lost though the analysis lists four defenses" {
+  position =
+    samples.with_stones(Board.hex(9, 9), [9, 38, 48, 49, 55, 57, 65], [40, 45, 56, 58, 64, 66])
+  (analysis, solution) = (Analysis.of(position, :white), Solution.of(position, :white))
+  expect analysis.winner is none and analysis.defenses == [29, 39, 73, 74]
+  expect solution.outcome == :win(:black) and solution.plan(:white) is none
+  expect position.free_cells().size == 68
+
+  var rng = random.new(1)
+  for cell in position.free_cells() {
+    var plan = plan_of(solution, :black)
+    plan.tell(cell)
+    expect referee.meets_drawn_defense(edit rng, plan)
+  }
 }
