@@ -8,6 +8,8 @@ import ./game/position
 import ./links/connection
 import ./search/limits
 import ./search/links
+import ./solve/grades
+import ./solve/grading
 import ./solve/plan
 import ./solve/solution
 
@@ -30,3 +32,10 @@ pub type Solution = solution.Solution
 pub type Outcome = solution.Outcome
 pub type Plan = plan.Plan
 pub type WrongTime = plan.WrongTime
+pub type Grade = grades.Grade
+pub type GradedMove = grades.GradedMove
+
+// Returns a grade for each empty cell, in rising order, or nothing if the game is finished.
+pub fn grade_moves(position: Position, to_move: Player, limits: Limits = Limits {}) -> List<GradedMove> {
+  grading.grade_moves(position, to_move, limits)
+}

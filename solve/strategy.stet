@@ -73,7 +73,15 @@ pub spec fn Strategy.stands(self, position: Position) -> Bool {
   }
 }
 
-// The same, but some of its stones may be still to play.
+// It would stand if the player had this cell too.
+pub spec fn Strategy.stands_with(self, position: Position, extra: Int) -> Bool {
+  identical(@board, position.board) and every cell: Int {
+    (if @stones.has(cell) { position.owner(cell) == @player or cell == extra })
+      and if @carrier.has(cell) { position.is_open(@player, cell) }
+  }
+}
+
+// It would stand, but some of its stones may be still to play.
 spec fn Strategy.is_untouched(self, position: Position) -> Bool {
   identical(@board, position.board) and every cell: Int {
     if @stones.has(cell) or @carrier.has(cell) { position.is_open(@player, cell) }
