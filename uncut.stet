@@ -36,6 +36,10 @@ pub type Grade = grades.Grade
 pub type GradedMove = grades.GradedMove
 
 // Returns a grade for each empty cell, in rising order, or nothing if the game is finished.
-pub fn grade_moves(position: Position, to_move: Player, limits: Limits = Limits {}) -> List<GradedMove> {
+pub fn grade_moves(
+  position: Position,
+  to_move: Player,
+  limits: Limits = Limits {},
+) -> List<GradedMove> {
   grading.grade_moves(position, to_move, limits)
 }

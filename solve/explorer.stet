@@ -4,8 +4,9 @@
 // It's a proof-number search. Each position has an estimate of how much is left to do to settle it
 // each way, and the search always tries the position that promises to help the most. So it can be
 // stopped and taken up again at any point, and no one hopeless move can swallow all of its work.
+import random
 import ../analysis { moves_in_time }
-import ../game/board { Board, Cell, Player }
+import ../game/board { Cell, Player }
 import ../game/position { Position }
 import ../search/limits { Limits }
 import ../search/links { Probe }
@@ -34,15 +35,32 @@ pub type Explorer {
   attacker: Player,
   limits: Limits,  // For each probe.
   map_size: Size,
+  expects_draws: Bool,
   nodes: List<Node> = [],
   ids: Map<Key, NodeId> = Map(),
 }
 
-// No one probe takes more than `limits.work`. All the positions have to be on this board.
-pub fn Explorer.new(board: Board, attacker: Player, limits: Limits) -> Explorer {
+// No one probe takes more than `limits.work`. All the positions have to follow from `start`.
+pub fn Explorer.new(start: Position, attacker: Player, limits: Limits) -> Explorer {
+  board = start.board
   var map_size = board.spot_count()
   for spot in 0..board.spot_count() { map_size += board.neighbors(spot).size }
-  Explorer { attacker, limits, map_size }
+  Explorer { attacker, limits, map_size, expects_draws: is_often_drawn(start) }
+}
+
+// Fills the board at random a few times, and says whether that ever left nobody joined.
+fn is_often_drawn(start: Position) -> Bool {
+  var rng = random.new(1)
+  for _ in 0..8 {
+    var full = copy start
+    for cell in start.free_cells() {
+      full.place(Player.all[rng.below(2)], cell) catch _ { panic("the cell is free") }
+    }
+
+    if not Player.all.any(player => full.has_joined(player)) { return true }
+  }
+
+  false
 }
 
 // Tries one more position on the way to settling this one, and returns the answer if that's known.
@@ -183,19 +201,20 @@ const hopeless = 1 << 40
 
 // The player needs just one move to succeed, and fails only when they all do.
 //
-// A move that leaves few defenses looks cheap to prove, and that steers the search well. But all
-// quiet moves look alike, so each of those makes the later ones look dearer, or they'd all be
-// searched abreast. The weights were chosen by timing Hex and grids that are drawn.
+// A move that leaves few defenses looks cheap to prove, and that steers the search well. But a
+// player who's after a draw seldom threatens anything, so all their moves look alike. There, each
+// quiet move makes the later ones look dearer, or they'd all be searched abreast. The weights were
+// chosen by timing Hex and grids that are drawn.
 fn Explorer.estimate(edit self, id: NodeId) -> Size {
   moves = @nodes[id].moves
   breadth = min(moves.size * moves.size, hopeless)
   var best: Size = 0, to_succeed = Int.max_value(), to_fail = breadth, quiet_count = 0
   for rank, edge in moves {
-    var cost = 1 + quiet_count * breadth
+    var cost = 1 + rank * rank + quiet_count * breadth
     if edge.child is some(child) {
       cost = (1 + quiet_count) * @nodes[child].to_fail
       to_fail += @nodes[child].to_succeed
-      quiet_count += Int(@nodes[child].is_quiet)
+      quiet_count += Int(@expects_draws and @nodes[child].is_quiet)
     }
 
     if cost < to_succeed { (best, to_succeed) = (rank, cost) }

@@ -10,7 +10,7 @@ test "the attacker gets the strategy just when trying every move finds their win
   winner = slow.winner(position, to_move)
   for attacker in Player.all {
     limits = Limits { work: each(0, 1_000_000) }
-    var explorer = Explorer.new(position.board, attacker, limits), work = Work.new(1 << 50)
+    var explorer = Explorer.new(position, attacker, limits), work = Work.new(1 << 50)
     var answer: Frozen<Strategy>? = none
     while answer is none { answer = explorer.step(position, to_move, edit work) }
     found = answer else panic("it's settled")

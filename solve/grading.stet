@@ -58,7 +58,7 @@ fn search(edit sheet: Sheet, limits: Limits) {
 
   // A position takes two searches and two checks, and mustn't take more than one move's share.
   share = Limits { ..limits, work: limits.work / (4 * turns.size) }
-  var trees = Player.all.map(attacker => Explorer.new(position.board, attacker, share))
+  var trees = Player.all.map(attacker => Explorer.new(position, attacker, share))
   while not work.is_spent() and turns.pop(is_sooner) is some(turn) {
     if sheet.grade(turn.cell) != :unknown { continue }
     attacker = if sheet.is_known_not_to_win(turn.cell) { mover.opponent() } else { mover }

@@ -114,7 +114,7 @@ fn search(position: Position, to_move: Player, limits: Limits) -> Found {
   var work = Work.new(limits.work), losses = [threat].filter_map(known => known)
   var holds = List<Frozen<Strategy>>()
   for attacker in [to_move, to_move.opponent()] {
-    var tree = Explorer.new(position.board, attacker, limits)
+    var tree = Explorer.new(position, attacker, limits)
     var found = tree.step(position, to_move, edit work)
     for known in losses { found = tree.learn(position, to_move, known) }
     while found is none and not work.is_spent() { found = tree.step(position, to_move, edit work) }
