@@ -32,3 +32,4 @@
 - When a plan's player is to move, its first move is the solve's move.
 - If a plan could refuse a move for several reasons, the end of the game comes first, then the turn, then the cell.
 - A move that's only known not to win, or not to lose, is graded as unknown.
+- Lists that are longer than the default, and `joins_at_shores`, only apply to the analysis that starts a solve or a grading. Lower limits apply to every position.

@@ -1,7 +1,7 @@
 // Times the maps and limits that are hardest for the search, and panics if one takes too long.
 import random { Rng }
 import tasks
-import uncut { Analysis, Board, Limits, Links, Player, Position, Shores }
+import uncut { Analysis, Board, Limits, Links, Player, Position, Shores, Solution, grade_moves }
 
 const no_shores = Shores { first: [], second: [] }
 
@@ -13,6 +13,7 @@ fn main() {
   expect_soon("a game of Hex with long lists", hex_game(), :black, long_lists)
   expect_soon("cells that all touch", Position.new(clique(1300)), :black, Limits {})
   if Analysis.of(hex_game(), :black).winner != :black { panic("the default limits find the win") }
+  expect_draw_beside_row()
 
   var rng = random.new(1)
   for shape in Shape.all {
@@ -20,6 +21,7 @@ fn main() {
       position = drawn_position(edit rng, shape)
       limits = if round == 0 { highest_limits } else { drawn_limits(edit rng) }
       expect_in_step("{shape} {round}", position, Limits { ..limits, work: 30_000_000 })
+      expect_solved_in_step("{shape} {round}", position, Limits { ..limits, work: 30_000_000 })
     }
   }
 }
@@ -35,13 +37,29 @@ fn expect_soon(name: Str, position: Position, to_move: Player, limits: Limits) {
   if winner == :white { panic("White has no win") }
 }
 
+// The game is on four cells in a square, but each search for Black's links would spend all the work
+// on the row.
+fn expect_draw_beside_row() {
+  row = row_of_gaps(48, 3)
+  var borders: List<(Int, Int)> = [(0, 1), (0, 2), (1, 3), (2, 3)], stones = List<Int>()
+  for cell in 0..row.board.cell_count {
+    if row.owner(cell) == :black { stones.push(4 + cell) }
+    for other in row.board.neighbors(cell) {
+      if other < cell { borders.push((4 + cell, 4 + other)) }
+    }
+  }
+
+  (black, white) =
+    (Shores { first: [0, 1], second: [2, 3] }, Shores { first: [0, 2], second: [1, 3] })
+  position = with_stones(Board.new(4 + row.board.cell_count, borders, black, white), stones, [])
+  limits = Limits { work: 1_000_000_000 }
+  if Solution.of(position, :white, limits).outcome != :draw { panic("there's work left for moves") }
+}
+
 // There are three searches and three questions, and each may take a nanosecond for each unit of
 // work. The rest is for the map, and in case the machine is slow.
 fn expect_in_step(name: Str, position: Position, limits: Limits) {
-  board = position.board
-  var map_size = board.spot_count()
-  for spot in 0..board.spot_count() { map_size += board.neighbors(spot).size }
-  allowed = 500ms + 6us * (limits.work / 1000) + 5us * map_size
+  allowed = 500ms + 6us * (limits.work / 1000) + 5us * size_of(position.board)
   start = Clock.monotonic()
   tasks.isolated(limits: tasks.Limits { cpu: :total(allowed) }, () => {
     _ = Analysis.of(position, :white, limits)
@@ -49,6 +67,25 @@ fn expect_in_step(name: Str, position: Position, limits: Limits) {
   })
 
   Console.print("{name}: {Clock.monotonic() - start} of {allowed}")
+}
+
+// Each call has an analysis, which is two searches and two questions, and then its own work.
+fn expect_solved_in_step(name: Str, position: Position, limits: Limits) {
+  allowed = 500ms + 5us * (limits.work / 1000) + 10us * size_of(position.board)
+  budget = tasks.Limits { cpu: :total(allowed) }
+  start = Clock.monotonic()
+  _ = tasks.isolated(limits: budget, () => Solution.of(position, :white, limits).move)
+  solved = Clock.monotonic()
+  _ = tasks.isolated(limits: budget, () => grade_moves(position, :white, limits))
+  Console.print(
+    "{name}: solved in {solved - start} and graded in {Clock.monotonic() - solved}, of {allowed}"
+  )
+}
+
+fn size_of(board: Board) -> Size {
+  var size = board.spot_count()
+  for spot in 0..board.spot_count() { size += board.neighbors(spot).size }
+  size
 }
 
 const unlimited = Size.max_items()

@@ -7,16 +7,17 @@
 
 // The prices were fitted to measured times, and most are higher for each word of a mask or set.
 pub table Chore | base: Size | per_word: Size {
-  compare       | 1          | 1   // Tests one mask of a row.
-  lanes         | 2          | 1   // Tests a vector of masks or sketches.
-  visit         | 3          | 1   // Fetches one mask from elsewhere, and tests it.
-  offer         | 1          | 2   // Finds the pair that two links in series would join.
-  lookup        | 200        | 0   // Finds a pair that may be beyond the index's table.
-  widen         | 20         | 5   // Tries one more threat in a bundle.
-  keep          | 40         | 10  // Stores a threat or a queued link.
-  keep_firm     | 60         | 30  // Stores a firm link, and adds it to its hubs.
-  step          | 1000       | 16  // Spells out and checks one step of a proof.
-  survey        | 150        | 0   // Sets up the searches of a position, for one spot or border.
+  compare       | 1          | 1    // Tests one mask of a row.
+  lanes         | 2          | 1    // Tests a vector of masks or sketches.
+  visit         | 3          | 1    // Fetches one mask from elsewhere, and tests it.
+  offer         | 1          | 2    // Finds the pair that two links in series would join.
+  lookup        | 200        | 0    // Finds a pair that may be beyond the index's table.
+  widen         | 20         | 5    // Tries one more threat in a bundle.
+  keep          | 40         | 10   // Stores a threat or a queued link.
+  keep_firm     | 60         | 30   // Stores a firm link, and adds it to its hubs.
+  step          | 1000       | 16   // Spells out and checks one step of a proof.
+  survey_spot   | 600        | 150  // Sets up a position's searches and its moves, for one spot.
+  survey_border | 60         | 0    // The same, for one end of a border.
 }
 
 pub type Work { pub readonly left: Int }

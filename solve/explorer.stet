@@ -15,6 +15,13 @@ import ./currents { rank_moves }
 import ./key { Key }
 import ./strategy as strategies { Strategy }
 
+// A probe gets this much work for each spot and border, which is several times what one needs in
+// Hex. Where links are too many to list, the work then goes on trying moves.
+const probe_work = 20_000
+
+// How many words the search's masks can have.
+const widest_mask = 16
+
 type NodeId = u32
 
 // A move, and the position that it leads to once it has been tried.
@@ -34,7 +41,7 @@ type Node {
 pub type Explorer {
   attacker: Player,
   limits: Limits,  // For each probe.
-  map_size: Size,
+  map_size: Size,  // Its spots, and both ends of each border.
   expects_draws: Bool,
   nodes: List<Node> = [],
   ids: Map<Key, NodeId> = Map(),
@@ -45,7 +52,25 @@ pub fn Explorer.new(start: Position, attacker: Player, limits: Limits) -> Explor
   board = start.board
   var map_size = board.spot_count()
   for spot in 0..board.spot_count() { map_size += board.neighbors(spot).size }
-  Explorer { attacker, limits, map_size, expects_draws: is_often_drawn(start) }
+  Explorer {
+    attacker,
+    limits: for_probes(limits, map_size),
+    map_size,
+    expects_draws: is_often_drawn(start),
+  }
+}
+
+// Trying more moves proves more for the work than longer lists or joins at the shores do.
+fn for_probes(limits: Limits, map_size: Size) -> Limits {
+  usual = Limits {}
+  Limits {
+    ..limits,
+    firm_links: min(limits.firm_links, usual.firm_links),
+    threats: min(limits.threats, usual.threats),
+    branches: min(limits.branches, usual.branches),
+    joins_at_shores: false,
+    work: min(limits.work, probe_work * map_size),
+  }
 }
 
 // Fills the board at random a few times, and says whether that ever left nobody joined.
@@ -141,7 +166,9 @@ fn Explorer.add(
 }
 
 fn Explorer.examine(self, position: Position, to_move: Player, edit work: Work) -> Node {
-  work.spend(:survey, @map_size, 0)
+  spot_count = position.board.spot_count()
+  work.spend(:survey_spot, spot_count, min(spot_count.ceil_div(64), widest_mask))
+  work.spend(:survey_border, @map_size - spot_count, 0)
   threat = @probe(position, to_move.opponent(), moves_next: false, work: edit work)
   if threat is some(found) and found.weak.is_empty() { return Node { answer: found } }
   if strategies.of_cut(position, @attacker.opponent()) is some(cut) {

@@ -155,3 +155,8 @@ test "a 9 by 9 position is lost though the analysis lists four defenses" {
     expect referee.meets_drawn_defense(edit rng, plan)
   }
 }
+
+test "higher limits don't put a solve out of reach" {
+  limits = Limits { firm_links: 1000, threats: 1000, branches: 64, joins_at_shores: true }
+  expect Solution.of(Position.new(Board.hex(6, 6)), :white, limits).outcome == :win(:white)
+}
