@@ -1,10 +1,14 @@
 // Laws about whole games. This file is only here for its proofs.
 import ./analysis { Analysis, is_ahead }
-import ./game/board { Player }
+import ./game/board { Cell, Player }
 import ./game/position as positions { Position }
 import ./links/connection as connections { Connection }
 import ./search/limits { Limits }
 import ./search/links { spans }
+import ./solve/grades { backs, meets }
+import ./solve/plan as plans { Plan }
+import ./solve/solution { Solution }
+import ./solve/strategy as strategies { Strategy }
 
 pub type Turn = opponent_plays(Int) | player_plays(Int) | player_advances
 
@@ -123,4 +127,91 @@ spec fn can_meet(connection: Connection, moves: [Int]) -> Bool {
     or (moves.first() is some(move)
       and connection.position.is_free(move)
       and not connection.is_weak_at(move))
+}
+
+// A player who's told that they win, and follows their plan, joins their shores while the other
+// still hasn't. In a draw, whichever player follows their plan doesn't lose. That's so on every
+// map, under any limits, and whatever the other plays.
+pub fn plans_keep_their_word(
+  position: Position,
+  to_move: Player,
+  limits: Limits,
+  player: Player,
+  defense: [Int],
+) -> Bool {
+  claim succeeds and result
+
+  solution = Solution.of(position, to_move, limits)
+  if solution.outcome != :win(player) and solution.outcome != :draw { return true }
+  plan = solution.plan(player) else return false
+  winner = follow(position, to_move, plan, defense)
+  winner == player or (winner is none and solution.outcome == :draw)
+}
+
+// Each grade has strategies behind it, as `is_earned` says. This is what the mover's comes to:
+// after the move they don't lose, and if it's a winning strategy, they win.
+pub fn move_is_backed(
+  take game: Position,
+  mover: Player,
+  cell: Cell,
+  own: Frozen<Strategy>,
+  defense: [Int],
+) -> Bool {
+  proved require game.is_free(cell) and backs(own, game, mover, cell)
+  claim succeeds and result
+
+  game.place(mover, cell)
+  winner = follow(game, mover.opponent(), plans.of_strategy(own, game, mover.opponent()), defense)
+  winner == mover or (winner is none and not own.wins)
+}
+
+// And this is what their opponent's comes to.
+pub fn move_is_met(
+  take game: Position,
+  mover: Player,
+  cell: Cell,
+  other: Frozen<Strategy>,
+  defense: [Int],
+) -> Bool {
+  proved require game.is_free(cell) and meets(other, game, mover, cell)
+  proved require not game.can_join(mover.opponent(), 0)
+  claim succeeds and result
+
+  reply = strategies.answer(other, edit game, cell)
+  winner = follow(game, mover.opponent(), plans.of_strategy(reply, game, mover.opponent()), defense)
+  winner == mover.opponent() or (winner is none and not other.wins)
+}
+
+// Referees a game on a position of its own, and returns who joins first, or none if the board fills
+// up. The plan loses if both have joined. Its opponent's moves are told to it even if they're
+// illegal, and once those run out, the opponent takes the first empty cell.
+fn follow(take game: Position, take to_move: Player, take plan: Plan, moves: [Int]) -> Player? {
+  proved require plan.starts(game, to_move, plan.player)
+  claim succeeds and (result == (old plan).player or (result is none and not (old plan).wins))
+  claim terminates
+
+  (player, opponent) = (plan.player, plan.player.opponent())
+  var left = moves
+  loop {
+    invariant plan.starts(game, to_move, player) and plan.wins == (old plan).wins
+    decreases (left.size, game.room())
+
+    if game.has_joined(opponent) { return opponent }
+    if game.has_joined(player) { return player }
+    var cell: Int = game.free_cells().first() else return none
+    if to_move == player {
+      cell = plan.play()
+    } else {
+      cell = left.first() else cell
+      left = left[min(1, left.size)..]
+      plan.tell(cell) catch _ {
+        if game.is_free(cell) { return opponent }
+        continue
+      }
+    }
+
+    game.place(to_move, cell)
+    to_move = to_move.opponent()
+    proof positions.same_stones(game, plan.position)
+  }
 }

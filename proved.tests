@@ -39,3 +39,17 @@ test "nor does a map with so many empty cells that they share bits" (seed: u64) 
   position = samples.spread_out(edit rng, small, period: 1024, bit_count: bit_count)
   expect winner_wins(position, Player.all[rng.below(2)], Limits {}, [])
 }
+
+test "plans keep their word on maps that are too large to try every defense" (seed: u64) {
+  var rng = random.new(seed)
+  board = each(Board.hex(5, 5), samples.grid(5, has_diagonals: each(true, false)))
+  position = samples.scattered(edit rng, board, 12)
+  (moves, limits) = (List.filled_by(20, _ => rng.between(-1, 30)), Limits { work: 3_000_000 })
+  expect plans_keep_their_word(
+    position,
+    Player.all[rng.below(2)],
+    limits,
+    Player.all[rng.below(2)],
+    moves,
+  )
+}

@@ -56,6 +56,8 @@ pub fn Position.free_cells(self) -> List<Cell> {
   cells
 }
 
+pub spec fn Position.room(self) -> Int { @owners.count(owner => owner is none) }
+
 pub spec fn Position.has_no_room(self) -> Bool {
   every cell: Int { not @is_free(cell) }
 }
