@@ -50,6 +50,7 @@ pub fn Sheet.new(take position: Position, mover: Player) -> Sheet {
 pub fn Sheet.grade(self, cell: Cell) -> Grade {
   require cell < @position.board.cell_count
   claim is_earned(GradedMove { cell, grade: result }, @position, @mover)
+  claim (result == :loss) == @loses(cell)
 
   Entry { own, other } = @entries[cell]
   if other?.wins == true { return :loss }
@@ -57,12 +58,26 @@ pub fn Sheet.grade(self, cell: Cell) -> Grade {
   if own is not none and other is not none { :draw } else { :unknown }
 }
 
+pub spec fn Sheet.loses(self, cell: Cell) -> Bool {
+  @entries.get(cell) is some(entry) and entry.other is some(other) and other.wins
+}
+
+// It's the same sheet, and no move that was known to lose has been forgotten.
+pub spec fn Sheet.adds_to(self, earlier: Sheet) -> Bool {
+  identical(@position, earlier.position) and @mover == earlier.mover and every cell: Cell {
+    if earlier.loses(cell) { @loses(cell) }
+  }
+}
+
 pub fn Sheet.is_known_not_to_win(self, cell: Cell) -> Bool { @entries[cell].other is not none }
 
 // Enters a strategy against every move that it answers, and not just the one that it was found for.
 // The opponent's has to stand as it is, and the mover's has to be firm and lack one stone at most.
 pub fn Sheet.enter(edit self, strategy: Frozen<Strategy>) {
-  claim identical(@position, old @position) and @mover == old @mover
+  claim @adds_to(old self)
+  claim if strategy.player != @mover and strategy.wins {
+    every cell in 0..@position.board.cell_count { strategy.weak.has(cell) or @loses(cell) }
+  }
 
   if strategy.player != @mover {
     if not strategy.stands_in(@position) { panic("the opponent's strategy doesn't stand") }

@@ -15,6 +15,9 @@ pub fn grade_moves(position: Position, to_move: Player, limits: Limits) -> List<
   claim result.map(move => move.cell)
     == if is_finished(position) { [] } else { position.free_cells() }
   claim every move in result { is_earned(move, position, to_move) }
+  claim every move in result {
+    move.grade == :loss or Analysis.of(position, to_move, limits).defenses.has(move.cell)
+  }
 
   if is_finished(position) { return [] }
   var sheet = Sheet.new(position, to_move)
@@ -48,6 +51,8 @@ fn is_sooner(a: Turn, b: Turn) -> Bool { (a.spent, a.rank) < (b.spent, b.rank) }
 
 // The move that has had the least work always goes next, for one position.
 fn search(edit sheet: Sheet, limits: Limits) {
+  claim sheet.adds_to(old sheet)
+
   (position, mover) = (copy sheet.position, sheet.mover)
   var turns = Heap<Turn>(), work = Work.new(limits.work)
   for rank, cell in rank_moves(position) {
@@ -60,6 +65,8 @@ fn search(edit sheet: Sheet, limits: Limits) {
   share = Limits { ..limits, work: limits.work / (4 * turns.size) }
   var trees = Player.all.map(attacker => Explorer.new(position, attacker, share))
   while not work.is_spent() and turns.pop(is_sooner) is some(turn) {
+    invariant sheet.adds_to(old sheet)
+
     if sheet.grade(turn.cell) != :unknown { continue }
     attacker = if sheet.is_known_not_to_win(turn.cell) { mover.opponent() } else { mover }
     var next = copy position

@@ -33,6 +33,7 @@ fn answer_by(take connection: Connection, edit position: Position, intrusion: Ce
   proved require position.is_free(intrusion) and not connection.is_weak_at(intrusion)
   claim result.stands(position) and result.wins and result.player == (old connection).player
   claim position.follows(old position, result.player.opponent(), intrusion)
+  claim never panics except ["deep recursion"]
 
   player = connection.player
   place(edit position, player.opponent(), intrusion)
@@ -90,6 +91,7 @@ fn advance_by(take connection: Connection, edit position: Position) -> (Cell, St
   claim result.1.stands(position) and result.1.wins and is_nothing(result.1.weak)
   claim result.1.player == (old connection).player
   claim position.follows(old position, result.1.player, result.0)
+  claim never panics except ["deep recursion"]
 
   advanced = connection.advance()
   proof connections.can_finish(connection)

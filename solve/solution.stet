@@ -40,11 +40,18 @@ pub fn Solution.of(position: Position, to_move: Player, limits: Limits = Limits 
     result.move == first_move(plan)
   }
 
-  if Player.all.all(player => position.has_joined(player)) {
+  // It's never behind the analysis.
+  claim if Analysis.of(position, to_move, limits).winner is some(winner) {
+    result.outcome == :win(winner)
+  }
+
+  // A finished game lacks a winner only if both players have joined.
+  analysis = Analysis.of(position, to_move, limits)
+  if analysis.winner is none and is_finished(position) {
     return Solution { outcome: :unknown, move: none, plans: [] }
   }
 
-  var solution = match search(position, to_move, limits) {
+  var solution = match search(position, to_move, limits, analysis) {
     :win(strategy) => {
       plan = checked_plan(strategy, position, to_move, strategy.player)
       if not plan.wins { panic("a win has a winning strategy") }
@@ -102,8 +109,7 @@ fn checked_plan(
 // A draw has the strategy of the player to move, and then their opponent's.
 type Found = win(Frozen<Strategy>) | draw(Frozen<Strategy>, Frozen<Strategy>) | unknown(Cell)
 
-fn search(position: Position, to_move: Player, limits: Limits) -> Found {
-  analysis = Analysis.of(position, to_move, limits)
+fn search(position: Position, to_move: Player, limits: Limits, analysis: Analysis) -> Found {
   threat = strategy_of(analysis.threat, moves_next: false)
   if analysis.winner is some(winner) {
     win = if winner == to_move { strategy_of(analysis.attack, moves_next: true) } else { threat }

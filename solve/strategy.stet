@@ -155,6 +155,11 @@ pub fn of_cut(position: Position, player: Player) -> Strategy? {
 // for a player who `moves_next` relies on fewer cells, but may be weak at all of them.
 pub fn of_connection(connection: Connection, moves_next: Bool) -> Strategy? {
   require connection.ends() == connection.position.board.shores(connection.player)
+  claim if result is some(found) { found.player == connection.player and found.wins }
+  claim if not moves_next and is_ahead(connection, moves_next: false) {
+    result is some(found)
+      and every cell: Int { found.weak.has(cell) == connection.is_weak_at(cell) }
+  }
 
   if can_wait(connection, moves_next) { return narrowly(:kept(connection), connection) }
   (key, rest) = after_advance(connection)
