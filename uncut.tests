@@ -83,3 +83,19 @@ test "a map with more empty cells than a mask has bits" {
     Analysis.of(samples.with_stones(Board.hex(3, 500), [900], []), :white, Limits { carrier: 4 })
   expect found.winner == :black and found.threat?.carrier() == [400, 401, 1399, 1400]
 }
+
+test "a caller can solve a position, play it out and grade its moves, as README.md shows" {
+  position = Position.new(Board.hex(6, 6))
+  solution = Solution.of(position, to_move: :black)
+  expect solution.outcome == Outcome.win(:black)
+  var plan: Plan = solution.plan(:black) else panic("a win comes with a plan")
+  while not plan.is_over() {
+    if plan.to_move == :black { _ = plan.play() } else { plan.tell(plan.position.free_cells()[0]) }
+  }
+
+  expect plan.position.has_joined(:black)
+  expect plan.play() fails WrongTime.game_over
+
+  moves = grade_moves(Position.new(Board.hex(2, 2)), to_move: :black)
+  expect moves.map(move => move.grade) == [Grade.loss, Grade.win, Grade.win, Grade.loss]
+}
