@@ -73,10 +73,10 @@ fn for_probes(limits: Limits, map_size: Size) -> Limits {
   }
 }
 
-// Fills the board at random a few times, and says whether that ever left nobody joined.
+// Fills the board at random many times, and says whether that ever left nobody joined.
 fn is_often_drawn(start: Position) -> Bool {
   var rng = random.new(1)
-  for _ in 0..8 {
+  for _ in 0..32 {
     var full = copy start
     for cell in start.free_cells() {
       full.place(Player.all[rng.below(2)], cell) catch _ { panic("the cell is free") }

@@ -1,4 +1,5 @@
 import random
+import ../game/board { Board }
 import ../game/samples
 import ./model { Model }
 
@@ -18,4 +19,11 @@ test "the attacker gets the strategy just when trying every move finds their win
     expect if found.wins { winner == found.player } else { found.player != attacker }
     expect found.stands_in(position) and (found.player == to_move or found.weak.is_empty())
   }
+}
+
+// With 8 fills, the draws of the 4 by 4 grid were missed, and solving it took twenty times as long.
+test "draws are expected on grids without diagonals, and never in Hex" {
+  side = each(3..=8)
+  expect is_often_drawn(Position.new(samples.grid(side, has_diagonals: false)))
+  expect not is_often_drawn(Position.new(Board.hex(side, side)))
 }
