@@ -1,5 +1,5 @@
 # uncut
-Connections nobody can cut, for Hex and other games in which each player tries to join their own two shores. Given any map and position, this package builds *virtual connections*, which are links that survive even if the opponent moves first. It returns proven wins, necessary defenses and replies to intrusions.
+Connections nobody can cut, for Hex and other games in which each player tries to join their own two shores. Given any map and position, this package builds *virtual connections*, which are links that survive even if the opponent moves first. It returns proven wins, necessary defenses and replies to intrusions. Where those don't settle a position, it can solve it, grade its moves, and play the result out.
 
 Add it to a project with `stet add DIR games/uncut`, where DIR is this folder.
 
@@ -48,13 +48,60 @@ A connection's *moves* are the most stones that its player may need to finish it
 
 Unless a limit gets in the way, a player with two winning cells is always the winner if the opponent is to move and can't join in one. Longer races may be missed: the rule supposes that the opponent is never blocked, and the search stops at the smallest firm link across, which needn't be the quickest.
 
+## Solving and grading
+```stet
+import games/uncut { Board, Position, Solution }
+
+fn main() {
+  solution = Solution.of(Position.new(Board.hex(6, 6)), to_move: :black)
+  if solution.outcome != :win(:black) { return }
+  var plan = solution.plan(:black) else panic("a win comes with a plan")
+
+  while not plan.is_over() {
+    if plan.to_move == :black {
+      Console.print("Black plays {plan.play()}")
+    } else {
+      plan.tell(plan.position.free_cells()[0])  // White may play anywhere.
+    }
+  }
+}
+```
+
+| Call | What it does |
+|-|-|
+| `Solution.of(position, to_move)` | Gives the `outcome`: `:win(player)`, `:draw` if neither can force a win, or `:unknown` if the work ran out. `move` is for the player to move, unless the game is over or the board is full. It keeps their win or draw, and if the outcome is unknown, it wasn't proved to lose. |
+| `plan(player)` | Gives a `Plan` to the winner, or to each player in a draw. It has its own `position` and `to_move`. A plan for a draw never loses, but needn't punish a mistake. |
+| `tell(cell)` | Tells a plan of the opponent's move. |
+| `play()` | Plays and returns the plan's own move. |
+| `is_over()` | Says whether someone has joined, or the board is full. |
+| `grade_moves(position, to_move)` | Lists each empty `cell`, in rising order, with its `grade` for the player to move: `:win`, `:draw`, `:loss` or `:unknown`. A finished game has none. |
+
+A plan refuses a move that's taken or off the map with `IllegalMove`, and one that's out of turn or after the end with `WrongTime`. It has no limit on work, and needs none: once in a game, it may repeat one search for links that the solve has already made.
+
+With enough `work`, any position is settled, whatever the other limits are. A grading shares its work evenly among the moves that are still unknown, so the easy ones are graded first.
+
+**How large a position can be settled.** These are on one core. The default work takes 1 to 3 s on Hex of any size up to 19 by 19.
+
+| Position | Work | Time |
+|-|-|-|
+| Hex 6 by 6, empty: a solve | the default | under 0.1 s |
+| Hex 5 by 5, empty: every grade | the default | under 1 s |
+| Hex 7 by 7, empty: a solve | 5 billion | 2 to 3 s |
+| Hex 6 by 6, empty: every grade | 50 billion | about 20 s |
+| A 5 by 5 grid without diagonals, empty: the draw | 5 billion | about 2 s |
+| The same, 6 by 6 | 100 billion | about 45 s |
+
+The empty 8 by 8 Hex board is out of reach: it was still unknown after 500 billion and 6 minutes. On larger boards it depends on the stones. Of 60 scattered positions from 8 by 8 to 11 by 11 that the analysis left open, the default settled 37. Every position that's tried is kept, so memory grows by 2 to 8 MB a second. `test/solving.sh` times the Hex boards.
+
 ## How it works
 Cells that touch are linked. Two links that meet at a stone, and share no empty cell, make a longer one *in series*. If they meet at an empty cell they make a *threat*, which needs one more move. Threats with the same ends, and no cell common to them all, make a firm link *in parallel*.
 
 search/ applies these rules to bitmasks, smallest links first. It isn't trusted: before a link is returned, links/ rebuilds it a border at a time, and the call panics if a step breaks a rule.
 
+solve/ searches the game tree, with a search for links at each position. What it finds is a *strategy*, which knows the empty cells that it relies on, so one that refutes a move also refutes every move outside those cells. That search isn't trusted either, as solve/strategy.stet only lets a strategy be built by sound rules.
+
 ## Limits and speed
-`Analysis.of` and `Links.find` take an optional last argument, such as `Limits { threats: 32 }`. Lower limits are faster and may lose proofs.
+`Analysis.of`, `Links.find`, `Solution.of` and `grade_moves` take an optional last argument, such as `Limits { threats: 32 }`. Lower limits are faster and may lose proofs.
 
 | Limit | Default | Meaning |
 |-|-|-|
@@ -63,7 +110,7 @@ search/ applies these rules to bitmasks, smallest links first. It isn't trusted:
 | `carrier` | 96 | The most empty cells in one link. |
 | `total_links` | 1,000,000 | The search stops after about this many, counting one for each border. It limits memory, but not time. |
 | `joins_at_shores` | false | Lets a shore be the middle of a series. It proves a little more, and takes about ten times as long. |
-| `work` | 3,000,000,000 | How much each player's search may try, whether that's kept or not. Checking a link, for `Analysis.of`, `between` or `across`, may take as much again. Two billion is roughly a second. |
+| `work` | 3,000,000,000 | How much each player's search may try, whether that's kept or not. Checking a link, for `Analysis.of`, `between` or `across`, may take as much again. A solve or a grading starts with `Analysis.of`, and all the positions that it then tries share one more `work`. Two billion is roughly a second. |
 
 The threats that are left between the ends you ask about are always joined, so a returned connection can exceed `branches` and `carrier`. With over 1,024 empty cells, some share a bit of the masks, which may lose proofs too.
 
@@ -97,17 +144,24 @@ These hold on every map and under any limits, `work` included, for calls that re
 - **`stones_needed` is exactly the fewest stones that would join the shores,** so `has_joined` is exact too.
 - **`Board.new` makes just the borders and shores that you give it,** and refuses them only if one is off the map.
 - **Each player's search ends,** by returning or by a panic. That covers `Links.find`, `between`, `across` and both of the searches in `Analysis.of`, but doesn't say how soon they end.
+- **A plan keeps its word.** One for a win joins its shores while the opponent still hasn't, and one for a draw never lets the opponent join, whatever they play. It accepts just the legal moves that come in turn before the end, supplies a legal move on each of its own turns, and a refused move changes nothing. This is a law in proved.stet too.
+- **A solve's win or draw comes with those plans,** and the move is the one that the plan would play. There's a legal move just while the game goes on.
+- **A grade that isn't unknown is right.** A win or a loss has a strategy behind it that wins against every defense, and a draw has one for each player that never loses. Just the empty cells are graded.
+- **A solve reports every win that the analysis does,** and a move that's left out of the defenses is graded as a loss.
 
-**Checked on every call.** The proofs above rely on two checks. Each is proved to let nothing false through, and panics instead.
+**Checked on every call.** The proofs above rely on three checks. Each is proved to let nothing false through, and panics instead.
 - links/ checks that the search, however it's trimmed, made no false link.
 - game/peeling.stet checks, when a board is made and called flat, that the players can't both join their shores on it.
+- solve/ checks that a strategy fits the position that it's offered for, and in a race, that the cells that it relies on keep the opponent behind.
 
 **Only tested:**
-- That neither check has to panic, and that the search doesn't panic itself. Every link that's kept is put through the check on generated maps, including ones whose cells share bits. `stet run slow/large_maps.stet` tries huge and crowded maps.
+- That no check has to panic, and that the searches don't panic themselves. Every link that's kept is put through the check on generated maps, including ones whose cells share bits. `stet run slow/large_maps.stet` tries huge and crowded maps.
 - What the search finds, so the proofs would still hold if it found nothing. It's compared link for link with two plain versions, one untrimmed and one that trims. It also finds finished chains, and the standard edge templates of Hex's second, third and fourth rows.
 - That `Analysis.of`, which may stop early and use two cores, returns the same connections as `Links.find` where there's no race.
 - That a win that the search finds is reported, which depends on the link that it chooses to return. That includes the win with two winning cells.
 - That no more moves are counted than a connection may need, which is compared with playing out every defense.
 - That making a board ends, that every flat map is called flat, and that `Board.hex` has the shape of Hex. `is_flat` is compared with a slow model that uses another method.
-- That `work` bounds the time, which test/work.sh measures on drawn maps and limits, and that on small maps more of it never loses a proof.
+- That a solve or a grading ends, and settles a position when it has enough work, or with none if the game is finished or both players are cut off. The proofs would still hold if it knew no more than the analysis. Outcomes, moves and grades are compared with trying every move, and plans are played against every defense.
+- That the move of an unknown solve is among the defenses, and that a grading leaves work for the easy moves.
+- That `work` bounds the time, of a solve and a grading too, which test/work.sh measures on drawn maps and limits, and that on small maps more of it never loses a proof.
 - How time and memory grow with the map, by test/growth.stet.

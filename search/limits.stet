@@ -24,6 +24,7 @@ pub data Limits {
   joins_at_shores: Bool = false,
 
   // How much each player's search may try, whether that's kept or not. Each question
-  // about its result may take as much again. Two billion is roughly a second.
+  // about its result may take as much again, and so may all the positions that a solve or a grading
+  // goes on to try, between them. Two billion is roughly a second.
   work: Size = 3_000_000_000,
 }
