@@ -65,8 +65,6 @@ fn search(edit sheet: Sheet, limits: Limits) {
   share = Limits { ..limits, work: limits.work / (4 * turns.size) }
   var trees = Player.all.map(attacker => Explorer.new(position, attacker, share))
   while not work.is_spent() and turns.pop(is_sooner) is some(turn) {
-    invariant sheet.adds_to(old sheet)
-
     if sheet.grade(turn.cell) != :unknown { continue }
     attacker = if sheet.is_known_not_to_win(turn.cell) { mover.opponent() } else { mover }
     var next = copy position

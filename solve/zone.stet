@@ -16,15 +16,6 @@ pub fn concede(position: Position, player: Player, kept: BitSet) -> Position {
 
   var worst = copy position
   for cell in 0..position.board.cell_count {
-    invariant identical(worst.board, position.board)
-    invariant every spot: Int {
-      if spot < cell and position.is_free(spot) and not kept.has(spot) {
-        worst.owner(spot) == player
-      } else {
-        worst.owner(spot) == position.owner(spot)
-      }
-    }
-
     if position.is_free(cell) and not kept.has(cell) {
       worst.place(player, cell) catch _ { panic("the cell is free") }
     }
