@@ -1,7 +1,7 @@
 # Notes
 
 ## Open questions about the spec
-- Should the analysis that starts a solve or a grading be paid for out of the same `work`? It has to find all that `Analysis.of` would under the same limits, which can take the whole of it. So it gets what it always has, and all the positions that are tried after it share one more `work`.
+- Is it right to refuse to join two firm connections whose carriers share a cell? The ticket gives no such reason, but one intrusion there could need two replies, which would break rules 1 and 3. So they're refused with a reason of their own, which comes after all the others.
 
 ## Rules that must always hold
 1. If I follow the supplied replies, nobody can cut my proven connection, and it ends as a real chain of my stones.
@@ -13,6 +13,8 @@
 7. No map and no other limit makes a search, a solve or a grading go on past the work that I allowed.
 8. If I follow a plan for a win, I join my shores first against every defense, on any map. If I follow one for a draw, I never lose.
 9. Running out of work, or trimming the lists, may leave a result or a grade unknown, but never makes it wrong.
+10. Joining leaves both of the connections that I gave as they were, whether or not it's refused.
+11. Which way round each connection runs, and which I give first, never changes whether they're joined, or the carrier that I get.
 
 ## Other rules
 - A border may be given twice or in either order, and one from a cell to itself is ignored. A border or a shore that names a cell off the map is refused.
@@ -22,6 +24,9 @@
 - A connection is firm just when it has no weak cell, so filling them all by `play` makes it firm too.
 - `advance` keeps to the connection's own route, so it may supply a move even if other stones have already joined the ends.
 - On a flat map, `advance` fills that route from its start, and a firm connection keeps its other branches.
+- For a join, two maps are the same if they have the same cells, borders and shores, however each was made.
+- A cell that two connections both relied on no longer stops a join once their player has filled it.
+- A connection from a spot to itself has that one end, which is also its other end. So it can be joined to any connection that ends there.
 - The 1,024 bits of a mask count as a limit, so two winning cells that share a bit may not be reported as a win.
 - `between` returns none if an end isn't the player's stone or shore.
 - Each question gets the whole of `work` afresh, and an allowance for the size of the map. A link whose check needs more counts as not found. Stones that are already joined are always found to be.
@@ -32,4 +37,5 @@
 - When a plan's player is to move, its first move is the solve's move.
 - If a plan could refuse a move for several reasons, the end of the game comes first, then the turn, then the cell.
 - A move that's only known not to win, or not to lose, is graded as unknown.
+- The analysis that starts a solve or a grading gets the `work` that `Analysis.of` always has, and all the positions that are tried after it share one more `work`.
 - Lists that are longer than the default, and `joins_at_shores`, only apply to the analysis that starts a solve or a grading. Lower limits apply to every position.
