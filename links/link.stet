@@ -1,4 +1,4 @@
-// Links, and the only four ways to make one. The fields can't be set from outside, so every Link is
+// Links, and the only five ways to make one. The fields can't be set from outside, so every Link is
 // a proof, whatever the code that asked for it has got wrong.
 import bitset { BitSet }
 import ../game/board { Board, Cell, Spot, is_path }
@@ -8,6 +8,7 @@ type Rule =
   | series(Frozen<Link>, Frozen<Link>)  // They meet at a stone.
   | threat(Frozen<Link>, Frozen<Link>)  // They meet at an empty cell, the key.
   | parallel(Frozen<Link>, Frozen<Link>)
+  | view(Frozen<Link>)  // It's seen from either end, less the cells that the player has filled.
 
 // A way for the owner of its stones to join `start` to `end` by playing only in `carrier`. It has a
 // reply to an intrusion on any cell that isn't in `weak`. A link with no weak cells is firm.
@@ -26,6 +27,7 @@ pub type Link {
     :series(a, b) => a.moves + b.moves
     :threat(a, b) => a.moves + b.moves + 1
     :parallel(a, b) => max(a.moves, b.moves)
+    :view(inner) => inner.moves
   }
   claim if @rule is :series(a, b) | :threat(a, b) | :parallel(a, b) {
     is_subset(a.carrier, @carrier) and is_subset(b.carrier, @carrier)
@@ -42,7 +44,20 @@ pub type Link {
         and @end == a.end == b.end
         and every cell: Int { @weak.has(cell) == (a.weak.has(cell) and b.weak.has(cell)) }
     }
+    :view(inner) => {
+      inner.has_end(@start)
+        and @end == inner.other_end(@start)
+        and is_nothing(@weak)
+        and is_subset(@carrier, inner.carrier)
+        and are_apart(@carrier, inner.weak)
+    }
   }
+
+pub fn Link.has_end(self, spot: Int) -> Bool { spot == @start or spot == @end }
+
+pub fn Link.other_end(self, end: Spot) -> Spot {
+  if end == @start { @end } else { @start }
+}
 
 pub spec fn is_subset(part: BitSet, whole: BitSet) -> Bool {
   every cell: Int {
@@ -52,6 +67,10 @@ pub spec fn is_subset(part: BitSet, whole: BitSet) -> Bool {
 
 pub spec fn is_nothing(cells: BitSet) -> Bool {
   every cell: Int { not cells.has(cell) }
+}
+
+pub spec fn are_apart(a: BitSet, b: BitSet) -> Bool {
+  every cell: Int { not (a.has(cell) and b.has(cell)) }
 }
 
 // If the carriers shared a cell, one intrusion there would need two replies.
@@ -68,6 +87,7 @@ pub spec fn Link.needs_stone(self, spot: Int) -> Bool {
     :touch => false
     :series(a, b) => spot == a.end or a.needs_stone(spot) or b.needs_stone(spot)
     :threat(a, b) | :parallel(a, b) => a.needs_stone(spot) or b.needs_stone(spot)
+    :view(inner) => inner.needs_stone(spot) or (inner.carrier.has(spot) and not @carrier.has(spot))
   }
 }
 
@@ -76,6 +96,7 @@ pub spec fn is_on(link: Link, board: Board) -> Bool {
   match link.rule {
     :touch => link.start == link.end or board.touches(link.start, link.end)
     :series(a, b) | :threat(a, b) | :parallel(a, b) => is_on(a, board) and is_on(b, board)
+    :view(inner) => is_on(inner, board)
   }
 }
 
@@ -117,6 +138,20 @@ pub fn parallel(take a: Frozen<Link>, take b: Frozen<Link>) -> Link {
   Link { start: a.start, end: a.end, carrier, weak, moves, rule: :parallel(a, b) }
 }
 
+// The same link from either of its ends, once the player has filled all of its cells but those in
+// `empty`. It's wrapped and not rebuilt, since its branches share their parts, and visiting them
+// all could take exponential time.
+pub fn view(link: Frozen<Link>, start: Spot, empty: BitSet) -> Frozen<Link> {
+  proved require link.has_end(start) and are_apart(link.weak, empty)
+
+  if start == link.start and empty.has_all(link.carrier) { return link }
+  var carrier = copy link.carrier
+  carrier.retain_all(empty)
+  inner = if link.rule is :view(viewed) { viewed } else { link }
+  (end, moves) = (link.other_end(start), link.moves)
+  Frozen.of(Link { start, end, carrier, weak: BitSet(), moves, rule: :view(inner) })
+}
+
 fn union(take a: BitSet, b: BitSet) -> BitSet {
   claim every cell: Int { result.has(cell) == ((old a).has(cell) or b.has(cell)) }
 
@@ -145,6 +180,14 @@ spec fn Answer.is_left_of(self, link: Link) -> Bool {
     }
 }
 
+// Turns the answer of the link inside a view into the view's own, where a filled cell is no reply.
+fn Answer.through(self, outer: Link) -> Answer {
+  proved require @link.has_end(outer.start) and is_nothing(@link.weak)
+
+  reply = if @reply is some(cell) and outer.carrier.has(cell) { @reply } else { none }
+  Answer { reply, link: view(@link, outer.start, outer.carrier) }
+}
+
 pub fn answer(link: Frozen<Link>, intrusion: Int) -> Answer {
   proved require not link.weak.has(intrusion)
 
@@ -170,6 +213,7 @@ pub fn answer(link: Frozen<Link>, intrusion: Int) -> Answer {
       part = answer(b, intrusion)
       Answer { reply: part.reply, link: Frozen.of(series(a, part.link)) }
     }
+    :view(inner) => answer(inner, intrusion).through(link)
   }
 }
 
@@ -192,6 +236,7 @@ pub fn shorten(link: Frozen<Link>) -> Answer {
       part = shorten(b)
       Answer { reply: part.reply, link: Frozen.of(series(a, part.link)) }
     }
+    :view(inner) => shorten(inner).through(link)
   }
 }
 
@@ -208,6 +253,10 @@ pub fn route(link: Link, board: ProofOnly<Board>) -> List<Spot> {
     :touch => if link.start == link.end { [link.start] } else { [link.start, link.end] }
     :series(a, b) | :threat(a, b) => splice(route(a, board), route(b, board))
     :parallel(a, _) => route(a, board)
+    :view(inner) => {
+      spots = route(inner, board)
+      if inner.start == link.start { spots } else { spots.reversed() }
+    }
   }
 }
 
@@ -227,6 +276,7 @@ pub spec fn walk(link: Link) -> [Spot] {
     :touch => if link.start == link.end { [link.start] } else { [link.start, link.end] }
     :series(a, b) | :threat(a, b) => walk(a) + walk(b)[1..]
     :parallel(a, _) => walk(a)
+    :view(inner) => if inner.start == link.start { walk(inner) } else { walk(inner).reversed() }
   }
 }
 
@@ -241,4 +291,6 @@ pub proof fn walk_is_a_path(link: Link, board: Board) {
     walk_is_a_path(a, board)
     walk_is_a_path(b, board)
   }
+
+  if link.rule is :view(inner) { walk_is_a_path(inner, board) }
 }
