@@ -23,6 +23,7 @@ pub type Position = position.Position
 pub type IllegalMove = position.IllegalMove
 pub type Connection = connection.Connection
 pub type NoReply = connection.NoReply
+pub type CannotJoin = connection.CannotJoin
 pub type Links = links.Links
 pub type Limits = limits.Limits
 pub type ListSize = limits.ListSize

@@ -37,18 +37,6 @@ test "so is one across a 17 by 17 board, whose masks have five words" {
   expect found.winner == :black and found.defenses == []
 }
 
-// A row of black stones from shore to shore, each a bridge from the next.
-fn row_of_bridges(count: Size) -> Position {
-  var borders = List<(Int, Int)>()
-  for stone in 0..3 * count by 3 {
-    for gap in [stone + 1, stone + 2] { borders.extend([(stone, gap), (gap, stone + 3)]) }
-  }
-
-  black = Shores { first: [0], second: [3 * count] }
-  map = Board.new(3 * count + 1, borders, black, Shores { first: [], second: [] })
-  samples.with_stones(map, List.filled_by(count + 1, stone => 3 * stone), [])
-}
-
 // Nearly every two cells of the row have many threats between them, so a long one needs more links
 // than the default allows.
 fn across_within(row: Position, carrier: Size) -> Connection? {
@@ -58,7 +46,7 @@ fn across_within(row: Position, carrier: Size) -> Connection? {
 test "a connection may use every bit of a mask, up to the carrier limit" {
   set_time_limit(120s)
   count = each(32, 33, 64, 96)
-  row = row_of_bridges(count)
+  row = samples.row_of_gaps(count, width: 2)
   expect across_within(row, 2 * count)?.is_firm() == true
 
   // The threats are one cell smaller, and are still joined in parallel when they're asked for.
@@ -98,4 +86,14 @@ test "a caller can solve a position, play it out and grade its moves, as README.
 
   moves = grade_moves(Position.new(Board.hex(2, 2)), to_move: :black)
   expect moves.map(move => move.grade) == [Grade.loss, Grade.win, Grade.win, Grade.loss]
+}
+
+test "a caller can join connections, and match on and print a refusal" {
+  links = Links.find(samples.with_stones(Board.hex(5, 5), [3, 12, 21], []), :black)
+  first = links.between(3, 12) else panic("it's a bridge")
+  second = links.between(21, 12) else panic("it's a bridge")
+  expect first.join(second).ends() == (3, 21)
+  expect first.join(first) fails CannotJoin.wrong_ends
+  expect "{CannotJoin.wrong_ends}" == "the connections don't have exactly one end in common"
+  expect "{CannotJoin.overlap(7)}" == "both connections rely on cell 7"
 }

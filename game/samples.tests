@@ -98,3 +98,18 @@ pub fn spread_out(edit rng: Rng, position: Position, period: Size, bit_count: Si
 
   spread
 }
+
+// A row of black stones from shore to shore, with `width` empty cells between each and the next,
+// any of which joins the two. White has no shores.
+pub fn row_of_gaps(count: Size, width: Size) -> Position {
+  stones = List<Int>.filled_by(count + 1, at => at * (width + 1))
+  var borders = List<(Int, Int)>()
+  for at in 0..count {
+    (near, far) = (stones[at], stones[at + 1])
+    for gap in near + 1..far { borders.extend([(near, gap), (gap, far)]) }
+  }
+
+  black = Shores { first: [0], second: [stones[count]] }
+  map = Board.new(stones[count] + 1, borders, black, Shores { first: [], second: [] })
+  with_stones(map, stones, [])
+}

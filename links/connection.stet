@@ -3,6 +3,8 @@ import ../game/board { Cell, Player, Spot, is_path }
 import ../game/position { IllegalMove, Position, Way, is_way }
 import ./link as links { Link, is_on }
 
+part joining
+
 // The opponent played on a weak cell.
 pub data NoReply { cell: Int }
 
