@@ -1,4 +1,5 @@
-import ../game/board { Board }
+import random { Rng }
+import ../game/board { Board, Shores }
 import ../game/samples
 import ../search/links as searches { Links }
 
@@ -111,4 +112,109 @@ test "a connection from a stone to itself has one end" {
   (point, bridge) = (found(hex(), 12, 12), found(hex(), 3, 12))
   expect point.join(bridge).ends() == (12, 3) and bridge.join(point).ends() == (3, 12)
   expect point.join(point).route() == [12]
+}
+
+// Each stone is a bridge from the last, and one cell from stone 0. Two of the three branches of its
+// link use the whole of the last one's, so there are 2^40 ways through the proof.
+test "a connection whose branches share their parts is turned round at once" {
+  point = Frozen.of(links.touch(0, 0))
+  var link = copy point, borders = List<(Int, Int)>()
+  for stone in 4..=160 by 4 {
+    threats = [(link, stone - 3), (link, stone - 2), (point, stone - 1)].map(((before, key)) => {
+      borders.extend([(Int(before.end), key), (key, stone)])
+      to_key = Frozen.of(links.series(before, Frozen.of(links.touch(before.end, key))))
+      Frozen.of(links.threat(to_key, Frozen.of(links.touch(key, stone))))
+    })
+
+    link = Frozen.of(links.parallel(Frozen.of(links.parallel(threats[0], threats[1])), threats[2]))
+  }
+
+  no_shores = Shores { first: [], second: [] }
+  stones = List<Int>.filled_by(41, at => 4 * at)
+  position = samples.with_stones(Board.new(161, borders, no_shores, no_shores), stones, [])
+  var joined = of_link(link, position, :black).join(of_link(point, position, :black))
+  expect joined.ends() == (160, 0) and joined.carrier().size == 120
+  expect joined.answer(1) == 159
+}
+
+// What a join should give, worked out from what a caller can see.
+fn expected_refusal(a: Connection, b: Connection) -> CannotJoin? {
+  if a.position != b.position { return :different_positions }
+  if a.player != b.player { return :different_players }
+  if common_ends(a, b).size != 1 { return :wrong_ends }
+  if a.weak_cells() + b.weak_cells() != [] { return :not_firm }
+  :overlap(try a.carrier().filter(cell => b.carrier().has(cell)).min())
+}
+
+fn common_ends(a: Connection, b: Connection) -> List<Spot> {
+  Set.of([a.ends().0, a.ends().1]).intersection(Set.of([b.ends().0, b.ends().1])).keys()
+}
+
+fn some_connections(edit rng: Rng, position: Position) -> List<Connection> {
+  var all = List<Connection>()
+  for player in Player.all {
+    search = Links.find(position, player)
+    spots = List.filled_by(position.board.spot_count(), spot => spot)
+    ends = rng.sample(spots.filter(spot => position.owner(spot) == player), 5)
+    for start in ends {
+      all.extend(ends.filter_map(end => search.between(start, end)))
+    }
+  }
+
+  all
+}
+
+// Makes one move on a connection, and tells the others of it. Those that can't follow are left in
+// another position.
+fn make_a_move(edit rng: Rng, edit all: [Connection]) {
+  var leader = copy all[rng.below(all.size)]
+  cell = rng.choice(leader.position.free_cells()) else return
+  is_intrusion = rng.chance(0.4) and not leader.weak_cells().has(cell)
+  own: Cell? = if is_intrusion { leader.answer(cell) } else { cell }
+  for edit connection in all {
+    if connection.player != leader.player { continue }
+    if is_intrusion {
+      _ = connection.answer(cell) catch _ { continue }
+    }
+
+    if own is some(move) and connection.position.is_free(move) { connection.play(move) }
+  }
+}
+
+// Plays at random until the connection is a chain.
+fn play_out(edit rng: Rng, take connection: Connection) {
+  (start, end) = connection.ends()
+  while rng.choice(connection.position.free_cells()) is some(cell) {
+    match rng.below(6) {
+      0 => connection.play(cell)
+      1 => if connection.advance() is none { break }
+      else => _ = connection.answer(cell)
+    }
+  }
+
+  (route, position) = (connection.route(), connection.position)
+  expect route.first() == start and route.last() == end and Set.of(route).size == route.size
+  expect route.all(spot => position.owner(spot) == connection.player)
+  for at in 1..route.size { expect position.board.touches(route[at - 1], route[at]) }
+}
+
+test "any pair is joined or refused by the rules, between moves, and ends as a chain" (seed: u64) {
+  var rng = random.new(seed)
+  var all = some_connections(edit rng, samples.small_position(edit rng, 9))
+  for _ in 0..300 {
+    if rng.chance(0.02) { make_a_move(edit rng, edit all) }
+    (a, b) = (all[rng.below(all.size)], all[rng.below(all.size)])
+    joined = a.join(b) catch reason {
+      expect reason == expected_refusal(a, b)
+      continue
+    }
+
+    expect expected_refusal(a, b) is none
+    middle = common_ends(a, b)[0]
+    expect joined.ends().0 == a.ends().0 + a.ends().1 - middle
+    expect joined.ends().1 == b.ends().0 + b.ends().1 - middle
+    expect joined.is_firm() and joined.carrier() == (a.carrier() + b.carrier()).sorted()
+    play_out(edit rng, joined)
+    all.push(joined)
+  }
 }
