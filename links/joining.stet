@@ -2,6 +2,7 @@
 part of connection
 
 import bitset { BitSet }
+import ./balanced
 
 // If several of these apply, the first is given.
 pub type CannotJoin =
@@ -39,7 +40,7 @@ pub fn Connection.join(self, other: Connection) -> Connection fails CannotJoin {
 
   near = links.view(@link, @link.other_end(middle), near_cells)
   far = links.view(other.link, middle, far_cells)
-  of_link(Frozen.of(links.series(near, far)), @position, @player)
+  of_link(balanced.series(near, far), copy @position, @player)
 }
 
 fn only_common_end(a: Link, b: Link) -> Spot? {

@@ -17,7 +17,8 @@ pub type Link {
   pub readonly end: Spot,
   pub readonly carrier: BitSet,
   pub readonly weak: BitSet,
-  pub readonly moves: Size,  // The most keys that have to be played to finish it.
+  pub readonly moves: Size,   // The most keys that have to be played to finish it.
+  pub readonly length: Size,  // The most touches on one way through it, loops included.
   rule: Rule,
 }
   claim is_subset(@weak, @carrier)
@@ -28,6 +29,12 @@ pub type Link {
     :threat(a, b) => a.moves + b.moves + 1
     :parallel(a, b) => max(a.moves, b.moves)
     :view(inner) => inner.moves
+  }
+  claim @length == match @rule {
+    :touch => 1
+    :series(a, b) | :threat(a, b) => a.length + b.length
+    :parallel(a, b) => max(a.length, b.length)
+    :view(inner) => inner.length
   }
   claim if @rule is :series(a, b) | :threat(a, b) | :parallel(a, b) {
     is_subset(a.carrier, @carrier) and is_subset(b.carrier, @carrier)
@@ -74,7 +81,7 @@ pub spec fn are_apart(a: BitSet, b: BitSet) -> Bool {
 }
 
 // If the carriers shared a cell, one intrusion there would need two replies.
-spec fn fit_in_series(a: Link, b: Link) -> Bool {
+pub spec fn fit_in_series(a: Link, b: Link) -> Bool {
   a.end == b.start
     and is_nothing(a.weak)
     and is_nothing(b.weak)
@@ -101,7 +108,7 @@ pub spec fn is_on(link: Link, board: Board) -> Bool {
 }
 
 pub fn touch(start: Spot, end: Spot) -> Link {
-  Link { start, end, carrier: BitSet(), weak: BitSet(), moves: 0, rule: :touch }
+  Link { start, end, carrier: BitSet(), weak: BitSet(), moves: 0, length: 1, rule: :touch }
 }
 
 pub fn can_join_in_series(a: Link, b: Link) -> Bool {
@@ -115,7 +122,8 @@ pub fn series(take a: Frozen<Link>, take b: Frozen<Link>) -> Link {
   proved require fit_in_series(a, b)
 
   (carrier, moves) = (union(a.carrier, b.carrier), a.moves + b.moves)
-  Link { start: a.start, end: b.end, carrier, weak: BitSet(), moves, rule: :series(a, b) }
+  length = a.length + b.length
+  Link { start: a.start, end: b.end, carrier, weak: BitSet(), moves, length, rule: :series(a, b) }
 }
 
 // Joins two links that meet at an empty cell. It takes a move there to make the result firm.
@@ -124,8 +132,8 @@ pub fn threat(take a: Frozen<Link>, take b: Frozen<Link>) -> Link {
 
   var carrier = union(a.carrier, b.carrier)
   carrier.add(a.end)
-  moves = a.moves + b.moves + 1
-  Link { start: a.start, end: b.end, carrier, weak: carrier, moves, rule: :threat(a, b) }
+  (moves, length) = (a.moves + b.moves + 1, a.length + b.length)
+  Link { start: a.start, end: b.end, carrier, weak: carrier, moves, length, rule: :threat(a, b) }
 }
 
 // Joins two links that have the same ends. An intrusion has to break both to break the result.
@@ -135,7 +143,8 @@ pub fn parallel(take a: Frozen<Link>, take b: Frozen<Link>) -> Link {
   var weak = copy a.weak
   weak.retain_all(b.weak)
   (carrier, moves) = (union(a.carrier, b.carrier), max(a.moves, b.moves))
-  Link { start: a.start, end: a.end, carrier, weak, moves, rule: :parallel(a, b) }
+  length = max(a.length, b.length)
+  Link { start: a.start, end: a.end, carrier, weak, moves, length, rule: :parallel(a, b) }
 }
 
 // The same link from either of its ends, once the player has filled all of its cells but those in
@@ -148,8 +157,21 @@ pub fn view(link: Frozen<Link>, start: Spot, empty: BitSet) -> Frozen<Link> {
   var carrier = copy link.carrier
   carrier.retain_all(empty)
   inner = if link.rule is :view(viewed) { viewed } else { link }
-  (end, moves) = (link.other_end(start), link.moves)
-  Frozen.of(Link { start, end, carrier, weak: BitSet(), moves, rule: :view(inner) })
+  (end, moves, length) = (link.other_end(start), link.moves, link.length)
+  Frozen.of(Link { start, end, carrier, weak: BitSet(), moves, length, rule: :view(inner) })
+}
+
+// The two links that a series is made of, in order from its start.
+pub fn halves(link: Link) -> (Frozen<Link>, Frozen<Link>)? {
+  match link.rule {
+    :series(a, b) => (a, b)
+    :view(inner) => {
+      (a, b) = try halves(inner)
+      (near, far) = if inner.start == link.start { (a, b) } else { (b, a) }
+      (view(near, link.start, link.carrier), view(far, a.end, link.carrier))
+    }
+    :touch | :threat(_, _) | :parallel(_, _) => none
+  }
 }
 
 fn union(take a: BitSet, b: BitSet) -> BitSet {
@@ -169,6 +191,7 @@ spec fn Answer.is_left_of(self, link: Link) -> Bool {
     and is_nothing(@link.weak)
     and is_subset(@link.carrier, link.carrier)
     and @link.moves + Int(@reply is not none) <= link.moves
+    and @link.length <= link.length
     and (if @reply is some(reply) { link.carrier.has(reply) })
     and (every spot: Int {
       if @link.needs_stone(spot) {
