@@ -1,5 +1,6 @@
 // Keeps a long series shallow, as a tree that's balanced by length. If each join only nested the
 // last, a route would take quadratic time, and a long enough one would overflow the stack.
+import ../game/board { Spot }
 import ./link as links { Link, fit_in_series, halves }
 
 // Joins two links that meet at a stone, putting the shorter one inside the longer.
@@ -16,6 +17,18 @@ pub fn series(a: Frozen<Link>, b: Frozen<Link>) -> Frozen<Link> {
   }
 
   pair(a, b)
+}
+
+// The link along a chain of stones.
+pub fn along(chain: [Spot]) -> Frozen<Link> {
+  claim terminates
+
+  if chain.size <= 2 {
+    return Frozen.of(links.touch(chain[0], chain[chain.size - 1]))
+  }
+
+  // allow(deep-input): each call has half of the chain.
+  pair(along(chain[..chain.size / 2 + 1]), along(chain[chain.size / 2..]))
 }
 
 // Joins two links that are nearly in balance, moving part of the longer one across if they aren't.

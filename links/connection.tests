@@ -137,6 +137,17 @@ test "a connection whose branches share their parts is turned round at once" {
   expect joined.answer(1) == 159
 }
 
+test "finished chains can be joined to each other over and over" {
+  var first = found(hex(), 3, 12), second = found(hex(), 12, 21)
+  for cell in [7, 8, 16, 17] {
+    first.play(cell)
+    second.play(cell)
+  }
+
+  for _ in 0..300 { first = replace(edit second, first.join(second)) }
+  expect second.route().size == 3 and second.advance() is none
+}
+
 // What a join should give, worked out from what a caller can see.
 fn expected_refusal(a: Connection, b: Connection) -> CannotJoin? {
   if a.position != b.position { return :different_positions }

@@ -33,17 +33,28 @@ pub fn Connection.join(self, other: Connection) -> Connection fails CannotJoin {
   if not @is_firm() or not other.is_firm() { fail :not_firm }
 
   // One intrusion on a cell that both rely on could need two replies.
-  (near_cells, far_cells) = (BitSet.of(@carrier()), BitSet.of(other.carrier()))
-  if near_cells.list().first_where(cell => far_cells.has(cell)) is some(cell) {
-    fail :overlap(cell)
-  }
+  if first_common_cell(self, other) is some(cell) { fail :overlap(cell) }
 
-  near = links.view(@link, @link.other_end(middle), near_cells)
-  far = links.view(other.link, middle, far_cells)
+  (near, far) = (@link_from(@link.other_end(middle)), other.link_from(middle))
   of_link(balanced.series(near, far), copy @position, @player)
 }
 
 fn only_common_end(a: Link, b: Link) -> Spot? {
   if b.has_end(a.start) and b.has_end(a.end) and a.start != a.end { return none }
   [a.start, a.end].first_where(end => b.has_end(end))
+}
+
+fn first_common_cell(a: Connection, b: Connection) -> Cell? {
+  b.carrier().first_where(cell => a.link.carrier.has(cell))
+}
+
+// A firm connection's link from one of its ends, with only the empty cells in its carrier.
+fn Connection.link_from(self, start: Spot) -> Frozen<Link> {
+  proved require @has_every_reply() and @link.has_end(start)
+
+  // Finished chains never overlap, so joining them to each other could double their length each
+  // time. One that's longer than the map has loops, which its route leaves out.
+  cells = BitSet.of(@carrier())
+  has_loops = cells.is_empty() and @link.length > @position.board.spot_count()
+  links.view(if has_loops { balanced.along(@route()) } else { @link }, start, cells)
 }
