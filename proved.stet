@@ -2,7 +2,7 @@
 import ./analysis { Analysis, is_ahead }
 import ./game/board { Cell, Player }
 import ./game/position as positions { Position }
-import ./links/connection as connections { Connection }
+import ./links/connection as connections { Connection, fit_end_to_end }
 import ./search/limits { Limits }
 import ./search/links { spans }
 import ./solve/grades { backs, meets }
@@ -38,6 +38,18 @@ pub fn follow_the_replies(edit connection: Connection, turns: [Turn]) {
 
     if connection.advance() is none { return }
   }
+}
+
+// `join` succeeds just when a pair fits end to end. That doesn't depend on which is given first, or
+// on which way round one runs.
+pub proof fn joins_ignore_direction(a: Connection, turned: Connection, b: Connection) {
+  require turned.position == a.position and turned.player == a.player
+  require turned.lies_between(a.ends().0, a.ends().1)
+  require turned.has_every_reply() == a.has_every_reply()
+  require every cell: Int { turned.relies_on(cell) == a.relies_on(cell) }
+
+  claim fit_end_to_end(a, b) == fit_end_to_end(b, a)
+  claim fit_end_to_end(a, b) == fit_end_to_end(turned, b)
 }
 
 // A player who's told that they win, and makes the supplied moves, joins their shores while the

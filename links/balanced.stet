@@ -1,14 +1,17 @@
 // Keeps a long series shallow, as a tree that's balanced by length. If each join only nested the
 // last, a route would take quadratic time, and a long enough one would overflow the stack.
-import ../game/board { Spot }
-import ./link as links { Link, fit_in_series, halves }
+import ../game/board { Board, Spot, is_path }
+import ./link as links { Link, fit_in_series, halves, is_on }
 
 // Joins two links that meet at a stone, putting the shorter one inside the longer.
 pub fn series(a: Frozen<Link>, b: Frozen<Link>) -> Frozen<Link> {
   proved require fit_in_series(a, b)
+  claim result.is_series_of(a, b)
   claim terminates
+  decreases a.length + b.length
 
   if outweighs(a, b) and halves(a) is some((outer, inner)) {
+    // allow(deep-input): each call goes one level down a tree that's kept shallow.
     return rotated(outer, series(inner, b))
   }
 
@@ -21,6 +24,17 @@ pub fn series(a: Frozen<Link>, b: Frozen<Link>) -> Frozen<Link> {
 
 // The link along a chain of stones.
 pub fn along(chain: [Spot]) -> Frozen<Link> {
+  claim result.start == chain[0] and result.end == chain[chain.size - 1] and result.moves == 0
+  claim every spot: Int {
+    if result.needs_stone(spot) {
+      any stone in chain { stone == spot }
+    }
+  }
+
+  claim every board: Board {
+    if is_path(chain, result.start, result.end, board) { is_on(result, board) }
+  }
+
   claim terminates
 
   if chain.size <= 2 {
@@ -34,6 +48,7 @@ pub fn along(chain: [Spot]) -> Frozen<Link> {
 // Joins two links that are nearly in balance, moving part of the longer one across if they aren't.
 fn rotated(a: Frozen<Link>, b: Frozen<Link>) -> Frozen<Link> {
   proved require fit_in_series(a, b)
+  claim result.is_series_of(a, b)
 
   if outweighs(a, b) and halves(a) is some((outer, inner)) {
     if inner.length >= 2 * outer.length and halves(inner) is some((first, second)) {
@@ -59,6 +74,7 @@ fn outweighs(a: Link, b: Link) -> Bool { a.length > 3 * b.length }
 
 fn pair(a: Frozen<Link>, b: Frozen<Link>) -> Frozen<Link> {
   proved require fit_in_series(a, b)
+  claim result.is_series_of(a, b)
 
   Frozen.of(links.series(a, b))
 }

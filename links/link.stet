@@ -30,6 +30,7 @@ pub type Link {
     :parallel(a, b) => max(a.moves, b.moves)
     :view(inner) => inner.moves
   }
+  claim @length >= 1
   claim @length == match @rule {
     :touch => 1
     :series(a, b) | :threat(a, b) => a.length + b.length
@@ -44,7 +45,7 @@ pub type Link {
   }
   claim match @rule {
     :touch => is_nothing(@weak) and is_nothing(@carrier)
-    :series(_, _) => is_nothing(@weak)
+    :series(a, b) => is_nothing(@weak) and is_union(@carrier, a.carrier, b.carrier)
     :threat(a, _) => is_subset(@carrier, @weak) and @carrier.has(a.end)
     :parallel(a, b) => {
       @start == a.start == b.start
@@ -76,16 +77,31 @@ pub spec fn is_nothing(cells: BitSet) -> Bool {
   every cell: Int { not cells.has(cell) }
 }
 
-pub spec fn are_apart(a: BitSet, b: BitSet) -> Bool {
+spec fn is_union(cells: BitSet, a: BitSet, b: BitSet) -> Bool {
+  every cell: Int { cells.has(cell) == (a.has(cell) or b.has(cell)) }
+}
+
+spec fn are_apart(a: BitSet, b: BitSet) -> Bool {
   every cell: Int { not (a.has(cell) and b.has(cell)) }
 }
 
 // If the carriers shared a cell, one intrusion there would need two replies.
 pub spec fn fit_in_series(a: Link, b: Link) -> Bool {
-  a.end == b.start
-    and is_nothing(a.weak)
-    and is_nothing(b.weak)
-    and every cell: Int { not (a.carrier.has(cell) and b.carrier.has(cell)) }
+  a.end == b.start and is_nothing(a.weak) and is_nothing(b.weak) and are_apart(a.carrier, b.carrier)
+}
+
+// It's the two in series, however its parts are grouped.
+pub spec fn Link.is_series_of(self, a: Link, b: Link) -> Bool {
+  fit_in_series(a, b)
+    and @start == a.start
+    and @end == b.end
+    and is_nothing(@weak)
+    and is_union(@carrier, a.carrier, b.carrier)
+    and @moves == a.moves + b.moves
+    and (every spot: Int {
+      @needs_stone(spot) == (spot == a.end or a.needs_stone(spot) or b.needs_stone(spot))
+    })
+    and every board: Board { is_on(self, board) == (is_on(a, board) and is_on(b, board)) }
 }
 
 // The stones aren't stored, since a set for each step of a long chain would fill the memory.
@@ -153,6 +169,19 @@ pub fn parallel(take a: Frozen<Link>, take b: Frozen<Link>) -> Link {
 pub fn view(link: Frozen<Link>, start: Spot, empty: BitSet) -> Frozen<Link> {
   proved require link.has_end(start) and are_apart(link.weak, empty)
 
+  claim result.start == start and result.end == link.other_end(start) and is_nothing(result.weak)
+  claim result.moves == link.moves and result.length == link.length
+  claim every cell: Int {
+    result.carrier.has(cell) == (link.carrier.has(cell) and empty.has(cell))
+  }
+
+  claim every spot: Int {
+    result.needs_stone(spot)
+      == (link.needs_stone(spot) or (link.carrier.has(spot) and not empty.has(spot)))
+  }
+
+  claim every board: Board { is_on(result, board) == is_on(link, board) }
+
   if start == link.start and empty.has_all(link.carrier) { return link }
   var carrier = copy link.carrier
   carrier.retain_all(empty)
@@ -163,6 +192,9 @@ pub fn view(link: Frozen<Link>, start: Spot, empty: BitSet) -> Frozen<Link> {
 
 // The two links that a series is made of, in order from its start.
 pub fn halves(link: Link) -> (Frozen<Link>, Frozen<Link>)? {
+  claim if result is some((near, far)) { link.is_series_of(near, far) }
+  claim if result is some((near, far)) { near.length + far.length == link.length }
+
   match link.rule {
     :series(a, b) => (a, b)
     :view(inner) => {
