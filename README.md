@@ -41,12 +41,30 @@ A `Connection` has its own copy of the position, so tell it of every move.
 | `carrier()` | Lists the empty cells that it relies on. |
 | `is_firm()`, `weak_cells()` | A firm connection has a reply to every move. Any other has none at its weak cells, until you `advance()`. |
 | `route()` | Lists one chain that it could become, from end to end. |
+| `join(other)` | Returns one firm connection made of two that meet end to end, and leaves both as they were. See [Joining connections](#joining-connections). |
 
 A missing proof says nothing about who wins, and a listed defense may still lose. On a map where chains can cross (`board.is_flat` is false), it's a race, so there you must `advance()` whenever no reply is needed. The first to join their shores wins.
 
 A connection's *moves* are the most stones that its player may need to finish it, by making the supplied moves against any defense. So a bridge counts as one, links in series add up, and links in parallel count as the slowest of them. To keep to that count, `advance` and `answer` give up branches as they go. In a race, a connection only counts as a win, or narrows the defenses, if its player could make all of its moves before the opponent could place `position.stones_needed(opponent)` stones. So `Analysis.of` prefers one that's quick enough for that to one that's harder to cut.
 
 Unless a limit gets in the way, a player with two winning cells is always the winner if the opponent is to move and can't join in one. Longer races may be missed: the rule supposes that the opponent is never blocked, and the search stops at the smallest firm link across, which needn't be the quickest.
+
+## Joining connections
+`first.join(second)` takes two firm connections of the same player that have exactly one end in common, which may be a stone or a shore. Each may run either way round. They may come from different searches, or have followed moves since, so long as they now have the same map and stones.
+
+The result runs from the first one's other end to the second one's, and its carrier is the cells of both. It's a connection like any other, so it can be joined again. That reaches along a row of gaps that's too long for the search.
+
+A pair that can't be joined fails with a `CannotJoin`, which can be printed. It's the first of these that applies:
+
+| Reason | Meaning |
+|-|-|
+| `:different_positions` | They have different maps or stones. |
+| `:different_players` | One is Black's, and the other White's. |
+| `:wrong_ends` | They have no end in common, or two. |
+| `:not_firm` | One of them has a weak cell. |
+| `:overlap(cell)` | That cell is in both carriers, so one intrusion could need two replies. |
+
+A join does no search and takes no limits. It compares and copies the position, so its time grows in step with the map: about 0.1 ms for 24,000 cells. Each part keeps bit sets that are up to as wide as the map. Finding a row of 8,000 gaps, joining them and answering every intrusion takes 3 s and 190 MB.
 
 ## Solving and grading
 ```stet
@@ -141,6 +159,7 @@ These hold on every map and under any limits, `work` included, for calls that re
 - **In a race, a connection is never supplied more moves than were counted for it.**
 - **Every supplied move is on an empty cell.** `answer`, `advance` and `play` place just the stones that they say, and a refused move changes nothing.
 - **Links in series never share an empty cell,** anywhere inside a connection.
+- **`join` refuses just the pairs that it should, with the first reason that applies.** Any other pair gives a firm connection between their other ends, in the same position, with just the cells of both carriers. All that's proved of a connection holds of it. Neither the order of the pair, nor which way each runs, changes whether they're joined or those cells. It only reads the two that it's given.
 - **`stones_needed` is exactly the fewest stones that would join the shores,** so `has_joined` is exact too.
 - **`Board.new` makes just the borders and shores that you give it,** and refuses them only if one is off the map.
 - **Each player's search ends,** by returning or by a panic. That covers `Links.find`, `between`, `across` and both of the searches in `Analysis.of`, but doesn't say how soon they end.
@@ -160,6 +179,7 @@ These hold on every map and under any limits, `work` included, for calls that re
 - That `Analysis.of`, which may stop early and use two cores, returns the same connections as `Links.find` where there's no race.
 - That a win that the search finds is reported, which depends on the link that it chooses to return. That includes the win with two winning cells.
 - That no more moves are counted than a connection may need, which is compared with playing out every defense.
+- That `join` ends without a panic, that its carrier is listed in rising order, and that a connection stays shallow and quick after many joins. test/long_row.stet plays out a long one.
 - That making a board ends, that every flat map is called flat, and that `Board.hex` has the shape of Hex. `is_flat` is compared with a slow model that uses another method.
 - That a solve or a grading ends, and settles a position when it has enough work, or with none if the game is finished or both players are cut off. The proofs would still hold if it knew no more than the analysis. Outcomes, moves and grades are compared with trying every move, and plans are played against every defense.
 - That the move of an unknown solve is among the defenses, and that a grading leaves work for the easy moves.
