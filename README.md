@@ -151,20 +151,22 @@ On maps of 26 to 1,024 cells, `Analysis.of` searches for both players at once. T
 To time it yourself: `stet build bench/main.stet -o tmp/bench && tmp/bench`. bench/scattered.stet times random positions, under any limits, and bench/hard.stet times ones that use all their work.
 
 ## What's proved
-These hold on every map and under any limits, `work` included, for calls that return. The first three are laws about whole games, in proved.stet.
-- **A reported winner wins.** If they make the supplied moves, they join their shores while the opponent still hasn't, whatever the opponent plays.
+These hold on every map and under any limits, `work` included. Unless a rule says otherwise, it's about what a call returns, and doesn't promise that the call ends or never panics. None says how long a call takes. The laws about whole games are in proved.stet.
+- **A reported winner wins.** If they play each reply, and call `advance` on their other turns, they join their shores while the opponent still hasn't, whatever the opponent plays.
 - **Every legal move that's left out of the defenses loses,** in the same way.
-- **Following the replies preserves a connection, and completes it.** A firm one has an answer to every legal move and stays firm, whatever else its player does. Calling `advance` until it returns none comes to an end, with a chain of that player's stones between its ends. None of those calls panics, short of running out of stack.
+- **Following the replies preserves a connection, and completes it.** A firm one has an answer to every legal move and stays firm, whatever else its player does. Calling `advance` until it returns none comes to an end, with a chain of that player's stones between its ends. None of those calls panics, short of running out of stack. That alone isn't a win, since in a race the opponent may finish first.
 - **The winner and the defenses follow exactly from `attack` and `threat`,** by the rule for races above.
 - **In a race, a connection is never supplied more moves than were counted for it.**
 - **Every supplied move is on an empty cell.** `answer`, `advance` and `play` place just the stones that they say, and a refused move changes nothing.
 - **Links in series never share an empty cell,** anywhere inside a connection.
-- **`join` refuses just the pairs that it should, with the first reason that applies.** Any other pair gives a firm connection between their other ends, in the same position, with just the cells of both carriers. All that's proved of a connection holds of it. Neither the order of the pair, nor which way each runs, changes whether they're joined or those cells. It only reads the two that it's given.
+- **`join` refuses a pair just when a reason in its table applies,** and gives the first that does. It leaves both connections as they were.
+- **Any other pair gives a firm connection between their other ends.** It has the same position, and just the cells of both carriers. The rules above for a connection cover it too, but nothing says that it wins a race.
+- **Order and direction don't matter to a join.** Swapping the two, or turning one round, changes neither whether they're joined nor the carrier.
 - **`stones_needed` is exactly the fewest stones that would join the shores,** so `has_joined` is exact too.
 - **`Board.new` makes just the borders and shores that you give it,** and refuses them only if one is off the map.
 - **Each player's search ends,** by returning or by a panic. That covers `Links.find`, `between`, `across` and both of the searches in `Analysis.of`, but doesn't say how soon they end.
-- **A plan keeps its word.** One for a win joins its shores while the opponent still hasn't, and one for a draw never lets the opponent join, whatever they play. It accepts just the legal moves that come in turn before the end, supplies a legal move on each of its own turns, and a refused move changes nothing. This is a law in proved.stet too.
-- **A solve's win or draw comes with those plans,** and the move is the one that the plan would play. There's a legal move just while the game goes on.
+- **A plan keeps its word.** One for a win joins its shores while the opponent still hasn't, and one for a draw never lets the opponent join, whatever they play. It accepts just the legal moves that come in turn before the end, supplies a legal move on each of its own turns, and a refused move changes nothing.
+- **A solve's win or draw comes with those plans.** A solve gives a legal move unless the game is over or the board is full, and none if it is. If the player to move has a plan, that's the plan's first move.
 - **A grade that isn't unknown is right.** A win or a loss has a strategy behind it that wins against every defense, and a draw has one for each player that never loses. Just the empty cells are graded.
 - **A solve reports every win that the analysis does,** and a move that's left out of the defenses is graded as a loss.
 
@@ -179,7 +181,8 @@ These hold on every map and under any limits, `work` included, for calls that re
 - That `Analysis.of`, which may stop early and use two cores, returns the same connections as `Links.find` where there's no race.
 - That a win that the search finds is reported, which depends on the link that it chooses to return. That includes the win with two winning cells.
 - That no more moves are counted than a connection may need, which is compared with playing out every defense.
-- That `join` ends without a panic, that its carrier is listed in rising order, and that a connection stays shallow and quick after many joins. test/long_row.stet plays out a long one.
+- That `join` ends without a panic, that its carrier is listed in rising order, and that it takes two maps as the same however their borders were listed.
+- That a long row of joins doesn't overflow the stack, and answers intrusions quickly, by test/long_row.stet. A joined connection isn't always quick: REVIEWS.md has cases in which `join`, `route` and `advance` take minutes.
 - That making a board ends, that every flat map is called flat, and that `Board.hex` has the shape of Hex. `is_flat` is compared with a slow model that uses another method.
 - That a solve or a grading ends, and settles a position when it has enough work, or with none if the game is finished or both players are cut off. The proofs would still hold if it knew no more than the analysis. Outcomes, moves and grades are compared with trying every move, and plans are played against every defense.
 - That the move of an unknown solve is among the defenses, and that a grading leaves work for the easy moves.
