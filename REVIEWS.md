@@ -45,3 +45,51 @@ All of it was through a separate program that imports the package.
 - 9,000 games of random joins between moves, in both orders, on maps whose borders were given in different orders. Carriers, replies, advances and routes were checked.
 - Making, solving and grading twelve shapes of map with 100,000 cells, such as wheels, rings and triangulations. No call took over 6 s.
 - README.md's first example, and its times for Hex. The default work took 2 to 4 s on a busy machine.
+
+## 2027-01-08, a second look, where the first didn't go
+One panic was found, and no wrong answer. The two bugs above are still open.
+
+### Bug
+**`join` panics on a pair that it should join, after 52 rounds of joining across filled gaps.** The input is close to that of bug 1 above, but here every join is instant, so a cure for the time alone could leave it. Take the map of the ticket's case 8, lengthened to the cells 0 to 480, with Black on every multiple of 4.
+
+```stet
+fn find(position: Position, a: Int, b: Int) -> Connection {
+  Links.find(position, :black, Limits { carrier: 2 }).between(a, b) else panic("it's found")
+}
+
+fn widen(position: Position) {
+  var held = find(position, 240, 244)
+  for _ in 0..53 {
+    (low, high) = held.ends()
+    var left = find(held.position, low - 4, low).join(held)
+    var right = held.join(find(held.position, high, high + 4))
+    for cell in held.carrier() {
+      left.play(cell)
+      right.play(cell)
+    }
+
+    held = left.join(find(left.position, low, high)).join(right)
+  }
+}
+```
+
+- Right: `held` ends as a firm connection from 28 to 456, with the carrier 29, 30, 453, 454. Each pair is firm, has one end in common and shares no empty cell, so no reason for a refusal applies. The ticket says that a joined connection can be joined again, and README.md that "`join` ends without a panic".
+- Seen: 52 rounds took 0.3 s in all, with the right ends and carriers. In the 53rd, `join` stopped the program with `Where at links/link.stet:142 (not a valid Size)`, which isn't a `CannotJoin`.
+- It takes this pattern, in which both sides of a join run over the same filled gaps. Here too `route()` gets slow on the way, and took 3 s after 22 rounds.
+
+### For the owner to decide
+Each of these loses a proof, and none gives a false one.
+- **More work can lose a grade.** On Hex 5 by 5, Black is on 1 and 17, White is on 11 and 21, and Black is to move. Cell 7 is a loss with a `work` of 1,000,000, and unknown with 2,000,000. It happened in 146 of 1,800 small positions, and in two of those on Hex, but never to a solve or an analysis. README.md says that "on small maps more of it never loses a proof", in a sentence that names gradings too. Its test only calls `Analysis.of`.
+- **A stone that's chained to a shore stops being the middle of a series, however far off it is.** On Hex 9 by 9 with Black on 13, 22, 31, 33, 40 and 47, `between(47, 33)` is firm, by two bridges through the center. Add Black's 4, and it's none. `joins_at_shores` or `join` brings it back, but README.md only says that the limit is about shores.
+- **More of a player's own stones can lose their win under the default limits, on Hex 19 by 19.** With White to move, Black wins with the ten bridged stones 15, 52, 89 and so on to 348. With all 121 cells whose row + 2 * column is a multiple of 3, which include those, there's no winner, and the solve is unknown. It takes a higher `total_links` and a higher `work` together. In the slowest positions of 879 random games, a higher `total_links` found no more wins.
+- **A grading can leave every move unknown where a solve with the same limits wins.** On the empty Hex 7 by 7 with a `work` of 5 billion, the solve wins by 30, and all 49 grades are unknown.
+
+### What was tried
+All of it was through a separate program that added the package with `stet add`.
+- A million maps that are flat by construction, most of them small and a few of over 200,000 cells, with shuffled numbers, merged cells and hanging parts. All were called flat. With a few borders added, renumbering never changed `is_flat`.
+- 484,000 searches and 55,000 solves and gradings, with drawn limits that cut them off at any point. The games had up to 64 cells, spread over maps of up to 3,200, so that masks had every width and cells shared bits. Connections and plans were played out, and each solve was compared with its grading.
+- The same answers, for 300 positions, on one core and four, from parallel callers, in a development build and under valgrind, which hides AVX-512. JavaScript and Wasm agreed on the 80 that they were given.
+- 1,000 maps of up to 14,400 cells under the default limits. No call took over 5 s, and the most memory was 844 MB.
+- 270 positions from sensible games of Hex, up to 19 by 19. A grading always knew each move that one more analysis settles. A win in one move was always found at the end of 96 random games, up to 100 by 100.
+- A map with no cells, boards one cell wide, every limit at its greatest, and a plan along a million stones.
+- README.md's second example, the demo, and the four rows of its table of solves that need more work, with either player to move. They kept to its times.
