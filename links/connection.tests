@@ -1,6 +1,7 @@
 import random { Rng }
 import ../game/board { Board, Shores }
 import ../game/samples
+import ../search/limits { Limits }
 import ../search/links as searches { Links }
 
 // Black's shores on Hex 5 by 5.
@@ -146,6 +147,43 @@ test "finished chains can be joined to each other over and over" {
 
   for _ in 0..300 { first = replace(edit second, first.join(second)) }
   expect second.route().size == 3 and second.advance() is none
+}
+
+fn gaps_in(position: Position) -> Links { Links.find(position, :black, Limits { carrier: 2 }) }
+
+fn gap_from(gaps: Links, stone: Int) -> Connection {
+  gaps.between(stone, stone + 4) else panic("it's a gap")
+}
+
+// Widens a connection along a row by a gap at each end, and fills the gaps that it had. Each side
+// of the result passes over those, and so does its middle.
+fn widened(take held: Connection, finds_middle: Bool) -> Connection {
+  ((low, high), gaps) = (held.ends(), gaps_in(held.position))
+  var left = gap_from(gaps, low - 4).join(held), right = held.join(gap_from(gaps, high))
+  for cell in held.carrier() {
+    held.play(cell)
+    left.play(cell)
+    right.play(cell)
+  }
+
+  if finds_middle {
+    held = gaps_in(held.position).between(low, high) else panic("it's a chain")
+  }
+
+  left.join(held).join(right)
+}
+
+test "a connection is widened to the end of a long row, with a new middle each time" {
+  set_time_limit(120s)
+  var held = gap_from(gaps_in(samples.row_of_gaps(120, width: 3)), 240)
+  for _ in 0..53 { held = widened(held, finds_middle: true) }
+  expect held.is_firm() and held.ends() == (28, 456) and held.carrier() == [29, 30, 453, 454]
+  for _ in 53..59 { held = widened(held, finds_middle: true) }
+  expect held.is_firm() and held.ends() == (4, 480) and held.carrier() == [5, 6, 477, 478]
+  expect held.route().size == 239
+  expect held.answer(5) == 6
+  expect held.advance() is 477 | 478
+  expect held.advance() is none
 }
 
 // What a join should give, worked out from what a caller can see.
