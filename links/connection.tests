@@ -186,6 +186,17 @@ test "a connection is widened to the end of a long row, with a new middle each t
   expect held.advance() is none
 }
 
+test "so is one that's its own middle" {
+  set_time_limit(60s)
+  var held = gap_from(gaps_in(samples.row_of_gaps(60, width: 3)), 120)
+  for _ in 0..29 { held = widened(held, finds_middle: false) }
+  expect held.is_firm() and held.ends() == (4, 240) and held.carrier() == [5, 6, 237, 238]
+  expect held.route().size == 119
+  expect held.advance() is 5 | 6
+  expect held.advance() is 237 | 238
+  expect held.advance() is none
+}
+
 // What a join should give, worked out from what a caller can see.
 fn expected_refusal(a: Connection, b: Connection) -> CannotJoin? {
   if a.position != b.position { return :different_positions }
