@@ -278,3 +278,40 @@ test "any pair is joined or refused by the rules, between moves, and ends as a c
     all.push(joined)
   }
 }
+
+// The gaps of a row, most of which are filled.
+fn gaps_to_wander(edit rng: Rng) -> List<Connection> {
+  gaps = gaps_in(samples.row_of_gaps(12, width: 3))
+  var all = List.filled_by(12, at => gap_from(gaps, 4 * at))
+  for cell in all.filter(_ => rng.chance(0.7)).flat_map(gap => gap.carrier()) {
+    for edit gap in all { gap.play(cell) }
+  }
+
+  all
+}
+
+// A call takes time in step with the touches and keys on one way through the link. Each join here
+// builds on the latest ones, so anything that a join lets pile up would soon pass any bound.
+test "no run of joins makes a connection longer than its map accounts for" (seed: u64) {
+  var rng = random.new(seed)
+  found = if rng.chance(0.5) {
+    gaps_to_wander(edit rng)
+  } else {
+    some_connections(edit rng, samples.small_position(edit rng, 9))
+  }
+
+  var all = copy found
+  for _ in 0..300 {
+    if rng.chance(0.02) { make_a_move(edit rng, edit all) }
+    latest = all[all.size - 1 - rng.below(min(3, all.size))]
+    partners = all.filter(other => expected_refusal(latest, other) is none)
+    partner = rng.choice(partners) else continue
+    joined = latest.join(partner)
+    most = 12 * joined.position.board.spot_count()
+    expect joined.link.length <= most and joined.link.moves <= most
+    expect joined.carrier() == (latest.carrier() + partner.carrier()).sorted()
+    if rng.chance(0.1) { play_out(edit rng, joined) }
+    all.push(joined)
+    if all.size > found.size + 10 { _ = all.remove(found.size) }
+  }
+}
