@@ -1,7 +1,7 @@
 # Notes
 
 ## Open questions about the spec
-- Is it right to refuse to join two firm connections whose carriers share a cell? The ticket gives no such reason, but one intrusion there could need two replies, which would break rules 1 and 3. So they're refused with a reason of their own, which comes after all the others.
+- May a connection's route change if it was joined back and forth over stones that never were gaps? The ticket only frees the route after filled gaps, but rule 13 needs the loops cut out of both, so it may. That only starts once a connection's way, loops included, is over twice the size of the map. Its carrier and replies are kept, but in a race its advances may then come in another order.
 
 ## Rules that must always hold
 1. If I follow the supplied replies, nobody can cut my proven connection, and it ends as a real chain of my stones.
@@ -15,6 +15,8 @@
 9. Running out of work, or trimming the lists, may leave a result or a grade unknown, but never makes it wrong.
 10. Joining leaves both of the connections that I gave as they were, whether or not it's refused.
 11. Which way round each connection runs, and which I give first, never changes whether they're joined, or the carrier that I get.
+12. However two connections came about, joining them gives a connection or one of the listed refusals, and never stops my program.
+13. Joining again and again never makes a connection slower to join, advance or route than the size of the map accounts for.
 
 ## Other rules
 - A border may be given twice or in either order, and one from a cell to itself is ignored. A border or a shore that names a cell off the map is refused.
@@ -25,6 +27,7 @@
 - `advance` keeps to the connection's own route, so it may supply a move even if other stones have already joined the ends.
 - On a flat map, `advance` fills that route from its start, and a firm connection keeps its other branches.
 - For a join, two maps are the same if they have the same cells, borders and shores, however each was made.
+- Two connections whose carriers share an empty cell are refused, with that reason after all the others.
 - A cell that two connections both relied on no longer stops a join once their player has filled it.
 - A connection from a spot to itself has that one end, which is also its other end. So it can be joined to any connection that ends there.
 - The 1,024 bits of a mask count as a limit, so two winning cells that share a bit may not be reported as a win.

@@ -18,6 +18,9 @@ pub type Connection {
   pub readonly position: Position,
   pub readonly player: Player,
   link: Frozen<Link>,
+
+  // How long the link was when it was found, or last straightened. A join keeps the greater one.
+  plain_length: Size,
 }
   claim stands(@link, @position, @player)
   claim @position.owner(@link.start) == @player and @position.owner(@link.end) == @player
@@ -37,7 +40,7 @@ pub fn of_link(take link: Frozen<Link>, take position: Position, player: Player)
   proved require stands(link, position, player)
   proved require position.owner(link.start) == player and position.owner(link.end) == player
 
-  Connection { position, player, link }
+  Connection { position, player, plain_length: link.length, link }
 }
 
 // The most stones that the player may need to finish it, by making the supplied moves against any
@@ -60,7 +63,8 @@ pub spec fn survives_in(connection: Connection, position: Position) -> Bool {
 pub fn moved_to(connection: Connection, take position: Position) -> Connection {
   proved require survives_in(connection, position)
 
-  Connection { position, player: connection.player, link: connection.link }
+  Connection { player, link, plain_length, .. } = connection
+  Connection { position, player, link, plain_length }
 }
 
 pub fn Connection.ends(self) -> (Spot, Spot) { (@link.start, @link.end) }
