@@ -104,6 +104,24 @@ test "it can still be won, and is a draw with no work once both are cut off" {
   expect_right(drawn, blocked, to_move)
 }
 
+test "a plan for a draw joins its shores when the opponent lets it, and otherwise plays on" {
+  board =
+    Board.new(5, [(3, 4)], Shores { first: [3], second: [4] }, Shores { first: [], second: [] })
+  solution = Solution.of(samples.with_stones(board, [3], []), :white)
+  expect solution.outcome == :draw and solution.move == 4
+
+  var spared = plan_of(solution, :black), blocked = plan_of(solution, :black)
+  spared.tell(0)
+  expect spared.play() == 4
+  expect spared.is_over() and spared.position.has_joined(:black)
+
+  blocked.tell(4)
+  expect blocked.play() == 0
+  blocked.tell(1)
+  expect blocked.play() == 2
+  expect blocked.is_over() and not blocked.position.has_joined(:black)
+}
+
 test "a race between two firm connections is settled" {
   position = samples.with_stones(samples.grid(4, has_diagonals: true), [9, 11, 13], [4, 15])
   analysis = Analysis.of(position, :white)
