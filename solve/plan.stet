@@ -66,6 +66,11 @@ pub fn Plan.play(edit self) -> Cell fails WrongTime {
   claim succeeds == (old self).is_turn_of(@player)
   claim if fails { identical(self, old self) } else { @follows(old self, result) }
 
+  // A plan for a draw never passes up a move that joins its shores.
+  claim if succeeds and not @wins and (old @position).can_join(@player, 1) {
+    @position.can_join(@player, 0)
+  }
+
   @check_turn(@player)
   (move, rest) = strategies.advance(@strategy, edit @position)
   @strategy = rest

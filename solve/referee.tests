@@ -1,6 +1,6 @@
 // Plays plans out, on a position of its own.
 import random { Rng }
-import ../game/board { Player }
+import ../game/board { Cell, Player }
 import ../game/position { Position }
 import ./plan { Plan }
 
@@ -10,7 +10,7 @@ pub fn is_over(game: Position) -> Bool {
 
 // Says whether the plan does what it promises against every defense.
 pub fn meets_every_defense(take plan: Plan, take game: Position, to_move: Player) -> Bool {
-  if to_move == plan.player and not is_over(game) { game.place(plan.player, plan.play()) }
+  if to_move == plan.player and not is_over(game) { take_turn(edit plan, edit game) }
   if is_over(game) { return has_kept_promise(plan, game) }
   for cell in game.free_cells() {
     var told = copy plan, next = copy game
@@ -27,7 +27,7 @@ pub fn meets_drawn_defense(edit rng: Rng, take plan: Plan) -> Bool {
   var game = copy plan.position
   while not is_over(game) {
     if plan.to_move == plan.player {
-      game.place(plan.player, plan.play())
+      take_turn(edit plan, edit game)
       continue
     }
 
@@ -39,6 +39,23 @@ pub fn meets_drawn_defense(edit rng: Rng, take plan: Plan) -> Bool {
   }
 
   has_kept_promise(plan, game)
+}
+
+// If one stone would join the shores of a plan for a draw, it has to play the lowest that does.
+fn take_turn(edit plan: Plan, edit game: Position) {
+  player = plan.player
+  move = plan.play()
+  if not plan.wins {
+    win = game.free_cells().first_where(cell => with_stone(game, player, cell).has_joined(player))
+    expect move == (win else move)
+  }
+
+  game.place(player, move)
+}
+
+pub fn with_stone(take game: Position, player: Player, cell: Cell) -> Position {
+  game.place(player, cell)
+  game
 }
 
 fn has_kept_promise(plan: Plan, game: Position) -> Bool {
