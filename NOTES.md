@@ -17,6 +17,7 @@
 11. Which way round each connection runs, and which I give first, never changes whether they're joined, or the carrier that I get.
 12. However two connections came about, joining them gives a connection or one of the listed refusals, and never stops my program.
 13. Joining again and again never makes a connection slower to join, advance or route than the size of the map accounts for.
+14. A plan for a draw never passes up a move that joins its shores at once, and still never loses.
 
 ## Other rules
 - A border may be given twice or in either order, and one from a cell to itself is ignored. A border or a shore that names a cell off the map is refused.

@@ -1,6 +1,7 @@
 // A strategy that's tied to one game, and keeps track of whose turn it is.
 import ../game/board { Cell, Player }
-import ../game/position { IllegalMove, Position, check_free }
+import ../game/nearer { nearer_cell }
+import ../game/position as positions { IllegalMove, Position, check_free }
 import ../links/link { is_nothing }
 import ./strategy as strategies { Strategy }
 
@@ -26,7 +27,7 @@ pub type Plan {
   strategy: Frozen<Strategy>,
 }
   claim @strategy.player == @player and (@strategy.wins or not @wins)
-  claim can_follow(@strategy, @position, @to_move)
+  claim can_follow(@strategy, @position, @to_move) or @position.can_join(@player, 0)
   claim strategies.is_safe(@position, @player, @wins)
 
 pub spec fn can_follow(strategy: Strategy, position: Position, to_move: Player) -> Bool {
@@ -72,6 +73,15 @@ pub fn Plan.play(edit self) -> Cell fails WrongTime {
   }
 
   @check_turn(@player)
+  if not @wins and @position.stones_needed(@player) == 1 {
+    // This ends the game, so it doesn't matter that the strategy had another move.
+    last = nearer_cell(@position, @player)
+    @position.place(@player, last) catch _ { panic("the cell is free") }
+    @to_move = @player.opponent()
+    proof positions.one_move(old @position, @position, @player, last)
+    return last
+  }
+
   (move, rest) = strategies.advance(@strategy, edit @position)
   @strategy = rest
   @to_move = @player.opponent()
