@@ -122,6 +122,16 @@ test "a plan for a draw joins its shores when the opponent lets it, and otherwis
   expect blocked.is_over() and not blocked.position.has_joined(:black)
 }
 
+test "in a lost position, the move is in the winner's way" {
+  board = Board.hex(5, 5)
+  last_gap = Solution.of(samples.with_stones(board, [3, 8, 9, 12, 21], [0, 17]), :white)
+  expect last_gap.outcome == :win(:black) and last_gap.move == 16
+  opening = Solution.of(samples.with_stones(board, [12], []), :white)
+  expect opening.outcome == :win(:black) and opening.move == 2
+  two_ways = Solution.of(samples.with_stones(board, [0], [10, 11, 12, 13]), :black)
+  expect two_ways.outcome == :win(:white) and two_ways.move == 9
+}
+
 test "a race between two firm connections is settled" {
   position = samples.with_stones(samples.grid(4, has_diagonals: true), [9, 11, 13], [4, 15])
   analysis = Analysis.of(position, :white)
