@@ -1,6 +1,7 @@
 // Settles a position: by the analysis if it can, and otherwise by searching the game tree.
 import ../analysis { Analysis }
 import ../game/board { Cell, Player }
+import ../game/nearer { brings_nearer }
 import ../game/position { Position }
 import ../links/connection { Connection }
 import ../search/limits { Limits }
@@ -38,6 +39,11 @@ pub fn Solution.of(position: Position, to_move: Player, limits: Limits = Limits 
   claim if result.move is some(cell) { position.is_free(cell) }
   claim if result.move is not none and result.plan(to_move) is some(plan) {
     result.move == first_move(plan)
+  }
+
+  // A loser's move takes a cell that would have brought the winner nearer.
+  claim if result.outcome == :win(to_move.opponent()) and result.move is some(cell) {
+    brings_nearer(position, to_move.opponent(), cell)
   }
 
   // It's never behind the analysis.

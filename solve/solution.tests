@@ -16,6 +16,12 @@ fn outcome_of(winner: Player?) -> Outcome {
   if winner is some(player) { :win(player) } else { :draw }
 }
 
+fn lowest_block(position: Position, winner: Player) -> Cell? {
+  needed = position.stones_needed(winner)
+  position.free_cells()
+    .first_where(cell => referee.with_stone(position, winner, cell).stones_needed(winner) != needed)
+}
+
 // Checks all that the solution says against trying every move.
 fn expect_right(solution: Solution, position: Position, to_move: Player) {
   var slow = Model.new()
@@ -25,6 +31,9 @@ fn expect_right(solution: Solution, position: Position, to_move: Player) {
   if solution.move is some(move) {
     after = slow.winner_after(position, to_move, move)
     expect solution.outcome == :unknown or after == winner
+    if solution.outcome == :win(to_move.opponent()) {
+      expect move == lowest_block(position, to_move.opponent())
+    }
   }
 
   for player in Player.all {
