@@ -89,7 +89,7 @@ fn main() {
 
 | Call | What it does |
 |-|-|
-| `Solution.of(position, to_move)` | Gives the `outcome`: `:win(player)`, `:draw` if neither can force a win, or `:unknown` if the work ran out. `move` is for the player to move, unless the game is over or the board is full. It keeps their win or draw, and if the outcome is unknown, it wasn't proved to lose. |
+| `Solution.of(position, to_move)` | Gives the `outcome`: `:win(player)`, `:draw` if neither can force a win, or `:unknown` if the work ran out. `move` is for the player to move, unless the game is over or the board is full. It keeps their win or draw, and if the outcome is unknown, it wasn't proved to lose. If they lose, it's the lowest empty cell on which a stone of the winner's would lower `stones_needed(winner)`. |
 | `plan(player)` | Gives a `Plan` to the winner, or to each player in a draw. It has its own `position` and `to_move`. A plan for a draw never loses. If one stone would join its shores, it plays the lowest cell that does, but it doesn't look for a longer win. |
 | `tell(cell)` | Tells a plan of the opponent's move. |
 | `play()` | Plays and returns the plan's own move. |
@@ -176,7 +176,7 @@ These hold on every map and under any limits, `work` included. Unless a rule say
 - links/ checks that the search, however it's trimmed, made no false link.
 - game/peeling.stet checks, when a board is made and called flat, that the players can't both join their shores on it.
 - solve/ checks that a strategy fits the position that it's offered for, and in a race, that the cells that it relies on keep the opponent behind.
-- game/nearer.stet checks that the cell that it picks brings a player a stone nearer to joining. By that check, a plan for a draw never passes up a move that joins its shores.
+- game/nearer.stet checks that the cell that it picks brings a player a stone nearer to joining. By that check, a plan for a draw never passes up a move that joins its shores, and in a lost position, the solve's move takes a cell that would have brought the winner nearer.
 
 **Only tested:**
 - That no check has to panic, and that the searches don't panic themselves. Every link that's kept is put through the check on generated maps, including ones whose cells share bits. `stet run slow/large_maps.stet` tries huge and crowded maps.
@@ -189,7 +189,7 @@ These hold on every map and under any limits, `work` included. Unless a rule say
 - That no run of joins makes a connection longer than its map accounts for. That's tried on drawn runs, and is what keeps `join`, `route` and `advance` quick.
 - That making a board ends, that every flat map is called flat, and that `Board.hex` has the shape of Hex. `is_flat` is compared with a slow model that uses another method.
 - That a solve or a grading ends, and settles a position when it has enough work, or with none if the game is finished or both players are cut off. The proofs would still hold if it knew no more than the analysis. Outcomes, moves and grades are compared with trying every move, and plans are played against every defense.
-- That a plan for a draw takes the lowest of its winning cells, which is compared with trying each one.
+- That a plan for a draw takes the lowest of its winning cells, and a lost position's move is the lowest in the winner's way. Both are compared with trying each cell.
 - That the move of an unknown solve is among the defenses, and that a grading leaves work for the easy moves.
 - That `work` bounds the time, of a solve and a grading too, which test/work.sh measures on drawn maps and limits, and that on small maps more of it never loses a proof.
 - How time and memory grow with the map, by test/growth.stet.

@@ -1,7 +1,7 @@
 // Settles a position: by the analysis if it can, and otherwise by searching the game tree.
 import ../analysis { Analysis }
 import ../game/board { Cell, Player }
-import ../game/nearer { brings_nearer }
+import ../game/nearer { brings_nearer, nearer_cell }
 import ../game/position { Position }
 import ../links/connection { Connection }
 import ../search/limits { Limits }
@@ -17,7 +17,8 @@ pub type Solution {
   pub readonly outcome: Outcome,
 
   // For the player to move, unless the game is over or the board is full. It keeps their win or
-  // their draw. If the outcome is unknown, it wasn't proved to lose.
+  // their draw, and if they lose, it's in the winner's way. If the outcome is unknown, it wasn't
+  // proved to lose.
   pub readonly move: Cell?,
   plans: List<Plan>,
 }
@@ -61,7 +62,7 @@ pub fn Solution.of(position: Position, to_move: Player, limits: Limits = Limits 
     :win(strategy) => {
       plan = checked_plan(strategy, position, to_move, strategy.player)
       if not plan.wins { panic("a win has a winning strategy") }
-      Solution { outcome: :win(plan.player), move: position.free_cells().first(), plans: [plan] }
+      Solution { outcome: :win(plan.player), move: none, plans: [plan] }
     }
     :draw(own, other) => Solution {
       outcome: :draw,
@@ -77,8 +78,14 @@ pub fn Solution.of(position: Position, to_move: Player, limits: Limits = Limits 
     }
   }
 
-  if solution.plan(to_move) is some(plan) { solution.move = first_move(plan) }
-  if is_finished(position) { solution.move = none }
+  if is_finished(position) {
+    solution.move = none
+  } else if solution.plan(to_move) is some(plan) {
+    solution.move = first_move(plan)
+  } else if solution.outcome is :win(winner) {
+    solution.move = nearer_cell(position, winner)
+  }
+
   solution
 }
 
