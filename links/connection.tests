@@ -241,13 +241,21 @@ fn make_a_move(edit rng: Rng, edit all: [Connection]) {
   }
 }
 
+// On a flat map, a firm connection's move is the first empty cell on its route.
+fn checked_advance(edit connection: Connection) -> Cell? {
+  gap = connection.route().first_where(spot => connection.position.is_free(spot))
+  move = connection.advance()
+  if connection.position.board.is_flat { expect move == gap }
+  move
+}
+
 // Plays at random until the connection is a chain.
 fn play_out(edit rng: Rng, take connection: Connection) {
   (start, end) = connection.ends()
   while rng.choice(connection.position.free_cells()) is some(cell) {
-    match rng.below(6) {
+    match rng.below(7) {
       0 => connection.play(cell)
-      1 => if connection.advance() is none { break }
+      1 | 2 => if checked_advance(edit connection) is none { break }
       else => _ = connection.answer(cell)
     }
   }
@@ -313,5 +321,62 @@ test "no run of joins makes a connection longer than its map accounts for" (seed
     if rng.chance(0.1) { play_out(edit rng, joined) }
     all.push(joined)
     if all.size > found.size + 10 { _ = all.remove(found.size) }
+  }
+}
+
+// Hex has links with many branches, and joins whose routes cut off their loops.
+test "advances keep to the route, however intrusions change it" (seed: u64) {
+  var rng = random.new(seed), position = Position.new(Board.hex(6, 6))
+  for cell in rng.sample(position.free_cells(), 10) { position.place(:black, cell) }
+  search = Links.find(position, :black, Limits { carrier: 8 })
+  stones = List.filled_by(40, spot => spot).filter(spot => position.owner(spot) == :black)
+  var held = search.between(stones[0], stones[0]) else panic("a stone is linked to itself")
+  for _ in 0..30 {
+    next = search.between(held.ends().1, stones[rng.below(stones.size)]) else continue
+    held = (if rng.chance(0.7) { held.join(next) } else { next.join(held) }) catch _ { continue }
+  }
+
+  for _ in 0..5 { advance_between_intrusions(edit rng, held) }
+}
+
+// Each gap has two lanes, which are a cell each, or a cell and then a bridge. The row sometimes
+// turns back to an earlier stone, so that its route leaves out the gaps of that loop.
+test "they do along a winding row too" (seed: u64) {
+  var rng = random.new(seed), borders = List<(Int, Int)>()
+  var stones: List<Int> = [0], way: List<Int> = [0]
+  for base in 0..30 * 7 by 7 {
+    turns_back = way.size > 5 and rng.chance(0.1)
+    if turns_back { way.truncate(way.size - 4) } else { way.push(base + 7) }
+    (start, end, is_wide) = (stones[stones.size - 1], way[way.size - 1], rng.chance(0.5))
+    stones.push(end)
+    for key in [base + 1, base + 4] {
+      borders.push((start, key))
+      if not is_wide { borders.push((key, end)) }
+      if is_wide {
+        borders.extend([(key, key + 1), (key, key + 2), (key + 1, end), (key + 2, end)])
+      }
+    }
+  }
+
+  no_shores = Shores { first: [], second: [] }
+  board = Board.new(30 * 7 + 1, borders, no_shores, no_shores)
+  search =
+    Links.find(samples.with_stones(board, Set.of(stones).keys(), []), :black, Limits { carrier: 6 })
+  gaps =
+    List.filled_by(30, at => search.between(stones[at], stones[at + 1]) else panic("it's a gap"))
+  var row = copy gaps[0]
+  for gap in gaps[1..] {
+    row = if rng.chance(0.8) { row.join(gap) } else { gap.join(row) }
+  }
+
+  expect board.is_flat
+  advance_between_intrusions(edit rng, row)
+}
+
+fn advance_between_intrusions(edit rng: Rng, take connection: Connection) {
+  while checked_advance(edit connection) is not none {
+    for _ in 0..rng.below(3) {
+      if rng.choice(connection.carrier()) is some(cell) { _ = connection.answer(cell) }
+    }
   }
 }
