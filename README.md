@@ -64,7 +64,7 @@ A pair that can't be joined fails with a `CannotJoin`, which can be printed. It'
 | `:not_firm` | One of them has a weak cell. |
 | `:overlap(cell)` | That cell is in both carriers, so one intrusion could need two replies. |
 
-A join does no search and takes no limits. It compares and copies the position, so its time grows in step with the map: about 0.1 ms for 24,000 cells. Each part keeps bit sets that are up to as wide as the map. Finding a row of 8,000 gaps, joining them and answering every intrusion takes 3 s and 190 MB.
+A join does no search and takes no limits. It compares and copies the position, so its time grows in step with the map: about 0.1 ms for 24,000 cells. Each part keeps bit sets that are up to as wide as the map. Finding a row of 8,000 gaps, joining them and answering every intrusion takes 3 s and 200 MB. Finishing a row by advances takes about as long as by answers, since a connection keeps its route between them. An answer that changes which stones the route passes has the next advance work it out again.
 
 Connections may run over the same stones, so once in a while a join also cuts the loops out of the parts that have no empty cell left. That may change the route, but not the carrier or the replies. It keeps the cost of every call within a bound that's set by the map, however many joins lie behind a connection: after 2,000 rounds that each tripled one, on 16,000 cells, no call took over 0.15 s. A connection that goes along the same chain between each two of its open gaps still takes time for each of those passes.
 
@@ -185,7 +185,7 @@ These hold on every map and under any limits, `work` included. Unless a rule say
 - That a win that the search finds is reported, which depends on the link that it chooses to return. That includes the win with two winning cells.
 - That no more moves are counted than a connection may need, which is compared with playing out every defense.
 - That `join` ends without a panic, that its carrier is listed in rising order, and that it takes two maps as the same however their borders were listed.
-- That a long row of joins doesn't overflow the stack, and answers intrusions quickly, by test/long_row.stet.
+- That a long row of joins doesn't overflow the stack, and answers intrusions quickly, by test/long_row.stet. That finishing one by advances keeps in step with that, by test/finishing.stet, and that on a flat map each advance is the first empty cell on the route.
 - That no run of joins makes a connection longer than its map accounts for. That's tried on drawn runs, and is what keeps `join`, `route` and `advance` quick.
 - That making a board ends, that every flat map is called flat, and that `Board.hex` has the shape of Hex. `is_flat` is compared with a slow model that uses another method.
 - That a solve or a grading ends, and settles a position when it has enough work, or with none if the game is finished or both players are cut off. The proofs would still hold if it knew no more than the analysis. Outcomes, moves and grades are compared with trying every move, and plans are played against every defense.

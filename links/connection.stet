@@ -2,6 +2,7 @@
 import ../game/board { Cell, Player, Spot, is_path }
 import ../game/position { IllegalMove, Position, Way, is_way }
 import ./link as links { Link, is_on }
+import ./trail { Trail }
 
 part joining
 
@@ -21,7 +22,9 @@ pub type Connection {
 
   // How long the link was when it was found, or last straightened. A join keeps the greater one.
   plain_length: Size,
+  trail: Trail? = none,
 }
+  claim if @trail is some(kept) { is_on(kept.link, @position.board) }
   claim stands(@link, @position, @player)
   claim @position.owner(@link.start) == @player and @position.owner(@link.end) == @player
 
@@ -189,9 +192,15 @@ pub fn Connection.advance(edit self) -> Cell? {
     }
   }
 
+  if edit @trail is some(kept) and kept.next_gap(@link, @position) is some(gap) {
+    return play_if_free(edit @position, @player, gap)
+  }
+
+  @trail = none
   route = @route()
-  gap = try route.find_where(spot => @position.is_free(spot))
-  play_if_free(edit @position, @player, route[gap])
+  gap = route[try route.find_where(spot => @position.is_free(spot))]
+  @trail = Trail.new(@link, route)
+  play_if_free(edit @position, @player, gap)
 }
 
 // Places a stone of the player's own choosing, which never harms the connection.
