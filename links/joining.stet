@@ -94,7 +94,9 @@ fn straightened(link: Frozen<Link>, position: Position, player: Player) -> Froze
   decreases link.length
 
   if link.carrier.is_empty() {
-    return balanced.along(links.route(link, proof_only(position.board.value)))
+    // One that's such a chain already may be shared by many parts, so it isn't copied.
+    chain = links.route(link, proof_only(position.board.value))
+    return if link.moves == 0 and link.length < chain.size { link } else { balanced.along(chain) }
   }
 
   (near, far) = links.halves(link) else return link
