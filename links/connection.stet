@@ -22,7 +22,7 @@ pub type Connection {
 
   // How long the link was when it was found, or last straightened. A join keeps the greater one.
   plain_length: Size,
-  trail: Trail? = none,
+  trail: Trail? = none,  // The route as the last advance left it.
 }
   claim if @trail is some(kept) { is_on(kept.link, @position.board) }
   claim stands(@link, @position, @player)
@@ -192,15 +192,22 @@ pub fn Connection.advance(edit self) -> Cell? {
     }
   }
 
-  if edit @trail is some(kept) and kept.next_gap(@link, @position) is some(gap) {
-    return play_if_free(edit @position, @player, gap)
-  }
+  gap = try @next_gap()
+  play_if_free(edit @position, @player, gap)
+}
 
+// The first empty cell on its route, which is only worked out afresh if the trail can't tell.
+fn Connection.next_gap(edit self) -> Cell? {
+  claim identical(@link, old @link) and identical(@position, old @position)
+  claim @player == old @player
+  claim if result is some(gap) { @relies_on(gap) } else { @is_complete() }
+
+  if edit @trail is some(kept) and kept.next_gap(@link, @position) is some(gap) { return gap }
   @trail = none
   route = @route()
   gap = route[try route.find_where(spot => @position.is_free(spot))]
   @trail = Trail.new(@link, route)
-  play_if_free(edit @position, @player, gap)
+  gap
 }
 
 // Places a stone of the player's own choosing, which never harms the connection.
