@@ -2,6 +2,7 @@
 
 ## Open questions about the spec
 - May a connection's route change if it was joined back and forth over stones that never were gaps? The ticket only frees the route after filled gaps, but rule 13 needs the loops cut out of both, so it may. That only starts once a connection's way, loops included, is over twice the size of the map. Its carrier and replies are kept, but in a race its advances may then come in another order.
+- How much time does the size of the map account for, in rule 13? It's taken as up to a few passes over the map for each gap that's still open, as a connection that the search finds may need. So one that goes 120 times along a chain of 3,000 stones, with open gaps between the passes, takes 0.1 s to route.
 
 ## Rules that must always hold
 1. If I follow the supplied replies, nobody can cut my proven connection, and it ends as a real chain of my stones.

@@ -1,4 +1,5 @@
 # Reviews
+Each describes the package as it was then. The three bugs below have since been fixed, and so have the plan that passes up a win and the move that puts up no fight.
 
 ## 2027-01-08, after joining was added
 No wrong answer and no panic was found. Two things take minutes where seconds would do.
