@@ -1,6 +1,6 @@
 // Finds a move that brings a player nearer to joining their shores.
 import ./board { Cell, Player, Spot }
-import ./position as positions { Position }
+import ./position { Position }
 
 // With a stone on this empty cell, the player would need one fewer to join their shores.
 pub spec fn brings_nearer(position: Position, player: Player, cell: Int) -> Bool {
@@ -33,8 +33,6 @@ pub fn nearer_cell(position: Position, player: Player) -> Cell {
   if next.stones_needed(player) != needed - 1 { panic("the cell is on a shortest way") }
   prove every after: Position {
     if after.follows(position, player, cell) { identical(after, next) }
-  } by {
-    positions.same_stones(after, next)
   }
 
   cell

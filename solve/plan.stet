@@ -1,7 +1,7 @@
 // A strategy that's tied to one game, and keeps track of whose turn it is.
 import ../game/board { Cell, Player }
 import ../game/nearer { nearer_cell }
-import ../game/position as positions { IllegalMove, Position, check_free }
+import ../game/position { IllegalMove, Position, check_free }
 import ../links/link { is_nothing }
 import ./strategy as strategies { Strategy }
 
@@ -78,7 +78,6 @@ pub fn Plan.play(edit self) -> Cell fails WrongTime {
     last = nearer_cell(@position, @player)
     @position.place(@player, last) catch _ { panic("the cell is free") }
     @to_move = @player.opponent()
-    proof positions.one_move(old @position, @position, @player, last)
     return last
   }
 
