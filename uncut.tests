@@ -97,3 +97,94 @@ test "a caller can join connections, and match on and print a refusal" {
   expect "{CannotJoin.wrong_ends}" == "the connections don't have exactly one end in common"
   expect "{CannotJoin.overlap(7)}" == "both connections rely on cell 7"
 }
+
+fn found(links: Links, start: Int, end: Int) -> Connection {
+  links.between(start, end) else panic("the search finds it")
+}
+
+test "a joined connection that has advanced can be joined again, from its far end" {
+  gaps = Links.find(samples.row_of_gaps(3, width: 3), :black, Limits { carrier: 2 })
+  var advanced = found(gaps, 0, 4).join(found(gaps, 4, 8)), last = found(gaps, 8, 12)
+  expect advanced.advance() == 2
+  last.play(2)
+
+  var row = last.join(advanced)
+  expect row.carrier() == [1, 5, 6, 9, 10] and row.route() == [12, 10, 8, 6, 4, 2, 0]
+  expect row.advance() == 10
+  expect row.answer(6) == 5
+  expect row.advance() is none
+}
+
+test "a firm connection from shore to shore may still lose a race" {
+  borders = [(0, 1), (0, 2), (1, 3), (2, 3), (3, 4), (3, 5), (4, 6), (5, 6)]
+  (black, white) = (Shores { first: [0], second: [6] }, Shores { first: [7], second: [7] })
+  position = samples.with_stones(Board.new(8, borders, black, white), [0, 3, 6], [])
+  ((first, second), links) = (position.board.shores(:black), Links.find(position, :black))
+  var across = found(links, first, 3).join(found(links, 3, second))
+  expect across.is_firm() and across.carrier() == [1, 2, 4, 5]
+  expect across.answer(7) is none
+  expect Analysis.of(position, :white).winner == :white
+
+  (analysis, solution) = (Analysis.of(position, :black), Solution.of(position, :black))
+  expect analysis.winner is none and analysis.defenses == [7]
+  expect solution.outcome == :win(:black) and solution.move == 7
+}
+
+test "a group that's chained to a shore is the middle of a series only if a shore may be" {
+  var position = samples.with_stones(Board.hex(9, 9), [13, 22, 31, 33, 40, 47], [])
+  unchained = found(Links.find(position, :black), 47, 33)
+
+  position.place(:black, 4)
+  links = Links.find(position, :black)
+  expect links.between(47, 33) is none
+
+  at_shores = found(Links.find(position, :black, Limits { joins_at_shores: true }), 47, 33)
+  joined = found(links, 47, 40).join(found(links, 40, 33))
+  for bridges in [unchained, at_shores, joined] {
+    expect bridges.is_firm() and bridges.carrier() == [32, 39, 41, 48]
+  }
+}
+
+// Whoever takes cell 4 joins their shores.
+fn open_center() -> Position { samples.with_stones(Board.hex(3, 3), [1, 7], [3, 5]) }
+
+test "with more borders than total_links, the analysis misses a win in one that a solve finds" {
+  limits = Limits { total_links: 0 }
+  expect Analysis.of(open_center(), :black, limits).winner is none
+
+  solution = Solution.of(open_center(), :black, limits)
+  expect solution.outcome == :win(:black) and solution.move == 4
+  expect grade_moves(open_center(), :black, limits).map(move => (move.cell, move.grade))
+    == [(0, :loss), (2, :loss), (4, :win), (6, :loss), (8, :loss)]
+}
+
+test "the analysis misses two winning cells that share a bit, and a solve finds the win" {
+  black = Shores { first: [0, 1024], second: [0, 1024] }
+  position = Position.new(Board.new(1025, [], black, Shores { first: [], second: [] }))
+  (analysis, solution) = (Analysis.of(position, :white), Solution.of(position, :white))
+  expect analysis.winner is none and analysis.defenses == [0]
+  expect solution.outcome == :win(:black) and solution.move == 0
+}
+
+fn refusal_of<E: Shown>(call: fn() fails E) -> Text {
+  call() catch reason { return "{reason}" }
+  "it wasn't refused"
+}
+
+test "a refused map, stone, intrusion or turn prints its reason" {
+  nowhere = Shores { first: [], second: [] }
+  expect refusal_of(() => { _ = Board.new(2, [(0, 2)], nowhere, nowhere) })
+    == "the map has no cell 2"
+
+  var position = open_center()
+  expect refusal_of(() => position.place(:black, 9)) == "the map has no cell 9"
+  expect refusal_of(() => position.place(:black, 1)) == "cell 1 is taken"
+
+  var across = Links.find(position, :black).across() else panic("it's a threat")
+  expect refusal_of(() => { _ = across.answer(4) }) == "the connection has no reply to cell 4"
+
+  var plan = Solution.of(position, :black).plan(:black) else panic("a win comes with a plan")
+  expect refusal_of(() => plan.tell(0)) == "it's the other player's turn"
+  expect plan.play() == 4
+  expect refusal_of(() => { _ = plan.play() }) == "the game is over"
+}
