@@ -1,6 +1,6 @@
 import random
 import ./game/board { Board, Shores }
-import ./game/samples
+import ./test/samples { no_shores }
 
 test "the center of a 5 by 5 Hex board wins" {
   analysis = Analysis.of(samples.with_stones(Board.hex(5, 5), [12], []), :white)
@@ -34,8 +34,7 @@ test "a connection that can't be cut isn't a win if the opponent gets across soo
 }
 
 test "nobody wins on a map with no cells" {
-  nowhere = Shores { first: [], second: [] }
-  analysis = Analysis.of(Position.new(Board.new(0, [], nowhere, nowhere)), :black)
+  analysis = Analysis.of(Position.new(Board.new(0, [], no_shores, no_shores)), :black)
   expect analysis.winner is none and analysis.defenses == []
 }
 

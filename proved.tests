@@ -1,6 +1,6 @@
 import random
 import ./game/board { Board }
-import ./game/samples
+import ./test/samples
 
 // The laws say nothing where no win is reported, so this also counts the wins. They're on maps that
 // are too large to solve by trying every move.

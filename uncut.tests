@@ -1,15 +1,12 @@
 import random
-import ./game/samples
+import ./test/samples { no_shores }
 
 test "once a game is proved won, its winner beats random intrusions" {
   var rng = random.new(each(1, 2, 3))
   side = each(7, 11, 14)
   var game = Position.new(Board.hex(side, side)), found = Analysis.of(game, :black)
   while found.winner is none {
-    for turn, cell in rng.sample(game.free_cells(), 2 * side) {
-      game.place(Player.all[turn % 2], cell)
-    }
-
+    game = samples.with_random_stones(edit rng, game, 2 * side)
     found = Analysis.of(game, :black)
   }
 
@@ -60,7 +57,7 @@ test "no two cells share a bit unless over 1,024 are empty" {
   empty_count = each(64 * (words - 1) + 1, 64 * words)
   for other in 64..empty_count by 64 {
     black = Shores { first: [0, other], second: [0, other] }
-    board = Board.new(empty_count, [], black, Shores { first: [], second: [] })
+    board = Board.new(empty_count, [], black, no_shores)
     expect Links.find(Position.new(board), :black).across()?.carrier() == [0, other]
   }
 }
@@ -160,7 +157,7 @@ test "with more borders than total_links, the analysis misses a win in one that 
 
 test "the analysis misses two winning cells that share a bit, and a solve finds the win" {
   black = Shores { first: [0, 1024], second: [0, 1024] }
-  position = Position.new(Board.new(1025, [], black, Shores { first: [], second: [] }))
+  position = Position.new(Board.new(1025, [], black, no_shores))
   (analysis, solution) = (Analysis.of(position, :white), Solution.of(position, :white))
   expect analysis.winner is none and analysis.defenses == [0]
   expect solution.outcome == :win(:black) and solution.move == 0
@@ -172,8 +169,7 @@ fn refusal_of<E: Shown>(call: fn() fails E) -> Text {
 }
 
 test "a refused map, stone, intrusion or turn prints its reason" {
-  nowhere = Shores { first: [], second: [] }
-  expect refusal_of(() => { _ = Board.new(2, [(0, 2)], nowhere, nowhere) })
+  expect refusal_of(() => { _ = Board.new(2, [(0, 2)], no_shores, no_shores) })
     == "the map has no cell 2"
 
   var position = open_center()

@@ -2,8 +2,7 @@
 import random { Rng }
 import tasks
 import uncut { Analysis, Board, Limits, Links, Player, Position, Shores, Solution, grade_moves }
-
-const no_shores = Shores { first: [], second: [] }
+import ../test/samples { map_of, no_shores, row_of_gaps, with_stones }
 
 fn main() {
   many_threats = Limits { threats: 100_000, branches: 64 }
@@ -115,25 +114,29 @@ type Shape = hex | row | long_row | clique | tangle | star | funnel | islands | 
 
 fn drawn_position(edit rng: Rng, shape: Shape) -> Position {
   match shape {
-    :hex => scattered(edit rng, Board.hex(12, rng.between(8, 40)))
+    :hex => partly_black(edit rng, Board.hex(12, rng.between(8, 40)))
     :row => row_of_gaps(rng.between(10, 50), rng.between(3, 9))
     :long_row => row_of_gaps(rng.between(200, 600), 2)
-    :clique => scattered(edit rng, clique(rng.between(30, 400)))
+    :clique => partly_black(edit rng, clique(rng.between(30, 400)))
     :tangle => {
       count = rng.between(40, 2000)
       borders = List.filled_by(3 * count, _ => (rng.below(count), rng.below(count)))
-      scattered(edit rng, map_of(count, borders))
+      partly_black(edit rng, map_of(count, borders, shore_size: 1))
     }
     :star => row_of_gaps(1, rng.between(5_000, 30_000))
-    :funnel => scattered(edit rng, map_of(20_000, List.filled_by(20_000, cell => (cell, 10))))
+    :funnel => {
+      borders = List.filled_by(20_000, cell => (cell, 10))
+      partly_black(edit rng, map_of(20_000, borders, shore_size: 1))
+    }
     :islands => padded(row_of_gaps(rng.between(10, 300), 2), lone_count: 100_000, tail: 0)
     :tails => padded(row_of_gaps(rng.between(2, 6), 3), lone_count: 0, tail: 20_000)
   }
 }
 
-fn scattered(edit rng: Rng, board: Board) -> Position {
-  stones = rng.sample(Position.new(board).free_cells(), rng.below(board.cell_count / 3))
-  with_stones(board, stones.map(cell => Int(cell)), [])
+// Black gets up to a third of the cells.
+fn partly_black(edit rng: Rng, board: Board) -> Position {
+  count = rng.below(board.cell_count / 3)
+  samples.with_random_stones(edit rng, Position.new(board), count, [:black])
 }
 
 // Puts so many lone stones of Black's before the position's cells, and gives each of Black's own
@@ -166,38 +169,10 @@ fn padded(position: Position, lone_count: Size, tail: Size) -> Position {
   with_stones(Board.new(cell_count, borders, black, no_shores), stones, [])
 }
 
-fn with_stones(board: Board, black: [Int], white: [Int]) -> Position {
-  var position = Position.new(board)
-  for cell in black { position.place(:black, cell) }
-  for cell in white { position.place(:white, cell) }
-  position
-}
-
-// Black's stones run from shore to shore, and any one of `width` cells fills the gap between two.
-fn row_of_gaps(count: Size, width: Size) -> Position {
-  stones = List<Int>.filled_by(count + 1, gap => gap * (width + 1))
-  var borders = List<(Int, Int)>()
-  for gap in 0..count {
-    for cell in stones[gap] + 1..stones[gap + 1] {
-      borders.extend([(stones[gap], cell), (cell, stones[gap + 1])])
-    }
-  }
-
-  black = Shores { first: [0], second: [stones[count]] }
-  with_stones(Board.new(stones[count] + 1, borders, black, no_shores), stones, [])
-}
-
 fn hex_game() -> Position {
   black = [20, 30, 40, 50, 59, 60, 71, 72, 82, 84, 86, 92, 98, 99, 103]
   white = [3, 11, 13, 19, 29, 39, 48, 49, 51, 62, 81, 83, 93, 102, 111]
   with_stones(Board.hex(11, 11), black, white)
 }
 
-fn clique(count: Size) -> Board {
-  map_of(count, List.filled_by(count * count, at => (at / count, at % count)))
-}
-
-fn map_of(count: Size, borders: [(Int, Int)]) -> Board {
-  black = Shores { first: [0], second: [count - 1] }
-  Board.new(count, borders, black, Shores { first: [1], second: [count - 2] })
-}
+fn clique(count: Size) -> Board { map_of(count, samples.every_pair(count), shore_size: 1) }

@@ -1,7 +1,8 @@
 // Times the analysis of random Hex positions, and counts what it proves. Arguments, if given, are
 // the four limits: scattered FIRM_LINKS THREATS BRANCHES CARRIER
 import random
-import uncut { Analysis, Board, Branches, Limits, ListSize, Player, Position }
+import uncut { Analysis, Board, Branches, Limits, ListSize, Position }
+import ../test/samples
 
 data Load { side: Size, stones: Size, positions: Size }
 
@@ -40,11 +41,7 @@ fn measure(load: Load, limits: Limits) {
   var rng = random.new(1), wins = 0, defenses = 0
   start = Clock.monotonic()
   for _ in 0..load.positions {
-    var position = copy empty
-    for turn, cell in rng.sample(empty.free_cells(), load.stones) {
-      position.place(Player.all[turn % 2], cell)
-    }
-
+    position = samples.with_random_stones(edit rng, empty, load.stones)
     analysis = Analysis.of(position, :black, limits)
     if analysis.winner is not none { wins += 1 }
     defenses += analysis.defenses.size

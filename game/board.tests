@@ -1,4 +1,4 @@
-const no_shores = Shores { first: [], second: [] }
+import ../test/samples { no_shores }
 
 test "a Hex cell has six neighbors, and a corner lies on two shores" {
   board = Board.hex(3, 4)

@@ -1,5 +1,5 @@
 import random
-import ./samples
+import ../test/samples
 
 test "it's the lowest cell whose stone lowers the number that are needed" (seed: u64) {
   var rng = random.new(seed)

@@ -1,7 +1,7 @@
 import random
+import ../test/samples
 import ./board { Board, Shores }
 import ./by_paths
-import ./samples
 
 test "Hex boards and plain grids are flat" {
   expect Board.hex(each(1, 2, 3, 11), each(1, 2, 7, 19)).is_flat

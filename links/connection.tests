@@ -1,8 +1,8 @@
 import random { Rng }
 import ../game/board { Board, Shores }
-import ../game/samples
 import ../search/limits { Limits }
 import ../search/links as searches { Links }
+import ../test/samples { no_shores }
 
 // Black's shores on Hex 5 by 5.
 const top = 25
@@ -130,7 +130,6 @@ test "a connection whose branches share their parts is turned round at once" {
     link = Frozen.of(links.parallel(Frozen.of(links.parallel(threats[0], threats[1])), threats[2]))
   }
 
-  no_shores = Shores { first: [], second: [] }
   stones = List<Int>.filled_by(41, at => 4 * at)
   position = samples.with_stones(Board.new(161, borders, no_shores, no_shores), stones, [])
   var joined = of_link(link, position, :black).join(of_link(point, position, :black))
@@ -326,8 +325,8 @@ test "no run of joins makes a connection longer than its map accounts for" (seed
 
 // Hex has links with many branches, and joins whose routes cut off their loops.
 test "advances keep to the route, however intrusions change it" (seed: u64) {
-  var rng = random.new(seed), position = Position.new(Board.hex(6, 6))
-  for cell in rng.sample(position.free_cells(), 10) { position.place(:black, cell) }
+  var rng = random.new(seed)
+  position = samples.with_random_stones(edit rng, Position.new(Board.hex(6, 6)), 10, [:black])
   search = Links.find(position, :black, Limits { carrier: 8 })
   stones = List.filled_by(40, spot => spot).filter(spot => position.owner(spot) == :black)
   var held = search.between(stones[0], stones[0]) else panic("a stone is linked to itself")
@@ -358,7 +357,6 @@ test "they do along a winding row too" (seed: u64) {
     }
   }
 
-  no_shores = Shores { first: [], second: [] }
   board = Board.new(30 * 7 + 1, borders, no_shores, no_shores)
   search =
     Links.find(samples.with_stones(board, Set.of(stones).keys(), []), :black, Limits { carrier: 6 })

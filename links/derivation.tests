@@ -1,5 +1,5 @@
 import ../game/board { Board }
-import ../game/samples
+import ../test/samples
 import ./connection { NoReply }
 
 // The bridge from cell 0 to cell 4 of a 3 by 3 Hex board, over cells 1 and 3.

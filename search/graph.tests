@@ -1,5 +1,5 @@
 import ../game/board { Board }
-import ../game/samples
+import ../test/samples
 
 test "stones on a shore are one node with it, and the opponent's are left out" {
   board = Board.hex(3, 2)

@@ -1,6 +1,6 @@
 import random { Rng }
 import ../game/board { Board, Shores }
-import ../game/samples
+import ../test/samples { no_shores }
 
 fn black_links(board: Board, black: [Int], white: [Int]) -> Links {
   Links.find(samples.with_stones(board, black, white), :black)
@@ -40,7 +40,7 @@ test "two bridges that share a cell don't make a firm link" {
     6,
     [(0, 3), (3, 4), (0, 1), (1, 4), (2, 1), (2, 5), (5, 4)],
     Shores { first: [0], second: [2] },
-    Shores { first: [], second: [] },
+    no_shores,
   )
 
   links = black_links(board, [0, 2, 4], [])
@@ -148,7 +148,7 @@ test "a question runs out of work too, but a finished chain needs none" {
     + List.filled_by(16, leaf => (15 + leaf, start))
     + List.filled_by(tip - start, step => (start + step, start + step + 1))
   black = Shores { first: [0], second: [tip] }
-  board = Board.new(tip + 1, borders, black, Shores { first: [], second: [] })
+  board = Board.new(tip + 1, borders, black, no_shores)
   chain = List<Int>.filled_by(tip + 1 - start, step => start + step)
   position = samples.with_stones(board, [0] + chain, [])
 

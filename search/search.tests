@@ -3,9 +3,9 @@ import ../analysis { Analysis }
 import ../bench/games
 import ../game/board { Board, Player, Shores }
 import ../game/position { Position }
-import ../game/samples
 import ../links/connection { move_count }
 import ../links/derivation
+import ../test/samples { no_shores }
 import ./plain { PlainSearch, Recipe, Recipes }
 
 // The plain version. It applies the two rules to everything until nothing new comes of it. Node n
@@ -165,8 +165,8 @@ test "nor do cells that share a bit and touch" {
     (3, 5),
     (4, 5),
   ]
-  nowhere = Shores { first: [], second: [] }
-  expect check_folded_links(Position.new(Board.new(65, borders, nowhere, nowhere)), untrimmed) > 8
+  expect check_folded_links(Position.new(Board.new(65, borders, no_shores, no_shores)), untrimmed)
+    > 8
 }
 
 // Puts every link that was kept through the check, and not just the best between the player's

@@ -1,59 +1,47 @@
 // Runs the built package on maps that are too large or too dense for the other tests. None may make
 // it panic or hang, and each connection has to end as a chain.
 import random { Rng }
-import uncut { Analysis, Board, Player, Position, Shores }
+import uncut { Analysis, Board, Player, Position }
+import ../test/samples { map_of, with_random_stones }
 
 fn main() {
   var rng = random.new(1)
 
   // The longest proof is one chain of stones from shore to shore.
-  var chain = Position.new(map_of(20_000, List.filled_by(19_999, cell => (cell, cell + 1))))
+  line = List.filled_by(19_999, cell => (cell, cell + 1))
+  var chain = Position.new(map_of(20_000, line, shore_size: 2))
   for cell in chain.free_cells() { chain.place(:black, cell) }
   if analyze("a long chain", chain, :white) != :black { panic("a finished chain wins") }
 
   for stone_count in [0, 4, 40, 100] {
     for (name, board) in crowded_maps(edit rng) {
-      _ = analyze(
-        "{name} with {stone_count} stones",
-        scattered(edit rng, board, stone_count),
-        :black,
-      )
+      position = with_random_stones(edit rng, Position.new(board), stone_count)
+      _ = analyze("{name} with {stone_count} stones", position, :black)
     }
   }
 
   // Its empty cells share bits, and most of its pairs are beyond the index's table.
-  _ = analyze("a huge Hex board", scattered(edit rng, Board.hex(200, 200), 20_000), :black)
+  _ = analyze("a huge Hex board", half_full_hex(edit rng, 200), :black)
 
   // Between them, these use masks of every width.
   for side in [11, 14, 19, 22, 25, 27, 40] {
-    _ = analyze("Hex {side}", scattered(edit rng, Board.hex(side, side), side * side / 2), :white)
+    _ = analyze("Hex {side}", half_full_hex(edit rng, side), :white)
   }
+}
+
+fn half_full_hex(edit rng: Rng, side: Size) -> Position {
+  with_random_stones(edit rng, Position.new(Board.hex(side, side)), side * side / 2)
 }
 
 fn crowded_maps(edit rng: Rng) -> List<(Text, Board)> {
-  pairs = List.filled_by(200 * 200, at => (at / 200, at % 200))
+  pairs = samples.every_pair(200)
   [
-    ("a clique", map_of(200, pairs)),
-    ("two halves", map_of(200, pairs.filter(((a, b)) => (a + b) % 2 == 1))),
-    ("layers", map_of(200, pairs.filter(((a, b)) => a / 20 == b / 20 + 1))),
-    ("a star", map_of(2000, List.filled_by(2000, cell => (cell, 10)))),
-    ("a tangle", map_of(200, rng.sample(pairs, 800))),
+    ("a clique", map_of(200, pairs, shore_size: 2)),
+    ("two halves", map_of(200, pairs.filter(((a, b)) => (a + b) % 2 == 1), shore_size: 2)),
+    ("layers", map_of(200, pairs.filter(((a, b)) => a / 20 == b / 20 + 1), shore_size: 2)),
+    ("a star", map_of(2000, List.filled_by(2000, cell => (cell, 10)), shore_size: 2)),
+    ("a tangle", map_of(200, rng.sample(pairs, 800), shore_size: 2)),
   ]
-}
-
-// Each shore is two cells at one end of the numbers.
-fn map_of(count: Size, borders: [(Int, Int)]) -> Board {
-  black = Shores { first: [0, 1], second: [count - 1, count - 2] }
-  Board.new(count, borders, black, Shores { first: [2, 3], second: [count - 3, count - 4] })
-}
-
-fn scattered(edit rng: Rng, board: Board, stone_count: Size) -> Position {
-  var position = Position.new(board)
-  for turn, cell in rng.sample(position.free_cells(), stone_count) {
-    position.place(Player.all[turn % 2], cell)
-  }
-
-  position
 }
 
 // Returns the winner. Both players' connections are played out against intrusions.

@@ -1,6 +1,6 @@
 import random
 import ../game/board { Board }
-import ../game/samples
+import ../test/samples
 
 test "the center of an empty Hex board comes before its sharp corners" {
   ranked = rank_moves(Position.new(Board.hex(5, 5)))

@@ -1,6 +1,6 @@
 import random
 import ../game/board { Board }
-import ../game/samples
+import ../test/samples
 import ./model { Model }
 
 test "the attacker gets the strategy just when trying every move finds their win" (seed: u64) {

@@ -1,6 +1,6 @@
 import random
 import ../game/board { Board }
-import ../game/samples
+import ../test/samples
 import ./grades { Grade }
 import ./model { Model }
 

@@ -1,5 +1,5 @@
 import random
-import ../game/samples
+import ../test/samples
 
 test "a position has the same key however it's reached, and each move gives another" (seed: u64) {
   var rng = random.new(seed)

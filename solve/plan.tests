@@ -1,9 +1,9 @@
 import random
 import ../analysis { moves_in_time }
 import ../game/board { Board }
-import ../game/samples
 import ../search/limits { Limits }
 import ../search/links { Probe }
+import ../test/samples
 import ./referee
 
 fn probed(position: Position, player: Player, to_move: Player) -> Plan? {

@@ -1,7 +1,7 @@
 import random
 import ../game/board { Board, Shores }
 import ../game/position { IllegalMove }
-import ../game/samples
+import ../test/samples { no_shores }
 import ./model { Model }
 import ./referee
 
@@ -90,8 +90,7 @@ test "if both players have joined, it stays unknown" {
 }
 
 test "a map with no cells is a draw, with no move" {
-  nowhere = Shores { first: [], second: [] }
-  solution = Solution.of(Position.new(Board.new(0, [], nowhere, nowhere)), :black, no_work)
+  solution = Solution.of(Position.new(Board.new(0, [], no_shores, no_shores)), :black, no_work)
   expect solution.outcome == :draw and solution.move is none
 }
 
@@ -114,8 +113,7 @@ test "it can still be won, and is a draw with no work once both are cut off" {
 }
 
 test "a plan for a draw joins its shores when the opponent lets it, and otherwise plays on" {
-  board =
-    Board.new(5, [(3, 4)], Shores { first: [3], second: [4] }, Shores { first: [], second: [] })
+  board = Board.new(5, [(3, 4)], Shores { first: [3], second: [4] }, no_shores)
   solution = Solution.of(samples.with_stones(board, [3], []), :white)
   expect solution.outcome == :draw and solution.move == 4
 

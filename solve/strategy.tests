@@ -1,6 +1,6 @@
 import ../game/board { Shores }
-import ../game/samples
 import ../search/limits { Limits }
+import ../test/samples
 
 fn probed(position: Position, player: Player, moves_next: Bool) -> Strategy? {
   of_probe(Probe { position, player, limits: Limits {}, in_time: none }, moves_next).0

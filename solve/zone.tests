@@ -1,6 +1,6 @@
 import random
 import ../game/board { Board }
-import ../game/samples
+import ../test/samples
 
 test "the barriers of an empty board are whole rows" {
   expect barriers(Position.new(Board.hex(3, 2)), :black, 2).sorted() == [0, 1, 2, 3]

@@ -2,9 +2,9 @@
 // and is large enough that it would need far more if its cost grew with the square of its size.
 import random
 import tasks
-import uncut { Board, Links, Player, Position, Shores }
+import uncut { Board, Links, Position, Shores }
+import ./samples { no_shores }
 
-const no_shores = Shores { first: [], second: [] }
 const budget = tasks.Limits { cpu: :total(30s), memory: 1 << 30 }
 
 fn main() {
@@ -73,8 +73,7 @@ fn check_chain(length: Size) {
 fn play_stretched(seed: Int, length: Size) {
   var rng = random.new(seed), game = Position.new(Board.hex(9, 9))
   while Links.find(game, :black).across() is none {
-    game = Position.new(Board.hex(9, 9))
-    for turn, cell in rng.sample(game.free_cells(), 50) { game.place(Player.all[turn % 2], cell) }
+    game = samples.with_random_stones(edit rng, Position.new(Board.hex(9, 9)), 50)
   }
 
   var connection = Links.find(stretched(game, length), :black).across() else panic("it's the same")

@@ -1,7 +1,10 @@
-// Maps and positions for the tests of every module.
+// Maps and positions for the tests, scripts and benchmarks. It isn't a .tests file, since only
+// tests can import one of those.
 import random { Rng }
-import ./board { Board, Player, Shores }
-import ./position { Position }
+import ../game/board { Board, Player, Shores }
+import ../game/position { Position }
+
+pub const no_shores = Shores { first: [], second: [] }
 
 // A square grid. With diagonals both players can get across, and without them neither may.
 pub fn grid(side: Size, has_diagonals: Bool) -> Board {
@@ -44,10 +47,37 @@ fn random_shores(edit rng: Rng, cell_count: Size) -> Shores {
   Shores { first, second: List.filled_by(rng.between(1, 3), _ => rng.below(cell_count)) }
 }
 
+// Each of Black's shores is so many cells at one end of the numbers, and White's come next to them.
+pub fn map_of(count: Size, borders: [(Int, Int)], shore_size: Size) -> Board {
+  low = List<Int>.filled_by(2 * shore_size, cell => cell)
+  high = low.map(cell => count - 1 - cell)
+  black = Shores { first: low[..shore_size], second: high[..shore_size] }
+  Board.new(count, borders, black, Shores { first: low[shore_size..], second: high[shore_size..] })
+}
+
+// The borders of a map whose cells all touch.
+pub fn every_pair(count: Size) -> List<(Int, Int)> {
+  List.filled_by(count * count, at => (at / count, at % count))
+}
+
 pub fn with_stones(board: Board, black: [Int], white: [Int]) -> Position {
   var position = Position.new(board)
   for cell in black { position.place(:black, cell) }
   for cell in white { position.place(:white, cell) }
+  position
+}
+
+// Adds so many stones on random cells, which these players place in turn.
+pub fn with_random_stones(
+  edit rng: Rng,
+  take position: Position,
+  count: Size,
+  players: [Player] = Player.all,
+) -> Position {
+  for turn, cell in rng.sample(position.free_cells(), count) {
+    position.place(players[turn % players.size], cell)
+  }
+
   position
 }
 
@@ -110,6 +140,6 @@ pub fn row_of_gaps(count: Size, width: Size) -> Position {
   }
 
   black = Shores { first: [0], second: [stones[count]] }
-  map = Board.new(stones[count] + 1, borders, black, Shores { first: [], second: [] })
+  map = Board.new(stones[count] + 1, borders, black, no_shores)
   with_stones(map, stones, [])
 }
