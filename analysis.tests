@@ -1,6 +1,6 @@
 import random
 import ./game/board { Board, Shores }
-import ./test/samples { no_shores }
+import ./test/samples { Row, no_shores, simple_gap }
 
 test "the center of a 5 by 5 Hex board wins" {
   analysis = Analysis.of(samples.with_stones(Board.hex(5, 5), [12], []), :white)
@@ -88,32 +88,10 @@ test "wins and defenses agree with trying every move" (seed: u64) {
 // Each player has a road of their own: a row of gaps, each of which any one of `width` cells fills.
 // The map isn't flat, since the roads don't meet. Black's cells come first.
 fn race(black_gaps: Size, black_width: Size, white_gaps: Size, white_width: Size) -> Position {
-  var borders = List<(Int, Int)>(), cell_count: Size = 0
-  black = add_road(black_gaps, black_width, edit borders, edit cell_count)
-  white = add_road(white_gaps, white_width, edit borders, edit cell_count)
-  samples.with_stones(Board.new(cell_count, borders, ends_of(black), ends_of(white)), black, white)
-}
-
-// Returns the cells between the gaps, which are for the road's player.
-fn add_road(
-  gaps: Size,
-  width: Size,
-  edit borders: List<(Int, Int)>,
-  edit cell_count: Size,
-) -> List<Int> {
-  stones = List<Int>.filled_by(gaps + 1, gap => cell_count + gap * (width + 1))
-  for gap in 0..gaps {
-    for cell in stones[gap] + 1..stones[gap + 1] {
-      borders.extend([(stones[gap], cell), (cell, stones[gap + 1])])
-    }
-  }
-
-  cell_count = stones[gaps] + 1
-  stones
-}
-
-fn ends_of(stones: [Int]) -> Shores {
-  Shores { first: [stones[0]], second: [stones[stones.size - 1]] }
+  black = Row.new(black_gaps, simple_gap(black_width))
+  white = Row.new(white_gaps, simple_gap(white_width), start: black.end)
+  board = Board.new(white.end, black.borders + white.borders, black.shores, white.shores)
+  samples.with_stones(board, black.stones, white.stones)
 }
 
 test "a race between two roads is won by the player who'd fill their last gap first" {

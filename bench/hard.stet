@@ -39,18 +39,11 @@ fn expect_soon(name: Str, position: Position, to_move: Player, limits: Limits) {
 // The game is on four cells in a square, but each search for Black's links would spend all the work
 // on the row.
 fn expect_draw_beside_row() {
-  row = row_of_gaps(48, 3)
-  var borders: List<(Int, Int)> = [(0, 1), (0, 2), (1, 3), (2, 3)], stones = List<Int>()
-  for cell in 0..row.board.cell_count {
-    if row.owner(cell) == :black { stones.push(4 + cell) }
-    for other in row.board.neighbors(cell) {
-      if other < cell { borders.push((4 + cell, 4 + other)) }
-    }
-  }
-
+  row = samples.Row.new(48, samples.simple_gap(3), start: 4)
+  borders = row.borders + [(0, 1), (0, 2), (1, 3), (2, 3)]
   (black, white) =
     (Shores { first: [0, 1], second: [2, 3] }, Shores { first: [0, 2], second: [1, 3] })
-  position = with_stones(Board.new(4 + row.board.cell_count, borders, black, white), stones, [])
+  position = with_stones(Board.new(row.end, borders, black, white), row.stones, [])
   limits = Limits { work: 1_000_000_000 }
   if Solution.of(position, :white, limits).outcome != :draw { panic("there's work left for moves") }
 }

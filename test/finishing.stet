@@ -3,25 +3,36 @@
 import random
 import tasks
 import uncut { Board, Connection, Limits, Links, Position, Shores }
+import ./samples { Gap, Row }
+
+table Kind | carrier: Size | count: Size {
+  narrow   | 2             | 4_000
+  wide     | 6             | 2_000
+}
 
 // Any one cell closes a narrow gap. A wide one has two lanes, each a cell and then a bridge.
-table Gap | width: Size | carrier: Size | count: Size {
-  narrow  | 3           | 2             | 4_000
-  wide    | 6           | 6             | 2_000
+fn Kind.gap(self) -> Gap {
+  match self {
+    :narrow => samples.simple_gap(3)
+    :wide => Gap {
+      width: 6,
+      borders: [(0, 1), (1, 2), (1, 3), (2, 7), (3, 7), (0, 4), (4, 5), (4, 6), (5, 7), (6, 7)],
+    }
+  }
 }
 
 // The opponent may intrude anywhere, or just behind each advance.
 type Defense = passes | scatters | follows
 
 fn main() {
-  for gap in Gap.all {
+  for kind in Kind.all {
     for is_flat in [true, false] {
-      links = Links.find(row_of_gaps(gap, is_flat), :black, Limits { carrier: gap.carrier })
-      stones = List.filled_by(gap.count, at => at * (gap.width + 1))
-      (upward, downward) = (joined(links, gap, stones), joined(links, gap, stones.reversed()))
+      layout = Row.new(kind.count, kind.gap())
+      links = Links.find(position_of(layout, is_flat), :black, Limits { carrier: kind.carrier })
+      (upward, downward) = (joined(links, layout.stones), joined(links, layout.stones.reversed()))
       budget = tasks.Limits { cpu: :total(time_to_answer(upward) * 40) }
-      Console.print("{gap} gaps, flat: {is_flat}")
-      if gap == :narrow {
+      Console.print("{kind} gaps, flat: {is_flat}")
+      if kind == :narrow {
         tasks.isolated(limits: budget, () => advance_in_order(upward))
       }
 
@@ -44,7 +55,7 @@ fn time_to_answer(take row: Connection) -> Duration {
 }
 
 fn advance_in_order(take row: Connection) {
-  for at in 0..Gap.narrow.count {
+  for at in 0..Kind.narrow.count {
     if row.advance() != 4 * at + 2 { panic("the gaps are filled in order") }
   }
 
@@ -66,33 +77,27 @@ fn finish(take row: Connection, defense: Defense) {
   if not row.position.has_joined(:black) { panic("the moves end in a chain") }
 }
 
-// Joins the gaps that start at these stones, in that order.
-fn joined(links: Links, gap: Gap, stones: [Int]) -> Connection {
-  var row = gap_from(links, gap, stones[0])
-  for stone in stones[1..] { row = row.join(gap_from(links, gap, stone)) }
+// Joins the gaps between these stones, in that order. Each is found from its lower stone.
+fn joined(links: Links, stones: [Int]) -> Connection {
+  var row = gap_between(links, stones[0], stones[1])
+  for at in 2..stones.size {
+    row = row.join(gap_between(links, stones[at - 1], stones[at]))
+  }
+
   row
 }
 
-fn gap_from(links: Links, gap: Gap, stone: Int) -> Connection {
-  links.between(stone, stone + gap.width + 1) else panic("the search finds every gap")
+fn gap_between(links: Links, one: Int, other: Int) -> Connection {
+  links.between(min(one, other), max(one, other)) else panic("the search finds every gap")
 }
 
 // One more cell, on both of White's shores, keeps the map from being flat.
-fn row_of_gaps(gap: Gap, is_flat: Bool) -> Position {
-  (step, last) = (gap.width + 1, gap.count * (gap.width + 1))
-  within: List<(Int, Int)> = match gap {
-    :narrow => [(0, 1), (0, 2), (0, 3), (1, 4), (2, 4), (3, 4)]
-    :wide => [(0, 1), (1, 2), (1, 3), (2, 7), (3, 7), (0, 4), (4, 5), (4, 6), (5, 7), (6, 7)]
-  }
-
-  var borders = List<(Int, Int)>()
-  for stone in 0..last by step {
-    borders.extend(within.map(((a, b)) => (stone + a, stone + b)))
-  }
-
-  ferry: List<Int> = if is_flat { [] } else { [last + 1] }
-  (black, white) = (Shores { first: [0], second: [last] }, Shores { first: ferry, second: ferry })
-  var position = Position.new(Board.new(last + 1 + ferry.size, borders, black, white))
-  for stone in 0..=last by step { position.place(:black, stone) }
-  position
+fn position_of(row: Row, is_flat: Bool) -> Position {
+  ferry: List<Int> = if is_flat { [] } else { [row.end] }
+  white = Shores { first: ferry, second: ferry }
+  samples.with_stones(
+    Board.new(row.end + ferry.size, row.borders, row.shores, white),
+    row.stones,
+    [],
+  )
 }

@@ -129,17 +129,34 @@ pub fn spread_out(edit rng: Rng, position: Position, period: Size, bit_count: Si
   spread
 }
 
-// A row of black stones from shore to shore, with `width` empty cells between each and the next,
-// any of which joins the two. White has no shores.
-pub fn row_of_gaps(count: Size, width: Size) -> Position {
-  stones = List<Int>.filled_by(count + 1, at => at * (width + 1))
+// The empty cells between one stone of a row and the next. In its borders, the first stone is 0,
+// its own cells are 1 to `width`, and the next stone comes after those.
+pub data Gap { width: Size, borders: List<(Int, Int)> }
+
+// Any one of its cells joins the two stones.
+pub fn simple_gap(width: Size) -> Gap {
   var borders = List<(Int, Int)>()
-  for at in 0..count {
-    (near, far) = (stones[at], stones[at + 1])
-    for gap in near + 1..far { borders.extend([(near, gap), (gap, far)]) }
+  for cell in 1..=width { borders.extend([(0, cell), (cell, width + 1)]) }
+  Gap { width, borders }
+}
+
+// A part of a map: stones with the same gap between each and the next. Its cells are numbered in
+// order, up to but not including `end`, and its shores are its first and last stones.
+pub data Row { stones: List<Int>, borders: List<(Int, Int)>, shores: Shores, end: Size }
+
+pub fn Row.new(gap_count: Size, gap: Gap, start: Size = 0) -> Row {
+  stones = List<Int>.filled_by(gap_count + 1, at => start + at * (gap.width + 1))
+  var borders = List<(Int, Int)>()
+  for stone in stones[..gap_count] {
+    borders.extend(gap.borders.map(((a, b)) => (stone + a, stone + b)))
   }
 
-  black = Shores { first: [0], second: [stones[count]] }
-  map = Board.new(stones[count] + 1, borders, black, no_shores)
-  with_stones(map, stones, [])
+  last = stones[gap_count]
+  Row { stones, borders, shores: Shores { first: [start], second: [last] }, end: last + 1 }
+}
+
+// A map that's just one row of simple gaps, which is Black's. White has no shores.
+pub fn row_of_gaps(count: Size, width: Size) -> Position {
+  row = Row.new(count, simple_gap(width))
+  with_stones(Board.new(row.end, row.borders, row.shores, no_shores), row.stones, [])
 }
