@@ -136,13 +136,10 @@ fn partly_black(edit rng: Rng, board: Board) -> Position {
 // stones a tail of more. White has no shores.
 fn padded(position: Position, lone_count: Size, tail: Size) -> Position {
   board = position.board
-  var borders = List<(Int, Int)>(), stones = List<Int>.filled_by(lone_count, cell => cell)
+  moved = samples.Layout.of(board).renumbered(cell => lone_count + cell)
+  var borders = copy moved.borders, stones = List<Int>.filled_by(lone_count, cell => cell)
   var cell_count = lone_count + board.cell_count
   for cell in 0..board.cell_count {
-    for other in board.neighbors(cell) {
-      if other < cell { borders.push((lone_count + cell, lone_count + other)) }
-    }
-
     if position.owner(cell) != :black { continue }
     stones.push(lone_count + cell)
     for added in cell_count..cell_count + tail {
@@ -153,13 +150,7 @@ fn padded(position: Position, lone_count: Size, tail: Size) -> Position {
     cell_count += tail
   }
 
-  (top, bottom) = board.shores(:black)
-  black = Shores {
-    first: board.neighbors(top).map(cell => lone_count + cell),
-    second: board.neighbors(bottom).map(cell => lone_count + cell),
-  }
-
-  with_stones(Board.new(cell_count, borders, black, no_shores), stones, [])
+  with_stones(Board.new(cell_count, borders, moved.black, no_shores), stones, [])
 }
 
 fn hex_game() -> Position {

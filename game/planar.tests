@@ -1,5 +1,5 @@
 import random
-import ../test/samples
+import ../test/samples { Layout }
 import ./board { Board, Shores }
 import ./by_paths
 
@@ -14,19 +14,13 @@ test "a grid with diagonals isn't" {
 
 // Returns a 5 by 5 Hex board with its cells renumbered, some borders left out, and others added.
 fn altered_hex(edit rng: random.Rng, kept_share: F64, tunnels: [(Int, Int)]) -> Board {
-  hex = Board.hex(5, 5)
   var names: List<Int> = List.filled_by(25, cell => cell)
   rng.shuffle(edit names)
-  var borders = tunnels.map(((a, b)) => (names[a], names[b]))
-  for a in 0..25 {
-    for b in hex.neighbors(a) {
-      if b < a and rng.chance(kept_share) { borders.push((names[a], names[b])) }
-    }
-  }
-
-  sides = List.filled_by(4, side => hex.neighbors(25 + side).map(cell => names[cell]))
-  black = Shores { first: sides[0], second: sides[2] }
-  Board.new(25, borders, black, Shores { first: sides[3], second: sides[1] })
+  hex = Layout.of(Board.hex(5, 5))
+  borders = tunnels + hex.borders.filter(_ => rng.chance(kept_share))
+  white = Shores { first: hex.white.second, second: hex.white.first }
+  altered = Layout { ..hex, borders, white }.renumbered(cell => names[cell])
+  Board.new(25, altered.borders, altered.black, altered.white)
 }
 
 test "a flat map stays flat when it's renumbered and loses borders" (seed: u64) {
@@ -109,11 +103,8 @@ test "a map is flat just if the slow model can draw it" (seed: u64) {
 
 test "a tangle that hangs from one cell or from none doesn't count, but one between two does" {
   ties = [4, 5].first_items(each(0, 1, 2))
-  hex = Board.hex(3, 3)
-  var borders = List<(Int, Int)>()
-  for a in 0..9 {
-    borders.extend(hex.neighbors(a).filter(b => b < a).map(b => (a, Int(b))))
-  }
+  hex = Layout.of(Board.hex(3, 3))
+  var borders = copy hex.borders
 
   // Cells 9 to 13 all touch each other, and each of the ties.
   for a in 9..14 {
@@ -121,7 +112,5 @@ test "a tangle that hangs from one cell or from none doesn't count, but one betw
     for tie in ties { borders.push((a, tie)) }
   }
 
-  black = Shores { first: [0, 1, 2], second: [6, 7, 8] }
-  white = Shores { first: [0, 3, 6], second: [2, 5, 8] }
-  expect Board.new(14, borders, black, white).is_flat == (ties.size < 2)
+  expect Board.new(14, borders, hex.black, hex.white).is_flat == (ties.size < 2)
 }

@@ -84,30 +84,22 @@ fn play_stretched(seed: Int, length: Size) {
 
 // Puts a chain of so many more stones between each two of Black's that touch. White has no shores.
 fn stretched(game: Position, length: Size) -> Position {
-  board = game.board
+  (board, layout) = (game.board, samples.Layout.of(game.board))
   var borders = List<(Int, Int)>(), cell_count = board.cell_count
-  for cell in 0..board.cell_count {
-    for other in board.neighbors(cell).filter(other => other < cell) {
-      var end = cell
-      if game.owner(cell) == :black and game.owner(other) == :black {
-        for added in cell_count..cell_count + length {
-          borders.push((replace(edit end, added), added))
-        }
-
-        cell_count += length
+  for (cell, other) in layout.borders {
+    var end = cell
+    if game.owner(cell) == :black and game.owner(other) == :black {
+      for added in cell_count..cell_count + length {
+        borders.push((replace(edit end, added), added))
       }
 
-      borders.push((end, other))
+      cell_count += length
     }
+
+    borders.push((end, other))
   }
 
-  (top, bottom) = board.shores(:black)
-  black = Shores {
-    first: board.neighbors(top).map(cell => Int(cell)),
-    second: board.neighbors(bottom).map(cell => Int(cell)),
-  }
-
-  var position = Position.new(Board.new(cell_count, borders, black, no_shores))
+  var position = Position.new(Board.new(cell_count, borders, layout.black, no_shores))
   for cell in 0..board.cell_count {
     if game.owner(cell) is some(player) { position.place(player, cell) }
   }

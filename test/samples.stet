@@ -60,6 +60,37 @@ pub fn every_pair(count: Size) -> List<(Int, Int)> {
   List.filled_by(count * count, at => (at / count, at % count))
 }
 
+// What `Board.new` needs in order to make a map again, so that a test can alter it.
+pub data Layout { borders: List<(Int, Int)>, black: Shores, white: Shores }
+
+// It lists each border once, with its higher cell first.
+pub fn Layout.of(board: Board) -> Layout {
+  var borders = List<(Int, Int)>()
+  for cell in 0..board.cell_count {
+    for other in board.neighbors(cell) {
+      if other < cell { borders.push((cell, other)) }
+    }
+  }
+
+  Layout { borders, black: shores_of(board, :black), white: shores_of(board, :white) }
+}
+
+fn shores_of(board: Board, player: Player) -> Shores {
+  (first, second) = board.shores(player)
+  Shores {
+    first: board.neighbors(first).map(cell => Int(cell)),
+    second: board.neighbors(second).map(cell => Int(cell)),
+  }
+}
+
+pub fn Layout.renumbered(self, name_of: fn(Int) -> Int) -> Layout {
+  Layout {
+    borders: @borders.map(((a, b)) => (name_of(a), name_of(b))),
+    black: Shores { first: @black.first.map(name_of), second: @black.second.map(name_of) },
+    white: Shores { first: @white.first.map(name_of), second: @white.second.map(name_of) },
+  }
+}
+
 pub fn with_stones(board: Board, black: [Int], white: [Int]) -> Position {
   var position = Position.new(board)
   for cell in black { position.place(:black, cell) }
@@ -103,24 +134,14 @@ pub fn small_position(edit rng: Rng, free_count: Size) -> Position {
 // Renumbers a position among many empty cells that touch nothing, so that its own empty cells share
 // a few bits of any mask whose size divides `period`.
 pub fn spread_out(edit rng: Rng, position: Position, period: Size, bit_count: Size) -> Position {
-  board = position.board
-  (free, count) = (position.free_cells(), board.cell_count)
+  (free, count) = (position.free_cells(), position.board.cell_count)
   rows = free.size.ceil_div(bit_count) + 1
   places = List.filled_by(rows * bit_count, at => at / bit_count * period + at % bit_count)
 
   // The stones come last, since they have no bits.
   var names = List<Int>.filled_by(count, cell => rows * period + cell)
   for at, place in rng.sample(places, free.size) { names[free[at]] = place }
-  var borders = List<(Int, Int)>()
-  for a in 0..count {
-    for b in board.neighbors(a) {
-      if b < a { borders.push((names[a], names[b])) }
-    }
-  }
-
-  sides = List.filled_by(4, side => board.neighbors(count + side).map(cell => names[cell]))
-  (black, white) =
-    (Shores { first: sides[0], second: sides[2] }, Shores { first: sides[1], second: sides[3] })
+  Layout { borders, black, white } = Layout.of(position.board).renumbered(cell => names[cell])
   var spread = Position.new(Board.new(rows * period + count, borders, black, white))
   for cell in 0..count {
     if position.owner(cell) is some(player) { spread.place(player, names[cell]) }
