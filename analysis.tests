@@ -1,5 +1,7 @@
 import random
 import ./game/board { Board, Shores }
+import ./solve/model { Model }
+import ./test/answers { winning_cells }
 import ./test/samples { Row, no_shores, simple_gap }
 
 test "the center of a 5 by 5 Hex board wins" {
@@ -38,37 +40,6 @@ test "nobody wins on a map with no cells" {
   expect analysis.winner is none and analysis.defenses == []
 }
 
-// Finds the winner by trying every move. None is a draw.
-fn solve(position: Position, to_move: Player, edit known: Map<List<Player?>, Player?>) -> Player? {
-  key = List.filled_by(position.board.cell_count, cell => position.owner(cell))
-  if known.get(key) is some(winner) { return winner }
-  for player in Player.all {
-    if position.has_joined(player) { return player }
-  }
-
-  moves = position.free_cells()
-  var best: Player? = if moves.is_empty() { none } else { to_move.opponent() }
-  for cell in moves {
-    winner = solve_after(position, to_move, cell, edit known)
-    if winner != to_move.opponent() { best = winner }
-    if winner == to_move { break }
-  }
-
-  known[key] = best
-  best
-}
-
-fn solve_after(
-  take position: Position,
-  player: Player,
-  cell: Cell,
-  edit known: Map<List<Player?>, Player?>,
-) -> Player? {
-  if position.has_joined(player.opponent()) { return player.opponent() }  // It's too late to move.
-  position.place(player, cell)
-  solve(position, player.opponent(), edit known)
-}
-
 test "wins and defenses agree with trying every move" (seed: u64) {
   var rng = random.new(seed)
   free_count = rng.between(3, 8)
@@ -76,11 +47,11 @@ test "wins and defenses agree with trying every move" (seed: u64) {
   if Player.all.all(player => position.has_joined(player)) { return }
   for to_move in Player.all {
     analysis = Analysis.of(position, to_move, Limits { joins_at_shores: rng.chance(0.5) })
-    var known = Map<List<Player?>, Player?>()
-    if analysis.winner is some(winner) { expect solve(position, to_move, edit known) == winner }
+    var slow = Model.new()
+    if analysis.winner is some(winner) { expect slow.winner(position, to_move) == winner }
     for cell in position.free_cells() {
       if analysis.defenses.has(cell) { continue }
-      expect solve_after(position, to_move, cell, edit known) == to_move.opponent()
+      expect slow.winner_after(position, to_move, cell) == to_move.opponent()
     }
   }
 }
@@ -215,11 +186,6 @@ test "a connection counts the moves of its slowest branch" {
   expect analysis.winner != :black and analysis.defenses == [10]
 }
 
-fn wins_at(take position: Position, player: Player, cell: Cell) -> Bool {
-  position.place(player, cell)
-  position.has_joined(player)
-}
-
 test "two winning cells always win, unless the opponent can join in one" (seed: u64) {
   var rng = random.new(seed)
   board = if each(true, false) {
@@ -232,7 +198,7 @@ test "two winning cells always win, unless the opponent can join in one" (seed: 
   position = samples.scattered(edit rng, board, free_count)
   for player in Player.all {
     if position.stones_needed(player.opponent()) is some(0 | 1) { continue }
-    if position.free_cells().count(cell => wins_at(position, player, cell)) < 2 { continue }
+    if winning_cells(position, player).size < 2 { continue }
     analysis = Analysis.of(position, player.opponent())
     expect analysis.winner == player and analysis.defenses == []
   }

@@ -2,9 +2,9 @@
 // memory.
 import random
 import tasks
-import uncut {
-  Analysis, Board, Cell, Grade, GradedMove, Limits, Plan, Position, Solution, grade_moves,
-}
+import uncut { Analysis, Board, Cell, Limits, Plan, Position, Solution, grade_moves }
+import ../test/answers { cells_graded, with_stone }
+import ../test/samples { with_stones }
 
 const plenty = Limits { work: 1_000_000_000_000 }
 const long_lists = Limits { firm_links: 1_000_000, threats: 1_000_000, branches: 64 }
@@ -20,9 +20,7 @@ fn main() {
     _ = timed("grade {side} by {side}", 10s, () => grade_moves(empty, :black))
   }
 
-  var game = Position.new(Board.hex(9, 9))
-  for cell in [32, 39, 48, 53, 56, 64] { game.place(:black, cell) }
-  for cell in [31, 40, 41, 55, 57, 65] { game.place(:white, cell) }
+  game = with_stones(Board.hex(9, 9), [32, 39, 48, 53, 56, 64], [31, 40, 41, 55, 57, 65])
   for limits in [Limits {}, long_lists] {
     moves = timed("grade a game", 10s, () => grade_moves(game, :black, limits))
     if not cells_graded(moves, :win).has(29) or not cells_graded(moves, :win).has(30) {
@@ -56,16 +54,7 @@ fn timed<T: Owned + Copy>(name: Str, allowed: Duration, call: fn() -> T) -> T {
 
 // The analysis of the next position settles it.
 fn is_easy(position: Position, cell: Cell) -> Bool {
-  Analysis.of(with_move(position, cell), :white).winner is not none
-}
-
-fn with_move(take position: Position, cell: Cell) -> Position {
-  position.place(:black, cell)
-  position
-}
-
-fn cells_graded(moves: [GradedMove], grade: Grade) -> List<Cell> {
-  moves.filter(move => move.grade == grade).map(move => move.cell)
+  Analysis.of(with_stone(position, :black, cell), :white).winner is not none
 }
 
 // White mostly takes the cell that Black would have played next.

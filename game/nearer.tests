@@ -1,4 +1,5 @@
 import random
+import ../test/answers { lowest_helpful_cell }
 import ../test/samples
 
 test "it's the lowest cell whose stone lowers the number that are needed" (seed: u64) {
@@ -6,11 +7,7 @@ test "it's the lowest cell whose stone lowers the number that are needed" (seed:
   board = each(samples.random_board(edit rng, 30), samples.grid(6, has_diagonals: false))
   (position, player) = (samples.scattered(edit rng, board, rng.between(10, 30)), each(Player.all))
   needed = position.stones_needed(player) else return
-  lowest = position.free_cells().first_where(cell => {
-    var next = copy position
-    next.place(player, cell)
-    next.stones_needed(player) != needed
-  })
-
-  if needed > 0 { expect nearer_cell(position, player) == lowest }
+  if needed > 0 {
+    expect nearer_cell(position, player) == lowest_helpful_cell(position, player)
+  }
 }

@@ -1,12 +1,8 @@
 import random
 import ../game/board { Board }
+import ../test/answers { cells_graded }
 import ../test/samples
-import ./grades { Grade }
 import ./model { Model }
-
-fn cells_graded(moves: [GradedMove], grade: Grade) -> List<Cell> {
-  moves.filter(move => move.grade == grade).map(move => move.cell)
-}
 
 // Checks each grade that's known against trying every move.
 fn expect_right(moves: [GradedMove], position: Position, to_move: Player) {

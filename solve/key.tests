@@ -1,4 +1,5 @@
 import random
+import ../test/answers { with_stone }
 import ../test/samples
 
 test "a position has the same key however it's reached, and each move gives another" (seed: u64) {
@@ -7,8 +8,7 @@ test "a position has the same key however it's reached, and each move gives anot
   var seen = Set.of(Player.all.map(player => Key.of(position, player)))
   for cell in position.free_cells() {
     for player in Player.all {
-      var next = copy position
-      next.place(player, cell)
+      next = with_stone(position, player, cell)
       key = Key.of(position, player).after(player, cell)
       expect key == Key.of(next, player.opponent()) and seen.add(key)
     }

@@ -1,6 +1,7 @@
 // A slow model of the game, which tries every move.
 import ../game/board { Cell, Player }
 import ../game/position { Position }
+import ../test/answers { with_stone }
 
 pub type Model { known: Map<(List<Player?>, Player), Player?> = Map() }
 
@@ -24,12 +25,7 @@ pub fn Model.winner(edit self, position: Position, to_move: Player) -> Player? {
   best
 }
 
-pub fn Model.winner_after(
-  edit self,
-  take position: Position,
-  player: Player,
-  cell: Cell,
-) -> Player? {
-  position.place(player, cell)
-  @winner(position, player.opponent())
+pub fn Model.winner_after(edit self, position: Position, player: Player, cell: Cell) -> Player? {
+  if position.has_joined(player.opponent()) { return player.opponent() }  // It's too late to move.
+  @winner(with_stone(position, player, cell), player.opponent())
 }

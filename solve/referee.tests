@@ -1,7 +1,8 @@
 // Plays plans out, on a position of its own.
 import random { Rng }
-import ../game/board { Cell, Player }
+import ../game/board { Player }
 import ../game/position { Position }
+import ../test/answers { winning_cells }
 import ./plan { Plan }
 
 pub fn is_over(game: Position) -> Bool {
@@ -46,16 +47,10 @@ fn take_turn(edit plan: Plan, edit game: Position) {
   player = plan.player
   move = plan.play()
   if not plan.wins {
-    win = game.free_cells().first_where(cell => with_stone(game, player, cell).has_joined(player))
-    expect move == (win else move)
+    expect move == (winning_cells(game, player).first() else move)
   }
 
   game.place(player, move)
-}
-
-pub fn with_stone(take game: Position, player: Player, cell: Cell) -> Position {
-  game.place(player, cell)
-  game
 }
 
 fn has_kept_promise(plan: Plan, game: Position) -> Bool {

@@ -1,6 +1,7 @@
 import random
 import ../game/board { Board, Shores }
 import ../game/position { IllegalMove }
+import ../test/answers { lowest_helpful_cell }
 import ../test/samples { no_shores }
 import ./model { Model }
 import ./referee
@@ -16,12 +17,6 @@ fn outcome_of(winner: Player?) -> Outcome {
   if winner is some(player) { :win(player) } else { :draw }
 }
 
-fn lowest_block(position: Position, winner: Player) -> Cell? {
-  needed = position.stones_needed(winner)
-  position.free_cells()
-    .first_where(cell => referee.with_stone(position, winner, cell).stones_needed(winner) != needed)
-}
-
 // Checks all that the solution says against trying every move.
 fn expect_right(solution: Solution, position: Position, to_move: Player) {
   var slow = Model.new()
@@ -32,7 +27,7 @@ fn expect_right(solution: Solution, position: Position, to_move: Player) {
     after = slow.winner_after(position, to_move, move)
     expect solution.outcome == :unknown or after == winner
     if solution.outcome == :win(to_move.opponent()) {
-      expect move == lowest_block(position, to_move.opponent())
+      expect move == lowest_helpful_cell(position, to_move.opponent())
     }
   }
 
