@@ -4,7 +4,7 @@ import ../game/position { IllegalMove, Position, Way, is_way }
 import ./link as links { Link, is_on }
 import ./trail { Trail }
 
-part joining
+part joining, loops
 
 // The opponent played on a weak cell.
 pub data NoReply { cell: Int }
@@ -20,7 +20,8 @@ pub type Connection {
   pub readonly player: Player,
   link: Frozen<Link>,
 
-  // How long the link was when it was found, or last straightened. A join keeps the greater one.
+  // How long the link was when it was found, or last straightened. A join keeps the greater one,
+  // and loops.stet uses it to decide when to straighten again.
   plain_length: Size,
   trail: Trail? = none,  // The route as the last advance left it.
 }

@@ -70,39 +70,14 @@ pub fn Connection.join(self, other: Connection) -> Connection fails CannotJoin {
   if first_common_cell(self, other) is some(cell) { fail :overlap(cell) }
 
   (near, far) = (@link_from(@link.other_end(middle)), other.link_from(middle))
-  (link, plain_length) = (balanced.series(near, far), max(@plain_length, other.plain_length))
-
-  // Both may run over the same stones, so each join could double the length. Straightening takes as
-  // long as a route does, so it waits until the link has outgrown both the map and its last result.
-  if link.length > 2 * (@position.board.spot_count() + plain_length) {
-    return of_link(straightened(link, @position, @player), copy @position, @player)
-  }
+  (link, plain_length) = cut_loops_if_outgrown(
+    balanced.series(near, far),
+    max(@plain_length, other.plain_length),
+    @position,
+    @player,
+  )
 
   Connection { position: copy @position, player: @player, link, plain_length }
-}
-
-// Replaces each part of a series that has no empty cell left with the chain along its route, which
-// has no loops and no moves. The other parts are kept, and so are their replies.
-fn straightened(link: Frozen<Link>, position: Position, player: Player) -> Frozen<Link> {
-  proved require stands(link, position, player) and links.is_nothing(link.weak)
-  proved require position.owner(link.start) == player and position.owner(link.end) == player
-
-  claim result.start == link.start and result.end == link.end and result.moves <= link.moves
-  claim stands(result, position, player) and links.is_nothing(result.weak)
-  claim every cell: Int { result.carrier.has(cell) == link.carrier.has(cell) }
-  claim terminates
-  decreases link.length
-
-  if link.carrier.is_empty() {
-    // One that's such a chain already may be shared by many parts, so it isn't copied.
-    chain = links.route(link, proof_only(position.board.value))
-    return if link.moves == 0 and link.length < chain.size { link } else { balanced.along(chain) }
-  }
-
-  (near, far) = links.halves(link) else return link
-
-  // allow(deep-input): each call goes one level down a tree that's kept shallow.
-  balanced.series(straightened(near, position, player), straightened(far, position, player))
 }
 
 pub spec fn fit_end_to_end(a: Connection, b: Connection) -> Bool {
@@ -147,9 +122,6 @@ fn Connection.link_from(self, start: Spot) -> Frozen<Link> {
   claim result.moves <= move_count(self)
   claim every cell: Int { result.carrier.has(cell) == @relies_on(cell) }
 
-  // Finished chains never overlap, so joining them to each other could double their length each
-  // time. One that's longer than the map has loops, which its route leaves out.
   cells = BitSet.of(@carrier())
-  has_loops = cells.is_empty() and @link.length > @position.board.spot_count()
-  links.view(if has_loops { balanced.along(@route()) } else { @link }, start, cells)
+  links.view(if cells.is_empty() { @finished_link() } else { @link }, start, cells)
 }

@@ -5,9 +5,10 @@ pub fn cells_graded(moves: [GradedMove], grade: Grade) -> List<Cell> {
   moves.filter(move => move.grade == grade).map(move => move.cell)
 }
 
-pub fn with_stone(take position: Position, player: Player, cell: Cell) -> Position {
-  position.place(player, cell)
-  position
+pub fn with_stone(position: Position, player: Player, cell: Cell) -> Position {
+  var next = copy position
+  next.place(player, cell)
+  next
 }
 
 // The empty cells on which one stone would leave the player's shores joined, in rising order.
