@@ -42,11 +42,12 @@ fn shape_score(position: Position, player: Player, cell: Cell, last: Cell?) -> I
     if ends == 2 { return 12 }  // It saves a bridge.
   }
 
-  gaps = beside.filter(spot => position.is_free(spot))
-  for gap in gaps {
-    for stone in board.neighbors(gap) {
+  free_beside = beside.filter(spot => position.is_free(spot))
+  for between in free_beside {
+    for stone in board.neighbors(between) {
       if not is_stone(position, stone) or beside.has(stone) { continue }
-      if gaps.count(spot => board.touches(spot, stone)) == 2 { return 7 }  // It's a bridge away.
+      shared = free_beside.count(spot => board.touches(spot, stone))
+      if shared == 2 { return 7 }  // It's a bridge away.
     }
   }
 

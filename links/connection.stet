@@ -193,22 +193,25 @@ pub fn Connection.advance(edit self) -> Cell? {
     }
   }
 
-  gap = try @next_gap()
-  play_if_free(edit @position, @player, gap)
+  cell = try @next_empty_cell()
+  play_if_free(edit @position, @player, cell)
 }
 
 // The first empty cell on its route, which is only worked out afresh if the trail can't tell.
-fn Connection.next_gap(edit self) -> Cell? {
+fn Connection.next_empty_cell(edit self) -> Cell? {
   claim identical(@link, old @link) and identical(@position, old @position)
   claim @player == old @player
-  claim if result is some(gap) { @relies_on(gap) } else { @is_complete() }
+  claim if result is some(cell) { @relies_on(cell) } else { @is_complete() }
 
-  if edit @trail is some(kept) and kept.next_gap(@link, @position) is some(gap) { return gap }
+  if edit @trail is some(kept) and kept.next_empty_cell(@link, @position) is some(cell) {
+    return cell
+  }
+
   @trail = none
   route = @route()
-  gap = route[try route.find_where(spot => @position.is_free(spot))]
+  cell = route[try route.find_where(spot => @position.is_free(spot))]
   @trail = Trail.new(@link, route)
-  gap
+  cell
 }
 
 // Places a stone of the player's own choosing, which never harms the connection.

@@ -242,9 +242,9 @@ fn make_a_move(edit rng: Rng, edit all: [Connection]) {
 
 // On a flat map, a firm connection's move is the first empty cell on its route.
 fn checked_advance(edit connection: Connection) -> Cell? {
-  gap = connection.route().first_where(spot => connection.position.is_free(spot))
+  first_empty = connection.route().first_where(spot => connection.position.is_free(spot))
   move = connection.advance()
-  if connection.position.board.is_flat { expect move == gap }
+  if connection.position.board.is_flat { expect move == first_empty }
   move
 }
 

@@ -16,16 +16,16 @@ pub fn Trail.new(take link: Frozen<Link>, take route: List<Spot>) -> Trail {
 
 // Returns the first empty cell on the route of `link`, which is what answers have left of the
 // trail's own. If it returns none, there isn't one or the trail was lost, so drop it.
-pub fn Trail.next_gap(edit self, link: Frozen<Link>, position: Position) -> Cell? {
+pub fn Trail.next_empty_cell(edit self, link: Frozen<Link>, position: Position) -> Cell? {
   proved require is_on(@link, position.board) and is_on(link, position.board)
   claim identical(@link, link)
-  claim if result is some(gap) { link.carrier.has(gap) and position.is_free(gap) }
+  claim if result is some(cell) { link.carrier.has(cell) and position.is_free(cell) }
 
   earlier = replace(edit @link, link)
   if not @follow(earlier, link, proof_only(position.board.value)) { return none }
   @filled += try @route[@filled..].find_where(spot => position.is_free(spot))
-  gap = @route[@filled]
-  if link.carrier.has(gap) { gap } else { none }
+  cell = @route[@filled]
+  if link.carrier.has(cell) { cell } else { none }
 }
 
 // Mends the route for each part that has changed, or returns false if that takes all of it. An
