@@ -3,7 +3,7 @@ import ../game/board { Spot }
 import ../links/derivation { Step }
 import ./graph { Graph, Node }
 import ./lineage { BundleId, Lineage, Origin, Series, Spoke, reversed }
-import ./work { Chore, Work }
+import ./work { Attempt, Chore, Work }
 
 pub data Findings {
   lineage: Lineage,
@@ -11,8 +11,8 @@ pub data Findings {
   // For each pair of groups, lower first, its smallest firm link, or else its threats in parallel.
   best: Map<(Node, Node), Origin>,
 
-  work: Size,      // What each question may take.
-  spent: Int = 0,  // What the search took.
+  allowance: Size,  // The work that each question may spend.
+  spent: Int = 0,   // The work that the search spent.
 }
 
 // A proof may pass along a chain of stones many times, and each of its steps holds a set as wide as
@@ -22,18 +22,8 @@ const free_steps = 16
 type OutOfWork {}
 
 // Spells out the best link between two spots, a border at a time, for the check to follow.
-// Returns none if there's no link, or if the check would take too much work.
-pub fn Findings.steps(self, take graph: Graph, start: Spot, end: Spot) -> List<Step>? {
-  @steps_and_work(graph, start, end).0
-}
-
-// The same, with the work that it took.
-pub fn Findings.steps_and_work(
-  self,
-  take graph: Graph,
-  start: Spot,
-  end: Spot,
-) -> (List<Step>?, Int) {
+// It finds nothing if there's no link, or if the check would take too much work.
+pub fn Findings.steps(self, take graph: Graph, start: Spot, end: Spot) -> Attempt<List<Step>> {
   start_node = graph.node_at(start) else panic("an end isn't the opponent's")
   end_node = graph.node_at(end) else panic("an end isn't the opponent's")
   graph.move_anchor(start_node, start)
@@ -41,19 +31,20 @@ pub fn Findings.steps_and_work(
 
   // A finished chain passes each spot only once, so it's never refused.
   for_map = free_steps * Chore.step.base * graph.position.board.spot_count()
-  allowed = if start_node == end_node { Int.max_value() } else { @work + for_map }
+  allowed = if start_node == end_node { Int.max_value() } else { @allowance + for_map }
   var writer = Writer { lineage: @lineage, graph, work: Work.new(allowed) }
   if start_node == end_node {
     _ = writer.add_path(graph.path_to_anchor(start)) catch OutOfWork(_) { panic("it has no limit") }
   } else {
-    origin = @best.get((min(start_node, end_node), max(start_node, end_node))) else return (none, 0)
+    origin = @best.get((min(start_node, end_node), max(start_node, end_node)))
+      else return Attempt { found: none, spent: 0 }
     usable = @lineage.origins.size
     _ = writer.add_link(origin, start_node, end_node, usable) catch OutOfWork(_) {
-      return (none, allowed)
+      return Attempt { found: none, spent: allowed }
     }
   }
 
-  (take writer.steps, allowed - writer.work.left)
+  Attempt { found: take writer.steps, spent: allowed - writer.work.left }
 }
 
 // Each of its methods returns the index of the step that completes what it added.

@@ -8,6 +8,7 @@ import ./findings { Findings }
 import ./graph { Graph }
 import ./limits { Limits }
 import ./search
+import ./work { Attempt }
 
 // All the links that were found for one player in one position.
 pub type Links { graph: Graph, findings: Findings }
@@ -68,15 +69,16 @@ fn find_across(graph: Graph, limits: Limits, in_time: Int?) -> Connection? {
 pub data Probe { position: Position, player: Player, limits: Limits, in_time: Int? }
 
 // Returns what `find_both` would for this player, and the work that the search and the check took.
-pub fn Probe.run(self) -> (Connection?, Int) {
-  claim if result.0 is some(found) { spans(found, @position, @player) }
+pub fn Probe.run(self) -> Attempt<Connection> {
+  claim if result.found is some(found) { spans(found, @position, @player) }
   claim terminates
 
   graph = Graph.new(@position, @player)
   findings = search.run(graph, @limits, :shores(@in_time))
   ends = @position.board.shores(@player)
-  (steps, work) = findings.steps_and_work(graph, ends.0, ends.1)
-  (steps.map(all => checked(all, @position, @player, ends)), findings.spent + work)
+  steps = findings.steps(graph, ends.0, ends.1)
+  found = steps.found.map(all => checked(all, @position, @player, ends))
+  Attempt { found, spent: findings.spent + steps.spent }
 }
 
 // It's this player's connection from shore to shore, in this position.
@@ -102,7 +104,7 @@ pub fn Links.between(self, start: Int, end: Int) -> Connection? {
 
   (position, player) = (@graph.position, @graph.player)
   if position.owner(start) != player or position.owner(end) != player { return none }
-  steps = try @findings.steps(@graph, start, end)
+  steps = try @findings.steps(@graph, start, end).found
   checked(steps, position, player, (start, end))
 }
 

@@ -163,14 +163,14 @@ test "a probe finds the connection across, and says how much work that takes" (s
   var rng = random.new(seed)
   position = samples.small_position(edit rng, 10)
   probe = Probe { position, player: each(Player.all), limits: Limits {}, in_time: none }
-  (found, work) = probe.run()
+  Attempt { found, spent } = probe.run()
   expect found == Links.find(position, probe.player).across()
-  expect Probe { ..probe, limits: Limits { work: work + 1 } }.run() == (found, work)
+  expect Probe { ..probe, limits: Limits { work: spent + 1 } }.run() == Attempt { found, spent }
 }
 
 test "a probe that runs out of work reports all of it" {
   position = Position.new(Board.hex(9, 9))
   limits = Limits { work: 50_000 }
-  (found, work) = Probe { position, player: :black, limits, in_time: none }.run()
-  expect found is none and 50_000 <= work < 60_000
+  Attempt { found, spent } = Probe { position, player: :black, limits, in_time: none }.run()
+  expect found is none and 50_000 <= spent < 60_000
 }

@@ -280,7 +280,7 @@ fn Search.findings<width>(take self, node_count: Size? = none) -> Findings {
     if found is some(origin) { best[ends] = origin }
   })
 
-  Findings { lineage: @lineage, best, work: @limits.work, spent: @limits.work - @work.left }
+  Findings { lineage: @lineage, best, allowance: @limits.work, spent: @limits.work - @work.left }
 }
 
 const any_size = Int.max_value()

@@ -136,7 +136,7 @@ fn check_folded_links(position: Position, limits: Limits = tight) -> Size {
       if filled.is_free(end) { filled.place(:black, end) }
     }
 
-    steps = findings.steps(graph, ends[0], ends[1]) else panic("the pair has a link")
+    steps = findings.steps(graph, ends[0], ends[1]).found else panic("the pair has a link")
     expect derivation.check(steps, filled, :black, (ends[0], ends[1]))?.is_firm() == true
   }
 
@@ -179,7 +179,7 @@ fn check_every_link<width>(position: Position, player: Player, limits: Limits) {
     if graph.node_at(spot) is some(node) { spot_of[node] = spot }
   }
 
-  var findings = Findings { lineage: search.lineage, best: Map(), work: limits.work }
+  var findings = Findings { lineage: search.lineage, best: Map(), allowance: limits.work }
   for ends, kept in search.links(graph) {
     (start, end) = (spot_of[ends.0], spot_of[ends.1])
     var filled = copy position
@@ -194,7 +194,7 @@ fn check_every_link<width>(position: Position, player: Player, limits: Limits) {
         :series(link)
       }
 
-      steps = findings.steps(graph, start, end) else panic("the pair has a link")
+      steps = findings.steps(graph, start, end).found else panic("the pair has a link")
       checked = derivation.check(steps, filled, player, (start, end))
       expect checked?.is_firm() == is_firm(link)
 
@@ -389,10 +389,10 @@ test "the search counts as many moves in each link as the check does" (seed: u64
     findings = Findings {
       lineage: search.lineage,
       best: Map.of_pairs([((Node(0), Node(1)), origin)]),
-      work: Limits {}.work,
+      allowance: Limits {}.work,
     }
 
-    steps = findings.steps(graph, start, end) else panic("the pair has a link")
+    steps = findings.steps(graph, start, end).found else panic("the pair has a link")
     checked = derivation.check(steps, graph.position, :black, (start, end)) else panic("it's true")
     expect links_in_time([link], search.lineage, move_count(checked)) == [link]
     expect links_in_time([link], search.lineage, move_count(checked) - 1) == []

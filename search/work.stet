@@ -28,4 +28,10 @@ pub inline fn Work.spend(edit self, chore: Chore, count: Int, words: Size) {
   @left -= count * (chore.base + chore.per_word * words)
 }
 
+// Pays for a job that counted down an allowance of its own.
+pub fn Work.deduct(edit self, spent: Int) { @left -= spent }
+
 pub inline fn Work.is_spent(self) -> Bool { @left <= 0 }
+
+// What a job found, if anything, and the work that it spent either way.
+pub data Attempt<T> { found: T?, spent: Int }

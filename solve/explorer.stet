@@ -194,9 +194,9 @@ fn Explorer.probe(
 ) -> Frozen<Strategy>? {
   limits = Limits { ..@limits, work: min(@limits.work, max(work.left, 0)) }
   in_time = moves_in_time(position, player, moves_next)
-  (found, spent) = strategies.of_probe(Probe { position, player, limits, in_time }, moves_next)
-  work.spend(:compare, spent, 0)
-  Frozen.of(try found)
+  attempt = strategies.of_probe(Probe { position, player, limits, in_time }, moves_next)
+  work.deduct(attempt.spent)
+  Frozen.of(try attempt.found)
 }
 
 // Brings a node up to date with its children. Unless that settles it, returns which move to try.

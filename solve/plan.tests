@@ -9,8 +9,10 @@ import ./referee
 fn probed(position: Position, player: Player, to_move: Player) -> Plan? {
   moves_next = player == to_move
   in_time = moves_in_time(position, player, moves_next)
-  found =
-    try strategies.of_probe(Probe { position, player, limits: Limits {}, in_time }, moves_next).0
+  found = try strategies.of_probe(
+    Probe { position, player, limits: Limits {}, in_time },
+    moves_next,
+  ).found
   if moves_next or found.weak.is_empty() {
     of_strategy(Frozen.of(found), position, to_move)
   } else {

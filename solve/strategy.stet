@@ -7,6 +7,7 @@ import ../game/position as positions { Position }
 import ../links/connection as connections { Connection, move_count, moved_to, survives_in }
 import ../links/link { is_nothing, is_subset }
 import ../search/links { Probe, spans }
+import ../search/work { Attempt }
 import ./zone
 
 part moves
@@ -18,8 +19,8 @@ type Source = kept(Connection) | probed(Probe) | advanced(Probe)
 fn Source.connection(self) -> Connection? {
   match self {
     :kept(connection) => connection
-    :probed(probe) => probe.run().0
-    :advanced(probe) => after_advance(try probe.run().0).1
+    :probed(probe) => probe.run().found
+    :advanced(probe) => after_advance(try probe.run().found).1
   }
 }
 
@@ -167,14 +168,20 @@ pub fn of_connection(connection: Connection, moves_next: Bool) -> Strategy? {
   after(try key, Frozen.of(narrowly(:kept(rest), rest)))
 }
 
-// The same, for the connection that a probe finds. It also returns the work that the probe took.
-pub fn of_probe(probe: Probe, moves_next: Bool) -> (Strategy?, Int) {
-  (found, work) = probe.run()
-  connection = found else return (none, work)
-  if can_wait(connection, moves_next) { return (narrowly(:probed(probe), connection), work) }
+// The same, for the connection that a probe finds.
+pub fn of_probe(probe: Probe, moves_next: Bool) -> Attempt<Strategy> {
+  Attempt { found, spent } = probe.run()
+  connection = found else return Attempt { found: none, spent }
+  if can_wait(connection, moves_next) {
+    return Attempt { found: narrowly(:probed(probe), connection), spent }
+  }
+
   (key, rest) = after_advance(connection)
-  if not finishes_first(rest, moves_next: false) { return (none, work) }
-  (key.map(cell => after(cell, Frozen.of(narrowly(:advanced(probe), rest)))), work)
+  if not finishes_first(rest, moves_next: false) { return Attempt { found: none, spent } }
+  Attempt {
+    found: key.map(cell => after(cell, Frozen.of(narrowly(:advanced(probe), rest)))),
+    spent,
+  }
 }
 
 fn can_wait(connection: Connection, moves_next: Bool) -> Bool {

@@ -3,7 +3,7 @@ import ../search/limits { Limits }
 import ../test/samples
 
 fn probed(position: Position, player: Player, moves_next: Bool) -> Strategy? {
-  of_probe(Probe { position, player, limits: Limits {}, in_time: none }, moves_next).0
+  of_probe(Probe { position, player, limits: Limits {}, in_time: none }, moves_next).found
 }
 
 test "a strategy stands wherever its player has its stones, and the opponent none of its carrier" {
