@@ -3,7 +3,7 @@ import parallel
 import ../game/board { Player, Spot }
 import ../game/position { Position }
 import ../links/connection { Connection }
-import ../links/derivation { Step }
+import ../links/derivation
 import ./findings { Findings }
 import ./graph { Graph }
 import ./limits { Limits }
@@ -35,20 +35,20 @@ pub fn find_both(
 
   (own, other) = (Graph.new(position, player), Graph.new(position, player.opponent()))
   if not is_worth_two_cores(position.board.cell_count) {
-    return (find_across(own, limits, in_time.0), find_across(other, limits, in_time.1))
+    return (find_across(own, limits, in_time.0).found, find_across(other, limits, in_time.1).found)
   }
 
   // The longer search stays on this thread, so that nobody waits for the other thread to wake.
   if own.likely_work >= other.likely_work {
     return parallel.both_complete(
-      () => find_across(own, limits, in_time.0),
-      () => find_across(other, limits, in_time.1),
+      () => find_across(own, limits, in_time.0).found,
+      () => find_across(other, limits, in_time.1).found,
     )
   }
 
   (second, first) = parallel.both_complete(
-    () => find_across(other, limits, in_time.1),
-    () => find_across(own, limits, in_time.0),
+    () => find_across(other, limits, in_time.1).found,
+    () => find_across(own, limits, in_time.0).found,
   )
   (first, second)
 }
@@ -57,28 +57,26 @@ pub fn find_both(
 // the memory.
 fn is_worth_two_cores(cell_count: Size) -> Bool { 25 < cell_count <= 1024 }
 
-fn find_across(graph: Graph, limits: Limits, in_time: Int?) -> Connection? {
-  claim if result is some(found) { spans(found, graph.position, graph.player) }
+// Searches from shore to shore, and counts the work of both the search and the check.
+fn find_across(graph: Graph, limits: Limits, in_time: Int?) -> Attempt<Connection> {
+  claim if result.found is some(found) { spans(found, graph.position, graph.player) }
   claim terminates
 
-  Links { findings: search.run(graph, limits, :shores(in_time)), graph }.across()
+  findings = search.run(graph, limits, :shores(in_time))
+  across = checked(findings, graph, graph.position.board.shores(graph.player))
+  Attempt { found: take across.found, spent: findings.spent + across.spent }
 }
 
 // One search for a connection from shore to shore. It always ends the same way, so it can be kept
 // in place of the connection, which is far larger.
 pub data Probe { position: Position, player: Player, limits: Limits, in_time: Int? }
 
-// Returns what `find_both` would for this player, and the work that the search and the check took.
+// Finds what `find_both` would for this player.
 pub fn Probe.run(self) -> Attempt<Connection> {
   claim if result.found is some(found) { spans(found, @position, @player) }
   claim terminates
 
-  graph = Graph.new(@position, @player)
-  findings = search.run(graph, @limits, :shores(@in_time))
-  ends = @position.board.shores(@player)
-  steps = findings.steps(graph, ends.0, ends.1)
-  found = steps.found.map(all => checked(all, @position, @player, ends))
-  Attempt { found, spent: findings.spent + steps.spent }
+  find_across(Graph.new(@position, @player), @limits, @in_time)
 }
 
 // It's this player's connection from shore to shore, in this position.
@@ -104,12 +102,7 @@ pub fn Links.between(self, start: Int, end: Int) -> Connection? {
 
   (position, player) = (@graph.position, @graph.player)
   if position.owner(start) != player or position.owner(end) != player { return none }
-  steps = try @findings.steps(@graph, start, end).found
-  checked(steps, position, player, (start, end))
-}
-
-fn checked(steps: [Step], position: Position, player: Player, ends: (Spot, Spot)) -> Connection {
-  derivation.check(steps, position, player, ends) else panic("the search made a false link")
+  checked(@findings, @graph, (start, end)).found
 }
 
 // The same, between the player's two shores.
@@ -122,4 +115,15 @@ pub fn Links.across(self) -> Connection? {
 
   (first, second) = @graph.position.board.shores(@graph.player)
   @between(first, second)
+}
+
+// Passes the best link between two of the player's spots through the check.
+fn checked(findings: Findings, graph: Graph, ends: (Spot, Spot)) -> Attempt<Connection> {
+  spelled = findings.steps(graph, ends.0, ends.1)
+  found = spelled.found.map(steps => {
+    derivation.check(steps, graph.position, graph.player, ends)
+      else panic("the search made a false link")
+  })
+
+  Attempt { found, spent: spelled.spent }
 }
