@@ -196,7 +196,7 @@ fn Explorer.probe(
   in_time = moves_in_time(position, player, moves_next)
   attempt = strategies.of_probe(Probe { position, player, limits, in_time }, moves_next)
   work.deduct(attempt.spent)
-  Frozen.of(try attempt.found)
+  attempt.found
 }
 
 // Brings a node up to date with its children. Unless that settles it, returns which move to try.

@@ -7,7 +7,7 @@ import ../search/work { Work }
 import ./currents { rank_moves }
 import ./explorer { Explorer }
 import ./grades { GradedMove, Sheet, is_earned }
-import ./solution { is_finished, strategy_of }
+import ./solution { is_finished }
 import ./strategy as strategies
 
 // Returns a grade for each empty cell, in rising order, or nothing if the game is finished.
@@ -31,17 +31,10 @@ pub fn grade_moves(position: Position, to_move: Player, limits: Limits) -> List<
 }
 
 fn enter_analysis(edit sheet: Sheet, analysis: Analysis) {
-  if strategy_of(analysis.threat, moves_next: false) is some(threat) { sheet.enter(threat) }
+  if strategies.of_threat(analysis) is some(threat) { sheet.enter(threat) }
 
-  // A connection that's firm and quick enough wins after any move. Another may after its own.
-  var attack = copy analysis.attack else return
-  var win = strategy_of(attack, moves_next: false)
-  if win?.weak.is_empty() != true {
-    _ = attack.advance()
-    win = strategy_of(attack, moves_next: false)
-  }
-
-  if win is some(found) and found.weak.is_empty() { sheet.enter(found) }
+  // A sheet takes the mover's strategy as it is after the move. One with no key wins after any.
+  if strategies.of_attack(analysis) is some(attack) { sheet.enter(strategies.past_key(attack)) }
 }
 
 // A move that waits for its next turn at the search.

@@ -13,11 +13,7 @@ fn probed(position: Position, player: Player, to_move: Player) -> Plan? {
     Probe { position, player, limits: Limits {}, in_time },
     moves_next,
   ).found
-  if moves_next or found.weak.is_empty() {
-    of_strategy(Frozen.of(found), position, to_move)
-  } else {
-    none
-  }
+  if moves_next or found.weak.is_empty() { of_strategy(found, position, to_move) } else { none }
 }
 
 test "a plan that rests on a connection wins against every defense" (seed: u64) {

@@ -3,7 +3,6 @@ import ../analysis { Analysis }
 import ../game/board { Cell, Player }
 import ../game/nearer { brings_nearer, nearer_cell }
 import ../game/position { Position }
-import ../links/connection { Connection }
 import ../search/limits { Limits }
 import ../search/work { Work }
 import ./explorer { Explorer }
@@ -123,9 +122,9 @@ fn checked_plan(
 type Found = win(Frozen<Strategy>) | draw(Frozen<Strategy>, Frozen<Strategy>) | unknown(Cell)
 
 fn search(position: Position, to_move: Player, limits: Limits, analysis: Analysis) -> Found {
-  threat = strategy_of(analysis.threat, moves_next: false)
+  threat = strategies.of_threat(analysis)
   if analysis.winner is some(winner) {
-    win = if winner == to_move { strategy_of(analysis.attack, moves_next: true) } else { threat }
+    win = if winner == to_move { strategies.of_attack(analysis) } else { threat }
     return :win(win else panic("a connection that's ahead makes a strategy"))
   }
 
@@ -144,8 +143,4 @@ fn search(position: Position, to_move: Player, limits: Limits, analysis: Analysi
   }
 
   :draw(holds[1], holds[0])
-}
-
-pub fn strategy_of(connection: Connection?, moves_next: Bool) -> Frozen<Strategy>? {
-  Frozen.of(try strategies.of_connection(try connection, moves_next))
 }

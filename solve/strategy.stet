@@ -1,7 +1,7 @@
 // Strategies, and the only ways to make one. The fields can't be set from outside, so every
 // Strategy is a proof, whatever the search that asked for it has got wrong.
 import bitset { BitSet }
-import ../analysis { finishes_first, is_ahead }
+import ../analysis { Analysis, finishes_first, is_ahead }
 import ../game/board { Board, Cell, Player }
 import ../game/position as positions { Position }
 import ../links/connection as connections { Connection, move_count, moved_to, survives_in }
@@ -152,40 +152,50 @@ pub fn of_cut(position: Position, player: Player) -> Strategy? {
   }
 }
 
-// Returns the winning strategy that a connection gives, or none if it could lose a race. One that's
-// for a player who `moves_next` relies on fewer cells, but may be weak at all of them.
-pub fn of_connection(connection: Connection, moves_next: Bool) -> Strategy? {
+// The winning strategy that the analysis found for the player to move, if any.
+pub fn of_attack(analysis: Analysis) -> Frozen<Strategy>? {
+  of_connection(try analysis.attack, moves_next: true)
+}
+
+// The same for their opponent, whose strategy may have weak cells.
+pub fn of_threat(analysis: Analysis) -> Frozen<Strategy>? {
+  of_connection(try analysis.threat, moves_next: false)
+}
+
+fn of_connection(connection: Connection, moves_next: Bool) -> Frozen<Strategy>? {
   require connection.ends() == connection.position.board.shores(connection.player)
+
+  of_source(:kept(connection), connection, moves_next)
+}
+
+// The same, for the connection that a probe finds.
+pub fn of_probe(take probe: Probe, moves_next: Bool) -> Attempt<Frozen<Strategy>> {
+  Attempt { found, spent } = probe.run()
+  connection = found else return Attempt { found: none, spent }
+  Attempt { found: of_source(:probed(probe), connection, moves_next), spent }
+}
+
+// Returns the winning strategy that a connection gives, or none if it could lose a race. One that's
+// for a player who `moves_next` is either firm, or a key and then a firm strategy.
+fn of_source(take source: Source, connection: Connection, moves_next: Bool) -> Frozen<Strategy>? {
+  proved require identical(source.connection(), connection)
+  proved require connection.ends() == connection.position.board.shores(connection.player)
+
   claim if result is some(found) { found.player == connection.player and found.wins }
   claim if not moves_next and is_ahead(connection, moves_next: false) {
     result is some(found)
       and every cell: Int { found.weak.has(cell) == connection.is_weak_at(cell) }
   }
 
-  if can_wait(connection, moves_next) { return narrowly(:kept(connection), connection) }
+  can_wait = not moves_next or connection.is_firm()
+  if can_wait and finishes_first(connection, moves_next: false) {
+    return Frozen.of(narrowly(source, connection))
+  }
+
   (key, rest) = after_advance(connection)
   if not finishes_first(rest, moves_next: false) { return none }
-  after(try key, Frozen.of(narrowly(:kept(rest), rest)))
-}
-
-// The same, for the connection that a probe finds.
-pub fn of_probe(probe: Probe, moves_next: Bool) -> Attempt<Strategy> {
-  Attempt { found, spent } = probe.run()
-  connection = found else return Attempt { found: none, spent }
-  if can_wait(connection, moves_next) {
-    return Attempt { found: narrowly(:probed(probe), connection), spent }
-  }
-
-  (key, rest) = after_advance(connection)
-  if not finishes_first(rest, moves_next: false) { return Attempt { found: none, spent } }
-  Attempt {
-    found: key.map(cell => after(cell, Frozen.of(narrowly(:advanced(probe), rest)))),
-    spent,
-  }
-}
-
-fn can_wait(connection: Connection, moves_next: Bool) -> Bool {
-  (not moves_next or connection.is_firm()) and finishes_first(connection, moves_next: false)
+  rest_source: Source = if source is :probed(probe) { :advanced(probe) } else { :kept(rest) }
+  Frozen.of(after(try key, Frozen.of(narrowly(rest_source, rest))))
 }
 
 fn after_advance(take connection: Connection) -> (Cell?, Connection) {
@@ -295,6 +305,11 @@ pub fn after(key: Cell, take rest: Frozen<Strategy>) -> Strategy {
   carrier.add(key)
   (board, player, wins) = (rest.board, rest.player, rest.wins)
   Strategy { board, player, wins, stones, carrier, weak: carrier, rule: :after(key, rest) }
+}
+
+// What's left of a strategy once its key has been played, if it starts with one.
+pub fn past_key(strategy: Frozen<Strategy>) -> Frozen<Strategy> {
+  if strategy.rule is :after(_, rest) { rest } else { strategy }
 }
 
 // Follows whichever of two strategies the opponent's move leaves standing.

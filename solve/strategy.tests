@@ -2,7 +2,7 @@ import ../game/board { Shores }
 import ../search/limits { Limits }
 import ../test/samples
 
-fn probed(position: Position, player: Player, moves_next: Bool) -> Strategy? {
+fn probed(position: Position, player: Player, moves_next: Bool) -> Frozen<Strategy>? {
   of_probe(Probe { position, player, limits: Limits {}, in_time: none }, moves_next).found
 }
 
@@ -27,7 +27,7 @@ test "two keys in parallel are firm, and win only if both do" {
   board = samples.grid(3, has_diagonals: false)
   cut = of_cut(samples.with_stones(board, [0, 3, 7], []), :black) else panic("White is cut off")
   chain = probed(samples.with_stones(board, [0, 3, 6], []), :black, false) else panic("it's joined")
-  (draws, wins) = (after(7, Frozen.of(cut)), after(6, Frozen.of(chain)))
+  (draws, wins) = (after(7, Frozen.of(cut)), after(6, chain))
   expect draws.weak.list() == [7] and wins.weak.list() == [6] and wins.wins
 
   both = either(Frozen.of(draws), Frozen.of(wins))
