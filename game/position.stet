@@ -92,6 +92,11 @@ pub fn Position.has_joined(self, player: Player) -> Bool {
   @stones_needed(player) == 0
 }
 
+// A game is finished once someone has joined, and not when neither can.
+pub fn is_finished(position: Position) -> Bool {
+  position.has_joined(:black) or position.has_joined(:white)
+}
+
 // Returns the fewest stones that would join the player's shores, or none if they're cut off.
 pub fn Position.stones_needed(self, player: Player) -> Size? {
   claim every count: Int {

@@ -1,13 +1,12 @@
 // Grades every move of a position, sharing the work evenly among those that are still unknown.
 import ../analysis { Analysis }
 import ../game/board { Cell, Player }
-import ../game/position { Position }
+import ../game/position { Position, is_finished }
 import ../search/limits { Limits }
 import ../search/work { Work }
 import ./currents { rank_moves }
 import ./explorer { Explorer }
 import ./grades { GradedMove, Sheet, is_earned }
-import ./solution { is_finished }
 import ./strategy as strategies
 
 // Returns a grade for each empty cell, in rising order, or nothing if the game is finished.

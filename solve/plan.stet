@@ -73,16 +73,17 @@ pub fn Plan.play(edit self) -> Cell fails WrongTime {
   }
 
   @check_turn(@player)
-  if not @wins and @position.stones_needed(@player) == 1 {
+  move = if not @wins and @position.stones_needed(@player) == 1 {
     // This ends the game, so it doesn't matter that the strategy had another move.
     last = nearer_cell(@position, @player)
     @position.place(@player, last) catch _ { panic("the cell is free") }
-    @to_move = @player.opponent()
-    return last
+    last
+  } else {
+    (next, rest) = strategies.advance(@strategy, edit @position)
+    @strategy = rest
+    next
   }
 
-  (move, rest) = strategies.advance(@strategy, edit @position)
-  @strategy = rest
   @to_move = @player.opponent()
   move
 }

@@ -2,7 +2,7 @@
 import ../analysis { Analysis }
 import ../game/board { Cell, Player }
 import ../game/nearer { brings_nearer, nearer_cell }
-import ../game/position { Position }
+import ../game/position { Position, is_finished }
 import ../search/limits { Limits }
 import ../search/work { Work }
 import ./explorer { Explorer }
@@ -57,35 +57,28 @@ pub fn Solution.of(position: Position, to_move: Player, limits: Limits = Limits 
     return Solution { outcome: :unknown, move: none, plans: [] }
   }
 
-  var solution = match search(position, to_move, limits, analysis) {
+  match search(position, to_move, limits, analysis) {
     :win(strategy) => {
       plan = checked_plan(strategy, position, to_move, strategy.player)
       if not plan.wins { panic("a win has a winning strategy") }
-      Solution { outcome: :win(plan.player), move: none, plans: [plan] }
+      move = if plan.player == to_move {
+        first_move(plan)
+      } else {
+        blocking_move(position, plan.player)
+      }
+
+      Solution { outcome: :win(plan.player), move, plans: [plan] }
     }
-    :draw(own, other) => Solution {
-      outcome: :draw,
-      move: none,
-      plans: [
-        checked_plan(own, position, to_move, to_move),
-        checked_plan(other, position, to_move, to_move.opponent()),
-      ],
+    :draw(own, other) => {
+      own_plan = checked_plan(own, position, to_move, to_move)
+      other_plan = checked_plan(other, position, to_move, to_move.opponent())
+      Solution { outcome: :draw, move: first_move(own_plan), plans: [own_plan, other_plan] }
     }
     :unknown(move) => {
       if not position.is_free(move) { panic("the search only tries legal moves") }
       Solution { outcome: :unknown, move, plans: [] }
     }
   }
-
-  if is_finished(position) {
-    solution.move = none
-  } else if solution.plan(to_move) is some(plan) {
-    solution.move = first_move(plan)
-  } else if solution.outcome is :win(winner) {
-    solution.move = nearer_cell(position, winner)
-  }
-
-  solution
 }
 
 // The winner has a plan, and so has each player in a draw. Each call returns one that's unplayed.
@@ -93,12 +86,14 @@ pub fn Solution.plan(self, player: Player) -> Plan? {
   @plans.first_where(plan => plan.player == player)
 }
 
-pub fn is_finished(position: Position) -> Bool {
-  position.has_joined(:black) or position.has_joined(:white)
-}
-
+// A plan refuses to play once the game is over.
 fn first_move(take plan: Plan) -> Cell? {
   plan.play() catch _ { return none }
+}
+
+// The loser's move, unless the game is over.
+fn blocking_move(position: Position, winner: Player) -> Cell? {
+  if position.has_joined(winner) { none } else { nearer_cell(position, winner) }
 }
 
 // The search isn't trusted to have kept track of which strategy is for which position.
