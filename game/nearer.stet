@@ -1,6 +1,6 @@
 // Finds a move that brings a player nearer to joining their shores.
 import ./board { Cell, Player, Spot }
-import ./position { Position }
+import ./position { Position, place_on_free }
 
 // With a stone on this empty cell, the player would need one fewer to join their shores.
 pub spec fn brings_nearer(position: Position, player: Player, cell: Int) -> Bool {
@@ -29,7 +29,7 @@ pub fn nearer_cell(position: Position, player: Player) -> Cell {
 
   cell = on_the_way else panic("a shortest way has an empty cell")
   var next = copy position
-  next.place(player, cell) catch _ { panic("the cell is free") }
+  place_on_free(edit next, player, cell)
   if next.stones_needed(player) != needed - 1 { panic("the cell is on a shortest way") }
   prove every after: Position {
     if after.follows(position, player, cell) { identical(after, next) }

@@ -72,6 +72,13 @@ pub fn Position.place(edit self, player: Player, cell: Int) fails IllegalMove {
   @owners[cell] = player
 }
 
+// Places a stone that's known to be legal.
+pub fn place_on_free(edit position: Position, player: Player, cell: Cell) {
+  proved require position.is_free(cell)
+
+  position.owners[cell] = player
+}
+
 pub fn check_free(position: Position, cell: Int) fails IllegalMove {
   if not 0 <= cell < position.board.cell_count { fail IllegalMove.off_the_map(cell) }
   if position.owners[cell] is not none { fail IllegalMove.taken(cell) }

@@ -1,6 +1,6 @@
 // A link that's tied to a position, and follows the game from there.
 import ../game/board { Cell, Player, Spot, is_path }
-import ../game/position { IllegalMove, Position, Way, is_way }
+import ../game/position { IllegalMove, Position, Way, is_way, place_on_free }
 import ./link as links { Link, is_on }
 import ./trail { Trail }
 
@@ -291,6 +291,6 @@ pub spec fn Connection.has_only_played(self, move: Cell?, earlier: Connection, s
 // A reply isn't free if the player has already played there by choice.
 fn play_if_free(edit position: Position, player: Player, cell: Cell) -> Cell? {
   if not position.is_free(cell) { return none }
-  position.place(player, cell) catch _ { panic("the cell is free") }
+  place_on_free(edit position, player, cell)
   cell
 }

@@ -13,6 +13,8 @@ const overshoot = 1.5
 
 // Returns the empty cells, the likeliest first.
 pub fn rank_moves(position: Position) -> List<Cell> {
+  claim every cell in result { position.is_free(cell) }
+
   var scores = List.filled(position.board.cell_count, 0.0), cells = position.free_cells()
   for player in Player.all {
     add_currents(Graph.new(position, player), cells, edit scores)

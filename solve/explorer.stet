@@ -7,7 +7,7 @@
 import random
 import ../analysis { moves_in_time }
 import ../game/board { Cell, Player }
-import ../game/position { Position }
+import ../game/position { Position, place_on_free }
 import ../search/limits { Limits }
 import ../search/links { Probe }
 import ../search/work { Work }
@@ -78,8 +78,8 @@ fn is_often_drawn(start: Position) -> Bool {
   var rng = random.new(1)
   for _ in 0..32 {
     var full = copy start
-    for cell in start.free_cells() {
-      full.place(Player.all[rng.below(2)], cell) catch _ { panic("the cell is free") }
+    for cell in 0..full.board.cell_count {
+      if full.is_free(cell) { place_on_free(edit full, Player.all[rng.below(2)], cell) }
     }
 
     if not Player.all.any(player => full.has_joined(player)) { return true }

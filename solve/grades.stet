@@ -1,6 +1,6 @@
 // Turns strategies into grades. A grade can only come from strategies that stand after its move.
 import ../game/board { Cell, Player }
-import ../game/position { Position }
+import ../game/position { Position, place_on_free }
 import ../links/link { is_nothing }
 import ./strategy { Strategy }
 
@@ -90,10 +90,7 @@ pub fn Sheet.enter(edit self, strategy: Frozen<Strategy>) {
 
   lacking = strategy.stones.list().first_where(cell => @position.is_free(cell))
   var next = copy @position
-  if lacking is some(cell) {
-    next.place(@mover, cell) catch _ { panic("the cell is free") }
-  }
-
+  if lacking is some(cell) { place_on_free(edit next, @mover, cell) }
   if not strategy.stands_in(next) or not strategy.weak.is_empty() {
     panic("the mover's strategy doesn't stand")
   }

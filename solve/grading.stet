@@ -1,7 +1,7 @@
 // Grades every move of a position, sharing the work evenly among those that are still unknown.
 import ../analysis { Analysis }
 import ../game/board { Cell, Player }
-import ../game/position { Position, is_finished }
+import ../game/position { Position, is_finished, place_on_free }
 import ../search/limits { Limits }
 import ../search/work { Work }
 import ./currents { rank_moves }
@@ -57,10 +57,12 @@ fn search(edit sheet: Sheet, limits: Limits) {
   share = Limits { ..limits, work: limits.work / (4 * turns.size) }
   var trees = Player.all.map(attacker => Explorer.new(position, attacker, share))
   while not work.is_spent() and turns.pop(is_sooner) is some(turn) {
+    invariant every waiting in turns.unordered() { position.is_free(waiting.cell) }
+
     if sheet.grade(turn.cell) != :unknown { continue }
     attacker = if sheet.is_known_not_to_win(turn.cell) { mover.opponent() } else { mover }
     var next = copy position
-    next.place(mover, turn.cell) catch _ { panic("the cell is free") }
+    place_on_free(edit next, mover, turn.cell)
     before = work.left
     if trees[Int(attacker)].step(next, mover.opponent(), edit work) is some(answer) {
       sheet.enter(answer)

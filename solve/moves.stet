@@ -23,7 +23,7 @@ pub fn answer(
     return Frozen.of(answer_by(resume(source, position), edit position, intrusion))
   }
 
-  place(edit position, strategy.player.opponent(), intrusion)
+  place_on_free(edit position, strategy.player.opponent(), intrusion)
   strategy
 }
 
@@ -36,7 +36,7 @@ fn answer_by(take connection: Connection, edit position: Position, intrusion: Ce
   claim never panics except ["deep recursion"]
 
   player = connection.player
-  place(edit position, player.opponent(), intrusion)
+  place_on_free(edit position, player.opponent(), intrusion)
   proof positions.one_move(old position, position, player.opponent(), intrusion)
   var reply = connection.answer(intrusion) catch _ { panic("the cell is free, and isn't weak") }
   if reply is none { reply = connection.advance() }
@@ -67,7 +67,7 @@ pub fn advance(
     match strategy.rule {
       :either(first, _) => strategy = first
       :after(key, rest) => if position.is_free(key) {
-        place(edit position, player, key)
+        place_on_free(edit position, player, key)
         return (key, rest)
       } else {
         strategy = rest
@@ -78,7 +78,7 @@ pub fn advance(
       }
       :cut => {
         move = position.free_cells().first() else panic("the board isn't full")
-        place(edit position, player, move)
+        place_on_free(edit position, player, move)
         return (move, strategy)
       }
     }
@@ -112,10 +112,4 @@ fn resume(source: Source, position: Position) -> Connection {
 // It's the same player's, and it still wins if the earlier one did.
 pub spec fn Strategy.carries_on(self, earlier: Strategy) -> Bool {
   @player == earlier.player and (@wins or not earlier.wins)
-}
-
-fn place(edit position: Position, player: Player, cell: Cell) {
-  proved require position.is_free(cell)
-
-  position.place(player, cell) catch _ { panic("the cell is free") }
 }

@@ -1,7 +1,7 @@
 // A strategy that's tied to one game, and keeps track of whose turn it is.
 import ../game/board { Cell, Player }
 import ../game/nearer { nearer_cell }
-import ../game/position { IllegalMove, Position, check_free }
+import ../game/position { IllegalMove, Position, check_free, place_on_free }
 import ../links/link { is_nothing }
 import ./strategy as strategies { Strategy }
 
@@ -76,7 +76,7 @@ pub fn Plan.play(edit self) -> Cell fails WrongTime {
   move = if not @wins and @position.stones_needed(@player) == 1 {
     // This ends the game, so it doesn't matter that the strategy had another move.
     last = nearer_cell(@position, @player)
-    @position.place(@player, last) catch _ { panic("the cell is free") }
+    place_on_free(edit @position, @player, last)
     last
   } else {
     (next, rest) = strategies.advance(@strategy, edit @position)

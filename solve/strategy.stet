@@ -3,7 +3,7 @@
 import bitset { BitSet }
 import ../analysis { Analysis, finishes_first, is_ahead }
 import ../game/board { Board, Cell, Player }
-import ../game/position as positions { Position }
+import ../game/position as positions { Position, place_on_free }
 import ../links/connection as connections { Connection, move_count, moved_to, survives_in }
 import ../links/link { is_nothing, is_subset }
 import ../search/links { Probe, spans }

@@ -1,7 +1,7 @@
 // Shrinks what a strategy relies on, by handing the opponent every empty cell that it can spare.
 import bitset { BitSet }
 import ../game/board { Cell, Player }
-import ../game/position { Position }
+import ../game/position { Position, place_on_free }
 
 // Returns the position with the player's stone on each empty cell that isn't kept.
 pub fn concede(position: Position, player: Player, kept: BitSet) -> Position {
@@ -16,9 +16,7 @@ pub fn concede(position: Position, player: Player, kept: BitSet) -> Position {
 
   var worst = copy position
   for cell in 0..position.board.cell_count {
-    if position.is_free(cell) and not kept.has(cell) {
-      worst.place(player, cell) catch _ { panic("the cell is free") }
-    }
+    if position.is_free(cell) and not kept.has(cell) { place_on_free(edit worst, player, cell) }
   }
 
   worst
