@@ -265,25 +265,37 @@ inline fn Search.queue<width>(edit self, opening: Opening, link: Queued<width>) 
   @due.add(link.size, opening.slot)
 }
 
-// Callers can only ask about their own stones, so by default it leaves out the empty cells' pairs.
-fn Search.findings<width>(take self, node_count: Size? = none) -> Findings {
+// Callers can only ask about their own stones, so it leaves out the empty cells' pairs.
+fn Search.findings<width>(take self) -> Findings {
   var best = Map<(Node, Node), Origin>()
-  in_time = if @goal is :shores(moves) { moves } else { none }
-  @pairs.index.each_below(node_count else @group_count, (ends, pair) => {
+  @pairs.index.each_below(@group_count, (ends, pair) => {
     all = @pairs.links_of(pair)
     var found: Origin? = none
-    if ends == (0, 1) and in_time is some(moves) {
-      found = best_link(@pairs, links_in_time(all, @lineage, moves), moves, edit @lineage)
+    if ends == (0, 1) and @goal is :shores(some(moves)) {
+      found = best_in_time(@pairs, all, moves, edit @lineage)
     }
 
-    if found is none { found = best_link(@pairs, all, any_size, edit @lineage) }
+    if found is none { found = best_link(@pairs, all, edit @lineage) }
     if found is some(origin) { best[ends] = origin }
   })
 
   Findings { lineage: @lineage, best, allowance: @limits.work, spent: @limits.work - @work.left }
 }
 
-const any_size = Int.max_value()
+// The best of the links that take at most so many moves.
+//
+// A link never takes more moves than it has cells, so a bundle of at most that many cells is in
+// time by its size alone, and that one is built first. The size only orders the threats. All of
+// them are in time, and a bundle is as quick as its slowest threat, so a larger one is never too
+// slow.
+fn best_in_time<width>(
+  kept: Pairs<width>,
+  links: [Series],
+  moves: Int,
+  edit made: Lineage,
+) -> Origin? {
+  best_link(kept, links_in_time(links, made, moves), edit made, first_size: moves)
+}
 
 fn links_in_time(links: [Series], made: Lineage, in_time: Int) -> List<Series> {
   moves = made.count_moves()
@@ -296,21 +308,23 @@ fn links_in_time(links: [Series], made: Lineage, in_time: Int) -> List<Series> {
   })
 }
 
+const any_size = Int.max_value()
+
 // Returns the smallest firm link, or else the threats in parallel, with as few weak cells as they
 // allow.
 //
 // Where cells share a bit, a threat may seem not to help once others have been taken. So those that
-// fit into `sure_size` cells go first, and a larger one can only add to what they prove.
+// fit into `first_size` cells go first, and a larger one can only add to what they prove.
 fn best_link<width>(
   kept: Pairs<width>,
   links: [Series],
-  sure_size: Int,
   edit made: Lineage,
+  first_size: Int = any_size,
 ) -> Origin? {
   if links.first_where(is_firm) is some(smallest) { return made.origins[smallest.first / 2] }
   first = try links.first()
   var bundle = made.add_bundle(none, first), weak = kept.mask_of(first), carrier = weak
-  for max_size in [sure_size, any_size] {
+  for max_size in [first_size, any_size] {
     for threat in links {
       mask = kept.mask_of(threat)
       if weak.is_within(mask) or carrier.union(mask).count() > max_size { continue }

@@ -121,57 +121,10 @@ test "wider masks find the same links" (seed: u64) {
   expect Search<16>.run(graph, tight).lineage == expected
 }
 
-// Searches with 64 bits for more than 64 cells. Each firm link has to be firm by the check too,
-// once there are stones on its ends. Returns how many were tried.
-fn check_folded_links(position: Position, limits: Limits = tight) -> Size {
-  graph = Graph.new(position, :black)
-  search = Search<1>.run(graph, limits)
-  firm = search.links(graph).filter((_, kept) => kept.any(pairs.is_firm)).keys()
-  findings = search.findings(graph.node_count())
-  spots = List<Size>.filled_by(position.board.spot_count(), spot => spot)
-  for (low, high) in firm {
-    ends = [low, high].filter_map(node => spots.find_where(spot => graph.node_at(spot) == node))
-    var filled = copy position
-    for end in ends {
-      if filled.is_free(end) { filled.place(:black, end) }
-    }
-
-    steps = findings.steps(graph, ends[0], ends[1]).found else panic("the pair has a link")
-    expect derivation.check(steps, filled, :black, (ends[0], ends[1]))?.is_firm() == true
-  }
-
-  firm.size
-}
-
-test "cells that share a bit never make a false link" {
-  var rng = random.new(each(1, 2, 3))
-  position = samples.scattered(edit rng, Board.hex(4, each(64, 70)), 240)
-  expect check_folded_links(position) > 1000
-}
-
-test "nor do cells that share a bit and touch" {
-  // With no stones, each cell has the same bit as the one below it.
-  expect check_folded_links(Position.new(Board.hex(4, 64))) > 500
-
-  // Cell 0 only touches cell 64, which has four ways to cell 5. One stone on 64 cuts them all.
-  borders: List<(Int, Int)> = [
-    (0, 64),
-    (64, 1),
-    (64, 2),
-    (64, 3),
-    (64, 4),
-    (1, 5),
-    (2, 5),
-    (3, 5),
-    (4, 5),
-  ]
-  expect check_folded_links(Position.new(Board.new(65, borders, no_shores, no_shores)), untrimmed)
-    > 8
-}
-
 // Puts every link that was kept through the check, and not just the best between the player's
 // stones. Each has to pass once there are stones on its ends, and rely on just its mask's cells.
-fn check_every_link<width>(position: Position, player: Player, limits: Limits) {
+// Returns how many pairs have a firm link.
+fn check_every_link<width>(position: Position, player: Player, limits: Limits) -> Size {
   graph = Graph.new(position, player)
   search = Search<width>.run(graph, limits)
   var spot_of = List.filled(graph.node_count(), Size(0))
@@ -180,6 +133,7 @@ fn check_every_link<width>(position: Position, player: Player, limits: Limits) {
   }
 
   var findings = Findings { lineage: search.lineage, best: Map(), allowance: limits.work }
+  var firm_count: Size = 0
   for ends, kept in search.links(graph) {
     (start, end) = (spot_of[ends.0], spot_of[ends.1])
     var filled = copy position
@@ -188,12 +142,7 @@ fn check_every_link<width>(position: Position, player: Player, limits: Limits) {
     }
 
     for link in kept {
-      findings.best[ends] = if is_firm(link) {
-        search.lineage.origins[link.first / 2]
-      } else {
-        :series(link)
-      }
-
+      findings.best[ends] = search.origin_of(link)
       steps = findings.steps(graph, start, end).found else panic("the pair has a link")
       checked = derivation.check(steps, filled, player, (start, end))
       expect checked?.is_firm() == is_firm(link)
@@ -205,7 +154,14 @@ fn check_every_link<width>(position: Position, player: Player, limits: Limits) {
 
       expect mask == search.pairs.mask_of(link)
     }
+
+    // A caller is given one of the firm links that were just checked.
+    smallest = kept.first_where(is_firm) else continue
+    expect best_link(search.pairs, kept, edit findings.lineage) == search.origin_of(smallest)
+    firm_count += 1
   }
+
+  firm_count
 }
 
 fn varied_position(edit rng: random.Rng) -> Position {
@@ -231,7 +187,7 @@ fn varied_limits(edit rng: random.Rng) -> Limits {
 test "under any limits, every link that's kept passes the check" (seed: u64) {
   var rng = random.new(seed)
   position = varied_position(edit rng)
-  check_every_link<1>(position, Player.all[rng.below(2)], varied_limits(edit rng))
+  _ = check_every_link<1>(position, Player.all[rng.below(2)], varied_limits(edit rng))
 }
 
 test "and does so where many cells share a few bits" (seed: u64) {
@@ -239,8 +195,35 @@ test "and does so where many cells share a few bits" (seed: u64) {
   (small, bit_count) = (varied_position(edit rng), rng.between(2, 16))
   position = samples.spread_out(edit rng, small, period: 64, bit_count: bit_count)
   limits = varied_limits(edit rng)
-  check_every_link<1>(position, :black, limits)
+  _ = check_every_link<1>(position, :black, limits)
   expect keeps_the_plain_links<1>(position, :black, limits)
+}
+
+// These search with 64 bits for more than 64 cells.
+test "cells that share a bit never make a false link" {
+  var rng = random.new(each(1, 2, 3))
+  position = samples.scattered(edit rng, Board.hex(4, each(64, 70)), 240)
+  expect check_every_link<1>(position, :black, tight) > 1000
+}
+
+test "nor do cells that share a bit and touch" {
+  // With no stones, each cell has the same bit as the one below it.
+  expect check_every_link<1>(Position.new(Board.hex(4, 64)), :black, tight) > 500
+
+  // Cell 0 only touches cell 64, which has four ways to cell 5. One stone on 64 cuts them all.
+  borders: List<(Int, Int)> = [
+    (0, 64),
+    (64, 1),
+    (64, 2),
+    (64, 3),
+    (64, 4),
+    (1, 5),
+    (2, 5),
+    (3, 5),
+    (4, 5),
+  ]
+  position = Position.new(Board.new(65, borders, no_shores, no_shores))
+  expect check_every_link<1>(position, :black, untrimmed) > 8
 }
 
 fn Search.links<width>(self, graph: Graph) -> Map<(Node, Node), List<Series>> {
@@ -251,6 +234,10 @@ fn Search.links<width>(self, graph: Graph) -> Map<(Node, Node), List<Series>> {
   })
 
   found
+}
+
+fn Search.origin_of<width>(self, link: Series) -> Origin {
+  if is_firm(link) { @lineage.origins[link.first / 2] } else { :series(link) }
 }
 
 fn series_recipe(firm: [Recipe], link: Series) -> Recipe {
@@ -340,7 +327,7 @@ test "wherever the work runs out, it has the plain search's first links, all tru
   all = PlainSearch<1>.run(graph, limits).recipes()
   for bits in 8..22 by 2 {
     cut_short = Limits { ..limits, work: rng.below(1 << bits) }
-    check_every_link<1>(position, :black, cut_short)
+    _ = check_every_link<1>(position, :black, cut_short)
     for ends, kept in Search<1>.run(graph, cut_short).recipes(graph) {
       expected = all.get(ends) else panic("the plain search links them too")
       expect begins_with(expected.firm, kept.firm) and begins_with(expected.threats, kept.threats)
@@ -380,12 +367,7 @@ test "the search counts as many moves in each link as the check does" (seed: u64
   if graph.shore_count() == 1 { return }
   (start, end) = graph.position.board.shores(:black)
   for link in across {
-    origin: Origin = if is_firm(link) {
-      search.lineage.origins[link.first / 2]
-    } else {
-      :series(link)
-    }
-
+    origin = search.origin_of(link)
     findings = Findings {
       lineage: search.lineage,
       best: Map.of_pairs([((Node(0), Node(1)), origin)]),
