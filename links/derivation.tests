@@ -1,6 +1,5 @@
 import ../game/board { Board }
 import ../test/samples
-import ./connection { NoReply }
 
 // The bridge from cell 0 to cell 4 of a 3 by 3 Hex board, over cells 1 and 3.
 const bridge_steps: List<Step> = [
@@ -17,11 +16,11 @@ fn checked(steps: [Step], black: [Int], white: [Int], ends: (Spot, Spot) = (0, 4
   check(steps, samples.with_stones(Board.hex(3, 3), black, white), :black, ends)
 }
 
-fn bridge() -> Connection {
+pub fn bridge() -> Connection {
   checked(bridge_steps, [0, 4], []) else panic("it's a bridge")
 }
 
-fn half_bridge() -> Connection {
+pub fn half_bridge() -> Connection {
   checked(bridge_steps[..3], [0, 4], []) else panic("it's a threat")
 }
 
@@ -51,41 +50,4 @@ test "a series that uses the same cells twice is refused" {
   ]
   expect checked(bridge_steps + other, [0, 2, 4], [], (4, 2)) is not none
   expect checked(bridge_steps + other + [:series(6, 13)], [0, 2, 4], [], (0, 2)) is none
-}
-
-test "a bridge ignores a move elsewhere, and answers an intrusion" {
-  var link = bridge()
-  expect link.is_firm() and link.carrier() == [1, 3]
-  expect link.answer(8) is none
-  expect link.answer(8) fails :taken(8)
-  expect link.answer(9) fails :off_the_map(9)
-  expect link.answer(1) == 3
-  expect link.advance() is none
-  expect link.route() == [0, 3, 4]
-}
-
-test "a cell that the player has already taken isn't given as a reply" {
-  var link = bridge()
-  link.play(3)
-  expect link.answer(1) is none
-  expect link.route() == [0, 3, 4]
-}
-
-test "a move of the player's own choosing adds that stone, and a refused one changes nothing" {
-  var link = bridge()
-  link.play(8)
-  expect link.position == samples.with_stones(Board.hex(3, 3), [0, 4, 8], [])
-  expect link.carrier() == [1, 3]
-  before = copy link
-  expect link.play(8) fails :taken(8)
-  expect link.play(-1) fails :off_the_map(-1)
-  expect link == before
-}
-
-test "a threat has no reply at its key, until its player moves there" {
-  var link = half_bridge()
-  expect not link.is_firm() and link.weak_cells() == [1]
-  expect link.answer(1) fails NoReply { cell: 1 }
-  if each(true, false) { link.play(1) } else { expect link.advance() == 1 }
-  expect link.is_firm()
 }

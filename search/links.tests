@@ -1,5 +1,6 @@
 import random { Rng }
 import ../game/board { Board, Shores }
+import ../links/referee { survives_every_attack }
 import ../test/samples { no_shores }
 
 fn black_links(board: Board, black: [Int], white: [Int]) -> Links {
@@ -78,20 +79,6 @@ fn random_limits(edit rng: Rng) -> Limits {
   }
 }
 
-// Tries every series of intrusions, and says whether the replies always complete the chain.
-fn survives_every_attack(connection: Connection) -> Bool {
-  targets = connection.carrier()
-  if targets.is_empty() { return connection.position.has_joined(connection.player) }
-  for cell in targets {
-    if connection.weak_cells().has(cell) { continue }
-    var next = copy connection
-    _ = next.answer(cell)
-    if not survives_every_attack(next) { return false }
-  }
-
-  true
-}
-
 test "however the lists are trimmed, the replies beat every attack" (seed: u64) {
   var rng = random.new(seed)
   position = samples.small_position(edit rng, 10)
@@ -129,15 +116,6 @@ test "searching for both players, and only across, returns the same connections"
   (black, white) = find_both(position, :black, limits, (none, none))
   expect black == Links.find(position, :black, limits).across()
   expect white == Links.find(position, :white, limits).across()
-}
-
-test "a player who fills the only weak cell has a firm connection" {
-  var link = black_links(Board.hex(4, 4), [10], [4]).across() else panic("it's a threat")
-  var advanced = copy link
-  expect link.weak_cells() == [6] and advanced.advance() != 6
-  link.play(6)
-  expect link.weak_cells() == [] and link.is_firm()
-  expect survives_every_attack(link)
 }
 
 // Cells 0 to 30 are a binary tree, whose leaves all touch the start of a long chain. The link needs
