@@ -2,7 +2,8 @@
 //
 // Combining links never gives a smaller one. So if all those of one size are made before any of the
 // next, a link that's kept is never outdone by a later one, and no list needs sorting or removal.
-// Among links of one size, the order decides which survive trimming, and plain.tests pins it.
+// Among links of one size, the order decides which survive trimming, and plain/trimmed.tests pins
+// it.
 import ./agenda { Agenda }
 import ./bundler { Bundler }
 import ./findings { Findings }

@@ -6,90 +6,14 @@ import ../game/position { Position }
 import ../links/connection { move_count }
 import ../links/derivation
 import ../test/samples { no_shores }
-import ./plain { PlainSearch, Recipe, Recipes }
+import ./plain/trimmed { PlainSearch, Recipe, Recipes }
+import ./plain/untrimmed { PlainLink, plain_links }
 
-// The plain version. It applies the two rules to everything until nothing new comes of it. Node n
-// is bit n of a carrier, and each link is listed from both ends.
-data PlainLink { start: Int, end: Int, carrier: Int, is_firm: Bool }
-
-PlainLink is Ordered
-
-fn outdoes(a: PlainLink, b: PlainLink) -> Bool {
-  a.start == b.start
-    and a.end == b.end
-    and a.carrier & ~b.carrier == 0
-    and (a.is_firm or not b.is_firm)
-}
-
-fn plain_series(links: [PlainLink], graph: Graph, joins_at_shores: Bool) -> List<PlainLink> {
-  (first, second) = graph.position.board.shores(graph.player)
-  shores = [first, second].filter_map(shore => graph.node_at(shore))
-  var made = List<PlainLink>()
-  firm = links.filter(link => link.is_firm)
-  for a in firm {
-    if shores.has(Node(a.end)) and not joins_at_shores { continue }
-    for b in firm {
-      if a.end != b.start or a.start == b.end or a.carrier & b.carrier != 0 { continue }
-      if a.carrier & (1 << b.end) != 0 or b.carrier & (1 << a.start) != 0 { continue }
-      is_firm = a.end < graph.group_count
-      key = if is_firm { 0 } else { 1 << a.end }
-      made.push(PlainLink {
-        start: a.start,
-        end: b.end,
-        carrier: a.carrier | b.carrier | key,
-        is_firm,
-      })
-    }
-  }
-
-  made
-}
-
-fn plain_parallel(links: [PlainLink]) -> List<PlainLink> {
-  var made = List<PlainLink>()
-  for (start, end), threats in links
-      .filter(link => not link.is_firm)
-      .group_by(link => (link.start, link.end)) {
-    var unions_and_intersections = Set.of([(0, -1)])
-    for threat in threats {
-      for (all, common) in unions_and_intersections.keys() {
-        unions_and_intersections.add((all | threat.carrier, common & threat.carrier))
-      }
-    }
-
-    for (carrier, common) in unions_and_intersections {
-      if common == 0 { made.push(PlainLink { start, end, carrier, is_firm: true }) }
-    }
-  }
-
-  made
-}
-
-fn plain_links(graph: Graph, joins_at_shores: Bool) -> List<PlainLink> {
-  var links = List<PlainLink>(), has_grown = true
-  for (low, high) in graph.borders() {
-    links.push(PlainLink { start: low, end: high, carrier: 0, is_firm: true })
-    links.push(PlainLink { start: high, end: low, carrier: 0, is_firm: true })
-  }
-
-  while has_grown {
-    has_grown = false
-    for made in plain_series(links, graph, joins_at_shores) + plain_parallel(links) {
-      if links.any(link => outdoes(link, made)) { continue }
-      links.retain(link => not outdoes(made, link))
-      links.push(made)
-      has_grown = true
-    }
-  }
-
-  links.filter(link => link.start < link.end).sorted()
-}
-
-const untrimmed = Limits { firm_links: 10_000, threats: 10_000, branches: 64 }
+const no_trimming = Limits { firm_links: 10_000, threats: 10_000, branches: 64 }
 
 fn fast_links(graph: Graph, joins_at_shores: Bool) -> List<PlainLink> {
   var links = List<PlainLink>()
-  search = Search<1>.run(graph, Limits { ..untrimmed, joins_at_shores })
+  search = Search<1>.run(graph, Limits { ..no_trimming, joins_at_shores })
   for ends, kept in search.links(graph) {
     for link in kept {
       cells = search.pairs.mask_of(link).without(search.hubs.bits_of(ends))
@@ -223,7 +147,7 @@ test "nor do cells that share a bit and touch" {
     (4, 5),
   ]
   position = Position.new(Board.new(65, borders, no_shores, no_shores))
-  expect check_every_link<1>(position, :black, untrimmed) > 8
+  expect check_every_link<1>(position, :black, no_trimming) > 8
 }
 
 fn Search.links<width>(self, graph: Graph) -> Map<(Node, Node), List<Series>> {
@@ -241,20 +165,20 @@ fn Search.origin_of<width>(self, link: Series) -> Origin {
 }
 
 fn series_recipe(firm: [Recipe], link: Series) -> Recipe {
-  plain.series(firm[link.first / 2], firm[link.second / 2])
+  trimmed.series(firm[link.first / 2], firm[link.second / 2])
 }
 
 fn bundle_recipe(made: Lineage, firm: [Recipe], id: u32) -> Recipe {
   last = series_recipe(firm, made.bundles[id].threat)
   earlier = made.bundles[id].earlier else return last
-  plain.parallel(bundle_recipe(made, firm, earlier), last)
+  trimmed.parallel(bundle_recipe(made, firm, earlier), last)
 }
 
 fn Search.recipes<width>(self, graph: Graph) -> Map<(Node, Node), Recipes> {
   var known = List<Recipe>(), found = Map<(Node, Node), Recipes>()
   for at, origin in @lineage.origins {
     known.push(match origin {
-      :touch => plain.touch(@lineage.far_ends[2 * at], @lineage.far_ends[2 * at + 1])
+      :touch => trimmed.touch(@lineage.far_ends[2 * at], @lineage.far_ends[2 * at + 1])
       :series(link) => series_recipe(known, link)
       :parallel(bundle) => bundle_recipe(@lineage, known, bundle)
     })

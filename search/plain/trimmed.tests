@@ -1,8 +1,8 @@
 // The trimmed search, written plainly. Which links survive trimming depends on the order in which
 // they're offered, so this fixes that order, and the fast search has to keep the same links.
-import ./graph { Graph, Node }
-import ./limits { Limits }
-import ./mask { Mask }
+import ../graph { Graph, Node }
+import ../limits { Limits }
+import ../mask { Mask }
 
 // A hash of how a link was made, all the way down to its touches.
 pub type Recipe = u64
