@@ -116,7 +116,7 @@ test "a second way across doesn't hide a win in one move" {
   expect analysis.winner == :black and analysis.attack?.carrier() == [0]
 }
 
-test "nor does it hide the only defense" {
+test "a second way across doesn't hide the only defense" {
   expect Analysis.of(short_and_long_way([]), :white).defenses == [0]
 }
 
@@ -272,7 +272,7 @@ test "with no work, only a finished game has a winner" {
   expect analysis.winner is none and analysis.defenses.size == 24
 }
 
-test "more work never loses a proof, and enough of it finds them all" (seed: u64) {
+test "more work never loses a proof of the analysis, and enough of it finds them all" (seed: u64) {
   var rng = random.new(seed)
   position = samples.small_position(edit rng, 10)
   to_move = each(Player.all)

@@ -33,7 +33,7 @@ test "no limits make a call panic" (seed: u64, limits: Limits) {
   expect winner_wins(position, Player.all[rng.below(2)], limits, moves)
 }
 
-test "nor does a map with so many empty cells that they share bits" (seed: u64) {
+test "a map with so many empty cells that they share bits makes no call panic" (seed: u64) {
   var rng = random.new(seed)
   (small, bit_count) = (samples.small_position(edit rng, 9), rng.between(3, 9))
   position = samples.spread_out(edit rng, small, period: 1024, bit_count: bit_count)

@@ -28,7 +28,7 @@ test "a line of bridges across a 19 by 19 board is a win" {
   expect found.winner == :black and found.threat?.carrier().size == 20
 }
 
-test "so is one across a 17 by 17 board, whose masks have five words" {
+test "a line of bridges across a 17 by 17 board, whose masks have five words, is a win" {
   stones = [28, 61, 94, 127, 160, 193, 226, 259]
   found = Analysis.of(samples.with_stones(Board.hex(17, 17), stones, []), :white)
   expect found.winner == :black and found.defenses == []
@@ -62,7 +62,7 @@ test "no two cells share a bit unless over 1,024 are empty" {
   }
 }
 
-test "a map with more empty cells than a mask has bits" {
+test "a win is found on a map with more empty cells than a mask has bits" {
   // Black's stone is a bridge from each shore, on a board that's 3 rows by 500 columns.
   found =
     Analysis.of(samples.with_stones(Board.hex(3, 500), [900], []), :white, Limits { carrier: 4 })

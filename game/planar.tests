@@ -8,7 +8,7 @@ test "Hex boards and plain grids are flat" {
   expect samples.grid(6, has_diagonals: false).is_flat
 }
 
-test "a grid with diagonals isn't" {
+test "a grid with diagonals isn't flat" {
   expect not samples.grid(each(2, 5), has_diagonals: true).is_flat
 }
 
@@ -28,7 +28,7 @@ test "a flat map stays flat when it's renumbered and loses borders" (seed: u64) 
   expect altered_hex(edit rng, 0.7, []).is_flat
 }
 
-test "one tunnel is noticed" (seed: u64) {
+test "a Hex board with one tunnel isn't flat" (seed: u64) {
   var rng = random.new(seed)
   expect not altered_hex(edit rng, 1.0, [(11, 13)]).is_flat
 }

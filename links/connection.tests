@@ -71,7 +71,7 @@ test "advances keep to the route, however intrusions change it" (seed: u64) {
 
 // Each gap has two lanes, which are a cell each, or a cell and then a bridge. The row sometimes
 // turns back to an earlier stone, so that its route leaves out the gaps of that loop.
-test "they do along a winding row too" (seed: u64) {
+test "advances keep to the route along a winding row" (seed: u64) {
   var rng = random.new(seed), borders = List<(Int, Int)>()
   var stones: List<Int> = [0], way: List<Int> = [0]
   for base in 0..30 * 7 by 7 {

@@ -21,7 +21,7 @@ test "two bridges are joined into one connection, and are left as they were" {
   expect second.carrier() == [16, 17] and second.position == hex()
 }
 
-test "each may run either way round, and the one that's given first has the start" {
+test "a join takes connections either way round, and starts with the first" {
   one = each(found(hex(), 3, 12), found(hex(), 12, 3))
   other = each(found(hex(), 12, 21), found(hex(), 21, 12))
   expect one.join(other).ends() == (3, 21) and one.join(other).carrier() == [7, 8, 16, 17]
@@ -58,14 +58,14 @@ test "a weak connection is refused until its weak cell is filled" {
   expect first.join(second).ends() == (3, 21) and first.join(second).carrier() == [7, 8]
 }
 
-test "a pair needs the same player, and exactly one end in common" {
+test "a join needs the same player, and exactly one end in common" {
   game = hex(white: [0, 1])
   expect found(game, 3, 12).join(found(game, 21, bottom)) fails :wrong_ends
   expect found(game, top, 3).join(found(game, 3, top)) fails :wrong_ends
   expect found(game, 3, 12).join(found(game, 0, 1)) fails :different_players
 }
 
-test "the common end may be a shore" {
+test "the common end of a join may be a shore" {
   var joined = found(hex([5, 8]), 5, top).join(found(hex([5, 8]), 8, top))
   expect joined.ends() == (5, 8) and joined.carrier() == [0, 1, 3, 4]
   expect joined.answer(4) == 3
@@ -95,7 +95,7 @@ test "bridges that share a cell are refused, until their player fills it" {
   expect joined.route() == [3, 7, 6]
 }
 
-test "another map is refused even with the same stones, and before any other reason" {
+test "a join refuses another map even with the same stones, and before any other reason" {
   grid = samples.with_stones(samples.grid(5, has_diagonals: true), [3, 12, 21], [0, 1])
   other = each(found(grid, 12, 21), found(grid, 0, 1))
   expect found(hex(white: [0, 1]), 3, 12).join(other) fails :different_positions

@@ -69,7 +69,7 @@ test "a connection is widened to the end of a long row, with a new middle each t
   expect held.advance() is none
 }
 
-test "so is one that's its own middle" {
+test "a connection is widened to the end of a long row, with itself as the middle" {
   set_time_limit(60s)
   var held = gap_from(gaps_in(samples.row_of_gaps(60, width: 3)), 120)
   for _ in 0..29 { held = widened(held, finds_middle: false) }

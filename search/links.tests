@@ -50,7 +50,7 @@ test "two bridges that share a cell don't make a firm link" {
 }
 
 // The sizes are those of the edge templates that Hex players know as II, IIIa and IVa.
-test "it finds the known edge templates" {
+test "the search finds the known edge templates" {
   (row, size) = each((1, 2), (2, 8), (3, 19))
   board = Board.hex(6, 9)
   (top, _) = board.shores(:black)
@@ -120,7 +120,7 @@ test "searching for both players, and only across, returns the same connections"
 
 // Cells 0 to 30 are a binary tree, whose leaves all touch the start of a long chain. The link needs
 // every leaf, and its proof follows the chain from each of them.
-test "a question runs out of work too, but a finished chain needs none" {
+test "a question can run out of work, but a finished chain needs none" {
   (start, tip) = (31, 10_000)
   borders = List.filled_by(30, cell => (cell + 1, cell / 2))
     + List.filled_by(16, leaf => (15 + leaf, start))

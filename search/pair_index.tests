@@ -8,7 +8,7 @@ test "a pair is found in either order, inside the table or beyond it" {
   expect slots.map(found => index.numbers[found]) == [5, 5, 0]
 }
 
-test "the vector loop finds the same slots" (ends: List<(u8, u8)>) {
+test "the vector loop finds the same slots as single lookups" (ends: List<(u8, u8)>) {
   var index = PairIndex.new(256), slots = List.filled(ends.size, Slot(0))
   nodes = List.filled_by(256, node => Node(node))
   index.find_slots(nodes, ends.map(end => Spoke(end.0)), ends.map(end => Spoke(end.1)), edit slots)

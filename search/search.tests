@@ -25,7 +25,7 @@ fn fast_links(graph: Graph, joins_at_shores: Bool) -> List<PlainLink> {
   links.sorted()
 }
 
-test "it finds exactly the links that the plain version does" (seed: u64) {
+test "with no trimming, the search finds just the links that the plain one does" (seed: u64) {
   var rng = random.new(seed)
   graph = Graph.new(samples.small_position(edit rng, 10), :black)
   joins_at_shores = each(true, false)
@@ -114,7 +114,7 @@ test "under any limits, every link that's kept passes the check" (seed: u64) {
   _ = check_every_link<1>(position, Player.all[rng.below(2)], varied_limits(edit rng))
 }
 
-test "and does so where many cells share a few bits" (seed: u64) {
+test "where many cells share a few bits, the links are the plain search's, all true" (seed: u64) {
   var rng = random.new(seed)
   (small, bit_count) = (varied_position(edit rng), rng.between(2, 16))
   position = samples.spread_out(edit rng, small, period: 64, bit_count: bit_count)
@@ -130,7 +130,7 @@ test "cells that share a bit never make a false link" {
   expect check_every_link<1>(position, :black, tight) > 1000
 }
 
-test "nor do cells that share a bit and touch" {
+test "cells that share a bit and touch never make a false link" {
   // With no stones, each cell has the same bit as the one below it.
   expect check_every_link<1>(Position.new(Board.hex(4, 64)), :black, tight) > 500
 
@@ -198,13 +198,13 @@ fn keeps_the_plain_links<width>(position: Position, player: Player, limits: Limi
   Search<width>.run(graph, limits).recipes(graph) == PlainSearch<width>.run(graph, limits).recipes()
 }
 
-test "under any limits, it keeps the links that the plain trimmed search does" (seed: u64) {
+test "the search keeps the plain trimmed search's links under any limits" (seed: u64) {
   var rng = random.new(seed)
   position = varied_position(edit rng)
   expect keeps_the_plain_links<1>(position, :black, varied_limits(edit rng))
 }
 
-test "and does so in real games, with the default limits" {
+test "the search keeps the plain trimmed search's links in real games, with the default limits" {
   set_time_limit(120s)
   var rng = random.new(each(1, 2)), position = Position.new(Board.hex(11, 11))
   for turn, move in games.play(edit rng, position.board) {
@@ -214,25 +214,25 @@ test "and does so in real games, with the default limits" {
   }
 }
 
-test "and where cells share a bit" {
+test "the search keeps the plain trimmed search's links where cells share a bit" {
   var rng = random.new(each(1, 2))
   position = samples.scattered(edit rng, Board.hex(4, 40), 130)
   expect keeps_the_plain_links<1>(position, :black, Limits { carrier: 10 })
 }
 
-test "and where some pairs are beyond the index's table" {
+test "the search keeps the plain trimmed search's links where pairs are beyond the index's table" {
   var rng = random.new(1)
   position = samples.scattered(edit rng, Board.hex(3, 400), 1100)
   expect Graph.new(position, :black).node_count() > 1024
   expect keeps_the_plain_links<1>(position, :black, Limits { carrier: 4 })
 }
 
-test "and wherever the limit on links stops it" {
+test "the search keeps the plain trimmed search's links wherever total_links stops it" {
   position = samples.with_stones(Board.hex(4, 4), [5], [10])
   expect keeps_the_plain_links<1>(position, :black, Limits { total_links: each(30..330) })
 }
 
-test "and where a pair has long lists" {
+test "the search keeps the plain trimmed search's links where a pair has long lists" {
   position = samples.with_stones(samples.grid(4, has_diagonals: true), [], [])
   expect keeps_the_plain_links<1>(position, :black, Limits {
     firm_links: 20,
@@ -243,7 +243,7 @@ test "and where a pair has long lists" {
 
 fn begins_with(all: [Recipe], first: [Recipe]) -> Bool { all.first_items(first.size) == first }
 
-test "wherever the work runs out, it has the plain search's first links, all true" (seed: u64) {
+test "a search that runs out of work has the plain search's first links, all true" (seed: u64) {
   var rng = random.new(seed)
   position = varied_position(edit rng)
   graph = Graph.new(position, :black)

@@ -24,7 +24,7 @@ test "with enough work every move is graded, whatever the other limits" (seed: u
   expect_right(moves, position, to_move)
 }
 
-test "with too little, no grade is wrong, and a move that's no defense is a loss" (seed: u64) {
+test "with too little work, no grade is wrong, and a move that's no defense is a loss" (seed: u64) {
   var rng = random.new(seed)
   (position, to_move) = (samples.small_position(edit rng, 7), Player.all[rng.below(2)])
   limits = Limits { work: rng.below(1 << rng.between(8, 20)), carrier: each(2, 96) }
@@ -35,7 +35,7 @@ test "with too little, no grade is wrong, and a move that's no defense is a loss
   if analysis.winner == to_move and not moves.is_empty() { expect cells_graded(moves, :win) != [] }
 }
 
-test "the openings of 5 by 5 Hex" {
+test "13 openings of 5 by 5 Hex win, and the other 12 lose" {
   position = Position.new(Board.hex(5, 5))
   moves = grade_moves(position, :black, Limits {})
   expect cells_graded(moves, :win) == [4, 6, 7, 8, 9, 11, 12, 13, 15, 16, 17, 18, 20]

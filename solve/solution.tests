@@ -51,7 +51,7 @@ test "with enough work a position is settled, whatever the other limits" (
   expect_right(solution, position, to_move)
 }
 
-test "with too little, it's never wrong, and knows all that the analysis does" (seed: u64) {
+test "with too little work, a solve is never wrong, and knows what the analysis does" (seed: u64) {
   var rng = random.new(seed)
   (position, to_move) = (samples.small_position(edit rng, 7), Player.all[rng.below(2)])
   if Player.all.all(player => position.has_joined(player)) { return }
@@ -77,7 +77,7 @@ test "with no work, a finished game has its winner, and no move" {
   expect plan_of(solution, :black).is_over()
 }
 
-test "if both players have joined, it stays unknown" {
+test "if both players have joined, a solve is unknown" {
   position = samples.with_stones(samples.grid(3, has_diagonals: true), [0, 4, 7], [3, 1, 2])
   solution = Solution.of(position, each(Player.all))
   expect solution.outcome == :unknown and solution.move is none
@@ -96,7 +96,7 @@ test "an empty grid without diagonals is a draw, and neither plan loses" {
   expect referee.meets_every_defense(plan_of(solution, each(Player.all)), position, to_move)
 }
 
-test "it can still be won, and is a draw with no work once both are cut off" {
+test "a grid without diagonals can be won, and is a draw with no work once both are cut off" {
   board = samples.grid(3, has_diagonals: false)
   won = Solution.of(samples.with_stones(board, [0, 3], [4, 7]), :black)
   expect won.outcome == :win(:black) and won.move == 6
@@ -143,7 +143,7 @@ test "a race between two firm connections is settled" {
   expect solution.outcome == :win(:white) and solution.move == 5
 }
 
-test "so is one that the player to move loses, even with no links to help" {
+test "a race that the player to move loses is settled, even with no links to help" {
   position = samples.with_stones(samples.grid(4, has_diagonals: true), [4, 5, 9], [6, 7])
   solution = Solution.of(position, :white, each(Limits {}, no_links))
   expect solution.outcome == :win(:black) and solution.plan(:white) is none
