@@ -52,8 +52,8 @@ pub fn Solution.of(position: Position, to_move: Player, limits: Limits = Limits 
   }
 
   // A finished game lacks a winner only if both players have joined.
-  analysis = Analysis.of(position, to_move, limits)
-  if analysis.winner is none and is_finished(position) {
+  (analysis, has_ended) = (Analysis.of(position, to_move, limits), is_finished(position))
+  if analysis.winner is none and has_ended {
     return Solution { outcome: :unknown, move: none, plans: [] }
   }
 
@@ -61,12 +61,7 @@ pub fn Solution.of(position: Position, to_move: Player, limits: Limits = Limits 
     :win(strategy) => {
       plan = checked_plan(strategy, position, to_move, strategy.player)
       if not plan.wins { panic("a win has a winning strategy") }
-      move = if plan.player == to_move {
-        first_move(plan)
-      } else {
-        blocking_move(position, plan.player)
-      }
-
+      move = if has_ended { none } else { move_for(to_move, plan) }
       Solution { outcome: :win(plan.player), move, plans: [plan] }
     }
     :draw(own, other) => {
@@ -86,14 +81,18 @@ pub fn Solution.plan(self, player: Player) -> Plan? {
   @plans.first_where(plan => plan.player == player)
 }
 
-// A plan refuses to play once the game is over.
-fn first_move(take plan: Plan) -> Cell? {
-  plan.play() catch _ { return none }
+// In a game that's won but not finished, the winner follows their plan, and the loser blocks.
+fn move_for(mover: Player, winning: Plan) -> Cell? {
+  if mover == winning.player {
+    first_move(winning)
+  } else {
+    nearer_cell(winning.position, winning.player)
+  }
 }
 
-// The loser's move, unless the game is over.
-fn blocking_move(position: Position, winner: Player) -> Cell? {
-  if position.has_joined(winner) { none } else { nearer_cell(position, winner) }
+// A plan has no move once the board is full.
+fn first_move(take plan: Plan) -> Cell? {
+  plan.play() catch _ { return none }
 }
 
 // The search isn't trusted to have kept track of which strategy is for which position.
