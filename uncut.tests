@@ -69,15 +69,29 @@ test "a win is found on a map with more empty cells than a mask has bits" {
   expect found.winner == :black and found.threat?.carrier() == [400, 401, 1399, 1400]
 }
 
+test "the first example in README.md gets the answers that it prints" {
+  analysis = Analysis.of(samples.with_stones(Board.hex(5, 5), [12], []), to_move: :white)
+  expect analysis.winner == :black
+  var connection = analysis.threat else panic("a win comes with its connection")
+  expect (connection.answer(7) else connection.advance()) == 8
+  expect (connection.answer(16) else connection.advance()) == 18
+}
+
 test "a caller can solve a position, play it out and grade its moves, as README.md shows" {
   position = Position.new(Board.hex(6, 6))
   solution = Solution.of(position, to_move: :black)
   expect solution.outcome == Outcome.win(:black)
   var plan: Plan = solution.plan(:black) else panic("a win comes with a plan")
+  var played = List<Int>()
   while not plan.is_over() {
-    if plan.to_move == :black { _ = plan.play() } else { plan.tell(plan.position.free_cells()[0]) }
+    if plan.to_move == :black {
+      played.push(plan.play())
+    } else {
+      plan.tell(plan.position.free_cells()[0])
+    }
   }
 
+  expect played == [20, 9, 4, 15, 26, 27, 33]
   expect plan.position.has_joined(:black)
   expect plan.play() fails WrongTime.game_over
 
