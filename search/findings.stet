@@ -22,8 +22,9 @@ const free_steps = 16
 type OutOfWork {}
 
 // Spells out the best link between two spots, a border at a time, for the check to follow.
-// It finds nothing if there's no link, or if the check would take too much work.
-pub fn Findings.steps(self, take graph: Graph, start: Spot, end: Spot) -> Attempt<List<Step>> {
+// It finds nothing if there's no link, or if the check would take too much work. The two spots
+// become the anchors of their groups.
+pub fn Findings.steps(self, edit graph: Graph, start: Spot, end: Spot) -> Attempt<List<Step>> {
   start_node = graph.node_at(start) else panic("an end isn't the opponent's")
   end_node = graph.node_at(end) else panic("an end isn't the opponent's")
   graph.move_anchor(start_node, start)

@@ -58,12 +58,13 @@ pub fn find_both(
 fn is_worth_two_cores(cell_count: Size) -> Bool { 25 < cell_count <= 1024 }
 
 // Searches from shore to shore, and counts the work of both the search and the check.
-fn find_across(graph: Graph, limits: Limits, in_time: Int?) -> Attempt<Connection> {
-  claim if result.found is some(found) { spans(found, graph.position, graph.player) }
+fn find_across(take graph: Graph, limits: Limits, in_time: Int?) -> Attempt<Connection> {
+  claim if result.found is some(found) { spans(found, old graph.position, old graph.player) }
   claim terminates
 
   findings = search.run(graph, limits, :shores(in_time))
-  across = checked(findings, graph, graph.position.board.shores(graph.player))
+  shores = graph.position.board.shores(graph.player)
+  across = checked(findings, graph, shores)
   Attempt { found: take across.found, spent: findings.spent + across.spent }
 }
 
@@ -118,8 +119,8 @@ pub fn Links.across(self) -> Connection? {
 }
 
 // Passes the best link between two of the player's spots through the check.
-fn checked(findings: Findings, graph: Graph, ends: (Spot, Spot)) -> Attempt<Connection> {
-  spelled = findings.steps(graph, ends.0, ends.1)
+fn checked(findings: Findings, take graph: Graph, ends: (Spot, Spot)) -> Attempt<Connection> {
+  spelled = findings.steps(edit graph, ends.0, ends.1)
   found = spelled.found.map(steps => {
     derivation.check(steps, graph.position, graph.player, ends)
       else panic("the search made a false link")

@@ -67,7 +67,8 @@ fn check_every_link<width>(position: Position, player: Player, limits: Limits) -
 
     for link in kept {
       findings.best[ends] = search.origin_of(link)
-      steps = findings.steps(graph, start, end).found else panic("the pair has a link")
+      var anchored = copy graph
+      steps = findings.steps(edit anchored, start, end).found else panic("the pair has a link")
       checked = derivation.check(steps, filled, player, (start, end))
       expect checked?.is_firm() == is_firm(link)
 
@@ -298,7 +299,8 @@ test "the search counts as many moves in each link as the check does" (seed: u64
       allowance: Limits {}.work,
     }
 
-    steps = findings.steps(graph, start, end).found else panic("the pair has a link")
+    var anchored = copy graph
+    steps = findings.steps(edit anchored, start, end).found else panic("the pair has a link")
     checked = derivation.check(steps, graph.position, :black, (start, end)) else panic("it's true")
     expect links_in_time([link], search.lineage, move_count(checked)) == [link]
     expect links_in_time([link], search.lineage, move_count(checked) - 1) == []
